@@ -1,0 +1,30 @@
+// The valley is a grid of square cells, numbered in rows from the northwest corner. The river runs
+// from west to east.
+
+pub const columns = 84
+pub const rows = 48
+pub const cell_count = columns * rows
+
+pub type Cell = Int where 0 <= it < cell_count
+
+pub fn column_of(cell: Cell) -> Int { cell % columns }
+
+pub fn row_of(cell: Cell) -> Int { cell / columns }
+
+pub fn cell_at(column: Int, row: Int) -> Cell? {
+  if 0 <= column < columns and 0 <= row < rows { row * columns + column } else { none }
+}
+
+// Two cells touch if they share a side or a corner.
+pub fn touches(a: Cell, b: Cell) -> Bool {
+  a != b and (column_of(a) - column_of(b)).abs() <= 1 and (row_of(a) - row_of(b)).abs() <= 1
+}
+
+const steps: [(Int, Int); 8] = [
+  (0, -1), (0, 1), (-1, 0), (1, 0), (-1, -1), (-1, 1), (1, -1), (1, 1),
+]
+
+// The cells that touch this one. Those that share a side come first.
+pub fn neighbors(cell: Cell) -> List<Cell> {
+  steps.filter_map(((east, south)) => cell_at(column_of(cell) + east, row_of(cell) + south))
+}
