@@ -1,7 +1,9 @@
 // All the ice in the valley. Other modules decide what should happen to it, and can only change it
 // by these methods, so the claims here hold whatever they do.
+import ./arch { Arch, packed }
 import ./floe { Floe, Pose, State }
-import ./grid { Cell, cell_count }
+import ./footings { Footings }
+import ./grid { Cell, cell_count, touches }
 
 // No more than this many barrels of ice can crowd into a cell.
 pub const full = 900
@@ -10,16 +12,39 @@ pub const full = 900
 pub type Ice {
   pub readonly floes: List<Floe> = [],
   pub readonly thickness: List<Int>,
+  pub readonly footings: Footings,
+  pub readonly arches: List<Arch> = [],
+  pub readonly locked: List<Bool>,
   pub readonly arrived: Int = 0,
   pub readonly melted: Int = 0,
   pub readonly departed: Int = 0,
-} where thickness.size == cell_count
+} where thickness.size == cell_count and locked.size == cell_count
   // Every barrel that arrived is still in some floe, or has melted, or has gone downstream.
   claim @floes.sum(floe => floe.size) + @melted + @departed == @arrived
   claim every cell in 0..cell_count { @thickness[cell] == @floes.sum(floe => floe.share_of(cell)) }
   claim every barrels in @thickness { barrels <= full }
+  // A cell is locked just when an arch runs through it, and every arch is whole.
+  claim every cell in 0..cell_count { @locked[cell] == @arches.any(arch => arch.chain.has(cell)) }
+  claim every arch in @arches { arch.is_joined() and arch.is_footed(@footings) }
+  claim every arch in @arches { arch.is_packed(@thickness) }
 
-pub fn Ice.new() -> Ice { Ice { thickness: List.filled(cell_count, 0) } }
+// This is the brief's rule in its own words: ice is locked only while a packed chain connects it to
+// a bank or a pier. A post counts as a pier.
+pub proof fn locked_ice_is_chained(ice: Ice, cell: Cell) {
+  claim if ice.locked[cell] {
+    any arch in ice.arches {
+      arch.chain.has(cell)
+        and (ice.footings.fixed[arch.from] is not none or ice.footings.posts.has(arch.from))
+        and touches(arch.from, arch.chain[0])
+        and (every k in 1..arch.chain.size { touches(arch.chain[k - 1], arch.chain[k]) })
+        and (every link in arch.chain { ice.floes.sum(floe => floe.share_of(link)) >= packed })
+    }
+  }
+}
+
+pub fn Ice.new(take footings: Footings) -> Ice {
+  Ice { thickness: List.filled(cell_count, 0), footings, locked: List.filled(cell_count, false) }
+}
 
 pub fn Ice.has_room(self, cell: Cell, size: Size) -> Bool { @thickness[cell] + size <= full }
 
@@ -40,20 +65,29 @@ pub fn Ice.admit(edit self, cell: Cell, size: Size, pose: Pose = Pose {}) {
 pub fn Ice.shift(edit self, index: Size, to: Cell, pose: Pose) -> Bool {
   require index < @floes.size
 
+  spec was = old @floes[index]
+  spec way_is_open =
+    to == was.cell or (touches(was.cell, to) and (old @thickness)[to] + was.size <= full)
+
+  // Locked ice stays put, and any other floating ice goes wherever there's room for it.
+  claim result == (was.state == :afloat and not (old @locked)[was.cell] and way_is_open)
+  claim if result { @floes[index].floats_in(to) } else { identical(self, old self) }
+
   (from, size) = (@floes[index].cell, @floes[index].size)
-  if @floes[index].state != :afloat { return false }
-  if to != from and not (grid.touches(from, to) and @has_room(to, size)) { return false }
+  if @floes[index].state != :afloat or @locked[from] { return false }
+  if to != from and not (touches(from, to) and @has_room(to, size)) { return false }
   @floes[index] = Floe { size, cell: to, pose }
   @thickness[from] -= size
   @thickness[to] += size
   true
 }
 
-// Takes a floe out of the water or the bucket, and leaves it lying in a cell.
-pub fn Ice.strand(edit self, index: Size, cell: Cell) {
+// Leaves a loose floe lying where it is.
+pub fn Ice.strand(edit self, index: Size) {
   require index < @floes.size
 
-  @reduce(index, Floe { ..@floes[index], cell, state: :stranded })
+  if @floes[index].state != :afloat or @locked[@floes[index].cell] { return }
+  @reduce(index, Floe { ..@floes[index], state: :stranded })
 }
 
 // Floats a stranded floe again, if its cell has room.
@@ -68,11 +102,18 @@ pub fn Ice.refloat(edit self, index: Size) {
 
 // Lifts all of a cell's floating ice into the digger's bucket.
 pub fn Ice.scoop(edit self, cell: Cell) {
-  claim @thickness[cell] == 0
+  claim @thickness[cell] == 0 and not @locked[cell]
 
   for index in 0..@floes.size {
     if @floes[index].floats_in(cell) { @reduce(index, Floe { ..@floes[index], state: :in_bucket }) }
   }
+}
+
+// Tips a floe out of the bucket, and leaves it lying in a cell.
+pub fn Ice.tip(edit self, index: Size, cell: Cell) {
+  require index < @floes.size and @floes[index].state == :in_bucket
+
+  @reduce(index, Floe { ..@floes[index], cell, state: :stranded })
 }
 
 // Melts some of a floe, and returns how many barrels that came to.
@@ -90,8 +131,36 @@ pub fn Ice.release(edit self, index: Size) {
   require index < @floes.size
   claim @departed == old @departed + old @floes[index].size
 
-  @strand(index, @floes[index].cell)
+  @reduce(index, Floe { ..@floes[index], state: :stranded })
   @departed += @floes.swap_remove(index).size
+}
+
+// Locks an arch, if it's really there.
+pub fn Ice.lock(edit self, take arch: Arch) -> Bool {
+  claim result == (arch.is_joined() and arch.is_footed(@footings) and arch.is_packed(@thickness))
+  claim if result {
+    every cell in arch.chain { @locked[cell] }
+  }
+
+  if not (arch.is_joined() and arch.is_footed(@footings) and arch.is_packed(@thickness)) {
+    return false
+  }
+
+  @arches.push(arch)
+  @locked = cells_of(@arches)
+  true
+}
+
+pub fn Ice.plant_post(edit self, cell: Cell) -> Bool { @footings.plant(cell) }
+
+// Any arch that stood against the post falls with it.
+pub fn Ice.pull_post(edit self, cell: Cell) {
+  claim not @footings.posts.has(cell)
+  claim @arches == (old @arches).filter(arch => arch.is_footed(@footings))
+
+  @footings.pull(cell)
+  @arches.retain(arch => arch.is_footed(@footings))
+  @locked = cells_of(@arches)
 }
 
 // Replaces a floe with what remains of it, which is no larger, and floats nowhere new. Whatever it
@@ -100,8 +169,19 @@ fn Ice.reduce(edit self, index: Size, take remains: Floe) {
   require index < @floes.size and remains.size <= @floes[index].size
   require remains.state != :afloat or @floes[index].floats_in(remains.cell)
 
+  // Just those arches fall whose chains have broken.
+  claim @arches == (old @arches).filter(arch => arch.is_packed(@thickness))
+
   cell = @floes[index].cell
   @thickness[cell] -= @floes[index].share_of(cell) - remains.share_of(cell)
   @melted += @floes[index].size - remains.size
   @floes[index] = remains
+  if @locked[cell] and @thickness[cell] < packed {
+    @arches.retain(arch => arch.is_packed(@thickness))
+    @locked = cells_of(@arches)
+  }
+}
+
+fn cells_of(arches: [Arch]) -> List<Bool> {
+  List.filled_by(cell_count, cell => arches.any(arch => arch.chain.has(cell)))
 }

@@ -1,5 +1,24 @@
+import ./footings { Footing }
+
+// The first row has a bank at cell 10 and a pier at cell 14.
+fn open_water() -> Ice {
+  Ice(Footings(cell => match cell {
+    10 => some(Footing.north_bank)
+    14 => some(Footing.pier(0))
+    else => none
+  }))
+}
+
+const span = Arch { from: 10, chain: [11, 12, 13], to: 14 }
+
+fn packed_span() -> Ice {
+  var ice = open_water()
+  for cell in span.chain { ice.admit(cell, 300) }
+  ice
+}
+
 test "ice thickens where it crowds, until the cell is full" {
-  var ice = Ice()
+  var ice = open_water()
   for _ in 0..2 { ice.admit(0, 400) }
   ice.admit(1, 400)
   expect ice.shift(0, 1, Pose {})
@@ -8,27 +27,66 @@ test "ice thickens where it crowds, until the cell is full" {
 }
 
 test "a floe can't skip a cell" {
-  var ice = Ice()
+  var ice = open_water()
   ice.admit(0, 100)
   expect not ice.shift(0, 2, Pose {})
 }
 
 test "stranded ice stays where it is until it floats again" {
-  var ice = Ice()
+  var ice = open_water()
   ice.admit(0, 100)
-  ice.strand(0, 0)
+  ice.strand(0)
   expect not ice.shift(0, 1, Pose {})
   ice.refloat(0)
   expect ice.shift(0, 1, Pose {})
 }
 
 test "every barrel is afloat, stranded, in the bucket, melted or gone" {
-  var ice = Ice()
+  var ice = open_water()
   for cell in 0..4 { ice.admit(cell, 100 + cell * 10) }
-  ice.strand(1, 1)
+  ice.strand(1)
   ice.scoop(2)
   ice.release(3)
   expect ice.melt(0, 7) == 7 and ice.melt(1, 5) == 5
   expect State.all.map(state => ice.total(state)) == [93, 105, 120]
   expect (ice.melted, ice.departed, ice.arrived) == (12, 130, 460)
+}
+
+test "locked ice stays put, and moves again when one cell of its chain is dug out" {
+  var ice = packed_span()
+  expect ice.lock(span)
+  expect not ice.shift(0, 11 + grid.columns, Pose {})
+  ice.scoop(13)
+  expect ice.shift(0, 11 + grid.columns, Pose {})
+}
+
+test "an arch falls when one barrel too many melts" {
+  var ice = packed_span()
+  expect ice.lock(span)
+  expect ice.melt(1, 1) == 1
+  expect not ice.locked.has(true)
+}
+
+test "a chain doesn't lock with a gap, a missing foot, or both feet on one bank" {
+  var ice = packed_span()
+  expect not ice.lock(Arch { ..span, chain: [11, 13] })
+  expect not ice.lock(Arch { from: 10, chain: [11, 12], to: 13 })
+  expect not ice.lock(Arch { from: 10, chain: [11], to: 10 })
+  expect not ice.lock(Arch { ..span, chain: [] })
+}
+
+test "a post holds an arch until it's pulled" {
+  var ice = packed_span()
+  expect ice.plant_post(13)
+  expect ice.lock(Arch { from: 10, chain: [11, 12], to: 13 })
+  ice.pull_post(13)
+  expect ice.arches.is_empty()
+}
+
+test "there are five posts, and none goes on a bank or on another post" {
+  var ice = open_water()
+  expect not ice.plant_post(10)
+  expect ice.plant_post(0) and not ice.plant_post(0)
+  for cell in 1..5 { expect ice.plant_post(cell) }
+  expect not ice.plant_post(5)
 }

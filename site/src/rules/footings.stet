@@ -1,0 +1,31 @@
+// The things that ice can lock against: the banks, the bridge's piers and the player's posts.
+import ./grid { Cell, cell_count }
+
+pub const post_count = 5
+
+// Each whole bank is one footing, so no arch can have both of its feet on the same side.
+pub type Footing = north_bank | south_bank | pier(number: Int) | post(cell: Cell)
+
+pub type Footings { pub readonly fixed: List<Footing?>, pub readonly posts: List<Cell> = [] }
+  where fixed.size == cell_count
+  claim @posts.size <= post_count
+
+pub fn Footings.new(fixed_at: fn(Cell) -> Footing?) -> Footings {
+  Footings { fixed: List.filled_by(cell_count, cell => fixed_at(cell)) }
+}
+
+pub fn Footings.at(self, cell: Cell) -> Footing? {
+  if @posts.has(cell) { Footing.post(cell) } else { @fixed[cell] }
+}
+
+// Returns false if the cell is taken, or if there's no post left.
+pub fn Footings.plant(edit self, cell: Cell) -> Bool {
+  claim result == (old @at(cell) is none and old @posts.size < post_count)
+  claim @posts == if result { old @posts + [cell] } else { old @posts }
+
+  if @at(cell) is not none or @posts.size == post_count { return false }
+  @posts.push(cell)
+  true
+}
+
+pub fn Footings.pull(edit self, cell: Cell) { @posts.retain(post => post != cell) }
