@@ -1,0 +1,118 @@
+// How the water moves. It speeds up where its surface slopes, and is slowed by the bed and by ice.
+// It has momentum, so a jam that's let go sends a wave down the valley.
+import shading { Vec2, abs, clamp, fract, vec2 }
+import ../rules/grid { Cell, cell_count, columns, rows }
+import ../rules/water { Water }
+import ./valley { Valley, fall_per_column }
+
+pub const steps_per_second = 30
+pub const step_seconds: F32 = 1.0 / 30.0
+
+// These are in cells, seconds and millimeters of depth. They make the river run at about three
+// cells a second, and a wave at about eight.
+const gravity: F32 = 0.06
+const bed_friction: F32 = 130
+const top_speed: F32 = 7
+const outflow_speed: F32 = 3
+
+// `east` and `south` are the speeds across those sides of each cell, in cells a second. `dither`
+// decides how this step's flows are rounded to whole barrels, so that a trickle still gets
+// somewhere.
+pub type Current {
+  east: List<F32> = List.filled(cell_count, F32(0)),
+  south: List<F32> = List.filled(cell_count, F32(0)),
+  dither: F32 = 0,
+}
+
+pub fn Current.new() -> Current { Current {} }
+
+// Fills the river to its usual level.
+pub fn fill(edit water: Water, valley: Valley) {
+  for cell in 0..cell_count { water.admit(cell, max(-valley.heights[cell], 0)) }
+}
+
+// How far the river is above its usual level, in millimeters.
+pub fn stage(water: Water, valley: Valley, column: Int) -> Int {
+  cell = valley.midstream[column.clamp(0, columns - 1)]
+  valley.heights[cell] + water.depths[cell]
+}
+
+// The water's velocity at a place in a cell, which is measured from its northwest corner.
+pub fn Current.velocity(self, cell: Cell, offset: Vec2 = vec2(0.5, 0.5)) -> Vec2 {
+  west = @east[if cell % columns == 0 { cell } else { cell - 1 }]
+  north = @south[if cell < columns { cell } else { cell - columns }]
+  vec2(west + (@east[cell] - west) * offset.x, north + (@south[cell] - north) * offset.y)
+}
+
+// `drag` says how hard each cell's ice holds the water back, and `inflow` is in barrels a second.
+pub fn Current.step(edit self, edit water: Water, valley: Valley, drag: [F32], inflow: Int) {
+  @dither = fract(@dither + 0.618)
+  feed(edit water, valley, inflow)
+  @accelerate(water, valley, drag)
+  for cell in 0..cell_count {
+    if cell % columns == columns - 1 {
+      water.release(cell, @barrels(@east[cell], water.depths[cell]))
+    } else if @east[cell] != 0 {
+      @carry(edit water, valley, cell, cell + 1, @east[cell])
+    }
+
+    if @south[cell] != 0 {
+      @carry(edit water, valley, cell, cell + columns, @south[cell])
+    }
+  }
+}
+
+// The thaw comes in through the seven cells in the middle of the river's west end.
+fn feed(edit water: Water, valley: Valley, inflow: Int) {
+  for row in -3..=3 {
+    water.admit(valley.midstream[0] + row * columns, inflow / (7 * steps_per_second))
+  }
+}
+
+fn Current.accelerate(edit self, water: Water, valley: Valley, drag: [F32]) {
+  for row in 0..rows - 1 {
+    last = row * columns + columns - 1
+    for cell in row * columns..last {
+      @east[cell] = next_speed(@east[cell], water, valley, drag, cell, cell + 1)
+      @south[cell] = next_speed(@south[cell], water, valley, drag, cell, cell + columns)
+    }
+
+    @east[last] = outflow_speed * (F32(water.depths[last]) / 1000).sqrt()
+  }
+}
+
+// The depth of the water that can get from one cell to the next, over the higher of their beds.
+fn depth_between(water: Water, valley: Valley, a: Cell, b: Cell) -> Int {
+  surface = max(valley.heights[a] + water.depths[a], valley.heights[b] + water.depths[b])
+  surface - max(valley.heights[a], valley.heights[b])
+}
+
+fn next_speed(speed: F32, water: Water, valley: Valley, drag: [F32], from: Cell, to: Cell) -> F32 {
+  if water.depths[from] == 0 and water.depths[to] == 0 { return 0 }
+  depth = depth_between(water, valley, from, to)
+  if depth == 0 { return 0 }
+
+  fall = if to == from + 1 { fall_per_column } else { 0 }
+  drop = valley.heights[from] + water.depths[from] - valley.heights[to] - water.depths[to] + fall
+  friction = bed_friction * (abs(speed) + 0.2) / F32(depth) + (drag[from] + drag[to]) / 2
+  pushed = speed + gravity * F32(drop) * step_seconds
+  clamp(pushed / (1 + friction * step_seconds), -top_speed, top_speed)
+}
+
+fn Current.carry(self, edit water: Water, valley: Valley, from: Cell, to: Cell, speed: F32) {
+  barrels = @barrels(speed, depth_between(water, valley, from, to))
+  if speed > 0 { water.pour(from, to, barrels) } else { water.pour(to, from, barrels) }
+}
+
+fn Current.barrels(self, speed: F32, depth: Int) -> Size {
+  (abs(speed) * F32(depth) * step_seconds + @dither).floor().to_int_clamped(0, depth)
+}
+
+// Puddles on the land soak through the ground to the river, a barrel at a time.
+pub fn soak(edit water: Water, valley: Valley) {
+  for cell in 0..cell_count {
+    if water.depths[cell] > 0 and not valley.is_channel[cell] {
+      water.pour(cell, valley.midstream[cell % columns], 1)
+    }
+  }
+}
