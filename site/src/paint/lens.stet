@@ -1,0 +1,28 @@
+// Which part of the valley the window shows. Places in the picture are measured in cells, as those
+// in the valley are, but a tall window swaps x and y, so that the river runs down it.
+import shading { Camera2d, Vec2, vec2 }
+
+const middle = vec2(42, 26.5)
+
+// The window shows the river's whole length, but not its ends, where ice comes and goes.
+const shown_length: F32 = 80
+
+pub data Lens { camera: Camera2d, is_turned: Bool }
+
+// `aspect` is the window's width over its height.
+pub fn Lens.new(aspect: F32) -> Lens {
+  is_turned = aspect < 1
+  size = if is_turned { vec2(aspect, 1) * shown_length } else { vec2(1, 1 / aspect) * shown_length }
+  center = if is_turned { vec2(middle.y, middle.x) } else { middle }
+  Lens { camera: Camera2d { top_left: center - size / 2, size }, is_turned }
+}
+
+// Takes a place or a direction from the valley to the picture, or back again.
+pub fn Lens.turn(self, at: Vec2) -> Vec2 {
+  if @is_turned { vec2(at.y, at.x) } else { at }
+}
+
+// The place in the valley under a point of the window, which runs from (0, 0) to (1, 1).
+pub fn Lens.from_window(self, uv: Vec2) -> Vec2 { @turn(@camera.top_left + uv * @camera.size) }
+
+pub fn Lens.to_window(self, at: Vec2) -> Vec2 { (@turn(at) - @camera.top_left) / @camera.size }
