@@ -27,7 +27,7 @@ task play {
   run while @has_gpu == true and @screen is some(canvas)
 
   painter = Painter()
-  var world = World()
+  var world = World(1)
   var last_frame = await Window.next_frame(), unspent: F32 = 0
   loop {
     now = await Window.next_frame()
@@ -39,7 +39,12 @@ task play {
     }
 
     graphics.resize_to_display(canvas)
-    painter.draw(canvas, world, Lens(F32(canvas.width) / F32(max(canvas.height, 1))))
+    painter.draw(
+      canvas,
+      world,
+      Lens(F32(canvas.width) / F32(max(canvas.height, 1))),
+      step_seconds - unspent,
+    )
   }
 }
 

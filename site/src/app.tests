@@ -6,9 +6,19 @@ fn open_valley() -> BrowserTab {
   tab = open_blank_tab()
   tab.add_gpu()
   tab.resize(960, 600)
+  tab.set_frame_rate(4)
+  tab.set_gpu_drawing(false)
   tab.visit("/")
-  wait(50ms)
+  look_after(tab, 1s)
   tab
+}
+
+// Drawing is slow without a real GPU, so only the last frame is drawn.
+fn look_after(tab: BrowserTab, time: Duration) {
+  wait(time)
+  tab.set_gpu_drawing(true)
+  wait(250ms)
+  tab.set_gpu_drawing(false)
 }
 
 // A window of 960 by 600 has twelve pixels to a cell.
@@ -18,10 +28,20 @@ fn color_of(tab: BrowserTab, x: F64, y: F64) -> TestColor {
 
 fn is_water(color: TestColor) -> Bool { color.b > color.r + 25 and color.r < 110 }
 
+fn is_ice(color: TestColor) -> Bool { color.r > 130 and color.b > 170 }
+
 test "the river is drawn in its bed, and the meadow is dry" {
+  set_time_limit(4m)
   tab = open_valley()
   expect is_water(color_of(tab, 60, 21))
   expect not is_water(color_of(tab, 60, 32))
+}
+
+test "ice comes down the river" {
+  set_time_limit(4m)
+  tab = open_valley()
+  look_after(tab, 5s)
+  expect List.filled_by(10, k => k + 3).count(x => is_ice(color_of(tab, F64(x), 19))) >= 2
 }
 
 test "a browser with no GPU is told so" {

@@ -8,7 +8,6 @@ const old_moss = rgb(0.24, 0.23, 0.09)
 const new_grass = rgb(0.27, 0.4, 0.08)
 const lush_grass = rgb(0.11, 0.27, 0.07)
 const shingle = rgb(0.3, 0.25, 0.19)
-const granite = rgb(0.27, 0.25, 0.26)
 pub const snow = rgb(0.78, 0.79, 0.82)
 
 pub fn color(spot: Spot, scene: Scene) -> Rgb {

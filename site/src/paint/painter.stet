@@ -1,9 +1,11 @@
 // Draws the world, from the ground up.
 import browser
+import gpu
 import graphics { Frame }
 import shading { black }
 import ../river/current { step_seconds }
 import ../river/world { World }
+import ./floes
 import ./land
 import ./lens { Lens }
 import ./maps { Maps }
@@ -15,20 +17,35 @@ pub type Painter { maps: Maps }
 
 pub fn Painter.new() -> Painter { Painter { maps: Maps() } }
 
-pub fn Painter.draw(self, canvas: HTMLCanvasElement, world: World, lens: Lens) {
+// The picture is of the moment `lag` seconds before the world's latest step.
+pub fn Painter.draw(self, canvas: HTMLCanvasElement, world: World, lens: Lens, lag: F32) {
   @maps.update(world)
   frame = Frame.new(canvas)
   scene = Scene {
     lens,
     pixel: lens.camera.size.x / F32(frame.width),
-    time: F32(world.steps) * step_seconds,
+    time: F32(world.steps) * step_seconds - lag,
   }
 
+  slabs = gpu.Buffer.of(floes.slabs(world.ice, lag, scene))
   frame.render_to_screen(black, (edit pass) => {
     pass.camera = lens.camera
     pass.fill(pixel => {
       spot = @maps.spot(lens.turn(pixel.position_2d()))
       stream.over(land.color(spot, scene), spot, scene)
     })
+
+    pass.draw_quads(
+      slabs,
+      :alpha,
+      slab => slab.slush_quad(),
+      (pixel, slab) => slab.slush_at(pixel.position_2d(), pixel.uv, scene),
+    )
+    pass.draw_quads(
+      slabs,
+      :premultiplied,
+      slab => slab.quad(),
+      (pixel, slab) => slab.color_at(pixel.position_2d(), scene),
+    )
   })
 }

@@ -8,20 +8,20 @@ const marks: List<Vec3> = [
   vec3(6, 17.5, 4.6),
   vec3(13, 20.5, 5.6),
   vec3(22, 20.5, 5.6),
-  vec3(29, 18, 4.6),
-  vec3(35, 22, 4.6),
-  vec3(37.5, 31, 4.6),
-  vec3(43, 34, 2.6),
-  vec3(46, 33.6, 2.6),
-  vec3(51, 29, 4.4),
-  vec3(55, 21.5, 5),
-  vec3(63, 21, 5),
+  vec3(28, 18.5, 4.4),
+  vec3(34, 22, 4.2),
+  vec3(37, 31, 4.2),
+  vec3(42, 33.8, 2.6),
+  vec3(47, 33.6, 2.5),
+  vec3(52, 29, 3.8),
+  vec3(55.5, 21.5, 4.5),
+  vec3(63, 20.5, 4.8),
   vec3(70, 26.5, 4.6),
   vec3(80, 27, 4.5),
   vec3(150, 27, 4.5),
 ]
 
-const line: List<Vec3> = cut_corners(cut_corners(marks))
+const line: List<Vec3> = cut_corners(cut_corners(cut_corners(marks)))
 
 fn cut_corners(points: [Vec3]) -> List<Vec3> {
   var smoother = List<Vec3>()

@@ -5,12 +5,14 @@ import ./grid { Cell }
 pub type State = afloat | stranded | in_bucket
 
 // How a floe lies in its cell, which matters to no rule. `offset` is measured in cells from the
-// cell's northwest corner, and `shape` is a seed for the floe's outline.
+// cell's northwest corner, and `shape` is a seed for the floe's outline. `heaped` goes from 0.0 to
+// 1.0 as it's shoved up on other floes.
 pub data Pose {
   offset: Vec2 = vec2(0.5, 0.5),
   velocity: Vec2 = Vec2.zero(),
   angle: F32 = 0,
   shape: F32 = 0,
+  heaped: F32 = 0,
 }
 
 pub data Floe { size: Size, cell: Cell, state: State = :afloat, pose: Pose = Pose {} }

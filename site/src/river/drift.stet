@@ -1,0 +1,141 @@
+// How loose floes move. The current carries them, a crowd slows them and squeezes them sideways,
+// and they run aground where the water is too shallow.
+import random { Rng }
+import shading { Vec2, abs, clamp, direction, fract, mix, sign, smoothstep, vec2 }
+import ../rules/arch { packed }
+import ../rules/floe { Floe, Pose }
+import ../rules/grid { Cell, cell_count, column_of, columns }
+import ../rules/ice { Ice, full }
+import ../rules/water { Water }
+import ./current { Current, step_seconds }
+import ./valley { Valley, center_of, pier_at }
+
+pub fn place_of(floe: Floe) -> Vec2 { center_of(floe.cell) + floe.pose.offset - 0.5 }
+
+// The depth of water that a floe needs, in millimeters.
+fn draft(floe: Floe) -> Int { 70 + floe.size / 2 }
+
+// Puts a new floe somewhere across the river. Most are small, and a few nearly pack a cell alone.
+pub fn launch(edit ice: Ice, valley: Valley, column: Int, edit rng: Rng) {
+  cell = valley.midstream[column] + rng.between(-3, 3) * columns
+  if ice.footings.at(cell) is not none { return }
+
+  offset = vec2(F32(rng.float()), F32(rng.float()))
+  pose = Pose { offset, velocity: vec2(2, 0), angle: F32(rng.float() * 6), shape: F32(rng.float()) }
+  ice.admit(cell, 60 + (rng.float().powi(3) * 230).to_int_clamped(), pose)
+}
+
+pub fn step(edit ice: Ice, water: Water, current: Current) {
+  // Going backward lets a floe leave without disturbing those that are still to move.
+  for index in reverse 0..ice.floes.size {
+    floe = ice.floes[index]
+    clearance = water.depths[floe.cell] - draft(floe)
+    match floe.state {
+      :in_bucket => {}
+      :stranded => if clearance > 40 { ice.refloat(index) }
+      :afloat if column_of(floe.cell) == columns - 1 => ice.release(index)
+      :afloat if clearance < 0 => ice.strand(index)
+      :afloat => advance(edit ice, index, next_velocity(floe, ice, water, current))
+    }
+  }
+}
+
+fn next_velocity(floe: Floe, ice: Ice, water: Water, current: Current) -> Vec2 {
+  flow = current.velocity(floe.cell, floe.pose.offset)
+  wander = direction(floe.pose.angle * 2) * (flow.length() * 0.07)
+  wanted = (flow + wander) * freedom(floe, ice) + squeeze(floe.cell, ice, water)
+  velocity = floe.pose.velocity.mix(wanted, 3 * step_seconds)
+
+  // Fast water shoves ice into thicker heaps than slow water can.
+  limit = min(packed + 100 + (flow.length() * 220).to_int_clamped(), full)
+  across = obstacle(floe, floe.pose.offset.x, velocity.x, 1, ice, water, limit)
+  down = obstacle(floe, floe.pose.offset.y, velocity.y, columns, ice, water, limit)
+
+  // A floe slides along a bank, but sticks when it runs straight into other ice.
+  ahead = if abs(wanted.x) > abs(wanted.y) { across } else { down }
+  if ahead == :ice and ice.thickness[floe.cell] >= packed { return Vec2.zero() }
+  vec2(
+    if across == :nothing { velocity.x } else { 0 },
+    if down == :nothing { velocity.y } else { 0 },
+  )
+}
+
+// The share of the water's speed that a floe can keep up.
+fn freedom(floe: Floe, ice: Ice) -> F32 {
+  mix(1, 0.6, smoothstep(250, 700, F32(ice.thickness[floe.cell])))
+}
+
+// Packed ice spreads toward whichever side has less.
+fn squeeze(cell: Cell, ice: Ice, water: Water) -> Vec2 {
+  if ice.thickness[cell] < packed { return Vec2.zero() }
+  east = thickness_beside(cell, -1, ice, water) - thickness_beside(cell, 1, ice, water)
+  south = thickness_beside(cell, -columns, ice, water) - thickness_beside(cell, columns, ice, water)
+  vec2(F32(east), F32(south)) * 0.0006
+}
+
+// A shore pushes back just as hard as it's pushed.
+fn thickness_beside(cell: Cell, stride: Int, ice: Ice, water: Water) -> Int {
+  other = Cell.of(cell + stride) else cell
+  ice.thickness[if water.depths[other] > 200 { other } else { cell }]
+}
+
+type Obstacle = nothing | ground | ice
+
+// What's in a floe's way along one axis, on which the next cell is `stride` away. Each floe stops
+// at its own distance from an obstacle, or they'd all line up on the cells' edges.
+fn obstacle(
+  floe: Floe,
+  offset: F32,
+  speed: F32,
+  stride: Int,
+  ice: Ice,
+  water: Water,
+  limit: Int,
+) -> Obstacle {
+  nose = offset + speed * step_seconds + sign(speed) * fract(floe.pose.shape * F32(stride)) * 0.85
+  if 0 <= nose <= 1 { return :nothing }
+
+  next = Cell.of(floe.cell + if speed > 0 { stride } else { -stride }) else return :ground
+  if water.depths[next] < draft(floe) / 2 or pier_at(next) is not none { return :ground }
+  if ice.thickness[next] + floe.size > limit { :ice } else { :nothing }
+}
+
+// A floe only passes through the sides of cells, so it can't slip between two that meet at a
+// corner.
+fn advance(edit ice: Ice, index: Size, velocity: Vec2) {
+  (cell, pose) = (ice.floes[index].cell, ice.floes[index].pose)
+  moved = pose.offset + velocity * step_seconds
+  east = crossing(moved.x)
+  south = if east == 0 { crossing(moved.y) } else { 0 }
+  offset = vec2(moved.x - F32(east), clamp(moved.y - F32(south), 0, 1))
+  angle = pose.angle + (pose.shape - 0.5) * velocity.length() * 0.5 * step_seconds
+  heaped = mix(pose.heaped, smoothstep(250, 750, F32(ice.thickness[cell])), 1.5 * step_seconds)
+  _ = ice.shift(index, cell + east + south * columns, Pose {
+    ..pose,
+    offset,
+    velocity,
+    angle,
+    heaped,
+  })
+}
+
+fn crossing(offset: F32) -> Int {
+  if offset < 0 { -1 } else if offset > 1 { 1 } else { 0 }
+}
+
+// A floe keeps its last velocity when it's locked or stranded, so ask this for how it really moves.
+pub fn velocity_of(floe: Floe, ice: Ice) -> Vec2 {
+  if floe.state != :afloat or ice.locked[floe.cell] { Vec2.zero() } else { floe.pose.velocity }
+}
+
+// How hard each cell's ice holds the water back. Ice that's moving along with it doesn't.
+pub fn drag(ice: Ice) -> List<F32> {
+  var drags = List.filled(cell_count, F32(0))
+  for floe in ice.floes {
+    if floe.state != :afloat { continue }
+    drags[floe.cell] += F32(floe.size) * 0.008
+      * smoothstep(0.7, 0.1, velocity_of(floe, ice).length())
+  }
+
+  drags
+}
