@@ -4,6 +4,7 @@ import gpu
 import graphics { Frame }
 import shading { black }
 import ../river/current { step_seconds }
+import ../river/season { year_steps }
 import ../river/world { World }
 import ./floes
 import ./land
@@ -21,11 +22,10 @@ pub fn Painter.new() -> Painter { Painter { maps: Maps() } }
 pub fn Painter.draw(self, canvas: HTMLCanvasElement, world: World, lens: Lens, lag: F32) {
   @maps.update(world)
   frame = Frame.new(canvas)
-  scene = Scene {
-    lens,
-    pixel: lens.camera.size.x / F32(frame.width),
-    time: F32(world.steps) * step_seconds - lag,
-  }
+
+  // An F32 can't time an animation for hours on end, so its clock starts again every ten years.
+  time = F32(world.steps % (10 * year_steps)) * step_seconds - lag
+  scene = Scene(lens, lens.camera.size.x / F32(frame.width), world.season(), time)
 
   slabs = gpu.Buffer.of(floes.slabs(world.ice, lag, scene))
   frame.render_to_screen(black, (edit pass) => {

@@ -46,6 +46,8 @@ pub fn Current.velocity(self, cell: Cell, offset: Vec2 = vec2(0.5, 0.5)) -> Vec2
 
 // `drag` says how hard each cell's ice holds the water back, and `inflow` is in barrels a second.
 pub fn Current.step(edit self, edit water: Water, valley: Valley, drag: [F32], inflow: Int) {
+  claim water.meltwater == old water.meltwater
+
   @dither = fract(@dither + 0.618)
   feed(edit water, valley, inflow)
   @accelerate(water, valley, drag)

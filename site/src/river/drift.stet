@@ -26,6 +26,8 @@ pub fn launch(edit ice: Ice, valley: Valley, column: Int, edit rng: Rng) {
 }
 
 pub fn step(edit ice: Ice, water: Water, current: Current) {
+  claim ice.melted == old ice.melted
+
   // Going backward lets a floe leave without disturbing those that are still to move.
   for index in reverse 0..ice.floes.size {
     floe = ice.floes[index]

@@ -4,8 +4,9 @@ import random { Rng }
 import ../rules/footings { Footings }
 import ../rules/ice { Ice }
 import ../rules/water { Water }
-import ./current { Current }
+import ./current { Current, step_seconds, steps_per_second }
 import ./drift
+import ./season { Season }
 import ./valley { Valley }
 
 pub type World {
@@ -15,6 +16,15 @@ pub type World {
   pub readonly current: Current = Current(),
   pub readonly steps: Int = 0,
   rng: Rng,
+}
+  // Melting gives the water just what it takes from the ice.
+  claim @ice.melted == @water.meltwater
+
+// Whatever has come into the valley, as ice or as water, is still there or has gone downstream.
+pub proof fn nothing_is_lost(world: World) {
+  spec here = world.water.depths.sum() + world.ice.floes.sum(floe => floe.size)
+  spec gone = world.water.departed + world.ice.departed
+  claim here + gone == world.water.arrived + world.ice.arrived
 }
 
 pub fn World.new(seed: Int) -> World {
@@ -29,10 +39,32 @@ pub fn World.new(seed: Int) -> World {
   }
 }
 
+pub fn World.season(self) -> Season { Season(@steps) }
+
 pub fn World.step(edit self) {
   @steps += 1
-  @current.step(edit @water, @valley, drift.drag(@ice), 24_000)
-  if @rng.chance(0.6) { drift.launch(edit @ice, @valley, 0, edit @rng) }
+  @current.step(edit @water, @valley, drift.drag(@ice), @season().inflow())
+  if @rng.chance(@season().floes_per_second() * step_seconds) {
+    drift.launch(edit @ice, @valley, 0, edit @rng)
+  }
+
   drift.step(edit @ice, @water, @current)
+  @thaw()
   if @steps % 6 == 0 { current.soak(edit @water, @valley) }
+}
+
+// Each floe has its turn to melt once a second.
+fn World.thaw(edit self) {
+  warmth = @season().warmth()
+  for index in reverse 0..@ice.floes.size {
+    if (index + @steps) % steps_per_second != 0 { continue }
+    @melt(index, (warmth + @rng.float()).floor().to_int_clamped(0, 99))
+  }
+}
+
+// A floe that's all gone is taken off the list.
+fn World.melt(edit self, index: Size, wanted: Size) {
+  barrels = @ice.melt(index, wanted)
+  @water.add_meltwater(@ice.floes[index].cell, barrels)
+  if @ice.floes[index].size == 0 { @ice.release(index) }
 }

@@ -102,7 +102,7 @@ pub fn Ice.refloat(edit self, index: Size) {
 
 // Lifts all of a cell's floating ice into the digger's bucket.
 pub fn Ice.scoop(edit self, cell: Cell) {
-  claim @thickness[cell] == 0 and not @locked[cell]
+  claim @thickness[cell] == 0 and not @locked[cell] and @melted == old @melted
 
   for index in 0..@floes.size {
     if @floes[index].floats_in(cell) { @reduce(index, Floe { ..@floes[index], state: :in_bucket }) }
@@ -129,7 +129,7 @@ pub fn Ice.melt(edit self, index: Size, wanted: Size) -> Size {
 // Lets a floe out of the valley. The last floe takes its index.
 pub fn Ice.release(edit self, index: Size) {
   require index < @floes.size
-  claim @departed == old @departed + old @floes[index].size
+  claim @departed == old @departed + old @floes[index].size and @melted == old @melted
 
   @reduce(index, Floe { ..@floes[index], state: :stranded })
   @departed += @floes.swap_remove(index).size
