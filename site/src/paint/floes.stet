@@ -21,7 +21,7 @@ pub data Slab {
 }
 
 pub fn Slab.new(floe: Floe, at: Vec2) -> Slab {
-  Slab { at, radius: F32(floe.size).sqrt() * 0.04, angle: floe.pose.angle, shape: floe.pose.shape }
+  Slab { at, radius: F32(floe.size).sqrt() * 0.044, angle: floe.pose.angle, shape: floe.pose.shape }
 }
 
 // A frame falls between two steps, so each floe is drawn as it was `lag` seconds before the latest.

@@ -6,6 +6,7 @@ import shading { black }
 import ../river/current { step_seconds }
 import ../river/season { year_steps }
 import ../river/world { World }
+import ./arches
 import ./floes
 import ./land
 import ./lens { Lens }
@@ -28,6 +29,7 @@ pub fn Painter.draw(self, canvas: HTMLCanvasElement, world: World, lens: Lens, l
   scene = Scene(lens, lens.camera.size.x / F32(frame.width), world.season(), time)
 
   slabs = gpu.Buffer.of(floes.slabs(world.ice, lag, scene))
+  links = gpu.Buffer.of(arches.links(world, scene))
   frame.render_to_screen(black, (edit pass) => {
     pass.camera = lens.camera
     pass.fill(pixel => {
@@ -46,6 +48,18 @@ pub fn Painter.draw(self, canvas: HTMLCanvasElement, world: World, lens: Lens, l
       :premultiplied,
       slab => slab.quad(),
       (pixel, slab) => slab.color_at(pixel.position_2d(), scene),
+    )
+    pass.draw_quads(
+      links,
+      :alpha,
+      link => link.quad(),
+      (pixel, link) => link.border_at(pixel.position_2d(), scene),
+    )
+    pass.draw_quads(
+      links,
+      :alpha,
+      link => link.quad(),
+      (pixel, link) => link.color_at(pixel.position_2d(), scene),
     )
   })
 }

@@ -25,7 +25,8 @@ pub fn launch(edit ice: Ice, valley: Valley, column: Int, edit rng: Rng) {
   ice.admit(cell, 60 + (rng.float().powi(3) * 230).to_int_clamped(), pose)
 }
 
-pub fn step(edit ice: Ice, water: Water, current: Current) {
+// `held` marks the cells that are part of a jam.
+pub fn step(edit ice: Ice, water: Water, current: Current, held: [Bool]) {
   claim ice.melted == old ice.melted
 
   // Going backward lets a floe leave without disturbing those that are still to move.
@@ -37,42 +38,50 @@ pub fn step(edit ice: Ice, water: Water, current: Current) {
       :stranded => if clearance > 40 { ice.refloat(index) }
       :afloat if column_of(floe.cell) == columns - 1 => ice.release(index)
       :afloat if clearance < 0 => ice.strand(index)
-      :afloat => advance(edit ice, index, next_velocity(floe, ice, water, current))
+      :afloat => advance(edit ice, index, next_velocity(floe, ice, water, current, held))
     }
   }
 }
 
-fn next_velocity(floe: Floe, ice: Ice, water: Water, current: Current) -> Vec2 {
+fn next_velocity(floe: Floe, ice: Ice, water: Water, current: Current, held: [Bool]) -> Vec2 {
   flow = current.velocity(floe.cell, floe.pose.offset)
   wander = direction(floe.pose.angle * 2) * (flow.length() * 0.07)
-  wanted = (flow + wander) * freedom(floe, ice) + squeeze(floe.cell, ice, water)
+
+  // Deep water runs faster at its surface, which keeps the ice coming even in the pool above a jam.
+  surface =
+    flow + flow.normalize_or_zero() * smoothstep(900, 1500, F32(water.depths[floe.cell])) * 0.7
+  wanted = (surface + wander) * freedom(floe, ice) + squeeze(floe.cell, ice, water)
   velocity = floe.pose.velocity.mix(wanted, 3 * step_seconds)
 
-  // Fast water shoves ice into thicker heaps than slow water can.
-  limit = min(packed + 100 + (flow.length() * 220).to_int_clamped(), full)
+  // Fast water shoves ice into thicker heaps than slow water can. A crowd that nothing holds moves
+  // off all together.
+  shoved = packed + 130 + (flow.length() * 160).to_int_clamped(0, 350)
+  limit = if held[floe.cell] { shoved } else { full }
   across = obstacle(floe, floe.pose.offset.x, velocity.x, 1, ice, water, limit)
   down = obstacle(floe, floe.pose.offset.y, velocity.y, columns, ice, water, limit)
 
   // A floe slides along a bank, but sticks when it runs straight into other ice.
   ahead = if abs(wanted.x) > abs(wanted.y) { across } else { down }
-  if ahead == :ice and ice.thickness[floe.cell] >= packed { return Vec2.zero() }
+  if ahead == :ice and held[floe.cell] { return Vec2.zero() }
   vec2(
     if across == :nothing { velocity.x } else { 0 },
     if down == :nothing { velocity.y } else { 0 },
   )
 }
 
-// The share of the water's speed that a floe can keep up.
+// The share of the water's speed that a floe can keep up. It's less in a crowd, and between the
+// bend's crags.
 fn freedom(floe: Floe, ice: Ice) -> F32 {
-  mix(1, 0.6, smoothstep(250, 700, F32(ice.thickness[floe.cell])))
+  crowding = smoothstep(120, 600, F32(ice.thickness[floe.cell]))
+  narrowness = smoothstep(7, 2.5, (place_of(floe) - valley.bend).length())
+  mix(1, 0.7, crowding) * mix(1, mix(0.65, 0.52, crowding), narrowness)
 }
 
-// Packed ice spreads toward whichever side has less.
+// Ice spreads toward whichever side has less.
 fn squeeze(cell: Cell, ice: Ice, water: Water) -> Vec2 {
-  if ice.thickness[cell] < packed { return Vec2.zero() }
   east = thickness_beside(cell, -1, ice, water) - thickness_beside(cell, 1, ice, water)
   south = thickness_beside(cell, -columns, ice, water) - thickness_beside(cell, columns, ice, water)
-  vec2(F32(east), F32(south)) * 0.0006
+  vec2(F32(east), F32(south)) * 0.0009
 }
 
 // A shore pushes back just as hard as it's pushed.
@@ -131,11 +140,11 @@ pub fn velocity_of(floe: Floe, ice: Ice) -> Vec2 {
 }
 
 // How hard each cell's ice holds the water back. Ice that's moving along with it doesn't.
-pub fn drag(ice: Ice) -> List<F32> {
+pub fn drag(ice: Ice, held: [Bool]) -> List<F32> {
   var drags = List.filled(cell_count, F32(0))
   for floe in ice.floes {
-    if floe.state != :afloat { continue }
-    drags[floe.cell] += F32(floe.size) * 0.008
+    if floe.state != :afloat or not held[floe.cell] { continue }
+    drags[floe.cell] += F32(floe.size) * 0.021
       * smoothstep(0.7, 0.1, velocity_of(floe, ice).length())
   }
 

@@ -15,8 +15,9 @@ fn Reach.run(edit self, seconds: Int, floes_per_step: Int = 0) {
   var rng = random.new(1)
   for _ in 0..seconds * steps_per_second {
     for _ in 0..floes_per_step { launch(edit @ice, @valley, 0, edit rng) }
-    @current.step(edit @water, @valley, drag(@ice), 24_000)
-    step(edit @ice, @water, @current)
+    held = List.filled(cell_count, @ice.arches.size > 0)
+    @current.step(edit @water, @valley, drag(@ice, held), 24_000)
+    step(edit @ice, @water, @current, held)
     expect @ice.floes.all(floe => (floe.pose.offset - 0.5).max_abs_component() <= 0.5)
   }
 }
@@ -45,9 +46,9 @@ test "a floe is stranded on a dry field, and floats off when the field floods" {
   var reach = Reach()
   field = 30 * columns + 26
   reach.ice.admit(field, 100)
-  step(edit reach.ice, reach.water, reach.current)
+  step(edit reach.ice, reach.water, reach.current, reach.ice.locked)
   expect reach.ice.total(:stranded) == 100
   reach.water.admit(field, 300)
-  step(edit reach.ice, reach.water, reach.current)
+  step(edit reach.ice, reach.water, reach.current, reach.ice.locked)
   expect reach.ice.total(:afloat) == 100
 }

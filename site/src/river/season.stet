@@ -39,7 +39,7 @@ fn Season.severity(self) -> F32 { F32(min(@year, 5) - 1) / 4 }
 // The barrels of water that come down the river in a second.
 pub fn Season.inflow(self) -> Int {
   swell = 0.5 - cos(@seconds / (day_count * day_seconds) * tau) / 2
-  (24_000 + swell * mix(3000, 5500, @severity())).to_int_clamped()
+  (26_000 + swell * mix(2000, 4000, @severity())).to_int_clamped()
 }
 
 pub fn Season.floes_per_second(self) -> F32 {

@@ -1,11 +1,13 @@
 // Everything that happens in the valley, one step at a time. It knows nothing of the page or the
 // GPU.
 import random { Rng }
+import ../rules/arch { Arch }
 import ../rules/footings { Footings }
 import ../rules/ice { Ice }
 import ../rules/water { Water }
 import ./current { Current, step_seconds, steps_per_second }
 import ./drift
+import ./jams { Jams }
 import ./season { Season }
 import ./valley { Valley }
 
@@ -14,6 +16,7 @@ pub type World {
   pub readonly ice: Ice,
   pub readonly water: Water,
   pub readonly current: Current = Current(),
+  pub readonly jams: Jams = Jams(),
   pub readonly steps: Int = 0,
   rng: Rng,
 }
@@ -41,15 +44,18 @@ pub fn World.new(seed: Int) -> World {
 
 pub fn World.season(self) -> Season { Season(@steps) }
 
+pub fn World.strain(self, arch: Arch) -> F32 { jams.strain(arch, @ice, @water, @valley, @steps) }
+
 pub fn World.step(edit self) {
   @steps += 1
-  @current.step(edit @water, @valley, drift.drag(@ice), @season().inflow())
+  @current.step(edit @water, @valley, drift.drag(@ice, @jams.held), @season().inflow())
   if @rng.chance(@season().floes_per_second() * step_seconds) {
     drift.launch(edit @ice, @valley, 0, edit @rng)
   }
 
-  drift.step(edit @ice, @water, @current)
+  drift.step(edit @ice, @water, @current, @jams.held)
   @thaw()
+  if @steps % 6 == 3 { @jams.step(edit @ice, @water, @valley, @steps, edit @rng) }
   if @steps % 6 == 0 { current.soak(edit @water, @valley) }
 }
 

@@ -5,8 +5,9 @@ import ./grid { Cell, cell_count, touches }
 // A cell's ice is packed once it comes to this many barrels.
 pub const packed = 300
 
-// The chain runs from a cell beside `from` to a cell beside `to`. `formed_at` is a count of steps.
-pub data Arch { from: Cell, chain: List<Cell>, to: Cell, formed_at: Int = 0 }
+// The chain runs from a cell beside `from` to a cell beside `to`. `keystone` is where later arches
+// will join it, and `formed_at` is a count of steps. No rule here depends on those two.
+pub data Arch { from: Cell, chain: List<Cell>, to: Cell, keystone: Cell = 0, formed_at: Int = 0 }
 
 // Whether the chain runs from one foot to the other without a gap.
 pub fn Arch.is_joined(self) -> Bool {

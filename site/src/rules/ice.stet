@@ -6,7 +6,7 @@ import ./footings { Footings }
 import ./grid { Cell, cell_count, touches }
 
 // No more than this many barrels of ice can crowd into a cell.
-pub const full = 900
+pub const full = 1150
 
 // `thickness` has the barrels of ice that are afloat in each cell.
 pub type Ice {
@@ -149,6 +149,14 @@ pub fn Ice.lock(edit self, take arch: Arch) -> Bool {
   @arches.push(arch)
   @locked = cells_of(@arches)
   true
+}
+
+// Brings down every arch that runs through a cell.
+pub fn Ice.crush(edit self, cell: Cell) {
+  claim not @locked[cell]
+
+  @arches.retain(arch => not arch.chain.has(cell))
+  @locked = cells_of(@arches)
 }
 
 pub fn Ice.plant_post(edit self, cell: Cell) -> Bool { @footings.plant(cell) }

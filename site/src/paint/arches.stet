@@ -1,0 +1,60 @@
+// The lines of force that run along each arch. They go from blue through gold to red as it nears
+// bursting, and the knot in a cell grows with the number of arches that share it.
+import shading { Quad, Rgb, Rgba, Vec2, exp, random, rgb, saturate, sin, smoothstep, vec2, white }
+import ../river/jams
+import ../river/valley { center_of }
+import ../river/world { World }
+import ../rules/grid { Cell }
+import ./scene { Scene }
+
+// A link of no length is the knot in a cell.
+pub data Link { from: Vec2, to: Vec2, radius: F32, strain: F32 }
+
+// Each joint is a little off its cell's center, so that the chain looks like a crack.
+fn joint(cell: Cell, scene: Scene) -> Vec2 {
+  scene.lens.turn(center_of(cell) + (vec2(random(cell), random(-cell)) - 0.5) * 0.45)
+}
+
+pub fn links(world: World, scene: Scene) -> List<Link> {
+  var lines = List<Link>(), knots = List<Link>()
+  for arch in world.ice.arches {
+    strain = world.strain(arch)
+    var from = joint(arch.from, scene)
+    for cell in arch.chain + [arch.to] {
+      to = joint(cell, scene)
+      lines.push(Link { from, to, radius: 0.06, strain })
+      sharers = jams.arches_through(cell, world.ice)
+      knots.push(Link { from: to, to, radius: F32(sharers).sqrt() * 0.16, strain })
+      from = to
+    }
+  }
+
+  lines + knots
+}
+
+pub fn Link.quad(self) -> Quad { Quad.square(@from.mix(@to, 0.5), 2) }
+
+fn Link.outside(self, at: Vec2) -> F32 {
+  span = @to - @from
+  along = saturate((at - @from).dot(span) / max(span.length_squared(), 0.001))
+  (at - @from.mix(@to, along)).length() - @radius
+}
+
+fn Link.hue(self) -> Rgb {
+  rgb(0.02, 0.35, 1)
+    .mix(rgb(1, 0.5, 0.02), smoothstep(0.36, 0.42, @strain))
+    .mix(rgb(1, 0.06, 0.03), smoothstep(0.6, 0.85, @strain))
+}
+
+// A dark border lets the line be seen against white ice.
+pub fn Link.border_at(self, at: Vec2, scene: Scene) -> Rgba {
+  outside = @outside(at)
+  border = scene.cover(outside - 0.07)
+  (@hue() * (0.8 - border * 0.7)).with_alpha(max(border, smoothstep(0.7, 0, outside) * 0.2))
+}
+
+pub fn Link.color_at(self, at: Vec2, scene: Scene) -> Rgba {
+  throb = 0.5 + 0.5 * sin(scene.time * 5 - (at.x + at.y) * 0.9)
+  core = smoothstep(0, -0.3, @outside(at))
+  @hue().mix(white, throb * 0.15 + core * 0.6).with_alpha(scene.cover(@outside(at)))
+}
