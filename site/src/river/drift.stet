@@ -8,7 +8,7 @@ import ../rules/grid { Cell, cell_count, column_of, columns }
 import ../rules/ice { Ice, full }
 import ../rules/water { Water }
 import ./current { Current, step_seconds }
-import ./valley { Valley, center_of, pier_at }
+import ./valley { Valley, center_of }
 
 pub fn place_of(floe: Floe) -> Vec2 { center_of(floe.cell) + floe.pose.offset - 0.5 }
 
@@ -69,11 +69,16 @@ fn next_velocity(floe: Floe, ice: Ice, water: Water, current: Current, held: [Bo
   )
 }
 
-// The share of the water's speed that a floe can keep up. It's less in a crowd, and between the
-// bend's crags.
+// The share of the water's speed that a floe can keep up. It's less in a crowd, near a post, and
+// between the bend's crags.
 fn freedom(floe: Floe, ice: Ice) -> F32 {
   crowding = smoothstep(120, 600, F32(ice.thickness[floe.cell]))
-  narrowness = smoothstep(7, 2.5, (place_of(floe) - valley.bend).length())
+  at = place_of(floe)
+  var narrowness = smoothstep(7, 2.5, (at - valley.bend).length())
+  for post in ice.footings.posts {
+    narrowness = max(narrowness, smoothstep(4, 2, (at - center_of(post)).length()))
+  }
+
   mix(1, 0.7, crowding) * mix(1, mix(0.65, 0.52, crowding), narrowness)
 }
 
@@ -107,7 +112,8 @@ fn obstacle(
   if 0 <= nose <= 1 { return :nothing }
 
   next = Cell.of(floe.cell + if speed > 0 { stride } else { -stride }) else return :ground
-  if water.depths[next] < draft(floe) / 2 or pier_at(next) is not none { return :ground }
+  if water.depths[next] < draft(floe) / 2 { return :ground }
+  if ice.footings.at(next) is some(:pier(_) | :post(_)) { return :ground }
   if ice.thickness[next] + floe.size > limit { :ice } else { :nothing }
 }
 

@@ -25,7 +25,7 @@ fn Reach.run(edit self, seconds: Int, floes_per_step: Int = 0) {
 test "with no arch in its way, a crowd of ice goes under the bridge and round the bend" {
   var reach = Reach()
   reach.run(10, floes_per_step: 1)
-  expect reach.ice.floes.all(floe => pier_at(floe.cell) is none)
+  expect reach.ice.floes.all(floe => valley.pier_at(floe.cell) is none)
   reach.run(80)
   expect reach.ice.departed > reach.ice.arrived * 9 / 10 > 0
 }

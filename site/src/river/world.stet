@@ -3,9 +3,11 @@
 import random { Rng }
 import ../rules/arch { Arch }
 import ../rules/footings { Footings }
+import ../rules/grid { Cell }
 import ../rules/ice { Ice }
 import ../rules/water { Water }
 import ./current { Current, step_seconds, steps_per_second }
+import ./digger { Digger }
 import ./drift
 import ./jams { Jams }
 import ./season { Season }
@@ -17,6 +19,7 @@ pub type World {
   pub readonly water: Water,
   pub readonly current: Current = Current(),
   pub readonly jams: Jams = Jams(),
+  pub readonly digger: Digger = Digger(),
   pub readonly steps: Int = 0,
   rng: Rng,
 }
@@ -46,6 +49,15 @@ pub fn World.season(self) -> Season { Season(@steps) }
 
 pub fn World.strain(self, arch: Arch) -> F32 { jams.strain(arch, @ice, @water, @valley, @steps) }
 
+pub fn World.dig(edit self, cell: Cell) { @digger.send(cell) }
+
+// Pulls up the post in a cell, or plants one. Returns false if it can't do either.
+pub fn World.toggle_post(edit self, cell: Cell) -> Bool {
+  if not @ice.footings.posts.has(cell) { return @ice.plant_post(cell) }
+  @ice.pull_post(cell)
+  true
+}
+
 pub fn World.step(edit self) {
   @steps += 1
   @current.step(edit @water, @valley, drift.drag(@ice, @jams.held), @season().inflow())
@@ -54,9 +66,17 @@ pub fn World.step(edit self) {
   }
 
   drift.step(edit @ice, @water, @current, @jams.held)
+  @work_digger()
   @thaw()
   if @steps % 6 == 3 { @jams.step(edit @ice, @water, @valley, @steps, edit @rng) }
   if @steps % 6 == 0 { current.soak(edit @water, @valley) }
+}
+
+fn World.work_digger(edit self) {
+  standing = @ice.arches.filter(arch => @digger.target is some(cell) and arch.chain.has(cell))
+  if @digger.step(edit @ice, @water) is some(dug) and standing.first() is some(broken) {
+    @jams.crack(dug, jams.site_of(broken, @ice), @steps)
+  }
 }
 
 // Each floe has its turn to melt once a second.
