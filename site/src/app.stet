@@ -1,56 +1,24 @@
-// The page: it finds a GPU, and then steps and draws the world on each frame.
-import browser
-import gpu
-import graphics
-import ./paint/lens { Lens }
-import ./paint/painter { Painter }
-import ./river/current { step_seconds }
-import ./river/world { World }
+// The page: the valley fills the window, and the panels lie over it.
+import widgets/shortcuts
+import widgets/toasts
+import widgets/tooltips
+import ./page/controls { Toolbar }
+import ./page/stage { Stage }
 
-var screen: HTMLCanvasElement? = none
-var has_gpu: Bool? = none
-
-// A browser may take its GPU away, as after a long sleep, and then have none for a while.
-task find_gpu {
-  loop {
-    @has_gpu = await gpu.start()
-    if @has_gpu == true {
-      await gpu.lost()
-      @has_gpu = none
-    }
-
-    await sleep(2s)
-  }
-}
-
-task play {
-  run while @has_gpu == true and @screen is some(canvas)
-
-  painter = Painter()
-  var world = World(1)
-  var last_frame = await Window.next_frame(), unspent: F32 = 0
-  loop {
-    now = await Window.next_frame()
-    unspent += F32(min(now - last_frame, 250.0) / 1000.0)
-    last_frame = now
-    while unspent >= step_seconds {
-      world.step()
-      unspent -= step_seconds
-    }
-
-    graphics.resize_to_display(canvas)
-    painter.draw(
-      canvas,
-      world,
-      Lens(F32(canvas.width) / F32(max(canvas.height, 1))),
-      step_seconds - unspent,
-    )
-  }
-}
+var keys = shortcuts.Listener()
 
 view Page() {
-  <main>
-    <canvas role="img" aria-label="A river in the thaw" on.mount={@screen = element}></canvas>
-    if @has_gpu == false { <p>"This page needs WebGPU."</p> }
+  <main
+    class="dark"
+    on.keydown={if @keys.press(event, controls.commands) is some(control) { controls.run(control) }}
+  >
+    <Stage/>
+    if stage.has_gpu == false {
+      <p class="panel notice">"This page needs WebGPU."</p>
+    } else {
+      <Toolbar/>
+    }
+    <toasts.ToastList/>
+    <tooltips.Tooltips/>
   </main>
 }

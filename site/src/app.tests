@@ -44,6 +44,49 @@ test "ice comes down the river" {
   expect List.filled_by(10, k => k + 3).count(x => is_ice(color_of(tab, F64(x), 19))) >= 2
 }
 
+fn click_on(tab: BrowserTab, x: F64, y: F64) {
+  tab.point_at(css("canvas"), (x - 2.0) * 12.0, (y - 1.5) * 12.0)
+  tab.pointer_down()
+  tab.pointer_up()
+}
+
+// How many of the nine points in and around a place have a color of some kind.
+fn count_near(
+  tab: BrowserTab,
+  x: F64,
+  y: F64,
+  is_wanted: fn(TestColor) -> Bool,
+  spacing: F64 = 0.4,
+) -> Int {
+  List
+    .filled_by(9, k => color_of(tab, x + F64(k % 3 - 1) * spacing, y + F64(k / 3 - 1) * spacing))
+    .count(color => is_wanted(color))
+}
+
+fn is_yellow(color: TestColor) -> Bool {
+  color.r > 190 and color.g > 130 and color.b < color.r - 70
+}
+
+fn is_red(color: TestColor) -> Bool { color.r > 170 and color.g < 100 and color.b < 100 }
+
+test "the digger drives to where it's sent, and a post stands where it's planted" {
+  set_time_limit(4m)
+  tab = open_valley()
+  expect count_near(tab, 36.5, 37.7, is_yellow) >= 3
+  click_on(tab, 26.5, 38.5)
+  tab.click("5 posts")
+  click_on(tab, 26.5, 30.5)
+  expect tab.is_visible("A post has to stand in the open river.")
+  click_on(tab, 60.5, 21.5)
+  expect tab.is_visible("4 posts")
+  look_after(tab, 4s)
+  expect count_near(tab, 36.5, 37.7, is_yellow) == 0 and count_near(tab, 30, 38.5, is_yellow) >= 3
+  expect is_red(color_of(tab, 60.5, 20.4))
+  click_on(tab, 60.5, 21.5)
+  look_after(tab, 0s)
+  expect tab.is_visible("5 posts") and not is_red(color_of(tab, 60.5, 20.4))
+}
+
 test "a browser with no GPU is told so" {
   expect open_tab("/").is_visible("This page needs WebGPU.")
 }

@@ -33,6 +33,13 @@ pub fn slabs(ice: Ice, lag: F32, scene: Scene) -> List<Slab> {
   })
 }
 
+// The floes that the digger is carrying.
+pub fn load(ice: Ice, bucket: Vec2) -> List<Slab> {
+  ice.floes
+    .filter(floe => floe.state == :in_bucket)
+    .map(floe => Slab(floe, bucket + (floe.pose.offset - 0.5) * 0.5))
+}
+
 pub fn Slab.quad(self) -> Quad { Quad.square(@at, @radius * 1.5 + 0.3) }
 
 // The distance to the outline of a lopsided hexagon, which is negative inside it.

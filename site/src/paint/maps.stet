@@ -25,17 +25,21 @@ pub type Maps { land: Texture, water: Texture }
 
 pub fn Maps.new() -> Maps {
   land = texture_of(columns + 2 * margin, rows + 2 * margin)
-  upload(land, List.filled_by(land.width * land.height, k => {
-    survey(vec2(F32(k % land.width - margin), F32(k / land.width - margin)) + 0.5)
-  }))
+  upload(land, survey(land.width, land.height))
 
   Maps { land, water: texture_of(columns, rows) }
 }
 
-fn survey(at: Vec2) -> Rgba {
-  east = valley.height_at(at + vec2(0.5, 0)) - valley.height_at(at - vec2(0.5, 0))
-  south = valley.height_at(at + vec2(0, 0.5)) - valley.height_at(at - vec2(0, 0.5))
-  rgba(valley.height_at(at) / 1000, east / 1000, south / 1000, course.inland(at))
+fn survey(width: Extent, height: Extent) -> List<Rgba> {
+  places = List.filled_by(width * height, k => vec2(F32(k % width), F32(k / width)) + 0.5 - margin)
+  heights = places.map(at => valley.height_at(at) / 1000)
+  List.filled_by(places.size, k => {
+    (row_start, last) = (k - k % width, places.size - 1)
+    east = heights[min(k + 1, row_start + width - 1)] - heights[max(k - 1, row_start)]
+    south = heights[if k + width > last { k } else { k + width }]
+      - heights[if k < width { k } else { k - width }]
+    rgba(heights[k], east / 2, south / 2, course.inland(places[k]))
+  })
 }
 
 pub fn Maps.update(self, world: World) {

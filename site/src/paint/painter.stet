@@ -1,65 +1,106 @@
 // Draws the world, from the ground up.
 import browser
 import gpu
-import graphics { Frame }
-import shading { black }
+import graphics { Frame, RenderPass }
+import shading { black, rgba, white }
 import ../river/current { step_seconds }
 import ../river/season { year_steps }
 import ../river/world { World }
+import ../rules/grid { Cell }
 import ./arches
-import ./floes
+import ./floes { Slab }
 import ./land
 import ./lens { Lens }
 import ./maps { Maps }
 import ./scene { Scene }
+import ./sketch { Sketch }
 import ./stream
+import ./works
 
 // It holds all that's kept on the GPU, so that the world outlasts the loss of one.
 pub type Painter { maps: Maps }
 
 pub fn Painter.new() -> Painter { Painter { maps: Maps() } }
 
+// The cell that the player is pointing at.
+pub data Aim { cell: Cell?, is_for_post: Bool }
+
 // The picture is of the moment `lag` seconds before the world's latest step.
-pub fn Painter.draw(self, canvas: HTMLCanvasElement, world: World, lens: Lens, lag: F32) {
+pub fn Painter.draw(self, canvas: HTMLCanvasElement, world: World, lens: Lens, aim: Aim, lag: F32) {
   @maps.update(world)
   frame = Frame.new(canvas)
 
   // An F32 can't time an animation for hours on end, so its clock starts again every ten years.
   time = F32(world.steps % (10 * year_steps)) * step_seconds - lag
   scene = Scene(lens, lens.camera.size.x / F32(frame.width), world.season(), time)
-
-  slabs = gpu.Buffer.of(floes.slabs(world.ice, lag, scene))
-  links = gpu.Buffer.of(arches.links(world, scene))
   frame.render_to_screen(black, (edit pass) => {
     pass.camera = lens.camera
-    pass.fill(pixel => {
-      spot = @maps.spot(lens.turn(pixel.position_2d()))
-      stream.over(land.color(spot, scene), spot, scene)
-    })
-
-    pass.draw_quads(
-      slabs,
-      :alpha,
-      slab => slab.slush_quad(),
-      (pixel, slab) => slab.slush_at(pixel.position_2d(), pixel.uv, scene),
-    )
-    pass.draw_quads(
-      slabs,
-      :premultiplied,
-      slab => slab.quad(),
-      (pixel, slab) => slab.color_at(pixel.position_2d(), scene),
-    )
-    pass.draw_quads(
-      links,
-      :alpha,
-      link => link.quad(),
-      (pixel, link) => link.border_at(pixel.position_2d(), scene),
-    )
-    pass.draw_quads(
-      links,
-      :alpha,
-      link => link.quad(),
-      (pixel, link) => link.color_at(pixel.position_2d(), scene),
-    )
+    @draw_ground(edit pass, scene)
+    draw_slabs(edit pass, floes.slabs(world.ice, lag, scene), scene)
+    draw_arches(edit pass, world, scene)
+    draw_works(edit pass, world, aim, scene)
   })
+}
+
+fn Painter.draw_ground(self, edit pass: RenderPass, scene: Scene) {
+  pass.fill(pixel => {
+    spot = @maps.spot(scene.lens.turn(pixel.position_2d()))
+    stream.over(land.color(spot, scene), spot, scene)
+  })
+}
+
+fn draw_slabs(edit pass: RenderPass, slabs: [Slab], scene: Scene) {
+  buffer = gpu.Buffer.of(slabs)
+  pass.draw_quads(
+    buffer,
+    :alpha,
+    slab => slab.slush_quad(),
+    (pixel, slab) => slab.slush_at(pixel.position_2d(), pixel.uv, scene),
+  )
+  pass.draw_quads(
+    buffer,
+    :premultiplied,
+    slab => slab.quad(),
+    (pixel, slab) => slab.color_at(pixel.position_2d(), scene),
+  )
+}
+
+fn draw_arches(edit pass: RenderPass, world: World, scene: Scene) {
+  links = gpu.Buffer.of(arches.links(world, scene))
+  pass.draw_quads(
+    links,
+    :alpha,
+    link => link.quad(),
+    (pixel, link) => link.border_at(pixel.position_2d(), scene),
+  )
+  pass.draw_quads(
+    links,
+    :alpha,
+    link => link.quad(),
+    (pixel, link) => link.color_at(pixel.position_2d(), scene),
+  )
+}
+
+fn draw_works(edit pass: RenderPass, world: World, aim: Aim, scene: Scene) {
+  var sketch = Sketch(scene)
+  for post in world.ice.footings.posts { works.add_post(edit sketch, post) }
+  if world.digger.target is some(cell) { works.add_frame(edit sketch, cell, rgba(1, 0.6, 0.02, 1)) }
+  works.add_digger(edit sketch, world.digger)
+  if aim.cell is some(cell) {
+    works.add_frame(edit sketch, cell, white.opaque())
+    if aim.is_for_post { works.add_reach(edit sketch, cell) }
+  }
+
+  draw_sketch(edit pass, sketch)
+  draw_slabs(edit pass, floes.load(world.ice, works.bucket_place(sketch, world.digger)), scene)
+}
+
+fn draw_sketch(edit pass: RenderPass, sketch: Sketch) {
+  scene = sketch.scene
+  pass.draw_quads(
+    gpu.Buffer.of(sketch.shapes),
+    :premultiplied,
+    shape => shape.quad(scene),
+    (pixel, shape) => shape.color_at(pixel.position_2d(), scene),
+  )
 }

@@ -45,6 +45,13 @@ pub fn World.new(seed: Int) -> World {
   }
 }
 
+// The page opens on a world whose first run of ice is already nearing the bend.
+pub fn World.under_way(seed: Int) -> World {
+  var world = World(seed)
+  for _ in 0..18 * steps_per_second { world.step() }
+  world
+}
+
 pub fn World.season(self) -> Season { Season(@steps) }
 
 pub fn World.strain(self, arch: Arch) -> F32 { jams.strain(arch, @ice, @water, @valley, @steps) }

@@ -1,0 +1,57 @@
+// The world that's being played, and all that the player can do to it.
+import widgets/toasts
+import ../paint/painter { Aim }
+import ../river/current { step_seconds }
+import ../river/valley
+import ../river/world { World }
+import ../rules/footings { post_count }
+import ../rules/grid { Cell, cell_at, column_of, row_of }
+
+pub type Tool = digger | posts
+
+pub var world = World.under_way(Random.below(1_000_000))
+pub var tool = Tool.digger
+pub var is_paused = false
+pub var is_fast = false
+pub var cursor: Cell? = none
+
+// The seconds that have passed since the world's last step.
+var unspent: F32 = 0
+
+pub live posts_left = post_count - @world.ice.footings.posts.size
+pub live aim = Aim { cell: @cursor, is_for_post: @tool == :posts }
+pub live lag = step_seconds - @unspent
+
+pub fn pass_time(seconds: F32) {
+  if @is_paused { return }
+  @unspent += if @is_fast { seconds * 3 } else { seconds }
+  while @unspent >= step_seconds {
+    @world.step()
+    @unspent -= step_seconds
+  }
+}
+
+pub fn choose(chosen: Tool) { @tool = chosen }
+
+pub fn toggle_pause() { @is_paused = not @is_paused }
+
+pub fn toggle_speed() { @is_fast = not @is_fast }
+
+pub fn point_at(cell: Cell?) { @cursor = cell }
+
+// With the keyboard, the cursor starts in the bend.
+pub fn move_cursor(east: Int, south: Int) {
+  from = @cursor else valley.cell_under(valley.bend) else return
+  @cursor = cell_at(column_of(from) + east, row_of(from) + south) else from
+}
+
+pub fn use_tool() {
+  cell = @cursor else return
+  if @tool == :digger {
+    @world.dig(cell)
+  } else if @world.ice.footings.fixed[cell] is not none {
+    toasts.show("A post has to stand in the open river.")
+  } else if not @world.toggle_post(cell) {
+    toasts.show("You have no posts left. Choose one to pull it up.")
+  }
+}

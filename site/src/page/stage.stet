@@ -1,0 +1,82 @@
+// The canvas: it finds a GPU, steps and draws the world on each frame, and passes on the pointer.
+import browser
+import gpu
+import graphics
+import shading { vec2 }
+import ../paint/lens { Lens }
+import ../paint/painter { Painter }
+import ../river/valley
+import ../river/world { World }
+import ./game
+
+var screen: HTMLCanvasElement? = none
+pub var has_gpu: Bool? = none
+pub var lens = Lens(1.6)
+
+// A browser may take its GPU away, as after a long sleep, and then have none for a while.
+task find_gpu {
+  loop {
+    @has_gpu = await gpu.start()
+    if @has_gpu == true {
+      await gpu.lost()
+      @has_gpu = none
+    }
+
+    await sleep(2s)
+  }
+}
+
+task play {
+  run while @has_gpu == true and @screen is some(canvas)
+
+  painter = Painter()
+  var last_frame = await Window.next_frame()
+  loop {
+    now = await Window.next_frame()
+
+    // A hidden tab gets no frames, so the gap is limited.
+    game.pass_time(F32(min(now - last_frame, 250.0) / 1000.0))
+    last_frame = now
+    graphics.resize_to_display(canvas)
+    @lens = Lens(F32(canvas.width) / F32(max(canvas.height, 1)))
+    painter.draw(canvas, game.world, @lens, game.aim, game.lag)
+  }
+}
+
+fn follow(event: PointerEvent) {
+  uv = vec2(F32(event.x / max(event.width, 1.0)), F32(event.y / max(event.height, 1.0)))
+  game.point_at(valley.cell_under(@lens.from_window(uv)))
+}
+
+fn move_cursor(right: Int, down: Int) {
+  if @lens.is_turned { game.move_cursor(down, right) } else { game.move_cursor(right, down) }
+}
+
+fn press_key(event: KeyEvent) {
+  match event.key {
+    "ArrowLeft" => move_cursor(-1, 0)
+    "ArrowRight" => move_cursor(1, 0)
+    "ArrowUp" => move_cursor(0, -1)
+    "ArrowDown" => move_cursor(0, 1)
+    "Enter" | " " => game.use_tool()
+    else => return
+  }
+
+  event.prevent_default()
+}
+
+pub view Stage() {
+  <canvas
+    role="application"
+    aria-label="A river valley in the thaw. Choose a cell with the pointer, or with the arrow keys and Enter."
+    tabindex="0"
+    on.mount={@screen = element}
+    on.keydown={press_key(event)}
+    on.pointermove={follow(event)}
+    on.pointerleave={game.point_at(none)}
+    on.pointerdown={
+      follow(event)
+      game.use_tool()
+    }
+  ></canvas>
+}
