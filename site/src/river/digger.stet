@@ -7,6 +7,7 @@ import ../rules/ice { Ice }
 import ../rules/water { Water }
 import ./current { step_seconds }
 import ./valley { cell_under, center_of }
+import ./villages
 
 // These are in cells and seconds.
 const reach: F32 = 3.6
@@ -62,7 +63,7 @@ pub fn Digger.step(edit self, edit ice: Ice, water: Water) -> Cell? {
 fn Digger.drive(edit self, toward: Vec2) {
   turn = @heading.cross(toward).atan2(@heading.dot(toward))
   @heading = @heading.rotate(direction(turn * 5 * step_seconds)).normalize_or_zero()
-  @at += @heading * (driving_speed * step_seconds)
+  @at = villages.clear_of_houses(@at + @heading * (driving_speed * step_seconds))
   _ = @swing_to(@heading * 2.2)
 }
 

@@ -113,7 +113,7 @@ fn spans_same_gap(a: Arch, b: Arch, ice: Ice) -> Bool {
 pub table Site | strength: F32 | lifetime: F32 {
   bend         | 2200          | 80
   bridge       | 2000          | 60
-  posts        | 4000          | 120
+  posts | 5000 | 300
 }
 
 pub fn site_of(arch: Arch, ice: Ice) -> Site {

@@ -31,14 +31,15 @@ pub fn height_at(at: Vec2) -> F32 {
 }
 
 fn land_height(at: Vec2, inland: F32) -> F32 {
-  meadow = 400 - smoothstep(58, 70, at.x) * 170 + inland * 30 + (noise(at * 0.22) - 0.5) * 130
+  meadow = 400 - smoothstep(66, 72, at.x) * 290 + inland * 30 + (noise(at * 0.22) - 0.5) * 130
   water_meadows =
-    mound(at, vec2(24, 30), vec2(8, 6)) * 230 + mound(at, vec2(60, 32), vec2(8, 7)) * 300
+    mound(at, vec2(24, 30), vec2(8, 6)) * 230 + mound(at, vec2(59, 33), vec2(8, 7)) * 320
   hillside = max(abs(at.y - 25) - 12 - noise(at * 0.11 + 7) * 5, 0)
   hills = hillside * smoothstep(0, 5, hillside) * (190 + noise(at * 0.17) * 110)
   crags = mound(at, vec2(44.5, 26.5), vec2(3, 4)) + mound(at, vec2(44.5, 39.5), vec2(6, 3.5))
   ridges = mound(at, vec2(45, 16), vec2(4.5, 9)) + mound(at, vec2(33.5, 35.5), vec2(2.6, 4))
-  meadow - water_meadows + hills + crags * 2600 + ridges * 1500
+  terrace = smoothstep(0.5, 2, inland) * smoothstep(50, 42, at.x) * smoothstep(24, 20, at.y) * 300
+  meadow + terrace - water_meadows + hills + crags * 2600 + ridges * 1500
 }
 
 // What the simulation needs to know of each cell. `midstream` has a cell for each column.

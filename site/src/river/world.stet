@@ -10,8 +10,9 @@ import ./current { Current, step_seconds, steps_per_second }
 import ./digger { Digger }
 import ./drift
 import ./jams { Jams }
-import ./season { Season }
+import ./season { Season, year_steps }
 import ./valley { Valley }
+import ./villages { House, Village }
 
 pub type World {
   pub readonly valley: Valley,
@@ -20,6 +21,7 @@ pub type World {
   pub readonly current: Current = Current(),
   pub readonly jams: Jams = Jams(),
   pub readonly digger: Digger = Digger(),
+  pub readonly houses: List<House> = villages.dry_houses,
   pub readonly steps: Int = 0,
   rng: Rng,
 }
@@ -56,6 +58,11 @@ pub fn World.season(self) -> Season { Season(@steps) }
 
 pub fn World.strain(self, arch: Arch) -> F32 { jams.strain(arch, @ice, @water, @valley, @steps) }
 
+// The houses that have been flooded this spring.
+pub fn World.flooded_in(self, village: Village) -> Int {
+  @houses.count(house => house.village == village and house.was_flooded)
+}
+
 pub fn World.dig(edit self, cell: Cell) { @digger.send(cell) }
 
 // Pulls up the post in a cell, or plants one. Returns false if it can't do either.
@@ -77,6 +84,10 @@ pub fn World.step(edit self) {
   @thaw()
   if @steps % 6 == 3 { @jams.step(edit @ice, @water, @valley, @steps, edit @rng) }
   if @steps % 6 == 0 { current.soak(edit @water, @valley) }
+  if @steps % year_steps == 0 { @houses = villages.dry_houses }
+  for edit house in @houses {
+    house.was_flooded = house.was_flooded or house.is_awash(@water)
+  }
 }
 
 fn World.work_digger(edit self) {

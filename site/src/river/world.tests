@@ -22,8 +22,6 @@ fn arch_at(site: jams.Site, world: World) -> Arch? {
   world.ice.arches.first_where(arch => jams.site_of(arch, world.ice) == site)
 }
 
-fn stage_at(column: Int, world: World) -> Int { current.stage(world.water, world.valley, column) }
-
 const meadow = 30 * grid.columns + 26
 
 test "left alone, the bend jams, floods the meadow, bursts, and leaves ice on the fields" {
@@ -31,7 +29,7 @@ test "left alone, the bend jams, floods the meadow, bursts, and leaves ice on th
   expect run_until(edit world, 40, now => arch_at(:bend, now) is not none)
   expect run_until(edit world, 30, now => now.water.depths[meadow] > 100)
   expect run_until(edit world, 90, now => arch_at(:bend, now) is none)
-  expect run_until(edit world, 40, now => stage_at(74, now) > 300)
+  expect run_until(edit world, 40, now => now.flooded_in(:lower) >= 5)
   run(edit world, 20)
   expect world.ice.total(:stranded) > 0
 }
@@ -54,10 +52,10 @@ test "the digger lifts a keystone out, the arch falls, and the load is tipped ou
   expect run_until(edit world, 3, now => now.ice.total(:in_bucket) == 0)
 }
 
-// Two posts divide the river beside the lower meadow into three gaps.
+// Two posts divide the river just below the bend into three gaps.
 fn toggle_fence(edit world: World) {
   for row in [-2, 2] {
-    expect world.toggle_post(world.valley.midstream[61] + row * grid.columns)
+    expect world.toggle_post(world.valley.midstream[52] + row * grid.columns)
   }
 }
 
@@ -67,4 +65,63 @@ test "posts catch the ice from a broken jam, and let it go when they're pulled" 
   expect run_until(edit world, 100, now => arch_at(:posts, now) is not none)
   toggle_fence(edit world)
   expect world.ice.footings.posts.is_empty() and arch_at(:posts, world) is none
+}
+
+// Plays for a while as someone who goes for the oldest jam's keystone after `delay` seconds, and
+// leaves the posts to hold whatever they catch.
+fn play(edit world: World, seconds: Int, delay: Int) {
+  for _ in 0..seconds {
+    due = world.ice.arches.filter(found => {
+      jams.site_of(found, world.ice) == :bend
+        and world.steps - found.formed_at >= delay * steps_per_second
+    })
+
+    if due.first() is some(oldest) { world.dig(oldest.keystone) }
+    run(edit world, 1)
+  }
+}
+
+fn flooded(world: World) -> List<Int> { Village.all.map(village => world.flooded_in(village)) }
+
+test "a jam that's cut early floods nobody" {
+  var world = jammed_world(each(1..=3)).0
+  play(edit world, 40, delay: 4)
+  expect flooded(world) == [0, 0]
+}
+
+test "a spring with nobody at work floods both villages, which start the next one dry" {
+  var world = World(each(1..=2))
+  run(edit world, 230)
+  expect flooded(world).all(count => count >= 3)
+  run(edit world, 11)
+  expect flooded(world) == [0, 0]
+}
+
+test "a jam that's cut late floods most of the lower village, and posts save nearly all of it" {
+  var bare = jammed_world(each(1..=3)).0
+  run(edit bare, 28)
+  var fenced = copy bare
+  toggle_fence(edit fenced)
+  play(edit bare, 30, delay: 0)
+  play(edit fenced, 30, delay: 0)
+  expect bare.flooded_in(:lower) >= 5 and fenced.flooded_in(:lower) <= 1
+}
+
+test "the digger goes round the houses, and gets to any cell" (
+  first: grid.Cell,
+  second: grid.Cell,
+) {
+  var ice = Ice(Footings(_ => none)), machine = Digger()
+  dry = Water()
+  for cell in [first, second] {
+    machine.send(cell)
+    for _ in 0..45 * steps_per_second {
+      _ = machine.step(edit ice, dry)
+      expect villages.dry_houses.all(
+        house => (valley.center_of(house.cell) - machine.at).length() > 1
+      )
+    }
+
+    expect machine.target is none
+  }
 }
