@@ -37,6 +37,18 @@ test "the river is drawn in its bed, and the meadow is dry" {
   expect not is_water(color_of(tab, 60, 32))
 }
 
+fn is_stone(color: TestColor) -> Bool { 130 < color.r < 200 and 0 <= color.r - color.b < 30 }
+
+fn is_red_wall(color: TestColor) -> Bool { color.r > 110 and color.r > color.g * 2 }
+
+test "the bridge crosses the river, and both villages have houses" {
+  set_time_limit(4m)
+  tab = open_valley()
+  expect count_near(tab, 18.9, 20.5, is_stone) >= 5
+  expect count_near(tab, 26.5, 12.7, is_red_wall) >= 2
+  expect count_near(tab, 75.5, 20.7, is_red_wall) >= 2
+}
+
 test "ice comes down the river" {
   set_time_limit(4m)
   tab = open_valley()

@@ -8,6 +8,7 @@ import ../river/season { year_steps }
 import ../river/world { World }
 import ../rules/grid { Cell }
 import ./arches
+import ./buildings
 import ./floes { Slab }
 import ./land
 import ./lens { Lens }
@@ -37,6 +38,7 @@ pub fn Painter.draw(self, canvas: HTMLCanvasElement, world: World, lens: Lens, a
     pass.camera = lens.camera
     @draw_ground(edit pass, scene)
     draw_slabs(edit pass, floes.slabs(world.ice, lag, scene), scene)
+    draw_villages(edit pass, world, scene)
     draw_arches(edit pass, world, scene)
     draw_works(edit pass, world, aim, scene)
   })
@@ -63,6 +65,13 @@ fn draw_slabs(edit pass: RenderPass, slabs: [Slab], scene: Scene) {
     slab => slab.quad(),
     (pixel, slab) => slab.color_at(pixel.position_2d(), scene),
   )
+}
+
+fn draw_villages(edit pass: RenderPass, world: World, scene: Scene) {
+  var sketch = Sketch(scene)
+  buildings.add_bridge(edit sketch)
+  for house in world.houses { buildings.add_house(edit sketch, house) }
+  draw_sketch(edit pass, sketch)
 }
 
 fn draw_arches(edit pass: RenderPass, world: World, scene: Scene) {

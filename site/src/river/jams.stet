@@ -90,9 +90,11 @@ fn propose(cell: Cell, ice: Ice, now: Int, edit rng: Rng) -> Arch? {
   if rng.chance(chance_of_locking(found, ice)) { found } else { none }
 }
 
-// The piers are shaped to shed ice. Where a gap has an arch already, there's seldom a second, and
-// never a third.
+// The piers are shaped to shed ice, and none locks under the bridge, where the player couldn't see
+// it. Where a gap has an arch already, there's seldom a second, and never a third.
 fn chance_of_locking(arch: Arch, ice: Ice) -> F64 {
+  if arch.chain.any(cell => column_of(cell) - valley.bridge_column is 0..=1) { return 0 }
+
   rivals = Set.of(
     ice.arches.filter(other => spans_same_gap(arch, other, ice)).map(other => other.keystone)
   )
@@ -113,7 +115,7 @@ fn spans_same_gap(a: Arch, b: Arch, ice: Ice) -> Bool {
 pub table Site | strength: F32 | lifetime: F32 {
   bend         | 2200          | 80
   bridge       | 2000          | 60
-  posts | 5000 | 300
+  posts        | 5000          | 300
 }
 
 pub fn site_of(arch: Arch, ice: Ice) -> Site {
