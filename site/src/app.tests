@@ -41,10 +41,15 @@ fn is_stone(color: TestColor) -> Bool { 130 < color.r < 200 and 0 <= color.r - c
 
 fn is_red_wall(color: TestColor) -> Bool { color.r > 110 and color.r > color.g * 2 }
 
-test "the bridge crosses the river, and both villages have houses" {
+fn is_spruce(color: TestColor) -> Bool {
+  color.g > color.r + 20 and color.g < 135 and color.b < color.g + 10
+}
+
+test "the bridge crosses the river, both villages have houses, and the hills have trees" {
   set_time_limit(4m)
   tab = open_valley()
   expect count_near(tab, 18.9, 20.5, is_stone) >= 5
+  expect count_near(tab, 45, 46, is_spruce, spacing: 2) >= 2
   expect count_near(tab, 26.5, 12.7, is_red_wall) >= 2
   expect count_near(tab, 75.5, 20.7, is_red_wall) >= 2
 }

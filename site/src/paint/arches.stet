@@ -1,4 +1,4 @@
-// The lines of force that run along each arch. They go from blue through gold to red as it nears
+// The lines of force that run along each arch. They go from blue through orange to red as it nears
 // bursting, and the knot in a cell grows with the number of arches that share it.
 import shading { Quad, Rgb, Rgba, Vec2, exp, random, rgb, saturate, sin, smoothstep, vec2, white }
 import ../river/jams
@@ -22,9 +22,15 @@ pub fn links(world: World, scene: Scene) -> List<Link> {
     var from = joint(arch.from, scene)
     for cell in arch.chain + [arch.to] {
       to = joint(cell, scene)
-      lines.push(Link { from, to, radius: 0.06, strain })
+      lines.push(Link { from, to, radius: 0.075, strain })
       sharers = jams.arches_through(cell, world.ice)
-      knots.push(Link { from: to, to, radius: F32(sharers).sqrt() * 0.16, strain })
+      knots.push(Link {
+        from: to,
+        to,
+        radius: min(F32(sharers) * 0.22, 0.12 + F32(sharers) * 0.08),
+        strain,
+      })
+
       from = to
     }
   }
@@ -42,19 +48,17 @@ fn Link.outside(self, at: Vec2) -> F32 {
 
 fn Link.hue(self) -> Rgb {
   rgb(0.02, 0.35, 1)
-    .mix(rgb(1, 0.5, 0.02), smoothstep(0.36, 0.42, @strain))
+    .mix(rgb(1, 0.36, 0.01), smoothstep(0.36, 0.42, @strain))
     .mix(rgb(1, 0.06, 0.03), smoothstep(0.6, 0.85, @strain))
 }
 
 // A dark border lets the line be seen against white ice.
 pub fn Link.border_at(self, at: Vec2, scene: Scene) -> Rgba {
-  outside = @outside(at)
-  border = scene.cover(outside - 0.07)
-  (@hue() * (0.8 - border * 0.7)).with_alpha(max(border, smoothstep(0.7, 0, outside) * 0.2))
+  (@hue() * 0.06).with_alpha(scene.cover(@outside(at) - 0.08))
 }
 
 pub fn Link.color_at(self, at: Vec2, scene: Scene) -> Rgba {
   throb = 0.5 + 0.5 * sin(scene.time * 5 - (at.x + at.y) * 0.9)
   core = smoothstep(0, -0.3, @outside(at))
-  @hue().mix(white, throb * 0.15 + core * 0.6).with_alpha(scene.cover(@outside(at)))
+  @hue().mix(white, throb * 0.08 + core * 0.35).with_alpha(scene.cover(@outside(at)))
 }

@@ -1,8 +1,8 @@
 // The houses and the bridge.
 import shading { Rgb, Vec2, fract, random, rgb, sin, vec2 }
-import ../river/valley { bridge_column, center_of, pier_rows }
+import ../river/valley { center_of, pier_rows }
 import ../river/villages { House }
-import ./land { snow }
+import ./land { road_x, snow }
 import ./sketch { Sketch, up }
 
 const paints: [Rgb; 5] = [
@@ -84,8 +84,6 @@ fn add_smoke(edit sketch: Sketch, from: Vec2) {
     sketch.puff(from + blown, 0.3 + age * 0.9, whitewash * 0.9, (1 - age) * min(age * 10, 0.5))
   }
 }
-
-pub const road_x: F32 = F32(bridge_column) + 0.9
 
 pub fn add_bridge(edit sketch: Sketch) {
   for row in pier_rows { add_pier(edit sketch, F32(row) + 0.5) }

@@ -20,7 +20,7 @@ fn upload(texture: Texture, pixels: [Rgba]) {
 }
 
 // `land` has the height, the slope, and the distance from the river. `water` has the surface's
-// height and the velocity.
+// height, the velocity and the ground's dampness.
 pub type Maps { land: Texture, water: Texture }
 
 pub fn Maps.new() -> Maps {
@@ -45,7 +45,7 @@ fn survey(width: Extent, height: Extent) -> List<Rgba> {
 pub fn Maps.update(self, world: World) {
   upload(@water, List.filled_by(cell_count, cell => {
     velocity = world.current.velocity(cell)
-    rgba(F32(surface_of(world, cell)) / 1000, velocity.x, velocity.y, 0)
+    rgba(F32(surface_of(world, cell)) / 1000, velocity.x, velocity.y, world.current.dampness[cell])
   }))
 }
 

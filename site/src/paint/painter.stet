@@ -16,12 +16,22 @@ import ./maps { Maps }
 import ./scene { Scene }
 import ./sketch { Sketch }
 import ./stream
+import ./woods { Tree }
 import ./works
 
 // It holds all that's kept on the GPU, so that the world outlasts the loss of one.
-pub type Painter { maps: Maps }
+// Nearer trees cover farther ones, so they're sorted once for each way that the picture can be
+// turned.
+pub type Painter { maps: Maps, trees: gpu.Buffer<Tree>, turned_trees: gpu.Buffer<Tree> }
 
-pub fn Painter.new() -> Painter { Painter { maps: Maps() } }
+pub fn Painter.new() -> Painter {
+  trees = woods.plant()
+  Painter {
+    maps: Maps(),
+    trees: gpu.Buffer.of(trees.sorted_by(tree => tree.at.y)),
+    turned_trees: gpu.Buffer.of(trees.sorted_by(tree => tree.at.x)),
+  }
+}
 
 // The cell that the player is pointing at.
 pub data Aim { cell: Cell?, is_for_post: Bool }
@@ -38,6 +48,7 @@ pub fn Painter.draw(self, canvas: HTMLCanvasElement, world: World, lens: Lens, a
     pass.camera = lens.camera
     @draw_ground(edit pass, scene)
     draw_slabs(edit pass, floes.slabs(world.ice, lag, scene), scene)
+    draw_trees(edit pass, if lens.is_turned { @turned_trees } else { @trees }, scene)
     draw_villages(edit pass, world, scene)
     draw_arches(edit pass, world, scene)
     draw_works(edit pass, world, aim, scene)
@@ -64,6 +75,21 @@ fn draw_slabs(edit pass: RenderPass, slabs: [Slab], scene: Scene) {
     :premultiplied,
     slab => slab.quad(),
     (pixel, slab) => slab.color_at(pixel.position_2d(), scene),
+  )
+}
+
+fn draw_trees(edit pass: RenderPass, trees: gpu.Buffer<Tree>, scene: Scene) {
+  pass.draw_quads(
+    trees,
+    :alpha,
+    tree => tree.shadow_quad(scene),
+    (pixel, _) => woods.shadow_at(pixel.uv),
+  )
+  pass.draw_quads(
+    trees,
+    :premultiplied,
+    tree => tree.quad(scene),
+    (pixel, tree) => tree.color_at(pixel.position_2d(), scene),
   )
 }
 

@@ -22,6 +22,8 @@ pub type Current {
   east: List<F32> = List.filled(cell_count, F32(0)),
   south: List<F32> = List.filled(cell_count, F32(0)),
   dither: F32 = 0,
+  // This rises to 1.0 while a cell is under water, and then slowly falls as it dries.
+  pub readonly dampness: List<F32> = List.filled(cell_count, F32(0)),
 }
 
 pub fn Current.new() -> Current { Current {} }
@@ -111,8 +113,10 @@ fn Current.barrels(self, speed: F32, depth: Int) -> Size {
 }
 
 // Puddles on the land soak through the ground to the river, a barrel at a time.
-pub fn soak(edit water: Water, valley: Valley) {
+pub fn Current.soak(edit self, edit water: Water, valley: Valley) {
   for cell in 0..cell_count {
+    @dampness[cell] =
+      clamp(@dampness[cell] + if water.depths[cell] > 5 { 0.08 } else { -0.004 }, 0, 1)
     if water.depths[cell] > 0 and not valley.is_channel[cell] {
       water.pour(cell, valley.midstream[cell % columns], 1)
     }

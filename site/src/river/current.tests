@@ -39,6 +39,7 @@ test "a puddle soaks away to the river" {
   var water = Water()
   valley = Valley()
   water.admit(meadow, 2)
-  for _ in 0..3 { soak(edit water, valley) }
+  var still = Current()
+  for _ in 0..3 { still.soak(edit water, valley) }
   expect water.depths[meadow] == 0 and water.depths[valley.midstream[26]] == 2
 }

@@ -83,7 +83,7 @@ pub fn World.step(edit self) {
   @work_digger()
   @thaw()
   if @steps % 6 == 3 { @jams.step(edit @ice, @water, @valley, @steps, edit @rng) }
-  if @steps % 6 == 0 { current.soak(edit @water, @valley) }
+  if @steps % 6 == 0 { @current.soak(edit @water, @valley) }
   if @steps % year_steps == 0 { @houses = villages.dry_houses }
   for edit house in @houses {
     house.was_flooded = house.was_flooded or house.is_awash(@water)
