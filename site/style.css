@@ -23,3 +23,31 @@ canvas { position: fixed; inset: 0; width: 100%; height: 100%; touch-action: non
 .toolbar button[aria-pressed="true"] { color: #1d1503; background: #f2b632; }
 
 .toasts { --toasts-inset: auto 0.75rem 4.5rem auto; }
+
+.panel h1, .panel h2 { margin: 0; font-size: 1.25rem; line-height: 1.3; letter-spacing: 0; }
+.panel p { margin: 0; }
+.panel.urgent { background: rgb(122 26 18 / 0.92); }
+
+.bulletin { bottom: 0.75rem; left: 0.75rem; width: 22rem; }
+.bulletin h1 { display: inline; margin-right: 0.6rem; }
+.bulletin small { display: inline; color: #c4d2dc; white-space: nowrap; }
+.bulletin p { min-height: 2lh; margin-top: 0.2rem; }
+
+.pin { width: max-content; padding: 0.2rem 0.6rem; font-size: 0.8rem; white-space: nowrap; pointer-events: none; }
+.sign { translate: -50% -50%; display: grid; grid-template-columns: auto auto; gap: 0 0.6rem; align-items: baseline; font-variant-numeric: tabular-nums; }
+.sign h2 { font-size: 1rem; }
+.harm { grid-column: span 2; text-align: center; color: #ffb9a8; }
+.sounding { translate: 2.5rem -50%; }
+
+.report { top: 30%; left: 50%; translate: -50% -50%; width: max-content; max-width: 92vw; padding: 1.2rem 2rem; text-align: center; }
+.report h2 { margin-bottom: 0.4rem; font-size: 1.7rem; }
+
+.tally { right: 0.75rem; bottom: 0.75rem; width: 15rem; border: 0; font-variant-numeric: tabular-nums; }
+.tally summary { padding: 0; }
+.tally dl { display: block; margin: 0.6rem 0 0; }
+.tally dl div { display: flex; justify-content: space-between; align-items: baseline; padding-left: 0.8rem; }
+.tally dl .source { padding-left: 0; font-weight: 600; }
+.tally .source dt { color: inherit; }
+.tally dd { margin: 0; }
+
+dialog p { color: inherit; }

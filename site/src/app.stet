@@ -2,8 +2,12 @@
 import widgets/shortcuts
 import widgets/toasts
 import widgets/tooltips
-import ./page/controls { Toolbar }
+import ./page/controls { Help, Toolbar }
+import ./page/game
+import ./page/panels { Bulletin, Report, Sign, Sounding }
 import ./page/stage { Stage }
+import ./page/tally { Tally }
+import ./river/villages { Village }
 
 var keys = shortcuts.Listener()
 
@@ -16,7 +20,13 @@ view Page() {
     if stage.has_gpu == false {
       <p class="panel notice">"This page needs WebGPU."</p>
     } else {
+      for village in Village.all { <Sign village={village}/> }
+      <Sounding/>
+      <Bulletin/>
+      if game.world.season().is_over() { <Report/> }
       <Toolbar/>
+      <Tally/>
+      <Help/>
     }
     <toasts.ToastList/>
     <tooltips.Tooltips/>

@@ -104,6 +104,36 @@ test "the digger drives to where it's sent, and a post stands where it's planted
   expect tab.is_visible("5 posts") and not is_red(color_of(tab, 60.5, 20.4))
 }
 
+fn figures(tab: BrowserTab, selector: Str) -> List<Int> {
+  tab.texts(css(selector)).map(text => text.replace(",", "").to_int() else panic("not a number"))
+}
+
+test "a spring that's left alone is reported, and its count adds up" {
+  set_time_limit(8m)
+  tab = open_valley()
+  expect tab.is_visible("Spring 1, day 1 of 4") and tab.count(css(".harm, .report")) == 0
+  tab.click("Hurry")
+  wait(20s)
+  tab.click("Pause")
+  tab.click("The count, in barrels")
+  [ice, afloat, stranded, in_bucket, melted, ice_gone] =
+    figures(tab, "#ice dd") else panic("no ice")
+  [water, meltwater, in_river, on_land, water_gone] =
+    figures(tab, "#water dd") else panic("no water")
+  expect ice == afloat + stranded + melted + ice_gone and afloat > stranded > in_bucket == 0
+  expect water + meltwater == in_river + on_land + water_gone and in_river > on_land > 0
+  expect melted == meltwater > 0
+
+  tab.press("p")
+  wait(48s)
+  expect tab.is_visible("Spring 1, day 4 of 4") and tab.is_visible("Both villages are bailing out")
+  [upper, lower] = tab.texts(css(".harm")) else panic("a village is dry")
+  expect upper.ends_with(" of 12 houses flooded") and lower.ends_with(" of 9 houses flooded")
+  expect tab.texts(css(".report p")) == ["Alderby: {upper}", "Netherby: {lower}"]
+  wait(8s)
+  expect tab.is_visible("Spring 2, day 1 of 4") and tab.count(css(".harm, .report")) == 0
+}
+
 test "a browser with no GPU is told so" {
   expect open_tab("/").is_visible("This page needs WebGPU.")
 }

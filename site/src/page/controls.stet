@@ -1,15 +1,19 @@
 // The toolbar, and the keys that do the same things.
 import icons { Icon }
+import widgets/dialog
 import widgets/shortcuts { Command }
 import ./game
 
-pub type Control = digger | posts | pause | hurry
+pub type Control = digger | posts | pause | hurry | help
+
+pub var shows_help = false
 
 pub const commands: List<Command<Control>> = [
   Command { id: :digger, label: "Take the digger", keys: "1" },
   Command { id: :posts, label: "Take the posts", keys: "2" },
   Command { id: :pause, label: "Pause", keys: "p" },
   Command { id: :hurry, label: "Hurry", keys: "f" },
+  Command { id: :help, label: "How to play", keys: "?" },
 ]
 
 pub fn run(control: Control) {
@@ -18,6 +22,7 @@ pub fn run(control: Control) {
     :posts => game.choose(:posts)
     :pause => game.toggle_pause()
     :hurry => game.toggle_speed()
+    :help => @shows_help = true
   }
 }
 
@@ -59,5 +64,27 @@ pub view Toolbar() {
     >
       <Icon name={icons.fast_forward}/>
     </button>
+    <button class="icon" aria-label="How to play" data-tip="How to play" on.click={run(:help)}>
+      <Icon name={icons.info}/>
+    </button>
   </div>
+}
+
+pub view Help() {
+  if not @shows_help { return }
+  <dialog.Dialog aria-label="How to play" on.close={@shows_help = false}>
+    <h2>"Keep both villages dry"</h2>
+    <p>
+      "Packed ice locks into arches, which show as lines. Digging out a cell brings down every arch "
+      "that runs through it, so look for the largest knot. A jam that's left alone floods Alderby, "
+      "turns red, and bursts."
+    </p>
+    <p>
+      "The more water a jam holds back, the larger the surge that it sends to Netherby. A row of "
+      "posts below it catches the ice again and blunts the surge. Don't leave them in for long, or "
+      "they'll make a jam of their own."
+    </p>
+    <shortcuts.Sheet commands={commands}/>
+    <button class="primary" on.click={@shows_help = false}>"Back to the river"</button>
+  </dialog.Dialog>
 }

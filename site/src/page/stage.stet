@@ -7,6 +7,7 @@ import ../paint/lens { Lens }
 import ../paint/painter { Painter }
 import ../river/valley
 import ../river/world { World }
+import ./controls
 import ./game
 
 var screen: HTMLCanvasElement? = none
@@ -35,7 +36,7 @@ task play {
     now = await Window.next_frame()
 
     // A hidden tab gets no frames, so the gap is limited.
-    game.pass_time(F32(min(now - last_frame, 250.0) / 1000.0))
+    if not controls.shows_help { game.pass_time(F32(min(now - last_frame, 250.0) / 1000.0)) }
     last_frame = now
     graphics.resize_to_display(canvas)
     @lens = Lens(F32(canvas.width) / F32(max(canvas.height, 1)))

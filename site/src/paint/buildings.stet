@@ -15,6 +15,7 @@ const paints: [Rgb; 5] = [
 
 const roofs: [Rgb; 2] = [rgb(0.075, 0.08, 0.1), rgb(0.3, 0.1, 0.055)]
 const whitewash = rgb(0.82, 0.78, 0.7)
+const pane = rgb(0.03, 0.06, 0.1)
 const stone = rgb(0.36, 0.32, 0.28)
 const lamplight = rgb(1, 0.55, 0.14)
 
@@ -48,10 +49,15 @@ pub fn add_house(edit sketch: Sketch, house: House) {
 
 fn add_window(edit sketch: Sketch, sill: Vec2, house: House) {
   sketch.block(sill + up(-0.06), sill + up(0.44), 0.5, whitewash)
-  sketch.block(sill, sill + up(0.38), 0.35, rgb(0.03, 0.06, 0.1))
+  sketch.block(sill, sill + up(0.38), 0.35, pane)
   if house.was_flooded { return }
-  sketch.glow(sill + up(0.19), 0.7, lamplight * sketch.scene.night * 2)
-  sketch.glow(sill, 5, lamplight * sketch.scene.night * 0.16)
+  sketch.block(
+    sill,
+    sill + up(0.38),
+    0.35,
+    pane.mix(lamplight / sketch.scene.light(1), sketch.scene.night),
+  )
+  sketch.glow(sill, 5, lamplight * sketch.scene.night * 0.08)
 }
 
 // The snow slides off from the eaves upward.
@@ -122,5 +128,5 @@ fn add_lamp(edit sketch: Sketch, foot: Vec2) {
   sketch.line(foot, foot + up(1), 0.12, roofs[0])
   sketch.dot(foot + up(1.05), 0.3, whitewash)
   sketch.glow(foot + up(1.05), 0.8, lamplight * sketch.scene.night * 2)
-  sketch.glow(foot + up(0.4), 6, lamplight * sketch.scene.night * 0.18)
+  sketch.glow(foot + up(0.4), 6, lamplight * sketch.scene.night * 0.1)
 }

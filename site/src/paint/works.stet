@@ -54,7 +54,7 @@ pub fn add_digger(edit sketch: Sketch, digger: Digger) {
   )
   add_arm(edit sketch, deck - facing.perpendicular() * 0.35, bucket)
   sketch.glow(cab, 1.6, rgb(1, 0.3, 0) * max(sin(sketch.scene.time * 7), 0) * 0.5)
-  sketch.glow(at + facing * 1.6, 9, rgb(0.3, 0.22, 0.08) * sketch.scene.night)
+  sketch.glow(at + facing * 1.6, 9, rgb(0.16, 0.12, 0.05) * sketch.scene.night)
   if digger.hacked > 0 { add_chips(edit sketch, bucket) }
 }
 

@@ -1,0 +1,57 @@
+// The words that lie over the valley.
+import shading { Vec2 }
+import ../river/season { day_count }
+import ../river/valley
+import ../river/villages { Village }
+import ./game
+import ./stage
+import ./words
+
+pub view Bulletin() {
+  live situation = words.situation(game.world)
+
+  <header class="panel bulletin" class.urgent={@situation.is_urgent}>
+    <h1>"The Spring Ice Jam"</h1>
+    <small>
+      "Spring {game.world.season().year}, day {game.world.season().day()} of {day_count}"
+    </small>
+    <p role="status">{@situation.advice}</p>
+  </header>
+}
+
+// A label that stays over a place in the valley.
+view Pin(at: Vec2, children: view(), ...div) {
+  live uv = stage.lens.to_window(at)
+
+  <div class="panel pin" style.left="{F64(@uv.x) * 100.0}%" style.top="{F64(@uv.y) * 100.0}%" ...>
+    children()
+  </div>
+}
+
+pub view Sign(village: Village) {
+  live freeboard = villages.freeboard(village, game.world.water, game.world.valley)
+
+  <Pin at={village.sign} class="sign {village.name}" class.urgent={@freeboard < 60}>
+    <h2>{village.title}</h2>
+    <p>{words.gauge(@freeboard)}</p>
+    if game.world.flooded_in(village) > 0 {
+      <p class="harm">{words.damage(village, game.world)}</p>
+    }
+  </Pin>
+}
+
+pub view Sounding() {
+  cell = game.cursor else return
+  description = words.describe(cell, game.world) else return
+
+  <Pin at={valley.center_of(cell)} class="sounding">{description}</Pin>
+}
+
+pub view Report() {
+  <section class="panel report">
+    <h2>{words.verdict(game.world.flooded_in(:upper) > 0, game.world.flooded_in(:lower) > 0)}</h2>
+    for village in Village.all {
+      <p>"{village.title}: {words.damage(village, game.world)}"</p>
+    }
+  </section>
+}
