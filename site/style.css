@@ -3,7 +3,9 @@
 
 :root { --font-heading: "Iowan Old Style", Palatino, Georgia, serif; }
 html, body { margin: 0; height: 100%; overflow: hidden; background: #101b26; }
-canvas { position: fixed; inset: 0; width: 100%; height: 100%; touch-action: none; cursor: crosshair; outline-offset: -3px; }
+.stage { position: fixed; inset: 0; overflow: hidden; }
+.zoom { position: absolute; top: 0; right: calc(50% - 4rem); width: 10rem; height: 3.2rem; }
+canvas { display: block; width: 100%; height: 100%; touch-action: none; cursor: crosshair; outline-offset: -3px; }
 
 .panel {
   position: fixed;
@@ -33,7 +35,7 @@ canvas { position: fixed; inset: 0; width: 100%; height: 100%; touch-action: non
 .bulletin small { display: inline; color: #c4d2dc; white-space: nowrap; }
 .bulletin p { min-height: 2lh; margin-top: 0.2rem; }
 
-.pin { width: max-content; padding: 0.2rem 0.6rem; font-size: 0.8rem; white-space: nowrap; pointer-events: none; }
+.pin { position: absolute; width: max-content; padding: 0.2rem 0.6rem; font-size: 0.8rem; white-space: nowrap; pointer-events: none; }
 .sign { translate: -50% -50%; display: grid; grid-template-columns: auto auto; gap: 0 0.6rem; align-items: baseline; font-variant-numeric: tabular-nums; }
 .sign h2 { font-size: 1rem; }
 .harm { grid-column: span 2; text-align: center; color: #ffb9a8; }
@@ -51,3 +53,27 @@ canvas { position: fixed; inset: 0; width: 100%; height: 100%; touch-action: non
 .tally dd { margin: 0; }
 
 dialog p { color: inherit; }
+
+/* A narrow window has no room for three panels in a row. */
+@media (max-width: 1080px) {
+  .toolbar { left: auto; right: 0.75rem; translate: none; }
+  .tally { bottom: 4rem; padding-block: 0.1rem; }
+}
+
+@media (max-height: 500px) {
+  .bulletin { padding-block: 0.2rem; width: 20rem; font-size: 0.8rem; }
+  .bulletin h1 { font-size: 0.9rem; }
+  .tally:not([open]) { width: 11.5rem; bottom: auto; top: 0.5rem; }
+}
+
+/* The river runs down a tall window, so the panels go below it. */
+@media (orientation: portrait) {
+  .stage { bottom: 9rem; }
+  .bulletin { inset: auto 0 3.4rem; width: auto; height: 5.6rem; border-radius: 0; box-shadow: none; }
+  .toolbar { right: 50%; bottom: 0.3rem; translate: 50%; }
+  .tally { top: 0.5rem; bottom: auto; left: 0.5rem; }
+  .tally:not([open]) { width: 11.5rem; }
+  .zoom { right: 0; }
+  .sign { display: block; left: auto !important; right: 0.3rem; translate: 0 -50%; max-width: 6.5rem; font-size: 0.7rem; }
+  .sounding { translate: -50% -4rem; }
+}

@@ -16,12 +16,16 @@ view Page() {
     class="dark"
     on.keydown={if @keys.press(event, controls.commands) is some(control) { controls.run(control) }}
   >
-    <Stage/>
+    <div class="stage">
+      <Stage/>
+      if stage.has_gpu == true {
+        for village in Village.all { <Sign village={village}/> }
+        <Sounding/>
+      }
+    </div>
     if stage.has_gpu == false {
       <p class="panel notice">"This page needs WebGPU."</p>
     } else {
-      for village in Village.all { <Sign village={village}/> }
-      <Sounding/>
       <Bulletin/>
       if game.world.season().is_over() { <Report/> }
       <Toolbar/>

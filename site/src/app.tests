@@ -104,6 +104,27 @@ test "the digger drives to where it's sent, and a post stands where it's planted
   expect tab.is_visible("5 posts") and not is_red(color_of(tab, 60.5, 20.4))
 }
 
+test "on a phone the river runs down the window, and a tap finds its cell after zooming in" {
+  set_time_limit(4m)
+  tab = open_valley()
+
+  // The panels take 144 pixels, which leaves eight to a cell.
+  tab.resize(400, 784)
+  look_after(tab, 0s)
+  expect is_water(tab.color_at(css("canvas"), (27.0 - 1.5) * 8.0, (78.0 - 2.0) * 8.0))
+  tab.click("Zoom in")
+  look_after(tab, 0s)
+
+  // The bend stays where it was, and everything else is now twice as far away.
+  (bend_x, bend_y) = ((33.7 - 1.5) * 8.0, (44.5 - 2.0) * 8.0)
+  (x, y) = (bend_x + (25.5 - 33.7) * 16.0, bend_y + (53.5 - 44.5) * 16.0)
+  tab.click("5 posts")
+  tab.finger_down(css("canvas"), x, y)
+  tab.finger_up()
+  look_after(tab, 0s)
+  expect is_red(tab.color_at(css("canvas"), x, y - 1.1 * 16.0))
+}
+
 fn figures(tab: BrowserTab, selector: Str) -> List<Int> {
   tab.texts(css(selector)).map(text => text.replace(",", "").to_int() else panic("not a number"))
 }

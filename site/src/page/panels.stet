@@ -1,5 +1,5 @@
 // The words that lie over the valley.
-import shading { Vec2 }
+import shading { Vec2, vec2 }
 import ../river/season { day_count }
 import ../river/valley
 import ../river/villages { Village }
@@ -19,9 +19,9 @@ pub view Bulletin() {
   </header>
 }
 
-// A label that stays over a place in the valley.
+// A label that stays over a place in the valley, or as near to it as the window allows.
 view Pin(at: Vec2, children: view(), ...div) {
-  live uv = stage.lens.to_window(at)
+  live uv = stage.lens.to_window(at).max(vec2(0.09, 0.05)).min(vec2(0.91, 0.95))
 
   <div class="panel pin" style.left="{F64(@uv.x) * 100.0}%" style.top="{F64(@uv.y) * 100.0}%" ...>
     children()

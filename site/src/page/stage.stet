@@ -1,5 +1,8 @@
 // The canvas: it finds a GPU, steps and draws the world on each frame, and passes on the pointer.
 import browser
+import extra/gestures { Motion }
+import extra/zoomable/buttons { Buttons }
+import extra/zoomable/zoom { Extent, Zoom }
 import gpu
 import graphics
 import shading { vec2 }
@@ -10,9 +13,13 @@ import ../river/world { World }
 import ./controls
 import ./game
 
+const closest_zoom = 4.0
+
 var screen: HTMLCanvasElement? = none
 pub var has_gpu: Bool? = none
 pub var lens = Lens(1.6)
+var framing = Zoom()
+var pointers = gestures.Pointers()
 
 // A browser may take its GPU away, as after a long sleep, and then have none for a while.
 task find_gpu {
@@ -40,6 +47,7 @@ task play {
     last_frame = now
     graphics.resize_to_display(canvas)
     @lens = Lens(F32(canvas.width) / F32(max(canvas.height, 1)))
+      .zoomed(F32(@framing.scale), vec2(F32(@framing.x), F32(@framing.y)))
     painter.draw(canvas, game.world, @lens, game.aim, game.lag)
   }
 }
@@ -47,6 +55,16 @@ task play {
 fn follow(event: PointerEvent) {
   uv = vec2(F32(event.x / max(event.width, 1.0)), F32(event.y / max(event.height, 1.0)))
   game.point_at(valley.cell_under(@lens.from_window(uv)))
+}
+
+fn reframe(motion: Motion, event: PointerEvent) {
+  @framing.follow(motion, Extent(event.width, event.width), Extent(event.height, event.height), closest_zoom)
+}
+
+// The buttons zoom toward the bend, since that's where the fine work is.
+fn zoom_by(factor: F64) {
+  (spot, frame) = (@lens.to_window(valley.bend).to_f64() * 1000, Extent(1000, 1000))
+  @framing.follow(Motion { x: spot.x, y: spot.y, scale: max(factor, 0.01) }, frame, frame, closest_zoom)
 }
 
 fn move_cursor(right: Int, down: Int) {
@@ -73,11 +91,22 @@ pub view Stage() {
     tabindex="0"
     on.mount={@screen = element}
     on.keydown={press_key(event)}
-    on.pointermove={follow(event)}
-    on.pointerleave={game.point_at(none)}
     on.pointerdown={
       follow(event)
-      game.use_tool()
+      @pointers.press(event)
     }
+    on.pointermove={
+      follow(event)
+      if @pointers.move(event) is some(motion) { reframe(motion, event) }
+    }
+    on.pointerup={if @pointers.lift(event) { game.use_tool() }}
+    on.pointercancel={@pointers.cancel(event)}
+    on.pointerleave={game.point_at(none)}
+    on.wheel.prevent={reframe(gestures.wheel(event, always_zooms: true), event)}
   ></canvas>
+  if @has_gpu == true {
+    <div class="zoom">
+      <Buttons can_zoom_in={@framing.scale < closest_zoom} can_zoom_out={@framing.scale > 1.0} on.zoom={zoom_by(value)}/>
+    </div>
+  }
 }

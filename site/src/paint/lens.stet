@@ -2,8 +2,6 @@
 // in the valley are, but a tall window swaps x and y, so that the river runs down it.
 import shading { Camera2d, Vec2, vec2 }
 
-const middle = vec2(42, 26.5)
-
 // The window shows the river's whole length, but not its ends, where ice comes and goes.
 const shown_length: F32 = 80
 
@@ -13,8 +11,17 @@ pub data Lens { camera: Camera2d, is_turned: Bool }
 pub fn Lens.new(aspect: F32) -> Lens {
   is_turned = aspect < 1
   size = if is_turned { vec2(aspect, 1) * shown_length } else { vec2(1, 1 / aspect) * shown_length }
+
+  // Most of any room that's left over goes to the southern woods, which the panels lie over.
+  middle = vec2(42, 23 + (min(size.x, size.y) - 36).clamp(0, 14) / 4)
   center = if is_turned { vec2(middle.y, middle.x) } else { middle }
   Lens { camera: Camera2d { top_left: center - size / 2, size }, is_turned }
+}
+
+// Enlarges the picture, and brings a point of the window to the middle.
+pub fn Lens.zoomed(self, scale: F32, focus: Vec2) -> Lens {
+  size = @camera.size / scale
+  Lens { ..self, camera: Camera2d { top_left: @camera.top_left + @camera.size * focus - size / 2, size } }
 }
 
 // Takes a place or a direction from the valley to the picture, or back again.
