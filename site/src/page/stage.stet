@@ -1,11 +1,11 @@
 // The canvas: it finds a GPU, steps and draws the world on each frame, and passes on the pointer.
 import browser
-import extra/gestures { Motion }
-import extra/zoomable/buttons { Buttons }
-import extra/zoomable/zoom { Extent, Zoom }
 import gpu
 import graphics
 import shading { vec2 }
+import extra/gestures { Motion }
+import extra/zoomable/buttons { Buttons }
+import extra/zoomable/zoom { Extent, Zoom }
 import ../paint/lens { Lens }
 import ../paint/painter { Painter }
 import ../river/valley
@@ -58,13 +58,23 @@ fn follow(event: PointerEvent) {
 }
 
 fn reframe(motion: Motion, event: PointerEvent) {
-  @framing.follow(motion, Extent(event.width, event.width), Extent(event.height, event.height), closest_zoom)
+  @framing.follow(
+    motion,
+    Extent(event.width, event.width),
+    Extent(event.height, event.height),
+    closest_zoom,
+  )
 }
 
 // The buttons zoom toward the bend, since that's where the fine work is.
 fn zoom_by(factor: F64) {
   (spot, frame) = (@lens.to_window(valley.bend).to_f64() * 1000, Extent(1000, 1000))
-  @framing.follow(Motion { x: spot.x, y: spot.y, scale: max(factor, 0.01) }, frame, frame, closest_zoom)
+  @framing.follow(
+    Motion { x: spot.x, y: spot.y, scale: max(factor, 0.01) },
+    frame,
+    frame,
+    closest_zoom,
+  )
 }
 
 fn move_cursor(right: Int, down: Int) {
@@ -106,7 +116,11 @@ pub view Stage() {
   ></canvas>
   if @has_gpu == true {
     <div class="zoom">
-      <Buttons can_zoom_in={@framing.scale < closest_zoom} can_zoom_out={@framing.scale > 1.0} on.zoom={zoom_by(value)}/>
+      <Buttons
+        can_zoom_in={@framing.scale < closest_zoom}
+        can_zoom_out={@framing.scale > 1.0}
+        on.zoom={zoom_by(value)}
+      />
     </div>
   }
 }

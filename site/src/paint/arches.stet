@@ -22,14 +22,11 @@ pub fn links(world: World, scene: Scene) -> List<Link> {
     var from = joint(arch.from, scene)
     for cell in arch.chain + [arch.to] {
       to = joint(cell, scene)
-      lines.push(Link { from, to, radius: 0.075, strain })
+      kink = from.mix(to, 0.5) + (to - from).perpendicular() * (random(cell + 1) - 0.5) * 0.35
+      lines.push(Link { from, to: kink, radius: 0.06, strain })
+      lines.push(Link { from: kink, to, radius: 0.06, strain })
       sharers = jams.arches_through(cell, world.ice)
-      knots.push(Link {
-        from: to,
-        to,
-        radius: min(F32(sharers) * 0.22, 0.12 + F32(sharers) * 0.08),
-        strain,
-      })
+      knots.push(Link { from: to, to, radius: 0.07 + F32(sharers) * 0.09, strain })
 
       from = to
     }
@@ -54,7 +51,7 @@ fn Link.hue(self) -> Rgb {
 
 // A dark border lets the line be seen against white ice.
 pub fn Link.border_at(self, at: Vec2, scene: Scene) -> Rgba {
-  (@hue() * 0.06).with_alpha(scene.cover(@outside(at) - 0.08))
+  (@hue() * 0.06).with_alpha(scene.cover(@outside(at) - 0.065))
 }
 
 pub fn Link.color_at(self, at: Vec2, scene: Scene) -> Rgba {

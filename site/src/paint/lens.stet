@@ -21,7 +21,10 @@ pub fn Lens.new(aspect: F32) -> Lens {
 // Enlarges the picture, and brings a point of the window to the middle.
 pub fn Lens.zoomed(self, scale: F32, focus: Vec2) -> Lens {
   size = @camera.size / scale
-  Lens { ..self, camera: Camera2d { top_left: @camera.top_left + @camera.size * focus - size / 2, size } }
+  Lens {
+    ..self,
+    camera: Camera2d { top_left: @camera.top_left + @camera.size * focus - size / 2, size },
+  }
 }
 
 // Takes a place or a direction from the valley to the picture, or back again.

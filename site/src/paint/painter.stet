@@ -4,11 +4,16 @@ import gpu
 import graphics { Frame, RenderPass }
 import shading { black, rgba, white }
 import ../river/current { step_seconds }
+import ../river/folk { Walker }
 import ../river/season { year_steps }
+import ../river/valley
+import ../river/villages { House }
 import ../river/world { World }
 import ../rules/grid { Cell }
+import ./air
 import ./arches
 import ./buildings
+import ./figures
 import ./floes { Slab }
 import ./land
 import ./lens { Lens }
@@ -50,8 +55,10 @@ pub fn Painter.draw(self, canvas: HTMLCanvasElement, world: World, lens: Lens, a
     draw_slabs(edit pass, floes.slabs(world.ice, lag, scene), scene)
     draw_trees(edit pass, if lens.is_turned { @turned_trees } else { @trees }, scene)
     draw_villages(edit pass, world, scene)
+    draw_works(edit pass, world, scene)
     draw_arches(edit pass, world, scene)
-    draw_works(edit pass, world, aim, scene)
+    draw_air(edit pass, world, scene)
+    draw_marks(edit pass, world.digger.target, aim, scene)
   })
 }
 
@@ -93,10 +100,22 @@ fn draw_trees(edit pass: RenderPass, trees: gpu.Buffer<Tree>, scene: Scene) {
   )
 }
 
+type Standing = house(House) | walker(Walker, Size)
+
 fn draw_villages(edit pass: RenderPass, world: World, scene: Scene) {
   var sketch = Sketch(scene)
   buildings.add_bridge(edit sketch)
-  for house in world.houses { buildings.add_house(edit sketch, house) }
+  var standing = world.houses.map(house => (valley.center_of(house.cell), Standing.house(house)))
+  for number, walker in world.folk.walkers { standing.push((walker.at, :walker(walker, number))) }
+
+  // Whatever stands lower in the picture is in front.
+  for (_, thing) in standing.sorted_by(((at, _)) => scene.lens.turn(at).y) {
+    match thing {
+      :house(house) => buildings.add_house(edit sketch, house)
+      :walker(walker, number) => figures.add_walker(edit sketch, walker, number)
+    }
+  }
+
   draw_sketch(edit pass, sketch)
 }
 
@@ -116,18 +135,39 @@ fn draw_arches(edit pass: RenderPass, world: World, scene: Scene) {
   )
 }
 
-fn draw_works(edit pass: RenderPass, world: World, aim: Aim, scene: Scene) {
+fn draw_works(edit pass: RenderPass, world: World, scene: Scene) {
   var sketch = Sketch(scene)
   for post in world.ice.footings.posts { works.add_post(edit sketch, post) }
-  if world.digger.target is some(cell) { works.add_frame(edit sketch, cell, rgba(1, 0.6, 0.02, 1)) }
+  if folk.is_wet(world.digger.at, world.water) { works.add_wash(edit sketch, world.digger) }
   works.add_digger(edit sketch, world.digger)
+  draw_sketch(edit pass, sketch)
+  draw_slabs(edit pass, floes.load(world.ice, works.bucket_place(sketch, world.digger)), scene)
+}
+
+fn draw_marks(edit pass: RenderPass, target: Cell?, aim: Aim, scene: Scene) {
+  var sketch = Sketch(scene)
+  if target is some(cell) { works.add_frame(edit sketch, cell, rgba(1, 0.6, 0.02, 1)) }
   if aim.cell is some(cell) {
     works.add_frame(edit sketch, cell, white.opaque())
     if aim.is_for_post { works.add_reach(edit sketch, cell) }
   }
 
   draw_sketch(edit pass, sketch)
-  draw_slabs(edit pass, floes.load(world.ice, works.bucket_place(sketch, world.digger)), scene)
+}
+
+fn draw_air(edit pass: RenderPass, world: World, scene: Scene) {
+  var sketch = Sketch(scene)
+  for crack in world.jams.cracks {
+    air.add_crack(
+      edit sketch,
+      valley.center_of(crack.cell),
+      F32(world.steps - crack.at) * step_seconds,
+    )
+  }
+
+  air.add_geese(edit sketch)
+  air.add_snowfall(edit sketch, world.season().snowfall())
+  draw_sketch(edit pass, sketch)
 }
 
 fn draw_sketch(edit pass: RenderPass, sketch: Sketch) {

@@ -33,6 +33,11 @@ pub fn Season.greenness(self) -> F32 {
   growth * smoothstep(238, spring_seconds + 6, @seconds)
 }
 
+// How hard it's snowing, from 0.0 to 1.0.
+pub fn Season.snowfall(self) -> F32 {
+  smoothstep(222, 228, @seconds) * smoothstep(240, 235, @seconds)
+}
+
 // Each of the first five springs is harder than the one before.
 fn Season.severity(self) -> F32 { F32(min(@year, 5) - 1) / 4 }
 

@@ -9,6 +9,7 @@ import ../rules/water { Water }
 import ./current { Current, step_seconds, steps_per_second }
 import ./digger { Digger }
 import ./drift
+import ./folk { Folk }
 import ./jams { Jams }
 import ./season { Season, year_steps }
 import ./valley { Valley }
@@ -22,6 +23,7 @@ pub type World {
   pub readonly jams: Jams = Jams(),
   pub readonly digger: Digger = Digger(),
   pub readonly houses: List<House> = villages.dry_houses,
+  pub readonly folk: Folk = Folk(),
   pub readonly steps: Int = 0,
   rng: Rng,
 }
@@ -82,6 +84,7 @@ pub fn World.step(edit self) {
   drift.step(edit @ice, @water, @current, @jams.held)
   @work_digger()
   @thaw()
+  @folk.step(@water, @ice.arches.any(arch => jams.site_of(arch, @ice) == :bend))
   if @steps % 6 == 3 { @jams.step(edit @ice, @water, @valley, @steps, edit @rng) }
   if @steps % 6 == 0 { @current.soak(edit @water, @valley) }
   if @steps % year_steps == 0 { @houses = villages.dry_houses }

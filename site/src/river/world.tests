@@ -125,3 +125,14 @@ test "the digger goes round the houses, and gets to any cell" (
     expect machine.target is none
   }
 }
+
+test "during a jam the sheep leave the flooded meadow, and onlookers climb the crag" {
+  var world = jammed_world(1).0
+  run(edit world, 28)
+  expect world.water.depths[meadow] > 300
+  for walker in world.folk.walkers {
+    expect valley.cell_under(walker.at) is some(cell) and world.water.depths[cell] < 60
+  }
+
+  expect world.folk.walkers.count(walker => (walker.at - folk.lookout).length() < 3) >= 5
+}
