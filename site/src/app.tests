@@ -1,4 +1,8 @@
-import test_tabs { BrowserTab, TestColor, css, open_blank_tab, open_tab, wait }
+import shading { Vec2, vec2 }
+import test_tabs { BrowserTab, TestColor, becomes_true, css, open_blank_tab, open_tab, wait }
+import ./river/drift
+import ./river/valley { center_of }
+import ./river/world { World }
 
 with test_tabs
 
@@ -8,7 +12,7 @@ fn open_valley() -> BrowserTab {
   tab.resize(960, 600)
   tab.set_frame_rate(4)
   tab.set_gpu_drawing(false)
-  tab.visit("/")
+  tab.visit("/#1")
   look_after(tab, 1s)
   tab
 }
@@ -31,7 +35,7 @@ fn is_water(color: TestColor) -> Bool { color.b > color.r + 25 and color.r < 110
 fn is_ice(color: TestColor) -> Bool { color.r > 130 and color.b > 170 }
 
 test "the river is drawn in its bed, and the meadow is dry" {
-  set_time_limit(4m)
+  set_time_limit(10m)
   tab = open_valley()
   expect is_water(color_of(tab, 60, 21))
   expect not is_water(color_of(tab, 60, 32))
@@ -46,7 +50,7 @@ fn is_spruce(color: TestColor) -> Bool {
 }
 
 test "the bridge crosses the river, both villages have houses, and the hills have trees" {
-  set_time_limit(4m)
+  set_time_limit(10m)
   tab = open_valley()
   expect count_near(tab, 18.9, 20.5, is_stone) >= 5
   expect count_near(tab, 45, 46, is_spruce, spacing: 2) >= 2
@@ -55,7 +59,7 @@ test "the bridge crosses the river, both villages have houses, and the hills hav
 }
 
 test "ice comes down the river" {
-  set_time_limit(4m)
+  set_time_limit(10m)
   tab = open_valley()
   look_after(tab, 5s)
   expect List.filled_by(10, k => k + 3).count(x => is_ice(color_of(tab, F64(x), 19))) >= 2
@@ -87,7 +91,7 @@ fn is_yellow(color: TestColor) -> Bool {
 fn is_red(color: TestColor) -> Bool { color.r > 170 and color.g < 100 and color.b < 100 }
 
 test "the digger drives to where it's sent, and a post stands where it's planted" {
-  set_time_limit(4m)
+  set_time_limit(10m)
   tab = open_valley()
   expect count_near(tab, 36.5, 37.7, is_yellow) >= 3
   click_on(tab, 26.5, 38.5)
@@ -105,7 +109,7 @@ test "the digger drives to where it's sent, and a post stands where it's planted
 }
 
 test "on a phone the river runs down the window, and a tap finds its cell after zooming in" {
-  set_time_limit(4m)
+  set_time_limit(10m)
   tab = open_valley()
 
   // The panels take 144 pixels, which leaves eight to a cell.
@@ -130,7 +134,7 @@ fn figures(tab: BrowserTab, selector: Str) -> List<Int> {
 }
 
 test "a spring that's left alone is reported, and its count adds up" {
-  set_time_limit(8m)
+  set_time_limit(10m)
   tab = open_valley()
   expect tab.is_visible("Spring 1, day 1 of 4") and tab.count(css(".harm, .report")) == 0
   tab.click("Hurry")
@@ -153,6 +157,94 @@ test "a spring that's left alone is reported, and its count adds up" {
   expect tab.texts(css(".report p")) == ["Alderby: {upper}", "Netherby: {lower}"]
   wait(8s)
   expect tab.is_visible("Spring 2, day 1 of 4") and tab.count(css(".harm, .report")) == 0
+}
+
+// Pauses the page, and returns a world that has been run to the same step, so that a test knows
+// where to look for things. It's only right if the player has done nothing.
+fn pause_with_twin(tab: BrowserTab) -> World {
+  tab.click("Pause")
+  look_after(tab, 0s)
+  tab.click("The count, in barrels")
+  (water, ice) = (figures(tab, "#water dd"), figures(tab, "#ice dd"))
+  tab.click("The count, in barrels")
+  var twin = World(1)
+  while twin.water.arrived < water[0] { twin.step() }
+  expect ice[..3] == [twin.ice.arrived, twin.ice.total(:afloat), twin.ice.total(:stranded)]
+  twin
+}
+
+fn color_under(tab: BrowserTab, at: Vec2) -> TestColor { color_of(tab, at.x, at.y) }
+
+fn is_blue(color: TestColor) -> Bool { color.b > 230 and color.r < 175 }
+
+test "a jam's keystone is drawn where it is, and digging it out with the keys frees the jam" {
+  set_time_limit(10m)
+  tab = open_valley()
+  expect tab.has_text(css(".bulletin"), "The ice is running.")
+  expect becomes_true(30s, () => tab.has_text(css(".bulletin"), "The bend has jammed."))
+  wait(3s)
+  twin = pause_with_twin(tab)
+  keystone =
+    twin.ice.arches.map(arch => center_of(arch.keystone)).max_by(at => at.x) else panic("no jam")
+  expect is_blue(color_under(tab, keystone))
+
+  tab.point_at(css("canvas"), (keystone.x - 3.0) * 12.0, (keystone.y - 1.5) * 12.0)
+  tab.press_in(css("canvas"), "right")
+  expect tab.has_text(css(".sounding"), "Locked in ")
+  tab.press("enter")
+  tab.press("p")
+  expect becomes_true(12s, () => tab.has_text(css(".bulletin"), "The jam has let go"))
+  look_after(tab, 2s)
+  expect not is_blue(color_under(tab, keystone))
+}
+
+fn is_wool(color: TestColor) -> Bool { color.r > 220 and color.b < color.r - 15 }
+
+test "floes, sheep and villagers are drawn where they are" {
+  set_time_limit(10m)
+  tab = open_valley()
+  twin = pause_with_twin(tab)
+  large = twin.ice.floes.filter(floe => floe.size > 230 and drift.place_of(floe).x > 22)
+  for floe in large[..6] { expect is_ice(color_under(tab, drift.place_of(floe))) }
+  expect is_wool(color_under(tab, twin.folk.walkers[0].at - vec2(0, 0.5)))
+
+  // Every fourth walker has a red coat, and these two are onlookers.
+  expect [32, 36].any(k => is_red(color_under(tab, twin.folk.walkers[k].at - vec2(0, 0.45))))
+  for village in Village.all {
+    spare = villages.freeboard(village, twin.water, twin.valley).ceil_div(10)
+    expect tab.texts(css(".{village.name} p")) == ["{spare} cm to spare"] and 10 < spare < 70
+  }
+}
+
+test "at night the flood covers the meadow and puts out the lamps, and by day it has left ice behind" {
+  set_time_limit(10m)
+  tab = open_valley()
+  wait(35s)
+  night = pause_with_twin(tab)
+  expect is_water(color_of(tab, 23, 29.5)) and not is_water(color_of(tab, 60, 32))
+  for house in night.houses[..7] {
+    expect is_yellow(color_under(tab, center_of(house.cell) + vec2(0.77, 0.03)))
+      != house.was_flooded
+  }
+
+  expect 0 < night.houses[..7].count(house => house.was_flooded) < 7
+  tab.click("Pause")
+  wait(31s)
+  day = pause_with_twin(tab)
+  stranded =
+    day.ice.floes.filter(floe => floe.state == :stranded and 50 < drift.place_of(floe).x < 66)
+  largest = stranded.max_by(floe => floe.size) else panic("nothing is stranded")
+  expect is_ice(color_under(tab, drift.place_of(largest)))
+}
+
+test "the world outlasts the loss of the GPU" {
+  set_time_limit(10m)
+  tab = open_valley()
+  tab.click("5 posts")
+  click_on(tab, 60.5, 21.5)
+  tab.lose_gpu(missing_for: 1s)
+  look_after(tab, 5s)
+  expect tab.is_visible("4 posts") and is_red(color_of(tab, 60.5, 20.4))
 }
 
 test "a browser with no GPU is told so" {

@@ -1,4 +1,5 @@
 // The world that's being played, and all that the player can do to it.
+import browser
 import widgets/toasts
 import ../paint/painter { Aim }
 import ../river/current { step_seconds }
@@ -9,7 +10,10 @@ import ../rules/grid { Cell, cell_at, column_of, row_of }
 
 pub type Tool = digger | posts
 
-pub var world = World.under_way(Random.below(1_000_000))
+// An address that ends in a number, such as #7, always brings the same ice.
+pub var world =
+  World.under_way(window.location.hash.strip_prefix("#")?.to_int() else Random.below(1_000_000))
+
 pub var tool = Tool.digger
 pub var is_paused = false
 pub var is_fast = false

@@ -37,7 +37,12 @@ pub fn bucket_place(sketch: Sketch, digger: Digger) -> Vec2 {
 pub fn add_wash(edit sketch: Sketch, digger: Digger) {
   for k in 0..30 {
     age = fract(sketch.scene.time * 0.7 + random(k))
-    sketch.puff(sketch.place(digger.at) + direction(F32(k) * 2.4) * (1.2 + age * 0.8), 0.5, white, (1 - age) * 0.4)
+    sketch.puff(
+      sketch.place(digger.at) + direction(F32(k) * 2.4) * (1.2 + age * 0.8),
+      0.5,
+      white,
+      (1 - age) * 0.4,
+    )
   }
 }
 

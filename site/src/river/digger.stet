@@ -80,6 +80,8 @@ fn Digger.driest_in_reach(self, water: Water) -> Cell? {
 }
 
 fn Digger.tip(edit self, edit ice: Ice, cell: Cell) {
+  claim ice.melted == old ice.melted
+
   for index in 0..ice.floes.size {
     if ice.floes[index].state == :in_bucket { ice.tip(index, cell) }
   }

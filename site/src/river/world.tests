@@ -136,3 +136,22 @@ test "during a jam the sheep leave the flooded meadow, and onlookers climb the c
 
   expect world.folk.walkers.count(walker => (walker.at - folk.lookout).length() < 3) >= 5
 }
+
+data Move { is_post: Bool, column: u8, row: u8 }
+
+test "the hardest spring stands up to any play" (seed: u8, moves: [Move; 8]) {
+  set_time_limit(10m)
+  var world = World(seed)
+  world.steps = 4 * year_steps
+  for column in 0..600 {
+    drift.launch(edit world.ice, world.valley, column % 80, edit world.rng)
+  }
+
+  for move in moves {
+    cell =
+      world.valley.midstream[move.column % grid.columns] + (Int(move.row % 11) - 5) * grid.columns
+    if move.is_post { _ = world.toggle_post(cell) } else { world.dig(cell) }
+    for _ in 0..12 { world.step() }
+    expect world.ice.floes.all(floe => (floe.pose.offset - 0.5).max_abs_component() <= 0.5)
+  }
+}
