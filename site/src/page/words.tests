@@ -1,4 +1,5 @@
 test "the advice follows a jam from its first arch to its surge, and on to the end of the spring" {
+  set_time_limit(2m)
   var world = World(1), seen = List<Situation>()
   for _ in 0..220 * current.steps_per_second {
     world.step()

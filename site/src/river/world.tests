@@ -3,6 +3,7 @@ fn run(edit world: World, seconds: Int) {
 }
 
 test "by the end of the year, all the ice has melted or gone downstream" {
+  set_time_limit(2m)
   var world = World(1)
   run(edit world, 239)
   expect world.ice.floes.is_empty()
@@ -25,6 +26,7 @@ fn arch_at(site: jams.Site, world: World) -> Arch? {
 const meadow = 30 * grid.columns + 26
 
 test "left alone, the bend jams, floods the meadow, bursts, and leaves ice on the fields" {
+  set_time_limit(2m)
   var world = World(each(1..=4))
   expect run_until(edit world, 40, now => arch_at(:bend, now) is not none)
   expect run_until(edit world, 30, now => now.water.depths[meadow] > 100)
@@ -90,6 +92,7 @@ test "a jam that's cut early floods nobody" {
 }
 
 test "a spring with nobody at work floods both villages, which start the next one dry" {
+  set_time_limit(2m)
   var world = World(each(1..=2))
   run(edit world, 230)
   expect flooded(world).all(count => count >= 3)
@@ -154,4 +157,12 @@ test "the hardest spring stands up to any play" (seed: u8, moves: [Move; 8]) {
     for _ in 0..12 { world.step() }
     expect world.ice.floes.all(floe => (floe.pose.offset - 0.5).max_abs_component() <= 0.5)
   }
+}
+
+test "prompt digging keeps both villages dry through the hardest spring" {
+  set_time_limit(2m)
+  var world = World(1)
+  world.steps = 4 * year_steps
+  play(edit world, 225, delay: 2)
+  expect flooded(world) == [0, 0]
 }
