@@ -56,6 +56,7 @@ dialog p { color: inherit; }
 
 /* A narrow window has no room for three panels in a row. */
 @media (max-width: 1080px) {
+  .sign { translate: -65% -50%; }
   .toolbar { left: auto; right: 0.75rem; translate: none; }
   .tally { bottom: 4rem; padding-block: 0.1rem; }
 }
@@ -74,6 +75,6 @@ dialog p { color: inherit; }
   .tally { top: 0.5rem; bottom: auto; left: 0.5rem; }
   .tally:not([open]) { width: 11.5rem; }
   .zoom { right: 0; }
-  .sign { display: block; left: auto !important; right: 0.3rem; translate: 0 -50%; max-width: 6.5rem; font-size: 0.7rem; }
+  .sign { display: block; left: auto !important; right: 0.3rem; translate: 0 -50%; max-width: 6.5rem; text-align: center; font-size: 0.7rem; }
   .sounding { translate: -50% -4rem; }
 }
