@@ -6,13 +6,18 @@ import ./river/world { World }
 
 with test_tabs
 
-fn open_valley() -> BrowserTab {
+fn open_spring(number: Int, width: Int = 960, height: Int = 600) -> BrowserTab {
   tab = open_blank_tab()
   tab.add_gpu()
-  tab.resize(960, 600)
+  tab.resize(width, height)
   tab.set_frame_rate(4)
   tab.set_gpu_drawing(false)
-  tab.visit("/#1")
+  tab.visit("/#{number}")
+  tab
+}
+
+fn open_valley() -> BrowserTab {
+  tab = open_spring(1)
   look_after(tab, 1s)
   tab
 }
@@ -157,6 +162,20 @@ test "a spring that's left alone is reported, and its count adds up" {
   expect tab.texts(css(".report p")) == ["Alderby: {upper}", "Netherby: {lower}"]
   wait(8s)
   expect tab.is_visible("Spring 2, day 1 of 4") and tab.count(css(".harm, .report")) == 0
+}
+
+test "a sign is red, with water at the doors, from its first flooded house until the water has gone" {
+  set_time_limit(10m)
+  tab = open_spring(16)
+  wait(1s)
+  expect tab.count(css(".sign")) == 2 and tab.count(css(".sign.urgent")) == 0
+  wait(62s)
+  tab.set_frame_rate(30)
+  expect becomes_true(3s, () => tab.count(css(".lower .harm")) == 1)
+  expect tab.texts(css(".lower.urgent p")) == ["Water at the doors", "1 of 9 houses flooded"]
+  tab.set_frame_rate(4)
+  expect becomes_true(40s, () => tab.has_text(css(".lower"), "cm to spare"))
+  expect tab.count(css(".lower.urgent")) == 0
 }
 
 // Pauses the page, and returns a world that has been run to the same step, so that a test knows
