@@ -49,6 +49,11 @@ pub fn House.is_awash(self, water: Water) -> Bool { water.depths[@cell] > doorst
 // How much higher the river could rise before it's over one of a village's doorsteps, in
 // millimeters.
 pub fn freeboard(village: Village, water: Water, valley: Valley) -> Int {
+  // There's room to spare exactly while every doorstep is above the water.
+  claim (result > 0) == every home in dry_houses {
+    home.village != village or water.depths[home.cell] <= doorstep
+  }
+
   margins = dry_houses.filter(home => home.village == village).map(home => {
     valley.heights[home.cell] + doorstep - stage(water, valley, column_of(home.cell))
   })
