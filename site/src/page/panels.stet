@@ -31,7 +31,7 @@ view Pin(at: Vec2, children: view(), ...div) {
 pub view Sign(village: Village) {
   live freeboard = villages.freeboard(village, game.world.water, game.world.valley)
 
-  <Pin at={village.sign} class="sign {village.name}" class.urgent={@freeboard < 60}>
+  <Pin at={village.sign} class="sign {village.name}" class.urgent={@freeboard <= 0}>
     <h2>{village.title}</h2>
     <p>{words.gauge(@freeboard)}</p>
     if game.world.flooded_in(village) > 0 {

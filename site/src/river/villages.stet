@@ -1,6 +1,6 @@
 // The two villages. A jam floods the upper one, and its surge floods the lower.
 import shading { Vec2, vec2 }
-import ../rules/grid { Cell, column_of, columns }
+import ../rules/grid { Cell, column_of, columns, row_of }
 import ../rules/water { Water }
 import ./current { stage }
 import ./valley { Valley, center_of }
@@ -13,6 +13,9 @@ pub table Village | title: Str | sign: Vec2 {
 
 // A house is flooded once the water around it is deeper than its doorstep, in millimeters.
 const doorstep = 40
+
+// Water on the bank that's no deeper than this has been left behind, and isn't part of the river.
+const puddle = 15
 
 pub data House { village: Village, cell: Cell, is_church: Bool = false, was_flooded: Bool = false }
 
@@ -46,6 +49,29 @@ pub const dry_houses: List<House> = [
 
 pub fn House.is_awash(self, water: Water) -> Bool { water.depths[@cell] > doorstep }
 
+// The highest that the river stands between midstream and a house. A surge piles up against the
+// bank, and is over it well before midstream has risen as far.
+fn House.river_level(self, water: Water, valley: Valley) -> Int {
+  var cell = valley.midstream[column_of(@cell)], level = stage(water, valley, column_of(@cell))
+  while row_of(cell) != row_of(@cell) {
+    cell += if cell < @cell { columns } else { -columns }
+    if water.depths[cell] <= puddle { break }
+    level = max(level, valley.heights[cell] + water.depths[cell])
+  }
+
+  level
+}
+
+// Water that's already around the house uses up its share of the room, wherever it came from. The
+// river takes a moment to cross the ground, so the last millimeter goes only when it's at the door.
+fn House.freeboard(self, water: Water, valley: Valley) -> Int {
+  claim (result > 0) != @is_awash(water)
+
+  if @is_awash(water) { return 0 }
+  room = valley.heights[@cell] + doorstep - @river_level(water, valley)
+  max(room * (doorstep - water.depths[@cell]) / doorstep, 1)
+}
+
 // How much higher the river could rise before it's over one of a village's doorsteps, in
 // millimeters.
 pub fn freeboard(village: Village, water: Water, valley: Valley) -> Int {
@@ -54,11 +80,8 @@ pub fn freeboard(village: Village, water: Water, valley: Valley) -> Int {
     home.village != village or water.depths[home.cell] <= doorstep
   }
 
-  margins = dry_houses.filter(home => home.village == village).map(home => {
-    valley.heights[home.cell] + doorstep - stage(water, valley, column_of(home.cell))
-  })
-
-  margins.min() else panic("a village has no houses")
+  homes = dry_houses.filter(home => home.village == village)
+  homes.map(home => home.freeboard(water, valley)).min() else panic("a village has no houses")
 }
 
 // Moves a place just far enough to be clear of every house.

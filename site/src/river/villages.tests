@@ -19,7 +19,7 @@ test "a village's room to spare falls as the river rises, and runs out as its fi
   for spares in readings {
     expect spares[0] > 100
 
-    // However slowly the page is drawn, it has a frame in this last quarter of a second.
+    // At normal speed, even the slowest page draws a frame in this last quarter of a second.
     expect spares[spares.size - steps_per_second.ceil_div(4)..].all(spare => spare <= 40)
     expect spares.any(spare => 40 < spare <= 100)
   }
