@@ -178,6 +178,30 @@ test "a sign is red, with water at the doors, from its first flooded house until
   expect tab.count(css(".lower.urgent")) == 0
 }
 
+// The lines of advice that are shown in turn over some seconds, each with whether it's red.
+fn advice_during(tab: BrowserTab, seconds: Int) -> List<(Text, Bool)> {
+  var lines = List<(Text, Bool)>()
+  for _ in 0..seconds * 4 {
+    line = (tab.texts(css(".bulletin p"))[0], tab.count(css(".bulletin.urgent")) == 1)
+    if lines.last() != line { lines.push(line) }
+    wait(250ms)
+  }
+
+  lines
+}
+
+test "the advice changes once as the water gets high, and stays red all through a surge" {
+  set_time_limit(10m)
+  tab = open_spring(12)
+  wait(15s)
+  rising = advice_during(tab, 15)
+  expect rising.map(line => (line.0.cut('.').0, line.1))
+    == [("The bend has jammed", false), ("The water is high behind the jam", true)]
+  wait(20s)
+  surge = advice_during(tab, 20)
+  expect surge.all(line => line.1) and Set.of(surge).size == surge.size
+}
+
 // Pauses the page, and returns a world that has been run to the same step, so that a test knows
 // where to look for things. It's only right if the player has done nothing.
 fn pause_with_twin(tab: BrowserTab) -> World {
