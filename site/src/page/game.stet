@@ -7,6 +7,7 @@ import ../river/valley
 import ../river/world { World }
 import ../rules/footings { post_count }
 import ../rules/grid { Cell, cell_at, column_of, row_of }
+import ./advice { Advice }
 
 pub type Tool = digger | posts
 
@@ -14,6 +15,7 @@ pub type Tool = digger | posts
 pub var world =
   World.under_way(window.location.hash.strip_prefix("#")?.to_int() else Random.below(1_000_000))
 
+pub var advice = Advice(@world)
 pub var tool = Tool.digger
 pub var is_paused = false
 pub var is_fast = false
@@ -31,6 +33,7 @@ pub fn pass_time(seconds: F32) {
   @unspent += if @is_fast { seconds * 3 } else { seconds }
   while @unspent >= step_seconds {
     @world.step()
+    @advice.follow(@world)
     @unspent -= step_seconds
   }
 }
@@ -58,4 +61,6 @@ pub fn use_tool() {
   } else if not @world.toggle_post(cell) {
     toasts.show("You have no posts left. Choose one to pull it up.")
   }
+
+  @advice.follow(@world)
 }

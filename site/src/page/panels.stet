@@ -8,7 +8,7 @@ import ./stage
 import ./words
 
 pub view Bulletin() {
-  live situation = words.situation(game.world)
+  live situation = game.advice.shown
 
   <header class="panel bulletin" class.urgent={@situation.is_urgent}>
     <h1>"The Spring Ice Jam"</h1>
