@@ -1,8 +1,9 @@
 // The line of advice, and when it changes.
 import ../river/current
 import ../river/jams { Site }
-import ../river/villages
+import ../river/villages { Village }
 import ../river/world { World }
+import ../rules/grid { column_of }
 
 // Cutting a jam that holds back more than this many millimeters is likely to flood the lower
 // village.
@@ -13,22 +14,58 @@ const dangerous_head = 800
 const surge_stage = 230
 const surge_column = 58
 
-pub table Situation | is_urgent: Bool | advice: Str {
-  running           | false           | "The ice is running. Watch the bend, where the river narrows."
-  jammed            | false           | "The bend has jammed. Send the digger to the cell where the lines meet."
-  dammed            | true            | "The water is high behind the jam. Plant posts just below the bend before you cut it."
-  surging           | true            | "A surge is running down toward Netherby."
-  moving            | false           | "The jam has let go, and the ice is on the move."
-  caught            | false           | "Your posts are holding ice. Pull them one at a time to let it go gently."
-  choked            | false           | "Ice has locked against the bridge. The digger can cut it free."
-  melting           | false           | "The last of the ice is melting."
-  over              | false           | "The ice is out. Soon it will be winter again."
+// A jam that holds back no more than this many millimeters isn't blamed for a flood.
+const harmless_head = 150
+
+// A jam can back the river up this far, and spill it over the meadows to this far downstream.
+const backwater_columns = 30
+const spill_columns = 14
+
+// Water laps on and off a doorstep, so a flood isn't over until there are this many millimeters to
+// spare.
+const safe_freeboard = 30
+
+const reading_steps = 2 * current.steps_per_second
+
+// An arch that melts through often locks again at once, so a line about a jam outlasts it by this
+// long.
+const relocking_steps = current.steps_per_second / 2
+
+pub table Situation        | is_urgent: Bool | advice: Str {
+  running                  | false           | "The ice is running. Watch the bend, where the river narrows."
+  jammed                   | false           | "The bend has jammed. Send the digger to the cell where the lines meet."
+  dammed                   | true            | "The water is high behind the jam. Plant posts just below the bend before you cut it."
+  surging                  | true            | "A surge is running down toward Netherby."
+  moving                   | false           | "The jam has let go, and the ice is on the move."
+  caught                   | false           | "Your posts are holding ice. Pull them one at a time to let it go gently."
+  choked                   | false           | "Ice has locked against the bridge. The digger can cut it free."
+  melting                  | false           | "The last of the ice is melting."
+  over                     | false           | "The ice is out. Soon it will be winter again."
+  jam_floods_upper         | true            | "The water is high behind the jam, and has reached Alderby. Plant posts, then cut it."
+  posts_flood_upper        | true            | "Your posts are holding the water back, and it has reached Alderby. Pull one at a time."
+  bridge_floods_upper      | true            | "Ice at the bridge is holding the water back, and it has reached Alderby. Cut it free."
+  upper_flooded            | true            | "There's floodwater in Alderby, but no jam is holding it there."
+  posts_flood_lower        | true            | "Your posts are holding the water back, and it has reached Netherby. Pull them up."
+  lower_flooded            | true            | "The flood has reached Netherby."
+  lower_flooded_and_jammed | true            | "There's floodwater in Netherby, and a jam in the bend is holding back more."
 }
 
-// `shown` is the situation that the player is being told of, and `since` the step when that began.
-pub type Advice { pub readonly shown: Situation, since: Int }
+// The jam that a line speaks of.
+table jam_of(line: Situation) -> Site? {
+  :jammed or :dammed or :jam_floods_upper or :lower_flooded_and_jammed => :bend
+  :caught or :posts_flood_upper or :posts_flood_lower => :posts
+  :choked or :bridge_floods_upper => :bridge
+  else                            => none
+}
 
-pub fn Advice.new(world: World) -> Advice { Advice { shown: situation(world), since: world.steps } }
+// `shown` is the situation that the player is being told of. `since` is the step when that began,
+// and `jam_seen` is the latest at which any jam that it speaks of was standing.
+pub type Advice { pub readonly shown: Situation, since: Int, jam_seen: Int, alarms: Alarms }
+
+pub fn Advice.new(world: World) -> Advice {
+  alarms = Alarms {}.updated(world)
+  Advice { shown: situation(world, alarms), since: world.steps, jam_seen: world.steps, alarms }
+}
 
 // Call this after each change to the world.
 pub fn Advice.follow(edit self, world: World) {
@@ -41,18 +78,111 @@ pub fn Advice.follow(edit self, world: World) {
     @shown.is_urgent and not (old @shown).is_urgent
   }
 
-  due = situation(world)
-  if due != @shown { (@shown, @since) = (due, world.steps) }
+  @alarms = @alarms.updated(world)
+  due = situation(world, @alarms)
+  if due != @shown and (@may_give_way(world) or (due.is_urgent and not @shown.is_urgent)) {
+    (@shown, @since) = (due, world.steps)
+  }
+
+  if not @has_lost_jam(world) { @jam_seen = world.steps }
 }
 
-fn situation(world: World) -> Situation {
+fn Advice.has_lost_jam(self, world: World) -> Bool {
+  jam_of(@shown) is some(site) and head_at(site, world) is none
+}
+
+// A jam that went with no step passing had its post pulled, and won't lock again.
+fn Advice.may_give_way(self, world: World) -> Bool {
+  may_relock = @has_lost_jam(world) and 0 < world.steps - @jam_seen <= relocking_steps
+  world.steps - @since >= reading_steps and not may_relock
+}
+
+// A flood is either held on a village by a jam, or free to run off.
+type Flood = dry | held(Site) | free
+
+// The water ripples, so it takes less to keep each of these alarms going than to start it.
+data Alarms {
+  is_dammed: Bool = false,
+  is_surging: Bool = false,
+  upper: Flood = :dry,
+  lower: Flood = :dry,
+}
+
+fn Alarms.updated(self, world: World) -> Alarms {
+  below_bend = current.stage(world.water, world.valley, surge_column)
+  Alarms {
+    is_dammed: head_at(:bend, world) is some(head) and is_high(head, dangerous_head, @is_dammed),
+    is_surging: is_high(below_bend, surge_stage, @is_surging),
+    upper: flood_in(:upper, world, @upper),
+    lower: flood_in(:lower, world, @lower),
+  }
+}
+
+// Once a level has passed its mark, it counts as high until it's a quarter below it.
+fn is_high(level: Int, mark: Int, was_high: Bool) -> Bool {
+  level > if was_high { mark * 3 / 4 } else { mark }
+}
+
+fn flood_in(village: Village, world: World, was: Flood) -> Flood {
+  spare = villages.freeboard(village, world.water, world.valley)
+  if spare >= safe_freeboard or (spare > 0 and was == :dry) { return :dry }
+  if jam_to_blame(village, world, was) is some(site) { :held(site) } else { :free }
+}
+
+// A jam's head takes in that of any jam just above it. So of those that hold back most of the
+// water, the one that's farthest upstream gets the blame. It keeps it until it falls or is outdone.
+fn jam_to_blame(village: Village, world: World, was: Flood) -> Site? {
+  dams = dams_near(village, world)
+  mark = max((try dams.map(dam => dam.head).max()) * 2 / 3, harmless_head)
+  high = dams.filter(dam => is_high(dam.head, mark, was == :held(dam.site)))
+  suspects = if high.is_empty() { dams } else { high }
+  if was is :held(site) and suspects.any(dam => dam.site == site) { return site }
+  high.min_by(dam => dam.column)?.site
+}
+
+data Dam { site: Site, column: Int, head: Int }
+
+fn dams_near(village: Village, world: World) -> List<Dam> {
+  dams = world.ice.arches.map(arch => Dam {
+    site: jams.site_of(arch, world.ice),
+    column: column_of(arch.keystone),
+    head: jams.head(arch, world.water, world.valley),
+  })
+
+  homes = world.houses.filter(house => house.village == village)
+  dams.filter(
+    dam => homes.any(
+      home => -backwater_columns <= column_of(home.cell) - dam.column <= spill_columns
+    )
+  )
+}
+
+// Where both villages are flooded, a jam that the player can do something about comes first.
+table flood_warning(upper: Flood, lower: Flood, is_jammed: Bool, is_surging: Bool) -> Situation? {
+  :dry           | :dry          | _     | _     => none
+  :held(:bend)   | _             | _     | _     => :jam_floods_upper
+  _              | :held(:posts) | _     | _     => :posts_flood_lower
+  :held(:posts)  | _             | _     | _     => :posts_flood_upper
+  :held(:bridge) | _             | _     | _     => :bridge_floods_upper
+  :free          | :dry          | _     | true  => :surging
+  :free          | :dry          | _     | false => :upper_flooded
+  _              | _             | true  | _     => :lower_flooded_and_jammed
+  _              | _             | false | _     => :lower_flooded
+}
+
+fn situation(world: World, alarms: Alarms) -> Situation {
+  is_jammed = head_at(:bend, world) is not none
+  if flood_warning(alarms.upper, alarms.lower, is_jammed, alarms.is_surging) is some(warning) {
+    return warning
+  }
+
   if world.season().is_over() { return :over }
-  if head_at(:bend, world) is some(head) {
-    return if head > dangerous_head { :dammed } else { :jammed }
+  if is_jammed {
+    return if alarms.is_dammed { :dammed } else { :jammed }
   }
 
   if head_at(:posts, world) is not none { return :caught }
-  if current.stage(world.water, world.valley, surge_column) > surge_stage { return :surging }
+  if alarms.is_surging { return :surging }
   if world.jams.cracks.any(crack => crack.site == :bend) { return :moving }
   if head_at(:bridge, world) is not none { return :choked }
   if world.season().floes_per_second() < 1 { :melting } else { :running }

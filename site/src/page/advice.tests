@@ -1,19 +1,6 @@
 import ../river/current { steps_per_second }
 import ../rules/grid
 
-test "the advice follows a jam from its first arch to its surge, and on to the end of the spring" {
-  set_time_limit(2m)
-  var world = World(1), seen = List<Situation>()
-  var advice = Advice(world)
-  for _ in 0..220 * steps_per_second {
-    world.step()
-    advice.follow(world)
-    if advice.shown != :choked and not seen.has(advice.shown) { seen.push(advice.shown) }
-  }
-
-  expect seen == [:running, :jammed, :dammed, :moving, :surging, :melting, :over]
-}
-
 // A player may plant two posts in one column as the page opens, and may go for each keystone in
 // the bend some seconds after it locks.
 data Play { spring: Int, fence: Int? = none, digs_after: Int? = none }
@@ -41,13 +28,102 @@ fn Play.step(self, edit world: World, edit advice: Advice) {
   advice.follow(world)
 }
 
-test "the advice is urgent when the water behind the player's posts floods Alderby" {
+// Each line that a spring shows, in the order that they first come.
+fn lines_of(play: Play) -> List<Situation> {
+  var world = play.start(), seen = List<Situation>()
+  var advice = Advice(world)
+  for _ in 0..220 * steps_per_second {
+    if advice.shown != :choked and not seen.has(advice.shown) { seen.push(advice.shown) }
+    play.step(edit world, edit advice)
+  }
+
+  seen
+}
+
+test "the advice follows a jam from its first arch to its surge, and on to the end of the spring" {
   set_time_limit(2m)
+  expect lines_of(Play { spring: 1 }) == [
+    :running, :jammed, :dammed, :jam_floods_upper, :upper_flooded, :surging, :lower_flooded,
+    :lower_flooded_and_jammed, :over,
+  ]
+  expect lines_of(Play { spring: 12, digs_after: 4 })
+    == [:running, :jammed, :moving, :melting, :over]
+}
+
+// The advice at the moment that a village's first house floods.
+fn first_warning(play: Play, village: Village) -> Situation {
+  var world = play.start()
+  var advice = Advice(world)
+  while world.flooded_in(village) == 0 { play.step(edit world, edit advice) }
+  advice.shown
+}
+
+test "the advice blames the posts when the water behind them floods a village" {
+  set_time_limit(2m)
+  warning = first_warning(Play { spring: 12, fence: 52, digs_after: 4 }, :upper)
+  expect warning.is_urgent and warning.advice.starts_with("Your posts are holding the water back")
+
+  // Here the bend has jammed again, but holds back little.
+  expect first_warning(Play { spring: 15, fence: 52, digs_after: 4 }, :upper) == :posts_flood_upper
+  for fence in [67, 80] {
+    expect first_warning(Play { spring: 12, fence, digs_after: 4 }, :lower) == :posts_flood_lower
+  }
+}
+
+test "the advice doesn't blame the posts for what the bend does" {
+  set_time_limit(2m)
+  expect first_warning(Play { spring: 12, fence: 52 }, :upper) == :jam_floods_upper
+  expect first_warning(Play { spring: 12 }, :lower) == :surging
+}
+
+test "the advice stays as it is when an arch melts through and locks again" {
+  set_time_limit(2m)
+  play = Play { spring: 11 }
+  var world = play.start()
+  var advice = Advice(world), has_fallen = false
+  for _ in 0..174 * steps_per_second { play.step(edit world, edit advice) }
+  for _ in 0..6 * steps_per_second {
+    play.step(edit world, edit advice)
+    has_fallen = has_fallen or world.ice.arches.is_empty()
+    expect advice.shown == :jam_floods_upper
+  }
+
+  expect has_fallen
+}
+
+test "a line that has been read changes as soon as the posts are pulled, even in a pause" {
   play = Play { spring: 12, fence: 52, digs_after: 4 }
   var world = play.start()
   var advice = Advice(world)
-  while world.flooded_in(:upper) == 0 { play.step(edit world, edit advice) }
-  expect advice.shown.is_urgent
+  for _ in 0..20 * steps_per_second { play.step(edit world, edit advice) }
+  expect advice.shown == :caught
+  for post in copy world.ice.footings.posts { expect world.toggle_post(post) }
+  advice.follow(world)
+  expect advice.shown == :moving
+}
+
+// What a player should be able to see if a line is true. A flood has reached a village if its sign
+// has next to nothing to spare.
+fn is_true(line: Situation, world: World) -> Bool {
+  sites = world.ice.arches.map(arch => jams.site_of(arch, world.ice))
+  reached =
+    Village.all.filter(village => villages.freeboard(village, world.water, world.valley) <= 30)
+  match line {
+    :jammed | :dammed => sites.has(:bend)
+    :caught => sites.has(:posts)
+    :choked => sites.has(:bridge)
+    :running | :melting => sites.is_empty()
+    :moving => not sites.has(:bend)
+    :over => world.season().is_over()
+    :surging => current.stage(world.water, world.valley, 58) > 150
+    :jam_floods_upper => reached.has(:upper) and sites.has(:bend)
+    :posts_flood_upper => reached.has(:upper) and sites.has(:posts)
+    :bridge_floods_upper => reached.has(:upper) and sites.has(:bridge)
+    :upper_flooded => reached.has(:upper)
+    :posts_flood_lower => reached.has(:lower) and sites.has(:posts)
+    :lower_flooded => reached.has(:lower)
+    :lower_flooded_and_jammed => reached.has(:lower) and sites.has(:bend)
+  }
 }
 
 test "however a spring is played, the advice can be read, doesn't waver, and is urgent in a flood" {
@@ -59,7 +135,7 @@ test "however a spring is played, the advice can be read, doesn't waver, and is 
   }
 
   var world = play.start()
-  var advice = Advice(world), stood = 0
+  var advice = Advice(world), stood = 0, untrue_for = 0
 
   // These are the changes of line since an arch last locked or fell, so the water made them all.
   var changes = Set<(Situation, Situation)>()
@@ -68,12 +144,21 @@ test "however a spring is played, the advice can be read, doesn't waver, and is 
     play.step(edit world, edit advice)
     stood += 1
     expect advice.shown.is_urgent or not world.houses.any(house => house.is_awash(world.water))
+    untrue_for = if is_true(advice.shown, world) { 0 } else { untrue_for + 1 }
+    expect stood < 2 * steps_per_second or untrue_for <= steps_per_second / 2
     if world.ice.arches.size != arch_count { changes = Set() }
     if advice.shown == was { continue }
 
     expect stood >= 2 * steps_per_second or (advice.shown.is_urgent and not was.is_urgent)
-    expect not changes.has((was, advice.shown))
+    expect untrue_for == 0 and not changes.has((was, advice.shown))
     changes.add((was, advice.shown))
     stood = 0
   }
+}
+
+test flood_warning {
+  :held(:bridge), :dry, true, false       => :bridge_floods_upper
+  :held(:bend), :held(:posts), true, true => :jam_floods_upper
+  :free, :free, false, true               => :lower_flooded
+  :dry, :dry, true, true                  => none
 }
