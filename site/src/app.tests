@@ -70,8 +70,10 @@ test "ice comes down the river" {
   expect List.filled_by(10, k => k + 3).count(x => is_ice(color_of(tab, F64(x), 19))) >= 2
 }
 
-fn click_on(tab: BrowserTab, x: F64, y: F64) {
-  tab.point_at(css("canvas"), (x - 2.0) * 12.0, (y - 1.5) * 12.0)
+fn click_on(tab: BrowserTab, x: F64, y: F64) { click_at(tab, (x - 2.0) * 12.0, (y - 1.5) * 12.0) }
+
+fn click_at(tab: BrowserTab, x: F64, y: F64) {
+  tab.point_at(css("canvas"), x, y)
   tab.pointer_down()
   tab.pointer_up()
 }
@@ -132,6 +134,17 @@ test "on a phone the river runs down the window, and a tap finds its cell after 
   tab.finger_up()
   look_after(tab, 0s)
   expect is_red(tab.color_at(css("canvas"), x, y - 1.1 * 16.0))
+}
+
+test "a click just under a post's cap pulls it" {
+  set_time_limit(10m)
+  tab = open_spring(11, width: 1280, height: 800)
+  wait(1s)
+  tab.click("5 posts")
+  click_at(tab, 936, 320)
+  expect tab.is_visible("4 posts")
+  click_at(tab, 936, 307)
+  expect tab.is_visible("5 posts")
 }
 
 fn figures(tab: BrowserTab, selector: Str) -> List<Int> {
