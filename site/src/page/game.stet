@@ -8,8 +8,10 @@ import ../river/world { World }
 import ../rules/footings { post_count }
 import ../rules/grid { Cell, cell_at, column_of, row_of }
 import ./advice { Advice }
+import ./pointer { Pointer }
 
 pub type Tool = digger | posts
+type Pointing = nowhere | by_keys(Cell) | by_pointer(Pointer)
 
 // An address that ends in a number, such as #7, always brings the same ice.
 pub var world =
@@ -19,10 +21,17 @@ pub var advice = Advice(@world)
 pub var tool = Tool.digger
 pub var is_paused = false
 pub var is_fast = false
-pub var cursor: Cell? = none
+var pointing = Pointing.nowhere
 
 // The seconds that have passed since the world's last step.
 var unspent: F32 = 0
+
+pub live cursor: Cell? = match @pointing {
+  :nowhere => none
+  :by_keys(cell) => cell
+  :by_pointer(pointer) if @tool == :posts => pointer.cell_for_posts(@world.ice.footings.posts)
+  :by_pointer(pointer) => valley.cell_under(pointer.at)
+}
 
 pub live posts_left = post_count - @world.ice.footings.posts.size
 pub live aim = Aim { cell: @cursor, is_for_post: @tool == :posts }
@@ -44,12 +53,14 @@ pub fn toggle_pause() { @is_paused = not @is_paused }
 
 pub fn toggle_speed() { @is_fast = not @is_fast }
 
-pub fn point_at(cell: Cell?) { @cursor = cell }
+pub fn point_with(pointer: Pointer) { @pointing = :by_pointer(pointer) }
+
+pub fn stop_pointing() { @pointing = :nowhere }
 
 // With the keyboard, the cursor starts in the bend.
 pub fn move_cursor(east: Int, south: Int) {
   from = @cursor else valley.cell_under(valley.bend) else return
-  @cursor = cell_at(column_of(from) + east, row_of(from) + south) else from
+  @pointing = :by_keys(cell_at(column_of(from) + east, row_of(from) + south) else from)
 }
 
 pub fn use_tool() {

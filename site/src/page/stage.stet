@@ -12,6 +12,7 @@ import ../river/valley
 import ../river/world { World }
 import ./controls
 import ./game
+import ./pointer { Pointer }
 
 const closest_zoom = 4.0
 
@@ -54,7 +55,8 @@ task play {
 
 fn follow(event: PointerEvent) {
   uv = vec2(F32(event.x / max(event.width, 1.0)), F32(event.y / max(event.height, 1.0)))
-  game.point_at(valley.cell_under(@lens.from_window(uv)))
+  pixel = @lens.camera.size.x / F32(max(event.width, 1.0))
+  game.point_with(Pointer { at: @lens.from_window(uv), lens: @lens, pixel })
 }
 
 fn reframe(motion: Motion, event: PointerEvent) {
@@ -111,7 +113,7 @@ pub view Stage() {
     }
     on.pointerup={if @pointers.lift(event) { game.use_tool() }}
     on.pointercancel={@pointers.cancel(event)}
-    on.pointerleave={game.point_at(none)}
+    on.pointerleave={game.stop_pointing()}
     on.wheel.prevent={reframe(gestures.wheel(event, always_zooms: true), event)}
   ></canvas>
   if @has_gpu == true {
