@@ -147,6 +147,69 @@ test "a click just under a post's cap pulls it" {
   expect tab.is_visible("5 posts")
 }
 
+fn tap_at(tab: BrowserTab, x: F64, y: F64, slip: F64 = 0) {
+  tab.finger_down(css("canvas"), x, y)
+  if slip != 0 { tab.finger_move(css("canvas"), x + slip, y) }
+  tab.finger_up()
+}
+
+test "on a phone a tap on a cap pulls its post, even if it slips or there are none left" {
+  set_time_limit(10m)
+  none_left = "You have no posts left. Choose one to pull it up."
+  tab = open_spring(11, width: 390, height: 800)
+  wait(1s)
+  tab.click("Zoom in")
+  wait(500ms)
+
+  // This is the middle of row 22 in column 53, with 16.4 pixels to a cell.
+  (x, y, cap_y) = (75.0, 496.0, 478.0)
+  tab.click("5 posts")
+  tap_at(tab, x, y)
+  look_after(tab, 0s)
+  expect tab.is_visible("4 posts") and is_red(tab.color_at(css("canvas"), x, cap_y))
+  tap_at(tab, x, cap_y)
+  expect tab.is_visible("5 posts")
+
+  for k in 0..5 { tap_at(tab, x + F64(k) * 16.4, y) }
+  expect tab.is_visible("0 posts")
+  tap_at(tab, x, cap_y)
+  expect tab.is_visible("1 post") and not tab.is_visible(none_left)
+  tap_at(tab, x, y)
+  tap_at(tab, x - 4, cap_y, slip: -3)
+  expect tab.is_visible("1 post") and not tab.is_visible(none_left)
+  tap_at(tab, x, y)
+  tap_at(tab, x - 7, cap_y)
+  expect tab.is_visible("0 posts") and tab.is_visible(none_left)
+}
+
+// Whether the pointer's white square is around the cell that has this middle.
+fn is_marked(tab: BrowserTab, x: F64, y: F64) -> Bool {
+  [-10.0, 9.0].all(side => tab.color_at(css("canvas"), x + side, y).r > 230)
+}
+
+test "the mark shows which post will go, while the keys and the digger choose exact cells" {
+  set_time_limit(10m)
+  tab = open_spring(11, width: 1280, height: 800)
+  wait(1s)
+  tab.click("5 posts")
+  click_at(tab, 936, 320)
+  tab.point_at(css("canvas"), 936, 302)
+  look_after(tab, 0s)
+  expect is_marked(tab, 936, 320) and not is_marked(tab, 936, 304)
+  tab.press("1")
+  look_after(tab, 0s)
+  expect is_marked(tab, 936, 304) and not is_marked(tab, 936, 320)
+
+  tab.press("2")
+  tab.press_in(css("canvas"), "up")
+  tab.press("enter")
+  expect tab.is_visible("3 posts")
+  click_at(tab, 936, 304)
+  look_after(tab, 0s)
+  expect tab.is_visible("4 posts") and is_red(tab.color_at(css("canvas"), 936, 302))
+  expect not is_red(tab.color_at(css("canvas"), 936, 286))
+}
+
 fn figures(tab: BrowserTab, selector: Str) -> List<Int> {
   tab.texts(css(selector)).map(text => text.replace(",", "").to_int() else panic("not a number"))
 }

@@ -21,19 +21,20 @@ fn check_picture(spots: [Spot], lens: Lens, pixel: F32) {
   posts = spots.map(spot => Cell((20 + spot / 3) * grid.columns + 60 + spot % 3))
   scene = Scene(lens, pixel, Season(0), 0)
   drawn = posts.map(post => (post, shapes_of(post, scene)))
+
+  // A post that's about a pixel from the pointer may be chosen too.
+  blurred = Scene { ..scene, pixel: pixel * 2 }
   for k in 0..60 * 60 {
     at = vec2(58.01 + F32(k % 60) * 0.093, 18.01 + F32(k / 60) * 0.093)
     chosen = Pointer { at, lens, pixel }.cell_for_posts(posts)
-    var shown = List<Cell?>(), is_near = false
+    var is_on_a_post = false, near = List<Cell?>()
     for (post, shapes) in drawn {
-      if shapes.any(shape => shape.color_at(lens.turn(at), scene).a > 0) { shown.push(post) }
+      if shapes.any(shape => shape.color_at(lens.turn(at), scene).a > 0) { is_on_a_post = true }
+      if shapes.any(shape => shape.color_at(lens.turn(at), blurred).a > 0) { near.push(post) }
       if shapes[0].color_at(lens.turn(at), scene).a > 0.5 { expect chosen == post }
-      blurred = Scene { ..scene, pixel: pixel * 2 }
-      is_near = is_near or shapes.any(shape => shape.color_at(lens.turn(at), blurred).a > 0)
     }
 
-    expect shown.is_empty() or shown.has(chosen)
-    expect is_near or chosen == valley.cell_under(at)
+    expect near.has(chosen) or (not is_on_a_post and chosen == valley.cell_under(at))
   }
 }
 

@@ -59,6 +59,16 @@ fn follow(event: PointerEvent) {
   game.point_with(Pointer { at: @lens.from_window(uv), lens: @lens, pixel })
 }
 
+// A tap may slip by more than a post is wide, so one that began on a post stays there.
+fn move_pointer(event: PointerEvent) {
+  if @pointers.move(event) is some(motion) {
+    follow(event)
+    reframe(motion, event)
+  } else if @pointers.count() == 0 or not game.would_pull {
+    follow(event)
+  }
+}
+
 fn reframe(motion: Motion, event: PointerEvent) {
   @framing.follow(
     motion,
@@ -107,10 +117,7 @@ pub view Stage() {
       follow(event)
       @pointers.press(event)
     }
-    on.pointermove={
-      follow(event)
-      if @pointers.move(event) is some(motion) { reframe(motion, event) }
-    }
+    on.pointermove={move_pointer(event)}
     on.pointerup={if @pointers.lift(event) { game.use_tool() }}
     on.pointercancel={@pointers.cancel(event)}
     on.pointerleave={game.stop_pointing()}

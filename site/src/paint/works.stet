@@ -12,14 +12,29 @@ const iron = rgb(0.03, 0.032, 0.04)
 const timber = rgb(0.16, 0.08, 0.035)
 const signal_red = rgb(0.85, 0.05, 0.02)
 
+// A post's measurements, in cells.
+const post_height: F32 = 1.1
+const foot_width: F32 = 0.95
+const shaft_width: F32 = 0.56
+const cap_width: F32 = 0.6
+
 pub fn add_post(edit sketch: Sketch, cell: Cell) {
   foot = sketch.place(center_of(cell))
+  top = foot + up(post_height)
   sketch.shadow(foot, 0.8, 1.2)
-  sketch.dot(foot, 0.95, iron)
-  sketch.line(foot, foot + up(1.1), 0.55, timber)
-  sketch.line(foot + up(0.75), foot + up(1.1), 0.56, white)
-  sketch.dot(foot + up(1.1), 0.6, signal_red)
-  sketch.glow(foot + up(1.1), 2, signal_red * sketch.scene.night * 0.6)
+  sketch.dot(foot, foot_width, iron)
+  sketch.line(foot, top, shaft_width - 0.01, timber)
+  sketch.line(foot + up(0.75), top, shaft_width, white)
+  sketch.dot(top, cap_width, signal_red)
+  sketch.glow(top, 2, signal_red * sketch.scene.night * 0.6)
+}
+
+// How far outside a post a place in the picture is, given the way to it from the post's foot.
+pub fn gap_to_post(way: Vec2) -> F32 {
+  foot = way.length() - foot_width / 2
+  shaft = (way - up((-way.y).clamp(0, post_height))).length() - shaft_width / 2
+  cap = (way - up(post_height)).length() - cap_width / 2
+  min(foot, min(shaft, cap))
 }
 
 // Where the bucket is in the picture. It shakes while it's hacking.
