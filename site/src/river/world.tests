@@ -100,6 +100,13 @@ test "a spring with nobody at work floods both villages, which start the next on
   expect flooded(world) == [0, 0]
 }
 
+test "an address always brings the same flood" {
+  set_time_limit(2m)
+  var world = World.under_way(11)
+  run(edit world, 220)
+  expect flooded(world) == [8, 9]
+}
+
 test "a jam that's cut late floods most of the lower village, and posts save nearly all of it" {
   var bare = jammed_world(each(1..=3)).0
   run(edit bare, 28)
