@@ -63,6 +63,8 @@ table jam_of(line: Situation) -> Site? {
 pub type Advice { pub readonly shown: Situation, since: Int, jam_seen: Int, alarms: Alarms }
 
 pub fn Advice.new(world: World) -> Advice {
+  claim if villages.dry_houses.any(house => house.is_awash(world.water)) { result.shown.is_urgent }
+
   alarms = Alarms {}.updated(world)
   Advice { shown: situation(world, alarms), since: world.steps, jam_seen: world.steps, alarms }
 }

@@ -35,7 +35,10 @@ pub live cursor: Cell? = match @pointing {
 
 pub live posts_left = post_count - @world.ice.footings.posts.size
 pub live aim = Aim { cell: @cursor, is_for_post: @tool == :posts }
-pub live would_pull = @tool == :posts and @cursor is some(cell) and @world.ice.footings.posts.has(cell)
+
+pub live would_pull =
+  @tool == :posts and @cursor is some(cell) and @world.ice.footings.posts.has(cell)
+
 pub live lag = step_seconds - @unspent
 
 pub fn pass_time(seconds: F32) {
