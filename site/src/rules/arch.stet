@@ -25,12 +25,19 @@ pub fn Arch.is_joined(self) -> Bool {
 }
 
 pub fn Arch.is_footed(self, footings: Footings) -> Bool {
+  // Each foot is on a bank, a pier or a post, and they aren't both on the same one.
+  claim result
+    == ((footings.fixed[@from] is not none or footings.posts.has(@from))
+      and (footings.fixed[@to] is not none or footings.posts.has(@to))
+      and footings.at(@from) != footings.at(@to))
+
   (first, second) = (footings.at(@from), footings.at(@to))
   first is not none and second is not none and first != second
 }
 
 pub fn Arch.is_packed(self, thickness: [Int]) -> Bool {
   require thickness.size == cell_count
+  claim result == every cell in @chain { thickness[cell] >= 300 }
 
   @chain.all(cell => thickness[cell] >= packed)
 }

@@ -21,5 +21,7 @@ pub fn Floe.floats_in(self, cell: Int) -> Bool { @state == :afloat and @cell == 
 
 // What this floe adds to the thickness of a cell's ice.
 pub fn Floe.share_of(self, cell: Int) -> Int {
+  claim result == if @state == :afloat and @cell == cell { @size } else { 0 }
+
   if @floats_in(cell) { @size } else { 0 }
 }

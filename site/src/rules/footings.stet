@@ -8,13 +8,21 @@ pub type Footing = north_bank | south_bank | pier(number: Int) | post(cell: Cell
 
 pub type Footings { pub readonly fixed: List<Footing?>, pub readonly posts: List<Cell> = [] }
   where fixed.size == cell_count
-  claim @posts.size <= post_count
+  claim @posts.size <= 5
+  // A post has a cell of open river to itself.
+  claim every post in @posts { @fixed[post] is none }
+  claim every later in 0..@posts.size {
+    every earlier in 0..later { @posts[earlier] != @posts[later] }
+  }
 
 pub fn Footings.new(fixed_at: fn(Cell) -> Footing?) -> Footings {
   Footings { fixed: List.filled_by(cell_count, cell => fixed_at(cell)) }
 }
 
 pub fn Footings.at(self, cell: Cell) -> Footing? {
+  claim result
+    == if @fixed[cell] is none and @posts.has(cell) { Footing.post(cell) } else { @fixed[cell] }
+
   if @posts.has(cell) { Footing.post(cell) } else { @fixed[cell] }
 }
 
@@ -22,10 +30,20 @@ pub fn Footings.at(self, cell: Cell) -> Footing? {
 pub fn Footings.plant(edit self, cell: Cell) -> Bool {
   claim result == (old @at(cell) is none and old @posts.size < post_count)
   claim @posts == if result { old @posts + [cell] } else { old @posts }
+  claim identical(@fixed, old @fixed)
 
   if @at(cell) is not none or @posts.size == post_count { return false }
   @posts.push(cell)
   true
 }
 
-pub fn Footings.pull(edit self, cell: Cell) { @posts.retain(post => post != cell) }
+pub fn Footings.pull(edit self, cell: Cell) {
+  // The other posts stay, as do the banks and the piers.
+  claim every other in 0..cell_count {
+    @posts.has(other) == (other != cell and old @posts.has(other))
+  }
+
+  claim identical(@fixed, old @fixed)
+
+  @posts.retain(post => post != cell)
+}

@@ -17,6 +17,14 @@ pub fn cell_at(column: Int, row: Int) -> Cell? {
 
 // Two cells touch if they share a side or a corner.
 pub fn touches(a: Cell, b: Cell) -> Bool {
+  // The grid doesn't wrap around, so nothing is west of the first column or east of the last.
+  spec has_west = a % columns > 0
+  spec has_east = a % columns < columns - 1
+  claim result
+    == ((b - a).abs() == columns
+      or (has_west and (b == a - 1 or (b - (a - 1)).abs() == columns))
+      or (has_east and (b == a + 1 or (b - (a + 1)).abs() == columns)))
+
   a != b and (column_of(a) - column_of(b)).abs() <= 1 and (row_of(a) - row_of(b)).abs() <= 1
 }
 
@@ -26,5 +34,7 @@ const steps: [(Int, Int); 8] = [
 
 // The cells that touch this one. Those that share a side come first.
 pub fn neighbors(cell: Cell) -> List<Cell> {
+  claim every other in 0..cell_count { result.has(other) == touches(cell, other) }
+
   steps.filter_map(((east, south)) => cell_at(column_of(cell) + east, row_of(cell) + south))
 }

@@ -90,3 +90,12 @@ test "there are five posts, and none goes on a bank or on another post" {
   for cell in 1..5 { expect ice.plant_post(cell) }
   expect not ice.plant_post(5)
 }
+
+test "pulling one post leaves the others, and the arches that stand against them" {
+  var ice = packed_span()
+  (left, right) = (Arch { from: 10, chain: [11], to: 12 }, Arch { from: 14, chain: [13], to: 97 })
+  expect ice.plant_post(12) and ice.plant_post(97)
+  expect ice.lock(left) and ice.lock(right)
+  ice.pull_post(12)
+  expect ice.footings.posts == [97] and ice.arches == [right]
+}
