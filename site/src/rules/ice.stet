@@ -22,7 +22,7 @@ pub type Ice {
   // Every barrel that arrived is still in some floe, or has melted, or has gone downstream.
   claim @floes.sum(floe => floe.size) + @melted + @departed == @arrived
   claim every cell in 0..cell_count { @thickness[cell] == @floes.sum(floe => floe.share_of(cell)) }
-  claim every barrels in @thickness { barrels <= full }
+  claim every barrels in @thickness { barrels <= 1150 }
   // A cell is locked just when an arch runs through it, and every arch is whole.
   claim every cell in 0..cell_count { @locked[cell] == @arches.any(arch => arch.chain.has(cell)) }
   claim every arch in @arches { arch.is_joined() and arch.is_footed(@footings) }
@@ -42,7 +42,31 @@ pub proof fn locked_ice_is_chained(ice: Ice, cell: Cell) {
   }
 }
 
+// The methods' claims use these to say what they leave alone. The floes decide `thickness`
+// and the arches decide `locked`, so nothing needs to be said of those.
+pub spec fn Ice.has_counts_of(self, before: Ice) -> Bool {
+  @arrived == before.arrived and @melted == before.melted and @departed == before.departed
+}
+
+spec fn Ice.has_arches_of(self, before: Ice) -> Bool {
+  @arches == before.arches and identical(@footings, before.footings)
+}
+
+spec fn Ice.has_floes_of(self, before: Ice, except: Int) -> Bool {
+  @floes.size == before.floes.size
+    and every index, floe in before.floes { index == except or identical(@floes[index], floe) }
+}
+
+// Whether just those arches have fallen whose chains are no longer packed.
+spec fn Ice.has_unbroken_arches_of(self, before: Ice) -> Bool {
+  @arches == before.arches.filter(arch => arch.is_packed(@thickness))
+    and identical(@footings, before.footings)
+}
+
 pub fn Ice.new(take footings: Footings) -> Ice {
+  claim result.floes.is_empty() and result.arches.is_empty()
+  claim result.arrived == 0 and result.melted == 0 and result.departed == 0
+
   Ice { thickness: List.filled(cell_count, 0), footings, locked: List.filled(cell_count, false) }
 }
 
@@ -55,6 +79,14 @@ pub fn Ice.total(self, state: State) -> Int {
 
 // Lets a floe in from upstream, if there's room for it.
 pub fn Ice.admit(edit self, cell: Cell, size: Size, pose: Pose = Pose {}) {
+  claim if (old @thickness)[cell] + size <= full {
+    identical(@floes, old @floes + [Floe { size, cell, state: :afloat, pose }])
+  } else {
+    identical(self, old self)
+  }
+
+  claim @melted == old @melted and @departed == old @departed and @has_arches_of(old self)
+
   if not @has_room(cell, size) { return }
   @floes.push(Floe { size, cell, pose })
   @thickness[cell] += size
@@ -71,7 +103,15 @@ pub fn Ice.shift(edit self, index: Size, to: Cell, pose: Pose) -> Bool {
 
   // Locked ice stays put, and any other floating ice goes wherever there's room for it.
   claim result == (was.state == :afloat and not (old @locked)[was.cell] and way_is_open)
-  claim if result { @floes[index].floats_in(to) } else { identical(self, old self) }
+  claim if result {
+    identical(@floes[index], Floe { ..was, cell: to, pose })
+  } else {
+    identical(self, old self)
+  }
+
+  claim @has_floes_of(old self, except: index)
+    and @has_counts_of(old self)
+    and @has_arches_of(old self)
 
   (from, size) = (@floes[index].cell, @floes[index].size)
   if @floes[index].state != :afloat or @locked[from] { return false }
@@ -86,6 +126,17 @@ pub fn Ice.shift(edit self, index: Size, to: Cell, pose: Pose) -> Bool {
 pub fn Ice.strand(edit self, index: Size) {
   require index < @floes.size
 
+  spec was = old @floes[index]
+  claim if was.state == :afloat and not (old @locked)[was.cell] {
+    identical(@floes[index], Floe { ..was, state: :stranded })
+  } else {
+    identical(self, old self)
+  }
+
+  claim @has_floes_of(old self, except: index)
+    and @has_counts_of(old self)
+    and @has_arches_of(old self)
+
   if @floes[index].state != :afloat or @locked[@floes[index].cell] { return }
   @reduce(index, Floe { ..@floes[index], state: :stranded })
 }
@@ -93,6 +144,17 @@ pub fn Ice.strand(edit self, index: Size) {
 // Floats a stranded floe again, if its cell has room.
 pub fn Ice.refloat(edit self, index: Size) {
   require index < @floes.size
+
+  spec was = old @floes[index]
+  claim if was.state == :stranded and (old @thickness)[was.cell] + was.size <= full {
+    identical(@floes[index], Floe { ..was, state: :afloat })
+  } else {
+    identical(self, old self)
+  }
+
+  claim @has_floes_of(old self, except: index)
+    and @has_counts_of(old self)
+    and @has_arches_of(old self)
 
   (cell, size) = (@floes[index].cell, @floes[index].size)
   if @floes[index].state != :stranded or not @has_room(cell, size) { return }
@@ -102,16 +164,50 @@ pub fn Ice.refloat(edit self, index: Size) {
 
 // Lifts all of a cell's floating ice into the digger's bucket.
 pub fn Ice.scoop(edit self, cell: Cell) {
-  claim @thickness[cell] == 0 and not @locked[cell] and @melted == old @melted
+  claim @thickness[cell] == 0 and not @locked[cell] and @has_counts_of(old self)
+  claim @floes.size == old @floes.size
+  claim every index, was in old @floes {
+    identical(
+      @floes[index],
+      if was.floats_in(cell) { Floe { ..was, state: :in_bucket } } else { was },
+    )
+  }
+
+  // The other cells keep their ice, and the arches that don't run through this one stand.
+  claim every other in 0..cell_count {
+    other == cell or @thickness[other] == (old @thickness)[other]
+  }
+
+  claim @arches == (old @arches).filter(arch => not arch.chain.has(cell))
+  claim identical(@footings, old @footings)
 
   for index in 0..@floes.size {
+    invariant every other in 0..cell_count {
+      other == cell or @thickness[other] == (old @thickness)[other]
+    }
+
+    invariant @arches == (old @arches).filter(arch => arch.is_packed(@thickness))
+
+    spec before = @thickness
     if @floes[index].floats_in(cell) { @reduce(index, Floe { ..@floes[index], state: :in_bucket }) }
+    proof thinning_twice(old @arches, before, @thickness)
   }
+
+  proof filter_same(
+    old @arches,
+    arch => arch.is_packed(@thickness),
+    arch => not arch.chain.has(cell),
+  )
 }
 
 // Tips a floe out of the bucket, and leaves it lying in a cell.
 pub fn Ice.tip(edit self, index: Size, cell: Cell) {
   require index < @floes.size and @floes[index].state == :in_bucket
+  claim identical(@floes[index], Floe { ..old @floes[index], cell, state: :stranded })
+  claim @has_floes_of(old self, except: index)
+    and @has_counts_of(old self)
+    and @has_arches_of(old self)
+  claim @thickness == old @thickness
 
   @reduce(index, Floe { ..@floes[index], cell, state: :stranded })
 }
@@ -120,6 +216,11 @@ pub fn Ice.tip(edit self, index: Size, cell: Cell) {
 pub fn Ice.melt(edit self, index: Size, wanted: Size) -> Size {
   require index < @floes.size
   claim result == min(wanted, old @floes[index].size) and @melted == old @melted + result
+  claim @floes[index].size == old @floes[index].size - result
+  claim @floes[index].cell == old @floes[index].cell
+    and @floes[index].state == old @floes[index].state
+  claim @has_floes_of(old self, except: index) and @has_unbroken_arches_of(old self)
+  claim @departed == old @departed
 
   barrels = min(wanted, @floes[index].size)
   @reduce(index, Floe { ..@floes[index], size: @floes[index].size - barrels })
@@ -142,6 +243,11 @@ pub fn Ice.lock(edit self, take arch: Arch) -> Bool {
     every cell in arch.chain { @locked[cell] }
   }
 
+  claim @arches == if result { old @arches + [arch] } else { old @arches }
+  claim identical(@floes, old @floes)
+    and identical(@footings, old @footings)
+    and @has_counts_of(old self)
+
   if not (arch.is_joined() and arch.is_footed(@footings) and arch.is_packed(@thickness)) {
     return false
   }
@@ -154,17 +260,36 @@ pub fn Ice.lock(edit self, take arch: Arch) -> Bool {
 // Brings down every arch that runs through a cell.
 pub fn Ice.crush(edit self, cell: Cell) {
   claim not @locked[cell]
+  claim @arches == (old @arches).filter(arch => not arch.chain.has(cell))
+  claim identical(@floes, old @floes)
+    and identical(@footings, old @footings)
+    and @has_counts_of(old self)
 
   @arches.retain(arch => not arch.chain.has(cell))
   @locked = cells_of(@arches)
 }
 
-pub fn Ice.plant_post(edit self, cell: Cell) -> Bool { @footings.plant(cell) }
+pub fn Ice.plant_post(edit self, cell: Cell) -> Bool {
+  claim result == (old @footings.at(cell) is none and old @footings.posts.size < 5)
+  claim @footings.posts == if result { old @footings.posts + [cell] } else { old @footings.posts }
+  claim identical(@floes, old @floes) and @arches == old @arches and @has_counts_of(old self)
+
+  @footings.plant(cell)
+}
 
 // Any arch that stood against the post falls with it.
 pub fn Ice.pull_post(edit self, cell: Cell) {
-  claim not @footings.posts.has(cell)
+  claim every other in 0..cell_count {
+    @footings.posts.has(other) == (other != cell and old @footings.posts.has(other))
+  }
+
   claim @arches == (old @arches).filter(arch => arch.is_footed(@footings))
+  claim every arch in old @arches {
+    arch.is_footed(@footings)
+      != (old @footings.posts.has(cell) and (arch.from == cell or arch.to == cell))
+  }
+
+  claim identical(@floes, old @floes) and @has_counts_of(old self)
 
   @footings.pull(cell)
   @arches.retain(arch => arch.is_footed(@footings))
@@ -188,6 +313,14 @@ fn Ice.reduce(edit self, index: Size, take remains: Floe) {
     @arches.retain(arch => arch.is_packed(@thickness))
     @locked = cells_of(@arches)
   }
+}
+
+// An arch that's packed in thinner ice was packed before it thinned.
+proof fn thinning_twice(arches: [Arch], thick: [Int], thin: [Int]) {
+  require thick.size == cell_count and thin.size == cell_count
+  require every cell in 0..cell_count { thin[cell] <= thick[cell] }
+  claim arches.filter(arch => arch.is_packed(thick)).filter(arch => arch.is_packed(thin))
+    == arches.filter(arch => arch.is_packed(thin))
 }
 
 fn cells_of(arches: [Arch]) -> List<Bool> {
