@@ -29,8 +29,13 @@ pub fn launch(edit ice: Ice, valley: Valley, column: Int, edit rng: Rng) {
 pub fn step(edit ice: Ice, water: Water, current: Current, held: [Bool]) {
   claim ice.melted == old ice.melted
 
+  // However the water runs, it carries no ice out of a locked cell, and so brings down no arch.
+  claim ice.keeps_locked_ice_of(old ice)
+
   // Going backward lets a floe leave without disturbing those that are still to move.
   for index in reverse 0..ice.floes.size {
+    invariant ice.keeps_locked_ice_of(old ice)
+
     floe = ice.floes[index]
     clearance = water.depths[floe.cell] - draft(floe)
     match floe.state {

@@ -52,3 +52,16 @@ test "a floe is stranded on a dry field, and floats off when the field floods" {
   step(edit reach.ice, reach.water, reach.current, reach.ice.locked)
   expect reach.ice.total(:afloat) == 100
 }
+
+test "ice that's locked at the valley's lower end stays there until its chain breaks" {
+  var reach = Reach()
+  cell = reach.valley.midstream[columns - 1]
+  expect reach.ice.plant_post(cell - columns) and reach.ice.plant_post(cell + columns)
+  reach.ice.admit(cell, packed)
+  expect reach.ice.lock(Arch { from: cell - columns, chain: [cell], to: cell + columns })
+  reach.run(1)
+  expect reach.ice.departed == 0 and reach.ice.locked[cell]
+  reach.ice.pull_post(cell - columns)
+  reach.run(1)
+  expect reach.ice.departed == packed
+}

@@ -113,5 +113,5 @@ fn World.thaw(edit self) {
 fn World.melt(edit self, index: Size, wanted: Size) {
   barrels = @ice.melt(index, wanted)
   @water.add_meltwater(@ice.floes[index].cell, barrels)
-  if @ice.floes[index].size == 0 { @ice.release(index) }
+  if @ice.floes[index].size == 0 { @ice.forget(index) }
 }

@@ -3,7 +3,7 @@
 import ./arch { Arch, packed }
 import ./floe { Floe, Pose, State }
 import ./footings { Footings }
-import ./grid { Cell, cell_count, touches }
+import ./grid { Cell, cell_count, column_of, columns, touches }
 
 // No more than this many barrels of ice can crowd into a cell.
 pub const full = 1150
@@ -57,10 +57,24 @@ spec fn Ice.has_floes_of(self, before: Ice, except: Int) -> Bool {
     and every index, floe in before.floes { index == except or identical(@floes[index], floe) }
 }
 
+spec fn Ice.lacks_floe_of(self, before: Ice, gone: Int) -> Bool {
+  @floes.size == before.floes.size - 1 and every index, floe in @floes {
+    identical(floe, before.floes[if index == gone { @floes.size } else { index }])
+  }
+}
+
 // Whether just those arches have fallen whose chains are no longer packed.
 spec fn Ice.has_unbroken_arches_of(self, before: Ice) -> Bool {
   @arches == before.arches.filter(arch => arch.is_packed(@thickness))
     and identical(@footings, before.footings)
+}
+
+// Whether the same arches stand, and none of their cells has lost any ice.
+pub spec fn Ice.keeps_locked_ice_of(self, before: Ice) -> Bool {
+  @arches == before.arches and every cell in 0..cell_count {
+    @locked[cell] == before.locked[cell]
+      and (not @locked[cell] or @thickness[cell] >= before.thickness[cell])
+  }
 }
 
 pub fn Ice.new(take footings: Footings) -> Ice {
@@ -112,6 +126,7 @@ pub fn Ice.shift(edit self, index: Size, to: Cell, pose: Pose) -> Bool {
   claim @has_floes_of(old self, except: index)
     and @has_counts_of(old self)
     and @has_arches_of(old self)
+  claim @keeps_locked_ice_of(old self)
 
   (from, size) = (@floes[index].cell, @floes[index].size)
   if @floes[index].state != :afloat or @locked[from] { return false }
@@ -136,6 +151,7 @@ pub fn Ice.strand(edit self, index: Size) {
   claim @has_floes_of(old self, except: index)
     and @has_counts_of(old self)
     and @has_arches_of(old self)
+  claim @keeps_locked_ice_of(old self)
 
   if @floes[index].state != :afloat or @locked[@floes[index].cell] { return }
   @reduce(index, Floe { ..@floes[index], state: :stranded })
@@ -155,6 +171,7 @@ pub fn Ice.refloat(edit self, index: Size) {
   claim @has_floes_of(old self, except: index)
     and @has_counts_of(old self)
     and @has_arches_of(old self)
+  claim @keeps_locked_ice_of(old self)
 
   (cell, size) = (@floes[index].cell, @floes[index].size)
   if @floes[index].state != :stranded or not @has_room(cell, size) { return }
@@ -227,11 +244,33 @@ pub fn Ice.melt(edit self, index: Size, wanted: Size) -> Size {
   barrels
 }
 
-// Lets a floe out of the valley. The last floe takes its index.
+// Takes a floe that has melted away off the list. The last floe takes its index.
+pub fn Ice.forget(edit self, index: Size) {
+  require index < @floes.size
+  proved require @floes[index].size == 0
+  claim @lacks_floe_of(old self, index) and @has_counts_of(old self) and @has_arches_of(old self)
+
+  _ = @floes.swap_remove(index)
+}
+
+// Lets a loose floe out of the valley. The last floe takes its index.
 pub fn Ice.release(edit self, index: Size) {
   require index < @floes.size
-  claim @departed == old @departed + old @floes[index].size and @melted == old @melted
 
+  // No other method counts ice as gone downstream, and this one takes it only from the lower end.
+  proved require @floes[index].state == :afloat and column_of(@floes[index].cell) == columns - 1
+
+  spec was = old @floes[index]
+  claim if (old @locked)[was.cell] {
+    identical(self, old self)
+  } else {
+    @lacks_floe_of(old self, index) and @departed == old @departed + was.size
+  }
+
+  claim @melted == old @melted and @has_arches_of(old self)
+  claim @keeps_locked_ice_of(old self)
+
+  if @locked[@floes[index].cell] { return }
   @reduce(index, Floe { ..@floes[index], state: :stranded })
   @departed += @floes.swap_remove(index).size
 }

@@ -43,9 +43,9 @@ test "stranded ice stays where it is until it floats again" {
 
 test "every barrel is afloat, stranded, in the bucket, melted or gone" {
   var ice = open_water()
-  for cell in 0..4 { ice.admit(cell, 100 + cell * 10) }
+  for k in 0..4 { ice.admit(columns - 4 + k, 100 + k * 10) }
   ice.strand(1)
-  ice.scoop(2)
+  ice.scoop(columns - 2)
   ice.release(3)
   expect ice.melt(0, 7) == 7 and ice.melt(1, 5) == 5
   expect State.all.map(state => ice.total(state)) == [93, 105, 120]
