@@ -104,6 +104,8 @@ fn next_speed(speed: F32, water: Water, valley: Valley, drag: [F32], from: Cell,
 }
 
 fn Current.carry(self, edit water: Water, valley: Valley, from: Cell, to: Cell, speed: F32) {
+  proved require (from % columns - to % columns).abs() <= 1
+
   barrels = @barrels(speed, depth_between(water, valley, from, to))
   if speed > 0 { water.pour(from, to, barrels) } else { water.pour(to, from, barrels) }
 }
