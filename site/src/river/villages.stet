@@ -47,7 +47,20 @@ pub const dry_houses: List<House> = [
   house(:lower, 80, 33),
 ]
 
-pub fn House.is_awash(self, water: Water) -> Bool { water.depths[@cell] > doorstep }
+pub fn House.is_awash(self, water: Water) -> Bool {
+  claim result == (water.depths[@cell] > 40)
+
+  water.depths[@cell] > doorstep
+}
+
+pub fn mark_floods(edit houses: List<House>, water: Water) {
+  claim houses.size == old houses.size
+  claim every k, was in old houses {
+    houses[k] == House { ..was, was_flooded: was.was_flooded or was.is_awash(water) }
+  }
+
+  for edit home in houses { home.was_flooded = home.was_flooded or home.is_awash(water) }
+}
 
 // The highest that the river stands between midstream and a house. A surge piles up against the
 // bank, and is over it well before midstream has risen as far.

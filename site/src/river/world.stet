@@ -15,6 +15,11 @@ import ./season { Season, year_steps }
 import ./valley { Valley }
 import ./villages { House, Village }
 
+// The valley as one step left it.
+spec data Snapshot { ice: Ice, water: Water }
+
+// `past` has a snapshot of the start and of each step since. Only proofs see it, so it's never
+// built.
 pub type World {
   pub readonly valley: Valley,
   pub readonly ice: Ice,
@@ -22,13 +27,28 @@ pub type World {
   pub readonly current: Current = Current(),
   pub readonly jams: Jams = Jams(),
   pub readonly digger: Digger = Digger(),
-  pub readonly houses: List<House> = villages.dry_houses,
+  pub readonly houses: List<House>,
   pub readonly folk: Folk = Folk(),
   pub readonly steps: Int = 0,
   rng: Rng,
+  past: ProofOnly<List<Snapshot>>,
 }
   // Melting gives the water just what it takes from the ice.
   claim @ice.melted == @water.meltwater
+  claim @steps >= 0 and @past.size == @steps + 1 and @past[@steps].water.depths == @water.depths
+  // The houses never change, but each is marked just if water has been over its doorstep this year.
+  claim @houses.size == villages.dry_houses.size
+  claim every k, home in villages.dry_houses {
+    @houses[k] == House { ..home, was_flooded: has_flooded(home.cell, @past) }
+  }
+
+// Whether the water in a cell has been over 4 cm deep at any step since this spring began.
+spec fn has_flooded(cell: Cell, past: [Snapshot]) -> Bool {
+  require past.size > 0
+
+  now = past.size - 1
+  any step in now - now % year_steps..=now { past[step].water.depths[cell] > 40 }
+}
 
 // Whatever has come into the valley, as ice or as water, is still there or has gone downstream.
 pub proof fn nothing_is_lost(world: World) {
@@ -41,12 +61,11 @@ pub fn World.new(seed: Int) -> World {
   valley = Valley()
   var water = Water()
   current.fill(edit water, valley)
-  World {
-    ice: Ice(Footings(cell => valley.footing_at(cell))),
-    water,
-    valley,
-    rng: random.new(seed),
-  }
+  ice = Ice(Footings(cell => valley.footing_at(cell)))
+  var houses = villages.dry_houses
+  villages.mark_floods(edit houses, water)
+  spec start = Snapshot { ice, water }
+  World { ice, water, valley, houses, rng: random.new(seed), past: proof_only([start]) }
 }
 
 // The page opens on a world whose first run of ice is already nearing the bend.
@@ -62,56 +81,69 @@ pub fn World.strain(self, arch: Arch) -> F32 { jams.strain(arch, @ice, @water, @
 
 // The houses that have been flooded this spring.
 pub fn World.flooded_in(self, village: Village) -> Int {
+  claim result
+    == villages.dry_houses.count(home => home.village == village and has_flooded(home.cell, @past))
+
   @houses.count(house => house.village == village and house.was_flooded)
 }
 
-pub fn World.dig(edit self, cell: Cell) { @digger.send(cell) }
+pub fn World.dig(edit self, cell: Cell) {
+  claim identical(self, World { ..old self, digger: @digger }) and @digger.target == cell
+
+  @digger.send(cell)
+}
 
 // Pulls up the post in a cell, or plants one. Returns false if it can't do either.
 pub fn World.toggle_post(edit self, cell: Cell) -> Bool {
+  claim identical(@past, old @past) and identical(@ice.floes, old @ice.floes)
+  claim every other in 0..grid.cell_count {
+    @ice.footings.posts.has(other)
+      == (old @ice.footings.posts.has(other) != (result and other == cell))
+  }
+
   if not @ice.footings.posts.has(cell) { return @ice.plant_post(cell) }
   @ice.pull_post(cell)
   true
 }
 
 pub fn World.step(edit self) {
+  claim identical(@past, old @past + [Snapshot { ice: @ice, water: @water }])
+
   @steps += 1
-  @current.step(edit @water, @valley, drift.drag(@ice, @jams.held), @season().inflow())
-  if @rng.chance(@season().floes_per_second() * step_seconds) {
+  today = Season(@steps)
+  @current.step(edit @water, @valley, drift.drag(@ice, @jams.held), today.inflow())
+  if @rng.chance(today.floes_per_second() * step_seconds) {
     drift.launch(edit @ice, @valley, 0, edit @rng)
   }
 
   drift.step(edit @ice, @water, @current, @jams.held)
-  @work_digger()
-  @thaw()
+  work_digger(edit @digger, edit @ice, @water, edit @jams, @steps)
+  thaw(edit @ice, edit @water, @steps, edit @rng)
   @folk.step(@water, @ice.arches.any(arch => jams.site_of(arch, @ice) == :bend))
   if @steps % 6 == 3 { @jams.step(edit @ice, @water, @valley, @steps, edit @rng) }
   if @steps % 6 == 0 { @current.soak(edit @water, @valley) }
   if @steps % year_steps == 0 { @houses = villages.dry_houses }
-  for edit house in @houses {
-    house.was_flooded = house.was_flooded or house.is_awash(@water)
+  villages.mark_floods(edit @houses, @water)
+  @past = proof_only(@past + [Snapshot { ice: @ice, water: @water }])
+}
+
+// The world's claims don't hold partway through a step, so these helpers take just its parts.
+fn work_digger(edit machine: Digger, edit ice: Ice, water: Water, edit record: Jams, now: Int) {
+  standing = ice.arches.filter(arch => machine.target is some(cell) and arch.chain.has(cell))
+  if machine.step(edit ice, water) is some(dug) and standing.first() is some(broken) {
+    record.crack(dug, jams.site_of(broken, ice), now)
   }
 }
 
-fn World.work_digger(edit self) {
-  standing = @ice.arches.filter(arch => @digger.target is some(cell) and arch.chain.has(cell))
-  if @digger.step(edit @ice, @water) is some(dug) and standing.first() is some(broken) {
-    @jams.crack(dug, jams.site_of(broken, @ice), @steps)
-  }
-}
+// Each floe has its turn to melt once a second, and one that's all gone is taken off the list.
+fn thaw(edit ice: Ice, edit water: Water, now: Int, edit rng: Rng) {
+  claim water.meltwater - old water.meltwater == ice.melted - old ice.melted
 
-// Each floe has its turn to melt once a second.
-fn World.thaw(edit self) {
-  warmth = @season().warmth()
-  for index in reverse 0..@ice.floes.size {
-    if (index + @steps) % steps_per_second != 0 { continue }
-    @melt(index, (warmth + @rng.float()).floor().to_int_clamped(0, 99))
+  warmth = Season(now).warmth()
+  for index in reverse 0..ice.floes.size {
+    if (index + now) % steps_per_second != 0 { continue }
+    barrels = ice.melt(index, (warmth + rng.float()).floor().to_int_clamped(0, 99))
+    water.add_meltwater(ice.floes[index].cell, barrels)
+    if ice.floes[index].size == 0 { ice.forget(index) }
   }
-}
-
-// A floe that's all gone is taken off the list.
-fn World.melt(edit self, index: Size, wanted: Size) {
-  barrels = @ice.melt(index, wanted)
-  @water.add_meltwater(@ice.floes[index].cell, barrels)
-  if @ice.floes[index].size == 0 { @ice.forget(index) }
 }

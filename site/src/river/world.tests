@@ -100,6 +100,18 @@ test "a spring with nobody at work floods both villages, which start the next on
   expect flooded(world) == [0, 0]
 }
 
+test "a house that's still awash as the next spring begins is flooded in that one too" {
+  var world = World(1)
+  world.steps = year_steps - 2
+  world.water.admit(world.houses[0].cell, 1000)
+  world.houses[1].was_flooded = true
+  world.step()
+  expect flooded(world) == [2, 0]
+  world.water.admit(world.houses[12].cell, 1000)
+  world.step()
+  expect flooded(world) == [1, 1] and not world.houses[1].was_flooded
+}
+
 test "an address always brings the same flood" {
   set_time_limit(2m)
   var world = World.under_way(11)
