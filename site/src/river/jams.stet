@@ -1,8 +1,9 @@
 // The life of a jam: an arch locks, gains braces as ice crowds in behind it, and at last bursts
 // under the water that it's holding back.
 import random { Rng }
-import ../rules/arch { Arch, packed }
+import ../rules/arch { Arch }
 import ../rules/grid { Cell, cell_count, column_of }
+import ../rules/held
 import ../rules/ice { Ice }
 import ../rules/water { Water }
 import ./chains
@@ -23,7 +24,7 @@ pub data Crack { cell: Cell, site: Site, at: Int }
 pub type Jams {
   pub readonly cracks: List<Crack> = [],
   pub readonly held: List<Bool> = List.filled(cell_count, false),
-}
+} where held.size == cell_count
 
 pub fn Jams.new() -> Jams { Jams {} }
 
@@ -34,6 +35,7 @@ pub fn Jams.crack(edit self, cell: Cell, site: Site, now: Int) {
 // The world calls this five times a second.
 pub fn Jams.step(edit self, edit ice: Ice, water: Water, valley: Valley, now: Int, edit rng: Rng) {
   claim ice.melted == old ice.melted
+  claim every cell in 0..cell_count { @held[cell] == held.is_held(cell, ice) }
 
   @cracks.retain(crack => now - crack.at < unsettled_steps)
   for cell in 0..cell_count {
@@ -48,24 +50,7 @@ pub fn Jams.step(edit self, edit ice: Ice, water: Water, valley: Valley, now: In
     ice.crush(arch.keystone)
   }
 
-  @held = held_cells(ice)
-}
-
-// This spreads from the arches through ice that's at least half packed, but never downstream.
-fn held_cells(ice: Ice) -> List<Bool> {
-  var held = ice.locked, edge = ice.arches.flat_map(arch => arch.chain)
-  while edge.pop() is some(cell) {
-    for next in grid.neighbors(cell) {
-      if held[next] or ice.thickness[next] < packed / 2 or column_of(next) > column_of(cell) {
-        continue
-      }
-
-      held[next] = true
-      edge.push(next)
-    }
-  }
-
-  held
+  @held = held.cells_in(ice)
 }
 
 fn Jams.is_settled(self, cell: Cell, site: Site) -> Bool {
