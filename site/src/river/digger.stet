@@ -36,7 +36,13 @@ pub fn Digger.send(edit self, cell: Cell) {
 
 // Returns the cell that it has just dug out, if there is one.
 pub fn Digger.step(edit self, edit ice: Ice, water: Water) -> Cell? {
-  claim ice.melted == old ice.melted
+  claim ice.has_counts_of(old ice)
+
+  // It digs only where it was sent, and then empties the cell.
+  claim result is none or result == old @target
+  claim every cell in 0..grid.cell_count {
+    ice.thickness[cell] == if result == cell { 0 } else { (old ice).thickness[cell] }
+  }
 
   if @spoil is some(cell) {
     if @swing_to(center_of(cell) - @at) { @tip(edit ice, cell) }
@@ -80,7 +86,8 @@ fn Digger.driest_in_reach(self, water: Water) -> Cell? {
 }
 
 fn Digger.tip(edit self, edit ice: Ice, cell: Cell) {
-  claim ice.melted == old ice.melted
+  claim ice.has_counts_of(old ice) and ice.thickness == old ice.thickness
+  claim every floe in ice.floes { floe.state != :in_bucket }
 
   for index in 0..ice.floes.size {
     if ice.floes[index].state == :in_bucket { ice.tip(index, cell) }

@@ -49,6 +49,9 @@ pub fn step(edit ice: Ice, water: Water, current: Current, held: [Bool]) {
 }
 
 fn next_velocity(floe: Floe, ice: Ice, water: Water, current: Current, held: [Bool]) -> Vec2 {
+  // Outside a jam, other ice only stops a floe if the next cell has no room for it.
+  claim before obstacle(_, _, _, _, _, _, most) { held.get(floe.cell) == true or most == full }
+
   flow = current.velocity(floe.cell, floe.pose.offset)
   wander = direction(floe.pose.angle * 2) * (flow.length() * 0.07)
 
@@ -113,6 +116,12 @@ fn obstacle(
   water: Water,
   limit: Int,
 ) -> Obstacle {
+  claim if result == :ice {
+    any next in [floe.cell - stride, floe.cell + stride] {
+      ice.thickness.get(next) is some(barrels) and barrels + floe.size > limit
+    }
+  }
+
   nose = offset + speed * step_seconds + sign(speed) * fract(floe.pose.shape * F32(stride)) * 0.85
   if 0 <= nose <= 1 { return :nothing }
 
@@ -152,6 +161,9 @@ pub fn velocity_of(floe: Floe, ice: Ice) -> Vec2 {
 
 // How hard each cell's ice holds the water back. Ice that's moving along with it doesn't.
 pub fn drag(ice: Ice, held: [Bool]) -> List<F32> {
+  claim result.size == cell_count
+  claim every cell in 0..cell_count { result[cell] == 0 or (held.get(cell) == true) }
+
   var drags = List.filled(cell_count, F32(0))
   for floe in ice.floes {
     if floe.state != :afloat or not held[floe.cell] { continue }

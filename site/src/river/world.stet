@@ -4,6 +4,7 @@ import random { Rng }
 import ../rules/arch { Arch }
 import ../rules/footings { Footings }
 import ../rules/grid { Cell }
+import ../rules/held { is_held }
 import ../rules/ice { Ice }
 import ../rules/water { Water }
 import ./current { Current, step_seconds, steps_per_second }
@@ -41,6 +42,13 @@ pub type World {
   claim every k, home in villages.dry_houses {
     @houses[k] == House { ..home, was_flooded: has_flooded(home.cell, @past) }
   }
+  // The jams hold just the ice that was behind a standing arch when they were last looked over.
+  claim every cell in 0..grid.cell_count {
+    @jams.held[cell] == is_held(cell, @past[last_look(@steps)].ice)
+  }
+
+// The jams are looked over at the start, and then at steps 3, 9, 15 and so on.
+spec fn last_look(now: Int) -> Int { max(now - (now + 3) % 6, 0) }
 
 // Whether the water in a cell has been over 4 cm deep at any step since this spring began.
 spec fn has_flooded(cell: Cell, past: [Snapshot]) -> Bool {
@@ -57,6 +65,19 @@ pub proof fn nothing_is_lost(world: World) {
   claim here + gone == world.water.arrived + world.ice.arrived
 }
 
+// A jam lets go within a fifth of a second. Ice is only held if, at one of the last six steps, it
+// was pressed up behind an arch that was standing then.
+pub proof fn held_ice_is_let_go(world: World, cell: Cell) {
+  spec earliest = max(world.steps + 1 - steps_per_second / 5, 0)
+  claim if world.jams.held[cell] {
+    any step in earliest..=world.steps {
+      is_held(cell, world.past[step].ice) and not world.past[step].ice.arches.is_empty()
+    }
+  }
+
+  held.needs_an_arch(cell, world.past[last_look(world.steps)].ice)
+}
+
 pub fn World.new(seed: Int) -> World {
   valley = Valley()
   var water = Water()
@@ -64,6 +85,10 @@ pub fn World.new(seed: Int) -> World {
   ice = Ice(Footings(cell => valley.footing_at(cell)))
   var houses = villages.dry_houses
   villages.mark_floods(edit houses, water)
+  prove every cell in 0..grid.cell_count { not is_held(cell, ice) } by {
+    held.needs_an_arch(cell, ice)
+  }
+
   spec start = Snapshot { ice, water }
   World { ice, water, valley, houses, rng: random.new(seed), past: proof_only([start]) }
 }
@@ -108,6 +133,12 @@ pub fn World.toggle_post(edit self, cell: Cell) -> Bool {
 
 pub fn World.step(edit self) {
   claim identical(@past, old @past + [Snapshot { ice: @ice, water: @water }])
+
+  // No other ice than what the jams hold is stopped by them, or holds the water back.
+  claim before drift.step(_, _, _, marks) { marks == old @jams.held }
+  claim before Current.step(_, _, _, drags, _) {
+    every cell, drag in drags { drag == 0 or (old @jams.held)[cell] }
+  }
 
   @steps += 1
   today = Season(@steps)

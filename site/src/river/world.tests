@@ -83,6 +83,44 @@ fn play(edit world: World, seconds: Int, delay: Int) {
   }
 }
 
+// No two floes in a spring have the same shape, so it serves to follow them.
+fn shapes_above(column: Int, world: World) -> List<F32> {
+  afloat = world.ice.floes.filter(floe => floe.state == :afloat)
+  afloat.filter(floe => grid.column_of(floe.cell) < column).map(floe => floe.pose.shape)
+}
+
+test "a jam keeps its ice while an arch stands, and lets it all go once the last is dug out" {
+  set_time_limit(2m)
+  var world = jammed_world(each(1..=3)).0
+  run(edit world, 8)
+  var jam = world.ice.floes
+    .filter(floe => world.jams.held[floe.cell] and grid.column_of(floe.cell) > 30)
+    .map(floe => floe.pose.shape)
+
+  // A floe that gets out over a flooded bank can float round the end of an arch, as two do in #3.
+  for _ in 0..4 * steps_per_second {
+    for floe in world.ice.floes {
+      if not world.valley.is_channel[floe.cell] { jam.retain(shape => shape != floe.pose.shape) }
+    }
+
+    world.step()
+  }
+
+  expect jam.size > 50 and shapes_above(50, world).count(shape => jam.has(shape)) == jam.size
+
+  while arch_at(:bend, world) is some(standing) {
+    world.dig(standing.keystone)
+    world.step()
+  }
+
+  for _ in 0..steps_per_second / 5 { world.step() }
+  for cell, is_stuck in world.jams.held { expect not is_stuck or grid.column_of(cell) < 30 }
+
+  // The cracked ice can't lock again for 22 seconds, which is time enough to get away.
+  expect not run_until(edit world, 21, now => arch_at(:bend, now) is not none)
+  expect shapes_above(50, world).count(shape => jam.has(shape)) == 0
+}
+
 fn flooded(world: World) -> List<Int> { Village.all.map(village => world.flooded_in(village)) }
 
 test "a jam that's cut early floods nobody" {
