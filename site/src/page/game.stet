@@ -42,6 +42,10 @@ pub live would_pull =
 pub live lag = step_seconds - @unspent
 
 pub fn pass_time(seconds: F32) {
+  // The advice sees every step before the next is taken, or the page is drawn.
+  claim before World.step(_) { World.step.calls.size == Advice.follow.calls.size }
+  claim after World.step(_) returned _ { Advice.follow called }
+
   if @is_paused { return }
   @unspent += if @is_fast { seconds * 3 } else { seconds }
   while @unspent >= step_seconds {

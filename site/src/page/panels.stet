@@ -49,7 +49,7 @@ pub view Sounding() {
 
 pub view Report() {
   <section class="panel report">
-    <h2>{words.verdict(game.world.flooded_in(:upper) > 0, game.world.flooded_in(:lower) > 0)}</h2>
+    <h2>{words.verdict(game.world)}</h2>
     for village in Village.all {
       <p>"{village.title}: {words.damage(village, game.world)}"</p>
     }

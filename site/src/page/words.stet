@@ -17,6 +17,8 @@ pub fn describe(cell: Cell, world: World) -> Text? {
 }
 
 pub fn gauge(freeboard: Int) -> Text {
+  claim (result == "Water at the doors") == (freeboard <= 0)
+
   if freeboard > 0 { "{freeboard.ceil_div(10)} cm to spare" } else { "Water at the doors" }
 }
 
@@ -26,7 +28,14 @@ pub fn damage(village: Village, world: World) -> Text {
   if flooded == 0 { "All {houses} houses dry" } else { "{flooded} of {houses} houses flooded" }
 }
 
-pub table verdict(upper_flooded: Bool, lower_flooded: Bool) -> Str {
+pub fn verdict(world: World) -> Str {
+  claim (result == "Not a wet floor in the valley")
+    == world.houses.all(house => not house.was_flooded)
+
+  headline(world.flooded_in(:upper) > 0, world.flooded_in(:lower) > 0)
+}
+
+table headline(upper_flooded: Bool, lower_flooded: Bool) -> Str {
   false | false => "Not a wet floor in the valley"
   true  | false => "Alderby took the flood"
   false | true  => "Netherby took the surge"

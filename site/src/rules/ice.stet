@@ -88,7 +88,20 @@ pub fn Ice.has_room(self, cell: Cell, size: Size) -> Bool { @thickness[cell] + s
 
 // The barrels of ice that are in one state.
 pub fn Ice.total(self, state: State) -> Int {
+  claim result == barrels_in(@floes, state)
+
   @floes.sum(floe => if floe.state == state { floe.size } else { 0 })
+}
+
+spec fn barrels_in(floes: [Floe], state: State) -> Int {
+  floes.filter(floe => floe.state == state).sum(floe => floe.size)
+}
+
+pub proof fn totals_add_up(ice: Ice) {
+  claim barrels_in(ice.floes, :afloat)
+      + barrels_in(ice.floes, :stranded)
+      + barrels_in(ice.floes, :in_bucket)
+    == ice.floes.sum(floe => floe.size)
 }
 
 // Lets a floe in from upstream, if there's room for it.
