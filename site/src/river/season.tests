@@ -11,3 +11,14 @@ test "the ice comes in runs, which are heavier in later years, and stops before 
   expect after(240 + 76).floes_per_second() > after(76).floes_per_second()
   expect after(200).floes_per_second() < 0.01
 }
+
+test "each of the first five springs brings more ice and water, and the sixth is like the fifth" {
+  seasons = List.filled_by(6, year => after(240 * year + 76))
+  for year in 1..5 {
+    expect seasons[year].inflow() > seasons[year - 1].inflow()
+    expect seasons[year].floes_per_second() > seasons[year - 1].floes_per_second()
+  }
+
+  expect seasons[5].inflow() == seasons[4].inflow()
+  expect seasons[5].floes_per_second() == seasons[4].floes_per_second()
+}
