@@ -69,8 +69,8 @@ test "posts catch the ice from a broken jam, and let it go when they're pulled" 
   expect world.ice.footings.posts.is_empty() and arch_at(:posts, world) is none
 }
 
-// Plays for a while as someone who goes for the oldest jam's keystone after `delay` seconds, and
-// leaves the posts to hold whatever they catch.
+// Plays for a while as someone who looks once a second, goes for the oldest jam's keystone if it
+// has stood for `delay` seconds, and leaves the posts to hold whatever they catch.
 fn play(edit world: World, seconds: Int, delay: Int) {
   for _ in 0..seconds {
     due = world.ice.arches.filter(found => {
@@ -216,10 +216,25 @@ test "the hardest spring stands up to any play" (seed: u8, moves: [Move; 8]) {
   }
 }
 
-test "prompt digging keeps both villages dry through the hardest spring" {
+// The houses that a first spring floods, as the page plays it.
+fn first_spring(number: Int, delay: Int) -> List<Int> {
+  var world = World.under_way(number)
+  play(edit world, 221, delay)
+  flooded(world)
+}
+
+test "digging within three seconds keeps a first spring dry, where waiting two more doesn't" {
+  set_time_limit(4m)
+  (number, when_slow) = each((14, [0, 1]), (26, [3, 2]))
+  expect first_spring(number, delay: 2) == [0, 0]
+  expect first_spring(number, delay: 4) == when_slow
+}
+
+test "prompt digging can keep both villages dry through the hardest spring, but doesn't always" {
   set_time_limit(2m)
-  var world = World(1)
+  (seed, houses) = each((1, [0, 0]), (16, [0, 1]))
+  var world = World(seed)
   world.steps = 4 * year_steps
   play(edit world, 225, delay: 2)
-  expect flooded(world) == [0, 0]
+  expect flooded(world) == houses
 }
