@@ -134,6 +134,10 @@ pub fn World.toggle_post(edit self, cell: Cell) -> Bool {
 pub fn World.step(edit self) {
   claim identical(@past, old @past + [Snapshot { ice: @ice, water: @water }])
 
+  // Once the river has been filled, new ice and water come in only at the valley's upper end.
+  claim before Ice.admit(_, cell, _, _) { grid.column_of(cell) == 0 }
+  claim before Water.admit(_, cell, _) { grid.column_of(cell) == 0 }
+
   // No other ice than what the jams hold is stopped by them, or holds the water back.
   claim before drift.step(_, _, _, marks) { marks == old @jams.held }
   claim before Current.step(_, _, _, drags, _) {
