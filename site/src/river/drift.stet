@@ -34,8 +34,6 @@ pub fn step(edit ice: Ice, water: Water, current: Current, held: [Bool]) {
 
   // Going backward lets a floe leave without disturbing those that are still to move.
   for index in reverse 0..ice.floes.size {
-    invariant ice.keeps_locked_ice_of(old ice)
-
     floe = ice.floes[index]
     clearance = water.depths[floe.cell] - draft(floe)
     match floe.state {

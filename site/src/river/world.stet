@@ -85,9 +85,7 @@ pub fn World.new(seed: Int) -> World {
   ice = Ice(Footings(cell => valley.footing_at(cell)))
   var houses = villages.dry_houses
   villages.mark_floods(edit houses, water)
-  prove every cell in 0..grid.cell_count { not is_held(cell, ice) } by {
-    held.needs_an_arch(cell, ice)
-  }
+  prove every cell in 0..grid.cell_count { not is_held(cell, ice) }
 
   spec start = Snapshot { ice, water }
   World { ice, water, valley, houses, rng: random.new(seed), past: proof_only([start]) }

@@ -36,7 +36,6 @@ pub proof fn needs_an_arch(cell: Cell, ice: Ice) {
     }
   }
 
-  locked_is_held(cell, ice)
   prove every links: Links {
     if reaches_arch(cell, ice, links.count) {
       any arch in ice.arches {
@@ -60,6 +59,8 @@ pub fn cells_in(ice: Ice) -> List<Bool> {
   }
 
   while edge.pop() is some(cell) {
+    // Only held ice is marked, and the search has spread from each mark that isn't waiting its
+    // turn.
     invariant is_sound(held, ice)
     invariant every waiting in edge { held[waiting] }
     invariant every other in 0..cell_count { edge.has(other) or has_spread(other, held, ice) }
