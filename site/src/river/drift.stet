@@ -114,10 +114,9 @@ fn obstacle(
   water: Water,
   limit: Int,
 ) -> Obstacle {
+  spec ahead = floe.cell + if speed > 0 { stride } else { -stride }
   claim if result == :ice {
-    any next in [floe.cell - stride, floe.cell + stride] {
-      ice.thickness.get(next) is some(barrels) and barrels + floe.size > limit
-    }
+    0 <= ahead < cell_count and ice.thickness[ahead] + floe.size > limit
   }
 
   nose = offset + speed * step_seconds + sign(speed) * fract(floe.pose.shape * F32(stride)) * 0.85
