@@ -1,5 +1,8 @@
 import shading { Vec2, vec2 }
-import test_tabs { BrowserTab, TestColor, becomes_true, css, open_blank_tab, open_tab, wait }
+import test_tabs {
+  BoundingBox, BrowserTab, TestColor, becomes_true, css, open_blank_tab, open_tab, wait,
+}
+import ./paint/lens { Lens }
 import ./river/drift
 import ./river/valley { center_of }
 import ./river/world { World }
@@ -134,6 +137,29 @@ test "on a phone the river runs down the window, and a tap finds its cell after 
   tab.finger_up()
   look_after(tab, 0s)
   expect is_red(tab.color_at(css("canvas"), x, y - 1.1 * 16.0))
+}
+
+// The pixel of the window that shows a place in the valley, before any zooming.
+fn pixel_of(at: Vec2, canvas: BoundingBox) -> BoundingBox {
+  uv = Lens(F32(canvas.width / canvas.height)).to_window(at).to_f64()
+  BoundingBox {
+    x: canvas.x + uv.x * canvas.width,
+    y: canvas.y + uv.y * canvas.height,
+    width: 1,
+    height: 1,
+  }
+}
+
+test "the bend can be clicked in a wide, low window" {
+  set_time_limit(10m)
+  tab = open_spring(1, width: 1920, height: 480)
+  wait(1s)
+  canvas = tab.bounding_box(css("canvas"))
+  bend = pixel_of(valley.bend, canvas)
+  expect bend.overlaps(canvas) and not bend.overlaps(tab.bounding_box(css(".toolbar")))
+  tab.click("5 posts")
+  click_at(tab, bend.x - canvas.x, bend.y - canvas.y)
+  expect tab.is_visible("4 posts")
 }
 
 test "a click just under a post's cap pulls it" {
