@@ -4,8 +4,9 @@ import test_tabs {
 }
 import ./paint/lens { Lens }
 import ./river/drift
-import ./river/valley { center_of }
+import ./river/valley { Valley, center_of }
 import ./river/world { World }
+import ./rules/grid { cell_count, column_of }
 
 with test_tabs
 
@@ -160,6 +161,32 @@ test "the bend can be clicked in a wide, low window" {
   tab.click("5 posts")
   click_at(tab, bend.x - canvas.x, bend.y - canvas.y)
   expect tab.is_visible("4 posts")
+}
+
+// Phones and tablets both ways up, laptops, halves of a screen, and very wide or narrow windows.
+const windows: List<(Int, Int)> = [
+  (320, 568), (390, 664), (667, 320), (844, 290), (768, 1024), (1024, 768), (1280, 800),
+  (1366, 625), (960, 980), (960, 540), (600, 620), (500, 1300), (1920, 480), (2560, 600),
+  (3840, 950),
+]
+
+test "in any window, the bend is in sight with nothing over it, and the river's ends are not" {
+  set_time_limit(10m)
+  (tab, land) = (open_spring(1), Valley())
+  wait(1s)
+  for (width, height) in windows {
+    tab.resize(width, height)
+    wait(500ms)
+    (canvas, panels) = (tab.bounding_box(css("canvas")), tab.bounding_boxes(css(".panel, .zoom")))
+    for cell in 0..cell_count {
+      if not land.is_channel[cell] { continue }
+      spot = pixel_of(center_of(cell), canvas)
+      if column_of(cell) is 0 | 83 { expect not spot.overlaps(canvas) }
+      if column_of(cell) is 41..=47 {
+        expect spot.overlaps(canvas) and not panels.any(panel => panel.overlaps(spot))
+      }
+    }
+  }
 }
 
 test "a click just under a post's cap pulls it" {
