@@ -3,7 +3,8 @@
 
 :root { --font-heading: "Iowan Old Style", Palatino, Georgia, serif; }
 html, body { margin: 0; height: 100%; overflow: hidden; background: #101b26; }
-.stage { position: fixed; inset: 0; overflow: hidden; }
+/* A stage that's longer than 80 by 36 would show the river's ends (see paint/lens.stet). */
+.stage { position: fixed; inset: 0; max-width: 222dvh; max-height: 222vw; margin: auto; overflow: hidden; }
 .zoom { position: absolute; top: 0; right: calc(50% - 4rem); width: 10rem; height: 3.2rem; }
 canvas { display: block; width: 100%; height: 100%; touch-action: none; cursor: crosshair; outline-offset: -3px; }
 
@@ -62,8 +63,10 @@ dialog p { color: inherit; }
 }
 
 @media (max-height: 500px) {
-  .bulletin { padding-block: 0.2rem; width: 20rem; font-size: 0.8rem; }
+  .toolbar { left: auto; right: 0.75rem; bottom: 0.3rem; translate: none; }
+  .bulletin { padding-block: 0.2rem; width: min(20rem, 44vw); font-size: 0.8rem; }
   .bulletin h1 { font-size: 0.9rem; }
+  .tally { bottom: 4rem; }
   .tally:not([open]) { width: 11.5rem; bottom: auto; top: 0.5rem; }
 }
 

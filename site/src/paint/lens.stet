@@ -5,15 +5,20 @@ import shading { Camera2d, Vec2, vec2 }
 // The window shows the river's whole length, but not its ends, where ice comes and goes.
 const shown_length: F32 = 80
 
+// It always shows this much of the valley's breadth, which takes in the villages and the bend. The
+// style sheet trims a window that's too long for both.
+const least_breadth: F32 = 36
+
 pub data Lens { camera: Camera2d, is_turned: Bool }
 
 // `aspect` is the window's width over its height.
 pub fn Lens.new(aspect: F32) -> Lens {
   is_turned = aspect < 1
-  size = if is_turned { vec2(aspect, 1) * shown_length } else { vec2(1, 1 / aspect) * shown_length }
+  shape = if is_turned { vec2(aspect, 1) } else { vec2(1, 1 / aspect) }
+  size = shape * max(shown_length, least_breadth / min(shape.x, shape.y))
 
   // Most of any room that's left over goes to the southern woods, which the panels lie over.
-  middle = vec2(42, 23 + (min(size.x, size.y) - 36).clamp(0, 14) / 4)
+  middle = vec2(42, 23 + (min(size.x, size.y) - least_breadth).clamp(0, 14) / 4)
   center = if is_turned { vec2(middle.y, middle.x) } else { middle }
   Lens { camera: Camera2d { top_left: center - size / 2, size }, is_turned }
 }
