@@ -189,6 +189,35 @@ test "in any window, the bend is in sight with nothing over it, and the river's 
   }
 }
 
+// Drags the valley as far as it will go, in a window of 960 by 600.
+fn pan(tab: BrowserTab, right: F64, down: F64) {
+  for _ in 0..7 {
+    tab.point_at(css("canvas"), 480.0 - right * 240.0, 300.0 - down * 150.0)
+    tab.pointer_down()
+    tab.point_at(css("canvas"), 480.0 + right * 240.0, 300.0 + down * 150.0)
+    tab.pointer_up()
+  }
+
+  wait(500ms)
+}
+
+test "Netherby's sign doesn't hide Alderby's, in a close look at the upper river" {
+  set_time_limit(10m)
+  tab = open_spring(1)
+  wait(1s)
+  for _ in 0..2 { tab.click("Zoom in") }
+  pan(tab, 1, 0)
+  expect not tab.bounding_box(css(".upper")).overlaps(tab.bounding_box(css(".lower")))
+}
+
+test "Alderby's sign stands at Alderby in a window that's nearly square" {
+  set_time_limit(10m)
+  tab = open_spring(1, width: 960, height: 980)
+  wait(1s)
+  place = pixel_of(Village.upper.sign, tab.bounding_box(css("canvas")))
+  expect tab.bounding_box(css(".upper")).overlaps(place)
+}
+
 test "a click just under a post's cap pulls it" {
   set_time_limit(10m)
   tab = open_spring(11, width: 1280, height: 800)
