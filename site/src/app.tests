@@ -218,6 +218,56 @@ test "Alderby's sign stands at Alderby in a window that's nearly square" {
   expect tab.bounding_box(css(".upper")).overlaps(place)
 }
 
+// Each sign is wholly in the picture, and overlaps nothing but itself.
+fn check_signs(tab: BrowserTab) {
+  canvas = tab.bounding_box(css("canvas"))
+  panels = tab.bounding_boxes(css(".panel:not(.sounding), .zoom button"))
+  for village in Village.all {
+    sign = tab.bounding_box(css(".{village.name}"))
+    expect canvas.x <= sign.x and sign.x + sign.width <= canvas.x + canvas.width
+    expect canvas.y <= sign.y and sign.y + sign.height <= canvas.y + canvas.height
+    expect panels.filter(panel => panel.overlaps(sign)) == [sign]
+  }
+}
+
+// Whether a sign is level with its village's middle along the river, whichever way that runs.
+fn is_abreast(tab: BrowserTab, village: Village) -> Bool {
+  (canvas, sign) = (tab.bounding_box(css("canvas")), tab.bounding_box(css(".{village.name}")))
+  place = pixel_of(village.sign, canvas)
+  if canvas.width < canvas.height {
+    sign.y <= place.y <= sign.y + sign.height
+  } else {
+    sign.x <= place.x <= sign.x + sign.width
+  }
+}
+
+test "in any window both signs stand at their villages, and can be read wherever the view goes" {
+  set_time_limit(10m)
+  tab = open_spring(16)
+
+  // A sign is largest while its village is flooded.
+  wait(65s)
+  tab.click("Pause")
+  expect tab.count(css(".harm")) == 2
+  for (width, height) in windows {
+    tab.resize(width, height)
+    wait(500ms)
+    check_signs(tab)
+    expect Village.all.all(village => is_abreast(tab, village))
+  }
+
+  for _ in 0..2 { tab.click("Zoom in") }
+  for (right, down) in [(0.0, 0.0), (1.0, 1.0), (1.0, -1.0), (-1.0, 1.0), (-1.0, -1.0)] {
+    tab.resize(960, 600)
+    pan(tab, right, down)
+    for (width, height) in windows {
+      tab.resize(width, height)
+      wait(500ms)
+      check_signs(tab)
+    }
+  }
+}
+
 test "a click just under a post's cap pulls it" {
   set_time_limit(10m)
   tab = open_spring(11, width: 1280, height: 800)
