@@ -37,10 +37,25 @@ canvas { display: block; width: 100%; height: 100%; touch-action: none; cursor: 
 .bulletin p { min-height: 2lh; margin-top: 0.2rem; }
 
 .pin { position: absolute; width: max-content; padding: 0.2rem 0.6rem; font-size: 0.8rem; white-space: nowrap; pointer-events: none; }
-.sign { translate: -50% -50%; display: grid; grid-template-columns: auto auto; gap: 0 0.6rem; align-items: baseline; font-variant-numeric: tabular-nums; }
+
+/* Each sign keeps to its own half of the stage, within edges that leave room for the other panels. */
+.sign {
+  --left: 0%; --right: 100%; --top: 0%; --bottom: 100% - 7.5rem; --gap: 4rem;
+  --half-width: 6.75rem; --half-height: 1.6rem;
+  left: clamp(var(--left) + var(--half-width), var(--x), var(--right) - var(--half-width));
+  top: clamp(var(--top) + var(--half-height), var(--y), var(--bottom) - var(--half-height));
+  translate: -50% -50%;
+  display: grid; grid-template-columns: auto auto; gap: 0 0.6rem; align-items: baseline;
+  font-variant-numeric: tabular-nums;
+}
+.sign.upper:not(.turned) { --right: 50% - var(--gap); }
+.sign.lower:not(.turned) { --left: 50% + var(--gap); }
+.sign.turned { left: auto; right: 0.3rem; translate: 0 -50%; }
+.sign.turned.upper { --bottom: 50%; }
+.sign.turned.lower { --top: 50%; }
 .sign h2 { font-size: 1rem; }
 .harm { grid-column: span 2; text-align: center; color: #ffb9a8; }
-.sounding { translate: 2.5rem -50%; }
+.sounding { left: clamp(9%, var(--x), 91%); top: clamp(5%, var(--y), 95%); translate: 2.5rem -50%; }
 
 .report { top: 30%; left: 50%; translate: -50% -50%; width: max-content; max-width: 92vw; padding: 1.2rem 2rem; text-align: center; }
 .report h2 { margin-bottom: 0.4rem; font-size: 1.7rem; }
@@ -57,7 +72,6 @@ dialog p { color: inherit; }
 
 /* A narrow window has no room for three panels in a row. */
 @media (max-width: 1080px) {
-  .sign { translate: -65% -50%; }
   .toolbar { left: auto; right: 0.75rem; translate: none; }
   .tally { bottom: 4rem; padding-block: 0.1rem; }
 }
@@ -66,11 +80,12 @@ dialog p { color: inherit; }
   .toolbar { left: auto; right: 0.75rem; bottom: 0.3rem; translate: none; }
   .bulletin { padding-block: 0.2rem; width: min(20rem, 44vw); font-size: 0.8rem; }
   .bulletin h1 { font-size: 0.9rem; }
+  .sign.lower { --top: 3.8rem; }
   .tally { bottom: 4rem; }
   .tally:not([open]) { width: 11.5rem; bottom: auto; top: 0.5rem; }
 }
 
-/* The river runs down a tall window, so the panels go below it. */
+/* In a tall window the panels go below the stage. The river only turns if that's still tall. */
 @media (orientation: portrait) {
   .stage { bottom: 9rem; }
   .bulletin { inset: auto 0 3.4rem; width: auto; height: 5.6rem; border-radius: 0; box-shadow: none; }
@@ -78,6 +93,7 @@ dialog p { color: inherit; }
   .tally { top: 0.5rem; bottom: auto; left: 0.5rem; }
   .tally:not([open]) { width: 11.5rem; }
   .zoom { right: 0; }
-  .sign { display: block; left: auto !important; right: 0.3rem; translate: 0 -50%; max-width: 6.5rem; text-align: center; font-size: 0.7rem; }
+  .sign { --top: 3.2rem; --bottom: 100%; --gap: 0rem; --half-width: 3.5rem; --half-height: 3rem; }
+  .sign { display: block; max-width: 6.5rem; text-align: center; font-size: 0.7rem; }
   .sounding { translate: -50% -4rem; }
 }

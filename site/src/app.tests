@@ -198,6 +198,7 @@ fn pan(tab: BrowserTab, right: F64, down: F64) {
     tab.pointer_up()
   }
 
+  tab.hover("Pause")
   wait(500ms)
 }
 

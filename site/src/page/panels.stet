@@ -19,11 +19,11 @@ pub view Bulletin() {
   </header>
 }
 
-// A label that stays over a place in the valley, or as near to it as the window allows.
+// A label that stays over a place in the valley, or as near to it as the style sheet allows.
 view Pin(at: Vec2, children: view(), ...div) {
-  live uv = stage.lens.to_window(at).max(vec2(0.09, 0.05)).min(vec2(0.91, 0.95))
+  live uv = stage.lens.to_window(at).to_f64()
 
-  <div class="panel pin" style.left="{F64(@uv.x) * 100.0}%" style.top="{F64(@uv.y) * 100.0}%" ...>
+  <div class="panel pin" class.turned={stage.lens.is_turned} style.--x="{@uv.x * 100.0}%" style.--y="{@uv.y * 100.0}%" ...>
     children()
   </div>
 }
