@@ -489,6 +489,15 @@ test "at night the flood covers the meadow and puts out the lamps, and by day it
   expect is_ice(color_under(tab, drift.place_of(largest)))
 }
 
+test "typing another number into the address starts that spring" {
+  set_time_limit(10m)
+  tab = open_spring(1)
+  expect becomes_true(30s, () => tab.has_text(css(".bulletin"), "The bend has jammed."))
+  tab.visit("/#2")
+  wait(500ms)
+  expect tab.has_text(css(".bulletin"), "The ice is running.")
+}
+
 test "the world outlasts the loss of the GPU" {
   set_time_limit(10m)
   tab = open_valley()
