@@ -14,9 +14,11 @@ pub type Tool = digger | posts
 type Pointing = nowhere | by_keys(Cell) | by_pointer(Pointer)
 
 // An address that ends in a number, such as #7, always brings the same ice.
-pub var world =
+fn world_at_address() -> World {
   World.under_way(window.location.hash.strip_prefix("#")?.to_int() else Random.below(1_000_000))
+}
 
+pub var world = world_at_address()
 pub var advice = Advice(@world)
 pub var tool = Tool.digger
 pub var is_paused = false
@@ -40,6 +42,15 @@ pub live would_pull =
   @tool == :posts and @cursor is some(cell) and @world.ice.footings.posts.has(cell)
 
 pub live lag = step_seconds - @unspent
+
+// A browser doesn't load the page again when only the part after the # changes.
+task follow_address {
+  loop {
+    await Window.wait_for(["popstate"])
+    @world = world_at_address()
+    @advice = Advice(@world)
+  }
+}
 
 pub fn pass_time(seconds: F32) {
   // The advice sees every step before the next is taken, or the page is drawn.
