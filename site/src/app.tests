@@ -343,6 +343,49 @@ test "the mark shows which post will go, while the keys and the digger choose ex
   expect not is_red(tab.color_at(css("canvas"), 936, 286))
 }
 
+fn press_times(tab: BrowserTab, key: Str, times: Int) {
+  for _ in 0..times { tab.press_in(css("canvas"), key) }
+}
+
+test "the keys stop at the window's edge, so a post that they plant there can be clicked" {
+  set_time_limit(10m)
+  tab = open_spring(1)
+  wait(1s)
+  tab.click("5 posts")
+  press_times(tab, "up", 14)
+  press_times(tab, "left", 44)
+  tab.press("enter")
+  expect tab.is_visible("4 posts")
+  click_on(tab, 2.5, 19.5)
+  expect tab.is_visible("5 posts")
+}
+
+// The label that says what's in the chosen cell is beside it, unless that's at the window's edge.
+fn is_cursor_well_inside(tab: BrowserTab) -> Bool {
+  label = tab.bounding_box(css(".sounding"))
+  200 < label.x < 800 and 100 < label.y < 500
+}
+
+test "a close view goes with the keys, and the zoom buttons keep their cell in sight" {
+  set_time_limit(10m)
+  tab = open_spring(1)
+  wait(1s)
+  tab.click("Pause")
+  for _ in 0..2 { tab.click("Zoom in") }
+
+  // Ice has gathered against this pier.
+  press_times(tab, "up", 15)
+  press_times(tab, "left", 29)
+  wait(500ms)
+  expect is_cursor_well_inside(tab)
+  for button in ["Show all", "Zoom in", "Zoom in"] {
+    tab.press_in(button, "enter")
+    wait(500ms)
+  }
+
+  expect tab.is_disabled("Zoom in") and is_cursor_well_inside(tab)
+}
+
 fn figures(tab: BrowserTab, selector: Str) -> List<Int> {
   tab.texts(css(selector)).map(text => text.replace(",", "").to_int() else panic("not a number"))
 }
