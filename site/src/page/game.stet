@@ -76,11 +76,7 @@ pub fn point_with(pointer: Pointer) { @pointing = :by_pointer(pointer) }
 
 pub fn stop_pointing() { @pointing = :nowhere }
 
-// With the keyboard, the cursor starts in the bend.
-pub fn move_cursor(east: Int, south: Int) {
-  from = @cursor else valley.cell_under(valley.bend) else return
-  @pointing = :by_keys(cell_at(column_of(from) + east, row_of(from) + south) else from)
-}
+pub fn point_at(cell: Cell) { @pointing = :by_keys(cell) }
 
 pub fn use_tool() {
   cell = @cursor else return

@@ -23,7 +23,13 @@ pub view Bulletin() {
 view Pin(at: Vec2, children: view(), ...div) {
   live uv = stage.lens.to_window(at).to_f64()
 
-  <div class="panel pin" class.turned={stage.lens.is_turned} style.--x="{@uv.x * 100.0}%" style.--y="{@uv.y * 100.0}%" ...>
+  <div
+    class="panel pin"
+    class.turned={stage.lens.is_turned}
+    style.--x="{@uv.x * 100.0}%"
+    style.--y="{@uv.y * 100.0}%"
+    ...
+  >
     children()
   </div>
 }

@@ -10,6 +10,7 @@ import ../paint/lens { Lens }
 import ../paint/painter { Painter }
 import ../river/valley
 import ../river/world { World }
+import ./arrows
 import ./controls
 import ./game
 import ./pointer { Pointer }
@@ -18,8 +19,9 @@ const closest_zoom = 4.0
 
 var screen: HTMLCanvasElement? = none
 pub var has_gpu: Bool? = none
-pub var lens = Lens(1.6)
+var whole = Lens(1.6)
 var framing = Zoom()
+pub live lens = @whole.zoomed(@framing)
 var pointers = gestures.Pointers()
 
 // A browser may take its GPU away, as after a long sleep, and then have none for a while.
@@ -47,8 +49,7 @@ task play {
     if not controls.shows_help { game.pass_time(F32(min(now - last_frame, 250.0) / 1000.0)) }
     last_frame = now
     graphics.resize_to_display(canvas)
-    @lens = Lens(F32(canvas.width) / F32(max(canvas.height, 1)))
-      .zoomed(F32(@framing.scale), vec2(F32(@framing.x), F32(@framing.y)))
+    @whole = Lens(F32(canvas.width) / F32(max(canvas.height, 1)))
     painter.draw(canvas, game.world, @lens, game.aim, game.lag)
   }
 }
@@ -89,8 +90,10 @@ fn zoom_by(factor: F64) {
   )
 }
 
+// With the keyboard, the cursor starts in the bend.
 fn move_cursor(right: Int, down: Int) {
-  if @lens.is_turned { game.move_cursor(down, right) } else { game.move_cursor(right, down) }
+  from = game.cursor else valley.cell_under(valley.bend) else return
+  game.point_at(arrows.step(from, right, down, @whole, edit @framing))
 }
 
 fn press_key(event: KeyEvent) {

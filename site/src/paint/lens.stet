@@ -1,6 +1,7 @@
 // Which part of the valley the window shows. Places in the picture are measured in cells, as those
 // in the valley are, but a tall window swaps x and y, so that the river runs down it.
 import shading { Camera2d, Vec2, vec2 }
+import extra/zoomable/zoom { Zoom }
 
 // The window shows the river's whole length, but not its ends, where ice comes and goes.
 const shown_length: F32 = 80
@@ -24,8 +25,8 @@ pub fn Lens.new(aspect: F32) -> Lens {
 }
 
 // Enlarges the picture, and brings a point of the window to the middle.
-pub fn Lens.zoomed(self, scale: F32, focus: Vec2) -> Lens {
-  size = @camera.size / scale
+pub fn Lens.zoomed(self, framing: Zoom) -> Lens {
+  (size, focus) = (@camera.size / F32(framing.scale), vec2(F32(framing.x), F32(framing.y)))
   Lens {
     ..self,
     camera: Camera2d { top_left: @camera.top_left + @camera.size * focus - size / 2, size },
