@@ -79,9 +79,10 @@ fn reframe(motion: Motion, event: PointerEvent) {
   )
 }
 
-// The buttons zoom toward the bend, since that's where the fine work is.
+// The buttons zoom toward the cursor, or else the bend, since that's where the fine work is.
 fn zoom_by(factor: F64) {
-  (spot, frame) = (@lens.to_window(valley.bend).to_f64() * 1000, Extent(1000, 1000))
+  toward = game.cursor.map(valley.center_of) else valley.bend
+  (spot, frame) = (@lens.to_window(toward).to_f64() * 1000, Extent(1000, 1000))
   @framing.follow(
     Motion { x: spot.x, y: spot.y, scale: max(factor, 0.01) },
     frame,
