@@ -386,6 +386,20 @@ test "a close view goes with the keys, and the zoom buttons keep their cell in s
   expect tab.is_disabled("Zoom in") and is_cursor_well_inside(tab)
 }
 
+test "a right click plants no post, and holding Enter doesn't pull the one that it planted" {
+  set_time_limit(10m)
+  tab = open_spring(1)
+  wait(1s)
+  tab.click("5 posts")
+  tab.right_click(css("canvas"))
+  is_used = tab.is_visible("A post has to stand in the open river.")
+  tab.press_in(css("canvas"), "left")
+  tab.key_down("enter")
+  tab.key_repeat("enter")
+  tab.key_up("enter")
+  expect (is_used, tab.is_visible("4 posts")) == (false, true)
+}
+
 fn figures(tab: BrowserTab, selector: Str) -> List<Int> {
   tab.texts(css(selector)).map(text => text.replace(",", "").to_int() else panic("not a number"))
 }
