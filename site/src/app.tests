@@ -400,6 +400,32 @@ test "a right click plants no post, and holding Enter doesn't pull the one that 
   expect (is_used, tab.is_visible("4 posts")) == (false, true)
 }
 
+test "any key that's held does what one press does, but for the arrows, which go on" {
+  set_time_limit(10m)
+  tab = open_spring(1)
+  wait(1s)
+  tab.press("p")
+  tab.press("2")
+  tab.press_in(css("canvas"), "up")
+  for key in ["enter", "space"] + controls.commands.map(command => command.keys) {
+    tab.key_down(key)
+    once = tab.screen()
+    tab.key_repeat(key)
+    expect tab.screen() == once
+    tab.key_up(key)
+  }
+
+  tab.click("Back to the river")
+  tab.focus(css("canvas"))
+  tab.key_down("left")
+  for _ in 0..2 { tab.key_repeat("left") }
+  tab.key_up("left")
+  tab.press("enter")
+  expect tab.is_visible("4 posts")
+  click_on(tab, 41.5, 32.5)
+  expect tab.is_visible("5 posts")
+}
+
 fn figures(tab: BrowserTab, selector: Str) -> List<Int> {
   tab.texts(css(selector)).map(text => text.replace(",", "").to_int() else panic("not a number"))
 }
