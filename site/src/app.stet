@@ -14,7 +14,10 @@ var keys = shortcuts.Listener()
 view Page() {
   <main
     class="dark"
-    on.keydown={if @keys.press(event, controls.commands) is some(control) { controls.run(control) }}
+    on.keydown={
+      if event.repeat { return }
+      if @keys.press(event, controls.commands) is some(control) { controls.run(control) }
+    }
   >
     <div class="stage">
       <Stage/>

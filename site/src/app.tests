@@ -392,12 +392,13 @@ test "a right click plants no post, and holding Enter doesn't pull the one that 
   wait(1s)
   tab.click("5 posts")
   tab.right_click(css("canvas"))
-  is_used = tab.is_visible("A post has to stand in the open river.")
+  expect not tab.is_visible("A post has to stand in the open river.")
+  tab.click("5 posts")
   tab.press_in(css("canvas"), "left")
   tab.key_down("enter")
   tab.key_repeat("enter")
   tab.key_up("enter")
-  expect (is_used, tab.is_visible("4 posts")) == (false, true)
+  expect tab.is_visible("4 posts")
 }
 
 test "any key that's held does what one press does, but for the arrows, which go on" {

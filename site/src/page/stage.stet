@@ -103,7 +103,7 @@ fn press_key(event: KeyEvent) {
     "ArrowRight" => move_cursor(1, 0)
     "ArrowUp" => move_cursor(0, -1)
     "ArrowDown" => move_cursor(0, 1)
-    "Enter" | " " => game.use_tool()
+    "Enter" | " " => if not event.repeat { game.use_tool() }
     else => return
   }
 
@@ -119,7 +119,7 @@ pub view Stage() {
     on.keydown={press_key(event)}
     on.pointerdown={
       follow(event)
-      @pointers.press(event)
+      if event.button == 0 { @pointers.press(event) }
     }
     on.pointermove={move_pointer(event)}
     on.pointerup={if @pointers.lift(event) { game.use_tool() }}
