@@ -1,0 +1,18 @@
+import ../rules/footings { Footings }
+import ../rules/grid { columns }
+import ./current { steps_per_second }
+
+// Sends the digger to a cell of a dry valley, and returns whether it was done in time.
+fn Digger.arrives(edit self, cell: Cell, seconds: F32) -> Bool {
+  var ice = Ice(Footings(_ => none))
+  dry = Water()
+  @send(cell)
+  for _ in 0..(seconds * steps_per_second).to_int_clamped() { _ = @step(edit ice, dry) }
+  @target is none
+}
+
+test "the digger gets past a house that's dead ahead" {
+  var machine = Digger()
+  expect machine.arrives(29 * columns + 73, seconds: 20)
+  expect machine.arrives(14 * columns + 78, seconds: 60)
+}
