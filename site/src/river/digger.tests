@@ -16,3 +16,13 @@ test "the digger gets past a house that's dead ahead" {
   expect machine.arrives(29 * columns + 73, seconds: 20)
   expect machine.arrives(14 * columns + 78, seconds: 60)
 }
+
+test "a house that's squarely in the way costs the digger only a few seconds" (cell: Cell) {
+  set_time_limit(2m)
+  for house in villages.dry_houses {
+    heading = (center_of(cell) - center_of(house.cell)).normalize() else vec2(1, 0)
+    at = villages.clear_of_houses(center_of(house.cell) - heading * 2)
+    var machine = Digger { at, heading }
+    expect machine.arrives(cell, seconds: (center_of(cell) - at).length() / driving_speed + 4)
+  }
+}
