@@ -69,8 +69,18 @@ pub fn Digger.step(edit self, edit ice: Ice, water: Water) -> Cell? {
 fn Digger.drive(edit self, toward: Vec2) {
   turn = @heading.cross(toward).atan2(@heading.dot(toward))
   @heading = @heading.rotate(direction(turn * 5 * step_seconds)).normalize_or_zero()
-  @at = villages.clear_of_houses(@at + @heading * (driving_speed * step_seconds))
+  @at = round_houses(@at, @heading * (driving_speed * step_seconds))
   _ = @swing_to(@heading * 2.2)
+}
+
+// A house that's met at a slant turns a stride along its wall. One that's met head on would just
+// undo it, so then the stride is taken sideways.
+fn round_houses(from: Vec2, stride: Vec2) -> Vec2 {
+  slid = villages.clear_of_houses(from + stride)
+  if (slid - from).length() > stride.length() / 2 { return slid }
+
+  aside = stride.perpendicular()
+  villages.clear_of_houses(if aside.dot(slid - from) < 0 { from - aside } else { from + aside })
 }
 
 // Returns true once the bucket is there.
