@@ -172,8 +172,18 @@ fn work_digger(edit machine: Digger, edit ice: Ice, water: Water, edit record: J
 fn thaw(edit ice: Ice, edit water: Water, now: Int, edit rng: Rng) {
   claim water.meltwater - old water.meltwater == ice.melted - old ice.melted
 
+  // Meltwater appears only where there was ice.
+  claim every cell in 0..grid.cell_count {
+    water.depths[cell] == (old water).depths[cell]
+      or any floe in (old ice).floes { floe.cell == cell }
+  }
+
   warmth = Season(now).warmth()
   for index in reverse 0..ice.floes.size {
+    invariant every floe in ice.floes {
+      any was in (old ice).floes { was.cell == floe.cell }
+    }
+
     if (index + now) % steps_per_second != 0 { continue }
     barrels = ice.melt(index, (warmth + rng.float()).floor().to_int_clamped(0, 99))
     water.add_meltwater(ice.floes[index].cell, barrels)
