@@ -26,3 +26,21 @@ test "a house that's squarely in the way costs the digger only a few seconds" (c
     expect machine.arrives(cell, seconds: (center_of(cell) - at).length() / driving_speed + 4)
   }
 }
+
+test "the digger tips its whole load within reach, on the side that's dry" {
+  cell = 30 * columns + 50
+  is_north_dry = each(true, false)
+  var ice = Ice(Footings(_ => none)), water = Water()
+  var machine = Digger { at: center_of(cell - 2) }
+  for size in [200, 150] { ice.admit(cell, size) }
+  for other in 0..grid.cell_count {
+    if (grid.row_of(other) < 30) != is_north_dry { water.admit(other, 500) }
+  }
+
+  machine.send(cell)
+  for _ in 0..6 * steps_per_second { _ = machine.step(edit ice, water) }
+  expect ice.total(:stranded) == 350
+  for floe in ice.floes {
+    expect water.depths[floe.cell] == 0 and (center_of(floe.cell) - machine.at).length() <= reach
+  }
+}
