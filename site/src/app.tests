@@ -198,7 +198,6 @@ fn pan(tab: BrowserTab, right: F64, down: F64) {
     tab.pointer_up()
   }
 
-  tab.hover("Pause")
   wait(500ms)
 }
 
