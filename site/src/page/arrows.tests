@@ -1,6 +1,5 @@
-import shading { Vec2, vec2 }
+import shading { vec2 }
 import ../river/valley { center_of }
-import ../rules/grid { cell_at, column_of, row_of }
 
 table Arrow | dx: Int | dy: Int {
   left      | -1      | 0

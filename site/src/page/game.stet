@@ -6,7 +6,7 @@ import ../river/current { step_seconds }
 import ../river/valley
 import ../river/world { World }
 import ../rules/footings { post_count }
-import ../rules/grid { Cell, cell_at, column_of, row_of }
+import ../rules/grid { Cell }
 import ./advice { Advice }
 import ./pointer { Pointer }
 

@@ -1,5 +1,5 @@
 // The words that lie over the valley.
-import shading { Vec2, vec2 }
+import shading { Vec2 }
 import ../river/season { day_count }
 import ../river/valley
 import ../river/villages { Village }
