@@ -1,3 +1,5 @@
+import ../rules/helpers { Sides }
+
 fn run(edit world: World, seconds: Int) {
   for _ in 0..seconds * steps_per_second { world.step() }
 }
@@ -87,6 +89,23 @@ fn play(edit world: World, seconds: Int, delay: Int) {
 fn shapes_above(column: Int, world: World) -> List<F32> {
   afloat = world.ice.floes.filter(floe => floe.state == :afloat)
   afloat.filter(floe => grid.column_of(floe.cell) < column).map(floe => floe.pose.shape)
+}
+
+fn shapes_in(cells: [Bool], world: World) -> List<u32> {
+  world.ice.floes.filter(floe => cells[floe.cell]).map(floe => floe.pose.shape.bits())
+}
+
+test "no floe that's behind the bend's first arch gets below it until the last has fallen" {
+  set_time_limit(2m)
+  (start, first) = jammed_world(each(11..=18))
+  var world = start
+  sides = Sides(first)
+  jam = Set.of(shapes_in(sides.behind, world))
+  expect jam.size > 250
+  while arch_at(:bend, world) is not none {
+    expect shapes_in(sides.below, world).count(shape => jam.has(shape)) == 0
+    world.step()
+  }
 }
 
 test "a jam keeps its ice while an arch stands, and lets it all go once the last is dug out" {
