@@ -3,6 +3,7 @@
 import random { Rng }
 import shading { Vec2, abs, clamp, direction, fract, mix, sign, smoothstep, vec2 }
 import ../rules/arch { packed }
+import ../rules/barrier { is_past }
 import ../rules/floe { Floe, Pose }
 import ../rules/grid { Cell, cell_count, column_of, columns }
 import ../rules/ice { Ice, full }
@@ -31,6 +32,15 @@ pub fn step(edit ice: Ice, water: Water, current: Current, held: [Bool]) {
 
   // However the water runs, it carries no ice out of a locked cell, and so brings down no arch.
   claim ice.keeps_locked_ice_of(old ice)
+
+  // Nor does it carry any past an arch that joins the banks. A floe is known by its shape.
+  claim every arch in ice.arches {
+    every floe in ice.floes {
+      not is_past(floe.cell, arch, ice.footings) or any was in (old ice).floes {
+        identical(was.pose.shape, floe.pose.shape) and is_past(was.cell, arch, ice.footings)
+      }
+    }
+  }
 
   // Going backward lets a floe leave without disturbing those that are still to move.
   for index in reverse 0..ice.floes.size {

@@ -1,5 +1,6 @@
 import ../rules/arch { Arch }
 import ../rules/footings { Footings }
+import ../rules/helpers { Sides }
 import ./current { steps_per_second }
 
 type Reach { valley: Valley, ice: Ice, water: Water, current: Current = Current() }
@@ -40,6 +41,55 @@ test "nothing gets past an arch, and the ice thickens behind it" {
   reach.run(20)
   expect reach.ice.floes.all(floe => column_of(floe.cell) <= 44) and reach.ice.departed == 0
   expect reach.ice.thickness.count(barrels => barrels > 500) > 30
+}
+
+type Column = Int where 24 <= it < 72
+type Sway = Int where -1 <= it <= 1
+type Flood = Int where 0 <= it <= 6000
+
+// Locks an arch that runs south from one bank to the other, swaying east and west as it goes.
+fn Reach.span(edit self, column: Column, sways: [Sway]) -> Arch {
+  var from = @valley.midstream[column], chain = List<Cell>()
+  while @valley.is_channel[from] { from -= columns }
+  var cell = from + columns
+  while @valley.is_channel[cell] {
+    chain.push(cell)
+    @ice.admit(cell, packed)
+    cell += columns
+    aside = cell + sways[chain.size % sways.size]
+    if @valley.is_channel[aside] { cell = aside }
+  }
+
+  arch = Arch { from, chain, to: cell }
+  expect @ice.lock(arch)
+  arch
+}
+
+// Raises the water above a column by some millimeters, and scatters floes over the last of it.
+fn Reach.flood_above(edit self, column: Column, rise: Flood, cells: [Bool]) {
+  var rng = random.new(1)
+  for cell in 0..cell_count {
+    if column_of(cell) > column { continue }
+    @water.admit(cell, max(rise - max(@valley.heights[cell], 0), 0))
+    if column_of(cell) > column - 6 and cells[cell] {
+      @ice.admit(cell, 60 + rng.below(200), Pose { shape: F32(rng.float()) })
+    }
+  }
+}
+
+test "no flood carries a floe past an arch that joins the banks, wherever it stands" (
+  column: Column,
+  sways: [Sway; 8],
+  rise: Flood,
+) {
+  set_time_limit(4m)
+  var reach = Reach()
+  sides = Sides(reach.span(column, sways))
+  reach.flood_above(column, rise, sides.behind)
+  for _ in 0..4 {
+    reach.run(1)
+    expect not reach.ice.floes.any(floe => sides.below[floe.cell]) and reach.ice.departed == 0
+  }
 }
 
 test "a floe is stranded on a dry field, and floats off when the field floods" {

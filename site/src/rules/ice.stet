@@ -1,6 +1,7 @@
 // All the ice in the valley. Other modules decide what should happen to it, and can only change it
 // by these methods, so the claims here hold whatever they do.
 import ./arch { Arch, packed }
+import ./barrier { is_past }
 import ./floe { Floe, Pose, State }
 import ./footings { Footings }
 import ./grid { Cell, cell_count, column_of, columns, touches }
@@ -140,6 +141,11 @@ pub fn Ice.shift(edit self, index: Size, to: Cell, pose: Pose) -> Bool {
     and @has_counts_of(old self)
     and @has_arches_of(old self)
   claim @keeps_locked_ice_of(old self)
+
+  // No floe gets past an arch that joins the banks. Only `tip` gives a floe a new cell otherwise.
+  claim every arch in @arches {
+    is_past(was.cell, arch, @footings) or not is_past(@floes[index].cell, arch, @footings)
+  }
 
   (from, size) = (@floes[index].cell, @floes[index].size)
   if @floes[index].state != :afloat or @locked[from] { return false }
