@@ -246,9 +246,9 @@ test "in any window both signs stand at their villages, and can be read wherever
   tab = open_spring(16)
 
   // A sign is largest while its village is flooded.
-  wait(65s)
+  wait(44s)
   tab.click("Pause")
-  expect tab.count(css(".harm")) == 2
+  expect tab.count(css(".harm")) == 2 and tab.count(css(".lower.urgent")) == 1
   for (width, height) in windows {
     tab.resize(width, height)
     wait(500ms)
@@ -461,7 +461,7 @@ test "a sign is red, with water at the doors, from its first flooded house until
   tab = open_spring(16)
   wait(1s)
   expect tab.count(css(".sign")) == 2 and tab.count(css(".sign.urgent")) == 0
-  wait(62s)
+  wait(40s)
   tab.set_frame_rate(30)
   expect becomes_true(3s, () => tab.count(css(".lower .harm")) == 1)
   expect tab.texts(css(".lower.urgent p")) == ["Water at the doors", "1 of 9 houses flooded"]
@@ -485,11 +485,11 @@ fn advice_during(tab: BrowserTab, seconds: Int) -> List<(Text, Bool)> {
 test "the advice changes once as the water gets high, and stays red all through a surge" {
   set_time_limit(10m)
   tab = open_spring(12)
-  wait(15s)
+  wait(7s)
   rising = advice_during(tab, 15)
   expect rising.map(line => (line.0.cut('.').0, line.1))
     == [("The bend has jammed", false), ("The water is high behind the jam", true)]
-  wait(20s)
+  wait(15s)
   surge = advice_during(tab, 20)
   expect surge.all(line => line.1) and Set.of(surge).size == surge.size
 }

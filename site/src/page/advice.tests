@@ -44,7 +44,7 @@ test "the advice follows a jam from its first arch to its surge, and on to the e
   set_time_limit(2m)
   expect lines_of(Play { spring: 1 }) == [
     :running, :jammed, :dammed, :jam_floods_upper, :upper_flooded, :surging, :lower_flooded,
-    :lower_flooded_and_jammed, :over,
+    :lower_flooded_and_jammed, :melting, :over,
   ]
   expect lines_of(Play { spring: 12, digs_after: 4 })
     == [:running, :jammed, :moving, :melting, :over]
@@ -78,10 +78,10 @@ test "the advice doesn't blame the posts for what the bend does" {
 
 test "the advice stays as it is when an arch melts through and locks again" {
   set_time_limit(2m)
-  play = Play { spring: 11 }
+  play = Play { spring: 7 }
   var world = play.start()
   var advice = Advice(world), has_fallen = false
-  for _ in 0..174 * steps_per_second { play.step(edit world, edit advice) }
+  for _ in 0..171 * steps_per_second { play.step(edit world, edit advice) }
   for _ in 0..6 * steps_per_second {
     play.step(edit world, edit advice)
     has_fallen = has_fallen or world.ice.arches.is_empty()

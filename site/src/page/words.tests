@@ -16,6 +16,6 @@ test "the report names the village that has flooded, and counts its houses" {
   expect report(world) == ["Alderby took the flood", "1 of 12 houses flooded", "All 9 houses dry"]
   while world.steps < 218 * current.steps_per_second { world.step() }
   expect report(world)
-    == ["Both villages are bailing out", "9 of 12 houses flooded", "9 of 9 houses flooded"]
+    == ["Both villages are bailing out", "11 of 12 houses flooded", "9 of 9 houses flooded"]
   expect headline(false, true) == "Netherby took the surge"
 }

@@ -135,6 +135,9 @@ fn obstacle(
   next = Cell.of(floe.cell + if speed > 0 { stride } else { -stride }) else return :ground
   if water.depths[next] < draft(floe) / 2 { return :ground }
   if ice.footings.at(next) is some(:pier(_) | :post(_)) { return :ground }
+
+  // Loose ice meets an arch's line only on the banks, since in the river the line is locked.
+  if ice.footings.fixed[floe.cell] is not none and ice.bars(floe.cell, next) { return :ground }
   if ice.thickness[next] + floe.size > limit { :ice } else { :nothing }
 }
 

@@ -112,20 +112,15 @@ test "a jam keeps its ice while an arch stands, and lets it all go once the last
   set_time_limit(2m)
   var world = jammed_world(each(1..=3)).0
   run(edit world, 8)
-  var jam = world.ice.floes
+  jam = world.ice.floes
     .filter(floe => world.jams.held[floe.cell] and grid.column_of(floe.cell) > 30)
     .map(floe => floe.pose.shape)
 
-  // A floe that gets out over a flooded bank can float round the end of an arch, as two do in #3.
-  for _ in 0..4 * steps_per_second {
-    for floe in world.ice.floes {
-      if not world.valley.is_channel[floe.cell] { jam.retain(shape => shape != floe.pose.shape) }
-    }
+  run(edit world, 4)
 
-    world.step()
-  }
-
-  expect jam.size > 50 and shapes_above(50, world).count(shape => jam.has(shape)) == jam.size
+  // Ice that waits at an arch's end may be stranded there, as one floe is in #2.
+  waiting = world.ice.floes.filter(floe => grid.column_of(floe.cell) < 50)
+  expect jam.size > 50 and waiting.count(floe => jam.has(floe.pose.shape)) == jam.size
 
   while arch_at(:bend, world) is some(standing) {
     world.dig(standing.keystone)
@@ -244,14 +239,14 @@ fn first_spring(number: Int, delay: Int) -> List<Int> {
 
 test "digging within three seconds keeps a first spring dry, where waiting two more doesn't" {
   set_time_limit(4m)
-  (number, when_slow) = each((14, [0, 1]), (26, [3, 2]))
+  (number, when_slow) = each((23, [0, 1]), (38, [2, 2]))
   expect first_spring(number, delay: 2) == [0, 0]
   expect first_spring(number, delay: 4) == when_slow
 }
 
 test "prompt digging can keep both villages dry through the hardest spring, but doesn't always" {
   set_time_limit(2m)
-  (seed, houses) = each((1, [0, 0]), (16, [0, 1]))
+  (seed, houses) = each((1, [0, 0]), (13, [0, 1]))
   var world = World(seed)
   world.steps = 4 * year_steps
   play(edit world, 225, delay: 2)

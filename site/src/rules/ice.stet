@@ -87,6 +87,12 @@ pub fn Ice.new(take footings: Footings) -> Ice {
 
 pub fn Ice.has_room(self, cell: Cell, size: Size) -> Bool { @thickness[cell] + size <= full }
 
+// Whether a move would take a floe past an arch that joins one bank to the other. This asks the
+// arches that stand now, so nothing is barred from the moment that they fall.
+pub fn Ice.bars(self, from: Cell, to: Cell) -> Bool {
+  @arches.any(arch => is_past(to, arch, @footings) and not is_past(from, arch, @footings))
+}
+
 // The barrels of ice that are in one state.
 pub fn Ice.total(self, state: State) -> Int {
   claim result == barrels_in(@floes, state)
@@ -126,10 +132,11 @@ pub fn Ice.shift(edit self, index: Size, to: Cell, pose: Pose) -> Bool {
   require index < @floes.size
 
   spec was = old @floes[index]
+  spec has_room = (old @thickness)[to] + was.size <= full
   spec way_is_open =
-    to == was.cell or (touches(was.cell, to) and (old @thickness)[to] + was.size <= full)
+    to == was.cell or (touches(was.cell, to) and has_room and not old @bars(was.cell, to))
 
-  // Locked ice stays put, and any other floating ice goes wherever there's room for it.
+  // Locked ice stays put, and any other floating ice goes wherever it has room and isn't barred.
   claim result == (was.state == :afloat and not (old @locked)[was.cell] and way_is_open)
   claim if result {
     identical(@floes[index], Floe { ..was, cell: to, pose })
@@ -150,6 +157,7 @@ pub fn Ice.shift(edit self, index: Size, to: Cell, pose: Pose) -> Bool {
   (from, size) = (@floes[index].cell, @floes[index].size)
   if @floes[index].state != :afloat or @locked[from] { return false }
   if to != from and not (touches(from, to) and @has_room(to, size)) { return false }
+  if to != from and @bars(from, to) { return false }
   @floes[index] = Floe { size, cell: to, pose }
   @thickness[from] -= size
   @thickness[to] += size
