@@ -20,3 +20,9 @@ test "the river's bed is under water all the way, and the hills are well above i
   expect valley.midstream.all(cell => valley.heights[cell] < -1000)
   expect valley.heights[..grid.columns].all(height => height > 2000)
 }
+
+test "straight back from either bank there's only land, so an arch's line never crosses the river" {
+  shape = cross_section(Valley(), each(0..grid.columns)).replace("#", "~")
+  expect shape.starts_with("n") and shape.ends_with("s")
+  expect not ["~n", "s~", "ns", "sn"].any(pair => shape.contains(pair))
+}

@@ -135,6 +135,61 @@ test "a jam keeps its ice while an arch stands, and lets it all go once the last
   expect shapes_above(50, world).count(shape => jam.has(shape)) == 0
 }
 
+// Whether the rules would stop a floe going east from any cell in these columns, on land or not.
+fn is_barred_in(first: Int, last: Int, world: World) -> Bool {
+  for cell in 0..grid.cell_count {
+    if first <= grid.column_of(cell) <= last and world.ice.bars(cell, cell + 1) { return true }
+  }
+
+  false
+}
+
+test "a jam that's dug out in high water is let go at once, at the banks too, and flows away" {
+  set_time_limit(2m)
+  var world = jammed_world(12).0
+  run(edit world, 15)
+  jam = world.ice.floes.filter(
+    floe => world.jams.held[floe.cell] and grid.column_of(floe.cell) > 30
+  )
+  expect jam.size > 200 and jam.any(floe => not world.valley.is_channel[floe.cell])
+  while arch_at(:bend, world) is some(standing) {
+    expect is_barred_in(30, 55, world)
+    world.dig(standing.keystone)
+    world.step()
+  }
+
+  expect not is_barred_in(0, 82, world)
+  for _ in 0..steps_per_second / 5 { world.step() }
+  for cell, is_stuck in world.jams.held { expect not is_stuck or grid.column_of(cell) < 30 }
+
+  run(edit world, 21)
+  left = shapes_above(50, world)
+  expect jam.count(floe => left.has(floe.pose.shape)) == 0
+}
+
+fn run_counting(edit world: World, seconds: Int, is_done: fn(World) -> Bool) -> Bool {
+  run_until(edit world, seconds, now => {
+    here = now.ice.total(:afloat) + now.ice.total(:stranded)
+    expect here + now.ice.melted + now.ice.departed == now.ice.arrived
+    expect now.water.depths.sum() + now.water.departed == now.water.arrived + now.ice.melted
+    is_done(now)
+  })
+}
+
+test "a jam that holds all its ice still lets water by, floods Alderby, bursts and strands floes" {
+  set_time_limit(2m)
+  var world = jammed_world(12).0
+  expect run_counting(edit world, 30, now => now.water.depths[meadow] > 100)
+  expect run_counting(edit world, 30, now => now.flooded_in(:upper) > 0)
+  expect arch_at(:bend, world) is not none
+  expect world.current.velocity(world.valley.midstream[48]).x > 0.5
+  expect run_counting(edit world, 30, now => arch_at(:bend, now) is none)
+  expect not run_counting(edit world, 20, _ => false)
+  expect world.ice.floes.any(floe => {
+    floe.state == :stranded and grid.column_of(floe.cell) < 33 and grid.row_of(floe.cell) > 26
+  })
+}
+
 fn flooded(world: World) -> List<Int> { Village.all.map(village => world.flooded_in(village)) }
 
 test "a jam that's cut early floods nobody" {

@@ -60,6 +60,24 @@ test "locked ice stays put, and moves again when one cell of its chain is dug ou
   expect ice.shift(0, 11 + grid.columns, Pose {})
 }
 
+test "no floe passes an arch from bank to bank, at a corner or an end, until it's dug out" {
+  (from, to) = (columns + 30, 4 * columns + 31)
+  var ice = Ice(Footings(cell => {
+    if cell < 2 * columns { return some(Footing.north_bank) }
+    if cell < 4 * columns { none } else { some(Footing.south_bank) }
+  }))
+
+  chain: List<Cell> = [from + columns, to - columns]
+  far_south = (grid.rows - 1) * columns + 31
+  (start, end) =
+    each((chain[1] - 1, chain[0] + 1), (30, 31), (to, to + 1), (far_south, far_south + 1))
+  for cell in [start] + chain { ice.admit(cell, 300) }
+  expect ice.lock(Arch { from, chain, to })
+  expect not ice.shift(0, end, Pose {}) and not ice.locked[start] and ice.total(:afloat) == 900
+  ice.scoop(chain[0])
+  expect ice.shift(0, end, Pose {})
+}
+
 test "an arch falls when one barrel too many melts" {
   var ice = packed_span()
   expect ice.lock(span)
