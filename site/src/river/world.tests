@@ -71,6 +71,40 @@ test "posts catch the ice from a broken jam, and let it go when they're pulled" 
   expect world.ice.footings.posts.is_empty() and arch_at(:posts, world) is none
 }
 
+// The barrels of ice that come into the valley in each of the first three springs.
+fn ice_brought(take start: World) -> List<Int> {
+  var world = start, brought = List<Int>()
+  for year in 1..=3 {
+    while world.steps < year * year_steps { world.step() }
+    brought.push(world.ice.arrived - brought.sum())
+  }
+
+  brought
+}
+
+test "five posts across the river, as far upstream as they can go, don't keep the ice away" {
+  set_time_limit(4m)
+  bare = World.under_way(11)
+  var fenced = copy bare
+
+  // The river is eleven cells wide below the bridge, so the row can stand in three places.
+  aside = each(0, -1, 1)
+
+  // The window begins at column 2.
+  for column in 2..grid.columns {
+    fenced = bare
+    for row in -4..=4 by 2 {
+      _ = fenced.toggle_post(bare.valley.midstream[column] + (row + aside) * grid.columns)
+    }
+
+    if fenced.ice.footings.posts.size == 5 { break }
+  }
+
+  expect fenced.ice.footings.posts.size == 5
+  with_posts = ice_brought(fenced)
+  for year, barrels in ice_brought(bare) { expect with_posts[year] * 10 >= barrels * 9 }
+}
+
 // Plays for a while as someone who looks once a second, goes for the oldest jam's keystone if it
 // has stood for `delay` seconds, and leaves the posts to hold whatever they catch.
 fn play(edit world: World, seconds: Int, delay: Int) {
