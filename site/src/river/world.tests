@@ -56,6 +56,19 @@ test "the digger lifts a keystone out, the arch falls, and the load is tipped ou
   expect run_until(edit world, 3, now => now.ice.total(:in_bucket) == 0)
 }
 
+test "a post can be planted in all the open river below the bridge, and nowhere else" {
+  var world = World(1)
+  for cell in 0..grid.cell_count {
+    is_allowed = world.valley.is_channel[cell] and grid.column_of(cell) >= 20
+    expect world.toggle_post(cell) == is_allowed
+    if is_allowed {
+      expect world.ice.footings.posts == [cell] and world.toggle_post(cell)
+    }
+
+    expect world.ice.footings.posts.is_empty()
+  }
+}
+
 // Two posts divide the river just below the bend into three gaps.
 fn toggle_fence(edit world: World) {
   for row in [-2, 2] {

@@ -1,5 +1,5 @@
 // The things that ice can lock against: the banks, the bridge's piers and the player's posts.
-import ./grid { Cell, cell_count }
+import ./grid { Cell, cell_count, column_of }
 
 pub const post_count = 5
 
@@ -11,6 +11,8 @@ pub type Footings { pub readonly fixed: List<Footing?>, pub readonly posts: List
   claim @posts.size <= 5
   // A post has a cell of open river to itself.
   claim every post in @posts { @fixed[post] is none }
+  // No post stands upstream of the bridge, or under its deck, which covers columns 18 and 19.
+  claim every post in @posts { column_of(post) > 19 }
   claim every later in 0..@posts.size {
     every earlier in 0..later { @posts[earlier] != @posts[later] }
   }
