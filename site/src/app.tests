@@ -351,12 +351,91 @@ test "the keys stop at the window's edge, so a post that they plant there can be
   tab = open_spring(1)
   wait(1s)
   tab.click("5 posts")
-  press_times(tab, "up", 14)
-  press_times(tab, "left", 44)
+  press_times(tab, "up", 7)
+  press_times(tab, "right", 44)
   tab.press("enter")
   expect tab.is_visible("4 posts")
-  click_on(tab, 2.5, 19.5)
+  click_on(tab, 81.5, 26.5)
   expect tab.is_visible("5 posts")
+}
+
+const above_bridge = "Posts can only be planted below the bridge."
+const off_river = "A post has to stand in the open river."
+
+// The page says this and nothing else. Then the message is given time to go.
+fn check_refusal(tab: BrowserTab, message: Str, posts_left: Str = "5 posts") {
+  expect tab.is_visible(message) and tab.count(css(".toast")) == 1 and tab.is_visible(posts_left)
+  expect becomes_true(10s, () => not tab.is_visible(message))
+}
+
+fn open_with_posts(width: Int = 960, height: Int = 600) -> BrowserTab {
+  tab = open_spring(1, width: width, height: height)
+  wait(1s)
+  tab.click("Pause")
+  tab.click("5 posts")
+  tab
+}
+
+test "no click, tap or key plants a post upstream of the bridge or under it" {
+  set_time_limit(10m)
+  tab = open_with_posts()
+
+  // These are at the window's edge, just above a pier, and under each half of the deck.
+  for (x, y) in [(2.5, 19.5), (15.5, 18.5), (18.5, 20.5), (19.5, 20.5)] {
+    click_on(tab, x, y)
+    check_refusal(tab, above_bridge)
+    tap_at(tab, (x - 2.0) * 12.0, (y - 1.5) * 12.0)
+    check_refusal(tab, above_bridge)
+  }
+
+  // The keys go to the same four cells, from the pointer's.
+  tab.point_at(css("canvas"), (19.5 - 2.0) * 12.0, (19.5 - 1.5) * 12.0)
+  for (right, down) in [(-17, 0), (13, -1), (3, 2), (1, 0)] {
+    press_times(tab, if right < 0 { "left" } else { "right" }, right.abs())
+    press_times(tab, if down < 0 { "up" } else { "down" }, down.abs())
+    tab.press("enter")
+    check_refusal(tab, above_bridge)
+  }
+
+  press_times(tab, "right", 1)
+  tab.press("enter")
+  expect tab.is_visible("4 posts") and tab.count(css(".toast")) == 0
+  tab.click("How to play")
+  expect tab.has_text(css("dialog"), "Posts can only go in the open river, below the bridge.")
+}
+
+test "above the bridge, a field, a pier and the river each keep their message with no posts left" {
+  set_time_limit(10m)
+  tab = open_with_posts()
+  for posts_left in ["5 posts", "0 posts"] {
+    if posts_left == "0 posts" {
+      for k in 0..5 { click_on(tab, 56.5 + F64(k) * 2.0, 21.5) }
+    }
+
+    for (x, y, message) in [
+      (8.5, 28.5, off_river),
+      (17.5, 18.5, off_river),
+      (8.5, 19.5, above_bridge),
+    ] {
+      click_on(tab, x, y)
+      check_refusal(tab, message, posts_left: posts_left)
+    }
+  }
+}
+
+test "in a tall window, a tap pulls a post by a top that stands over the bridge" {
+  set_time_limit(10m)
+  tab = open_with_posts(width: 400, height: 784)
+
+  // This is the middle of row 20 in column 20, with eight pixels to a cell.
+  (x, y, cap_y) = (152.0, 148.0, 139.0)
+  tap_at(tab, x, y)
+  look_after(tab, 0s)
+  expect tab.is_visible("4 posts") and is_red(tab.color_at(css("canvas"), x, cap_y))
+  tap_at(tab, x, cap_y)
+  expect tab.is_visible("5 posts") and tab.count(css(".toast")) == 0
+  tap_at(tab, x, cap_y)
+  check_refusal(tab, above_bridge)
 }
 
 // The label that says what's in the chosen cell is beside it, unless that's at the window's edge.

@@ -82,7 +82,7 @@ pub view Help() {
     <p>
       "The more water a jam holds back, the larger the surge that it sends to Netherby. A row of "
       "posts below it catches the ice again and blunts the surge. Don't leave them in for long, or "
-      "they'll make a jam of their own."
+      "they'll make a jam of their own. Posts can only go in the open river, below the bridge."
     </p>
     <shortcuts.Sheet commands={commands}/>
     <button class="primary" on.click={@shows_help = false}>"Back to the river"</button>

@@ -5,7 +5,7 @@ import ../paint/painter { Aim }
 import ../river/current { step_seconds }
 import ../river/valley
 import ../river/world { World }
-import ../rules/footings { post_count }
+import ../rules/footings { is_below_bridge, post_count }
 import ../rules/grid { Cell }
 import ./advice { Advice }
 import ./pointer { Pointer }
@@ -84,6 +84,8 @@ pub fn use_tool() {
     @world.dig(cell)
   } else if @world.ice.footings.fixed[cell] is not none {
     toasts.show("A post has to stand in the open river.")
+  } else if not is_below_bridge(cell) {
+    toasts.show("Posts can only be planted below the bridge.")
   } else if not @world.toggle_post(cell) {
     toasts.show("You have no posts left. Choose one to pull it up.")
   }

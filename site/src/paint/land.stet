@@ -1,6 +1,6 @@
 // The ground: meadows, fields, roads, shingle, crags and the last of the snow.
 import shading { Rgb, Vec2, abs, floor, fract, noise, rgb, sin, smoothstep, vec2 }
-import ../river/valley { bridge_column }
+import ../rules/footings { bridge_column }
 import ./maps { Spot }
 import ./scene { Scene, mottle }
 

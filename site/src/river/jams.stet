@@ -2,6 +2,7 @@
 // under the water that it's holding back.
 import random { Rng }
 import ../rules/arch { Arch }
+import ../rules/footings { bridge_column }
 import ../rules/grid { Cell, cell_count, column_of }
 import ../rules/held
 import ../rules/ice { Ice }
@@ -78,7 +79,7 @@ fn propose(cell: Cell, ice: Ice, now: Int, edit rng: Rng) -> Arch? {
 // The piers are shaped to shed ice, and none locks under the bridge, where the player couldn't see
 // it. Where a gap has an arch already, there's seldom a second, and never a third.
 fn chance_of_locking(arch: Arch, ice: Ice) -> F64 {
-  if arch.chain.any(cell => column_of(cell) - valley.bridge_column is 0..=1) { return 0 }
+  if arch.chain.any(cell => column_of(cell) - bridge_column is 0..=1) { return 0 }
 
   rivals = Set.of(
     ice.arches.filter(other => spans_same_gap(arch, other, ice)).map(other => other.keystone)

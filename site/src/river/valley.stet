@@ -1,12 +1,11 @@
 // The lie of the land. Heights are in millimeters above the river's usual surface, which itself
 // falls steadily toward the east.
 import shading { Vec2, abs, exp, floor, noise, smoothstep, vec2 }
-import ../rules/footings { Footing }
+import ../rules/footings { Footing, bridge_column }
 import ../rules/grid { Cell, cell_at, cell_count, column_of, row_of }
 import ./course
 
 pub const fall_per_column = 20
-pub const bridge_column = 18
 pub const pier_rows: [Int; 2] = [18, 22]
 pub const bend: Vec2 = vec2(44.5, 33.7)
 

@@ -2,6 +2,10 @@
 import ./grid { Cell, cell_count, column_of }
 
 pub const post_count = 5
+pub const bridge_column = 18
+
+// The bridge's deck covers its own column and the next.
+pub fn is_below_bridge(cell: Cell) -> Bool { column_of(cell) > bridge_column + 1 }
 
 // Each whole bank is one footing, so no arch can have both of its feet on the same side.
 pub type Footing = north_bank | south_bank | pier(number: Int) | post(cell: Cell)
@@ -28,13 +32,16 @@ pub fn Footings.at(self, cell: Cell) -> Footing? {
   if @posts.has(cell) { Footing.post(cell) } else { @fixed[cell] }
 }
 
-// Returns false if the cell is taken, or if there's no post left.
+// Returns false if the cell is taken or isn't below the bridge, or if there's no post left.
 pub fn Footings.plant(edit self, cell: Cell) -> Bool {
-  claim result == (old @at(cell) is none and old @posts.size < post_count)
+  claim result == (old @at(cell) is none and is_below_bridge(cell) and old @posts.size < post_count)
   claim @posts == if result { old @posts + [cell] } else { old @posts }
   claim identical(@fixed, old @fixed)
 
-  if @at(cell) is not none or @posts.size == post_count { return false }
+  if @at(cell) is not none or not is_below_bridge(cell) or @posts.size == post_count {
+    return false
+  }
+
   @posts.push(cell)
   true
 }

@@ -336,7 +336,8 @@ pub fn Ice.crush(edit self, cell: Cell) {
 }
 
 pub fn Ice.plant_post(edit self, cell: Cell) -> Bool {
-  claim result == (old @footings.at(cell) is none and old @footings.posts.size < 5)
+  claim result
+    == (old @footings.at(cell) is none and column_of(cell) > 19 and old @footings.posts.size < 5)
   claim @footings.posts == if result { old @footings.posts + [cell] } else { old @footings.posts }
   claim identical(@floes, old @floes) and @arches == old @arches and @has_counts_of(old self)
 

@@ -1,15 +1,15 @@
 import ./footings { Footing }
 
-// The first row has a bank at cell 10 and a pier at cell 14.
+// The first row has a bank at cell 30 and a pier at cell 34, which are below the bridge.
 fn open_water() -> Ice {
   Ice(Footings(cell => match cell {
-    10 => some(Footing.north_bank)
-    14 => some(Footing.pier(0))
+    30 => some(Footing.north_bank)
+    34 => some(Footing.pier(0))
     else => none
   }))
 }
 
-const span = Arch { from: 10, chain: [11, 12, 13], to: 14 }
+const span = Arch { from: 30, chain: [31, 32, 33], to: 34 }
 
 fn packed_span() -> Ice {
   var ice = open_water()
@@ -55,9 +55,9 @@ test "every barrel is afloat, stranded, in the bucket, melted or gone" {
 test "locked ice stays put, and moves again when one cell of its chain is dug out" {
   var ice = packed_span()
   expect ice.lock(span)
-  expect not ice.shift(0, 11 + grid.columns, Pose {})
-  ice.scoop(13)
-  expect ice.shift(0, 11 + grid.columns, Pose {})
+  expect not ice.shift(0, 31 + grid.columns, Pose {})
+  ice.scoop(33)
+  expect ice.shift(0, 31 + grid.columns, Pose {})
 }
 
 test "no floe passes an arch from bank to bank, at a corner or an end, until it's dug out" {
@@ -87,33 +87,33 @@ test "an arch falls when one barrel too many melts" {
 
 test "a chain doesn't lock with a gap, a missing foot, or both feet on one bank" {
   var ice = packed_span()
-  expect not ice.lock(Arch { ..span, chain: [11, 13] })
-  expect not ice.lock(Arch { from: 10, chain: [11, 12], to: 13 })
-  expect not ice.lock(Arch { from: 10, chain: [11], to: 10 })
+  expect not ice.lock(Arch { ..span, chain: [31, 33] })
+  expect not ice.lock(Arch { from: 30, chain: [31, 32], to: 33 })
+  expect not ice.lock(Arch { from: 30, chain: [31], to: 30 })
   expect not ice.lock(Arch { ..span, chain: [] })
 }
 
 test "a post holds an arch until it's pulled" {
   var ice = packed_span()
-  expect ice.plant_post(13)
-  expect ice.lock(Arch { from: 10, chain: [11, 12], to: 13 })
-  ice.pull_post(13)
+  expect ice.plant_post(33)
+  expect ice.lock(Arch { from: 30, chain: [31, 32], to: 33 })
+  ice.pull_post(33)
   expect ice.arches.is_empty()
 }
 
 test "there are five posts, and none goes on a bank or on another post" {
   var ice = open_water()
-  expect not ice.plant_post(10)
-  expect ice.plant_post(0) and not ice.plant_post(0)
-  for cell in 1..5 { expect ice.plant_post(cell) }
-  expect not ice.plant_post(5)
+  expect not ice.plant_post(30)
+  expect ice.plant_post(20) and not ice.plant_post(20)
+  for cell in 21..25 { expect ice.plant_post(cell) }
+  expect not ice.plant_post(25)
 }
 
 test "pulling one post leaves the others, and the arches that stand against them" {
   var ice = packed_span()
-  (left, right) = (Arch { from: 10, chain: [11], to: 12 }, Arch { from: 14, chain: [13], to: 97 })
-  expect ice.plant_post(12) and ice.plant_post(97)
+  (left, right) = (Arch { from: 30, chain: [31], to: 32 }, Arch { from: 34, chain: [33], to: 117 })
+  expect ice.plant_post(32) and ice.plant_post(117)
   expect ice.lock(left) and ice.lock(right)
-  ice.pull_post(12)
-  expect ice.footings.posts == [97] and ice.arches == [right]
+  ice.pull_post(32)
+  expect ice.footings.posts == [117] and ice.arches == [right]
 }
