@@ -118,6 +118,9 @@ pub fn World.dig(edit self, cell: Cell) {
 
 // Pulls up the post in a cell, or plants one. Returns false if it can't do either.
 pub fn World.toggle_post(edit self, cell: Cell) -> Bool {
+  spec was = old @ice.footings
+  spec may_plant = was.fixed[cell] is none and grid.column_of(cell) > 19 and was.posts.size < 5
+  claim result == (was.posts.has(cell) or may_plant)
   claim identical(@past, old @past) and identical(@ice.floes, old @ice.floes)
   claim every other in 0..grid.cell_count {
     @ice.footings.posts.has(other)

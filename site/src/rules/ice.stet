@@ -1,7 +1,7 @@
 // All the ice in the valley. Other modules decide what should happen to it, and can only change it
 // by these methods, so the claims here hold whatever they do.
 import ./arch { Arch, packed }
-import ./barrier { is_past }
+import ./barrier { is_past, joins_the_banks }
 import ./floe { Floe, Pose, State }
 import ./footings { Footings }
 import ./grid { Cell, cell_count, column_of, columns, touches }
@@ -90,6 +90,12 @@ pub fn Ice.has_room(self, cell: Cell, size: Size) -> Bool { @thickness[cell] + s
 // Whether a move would take a floe past an arch that joins one bank to the other. This asks the
 // arches that stand now, so nothing is barred from the moment that they fall.
 pub fn Ice.bars(self, from: Cell, to: Cell) -> Bool {
+  claim result == any arch in @arches {
+    joins_the_banks(arch, @footings)
+      and is_past(to, arch, @footings)
+      and not is_past(from, arch, @footings)
+  }
+
   @arches.any(arch => is_past(to, arch, @footings) and not is_past(from, arch, @footings))
 }
 
