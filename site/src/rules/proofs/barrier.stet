@@ -28,7 +28,6 @@ proof fn crossings_agree(arch: Arch, footings: Footings, cell: Cell, next: Cell,
 
   if last > 0 {
     crossings_agree(arch, footings, cell, next, last - 1)
-    prove touches(joint(arch, last - 1), end)
     prove is_level(joint(arch, last - 1), arch, footings) and is_level(end, arch, footings)
   }
 }
