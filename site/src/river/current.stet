@@ -1,6 +1,7 @@
 // How the water moves. It speeds up where its surface slopes, and is slowed by the bed and by ice.
 // It has momentum, so a jam that's let go sends a wave down the valley.
 import shading { Vec2, abs, clamp, fract, vec2 }
+import ../rules/bags { Bags }
 import ../rules/grid { Cell, cell_count, columns, rows }
 import ../rules/water { Water }
 import ./valley { Valley, fall_per_column }
@@ -39,6 +40,11 @@ pub fn stage(water: Water, valley: Valley, column: Int) -> Int {
   valley.heights[cell] + water.depths[cell]
 }
 
+// The height of what a cell's water rests on, which is the top of its bag if one is laid there.
+pub fn bed(valley: Valley, bags: Bags, cell: Cell) -> Int {
+  valley.heights[cell] + bags.lifts[cell]
+}
+
 // The water's velocity at a place in a cell, which is measured from its northwest corner.
 pub fn Current.velocity(self, cell: Cell, offset: Vec2 = vec2(0.5, 0.5)) -> Vec2 {
   west = @east[if cell % columns == 0 { cell } else { cell - 1 }]
@@ -47,21 +53,28 @@ pub fn Current.velocity(self, cell: Cell, offset: Vec2 = vec2(0.5, 0.5)) -> Vec2
 }
 
 // `drag` says how hard each cell's ice holds the water back, and `inflow` is in barrels a second.
-pub fn Current.step(edit self, edit water: Water, valley: Valley, drag: [F32], inflow: Int) {
+pub fn Current.step(
+  edit self,
+  edit water: Water,
+  valley: Valley,
+  bags: Bags,
+  drag: [F32],
+  inflow: Int,
+) {
   claim water.meltwater == old water.meltwater
 
   @dither = fract(@dither + 0.618)
   feed(edit water, valley, inflow)
-  @accelerate(water, valley, drag)
+  @accelerate(water, valley, bags, drag)
   for cell in 0..cell_count {
     if cell % columns == columns - 1 {
       water.release(cell, @barrels(@east[cell], water.depths[cell]))
     } else if @east[cell] != 0 {
-      @carry(edit water, valley, cell, cell + 1, @east[cell])
+      @carry(edit water, valley, bags, cell, cell + 1, @east[cell])
     }
 
     if @south[cell] != 0 {
-      @carry(edit water, valley, cell, cell + columns, @south[cell])
+      @carry(edit water, valley, bags, cell, cell + columns, @south[cell])
     }
   }
 }
@@ -73,12 +86,12 @@ fn feed(edit water: Water, valley: Valley, inflow: Int) {
   }
 }
 
-fn Current.accelerate(edit self, water: Water, valley: Valley, drag: [F32]) {
+fn Current.accelerate(edit self, water: Water, valley: Valley, bags: Bags, drag: [F32]) {
   for row in 0..rows - 1 {
     last = row * columns + columns - 1
     for cell in row * columns..last {
-      @east[cell] = next_speed(@east[cell], water, valley, drag, cell, cell + 1)
-      @south[cell] = next_speed(@south[cell], water, valley, drag, cell, cell + columns)
+      @east[cell] = next_speed(@east[cell], water, valley, bags, drag, cell, cell + 1)
+      @south[cell] = next_speed(@south[cell], water, valley, bags, drag, cell, cell + columns)
     }
 
     @east[last] = outflow_speed * (F32(water.depths[last]) / 1000).sqrt()
@@ -86,28 +99,53 @@ fn Current.accelerate(edit self, water: Water, valley: Valley, drag: [F32]) {
 }
 
 // The depth of the water that can get from one cell to the next, over the higher of their beds.
-fn depth_between(water: Water, valley: Valley, a: Cell, b: Cell) -> Int {
-  surface = max(valley.heights[a] + water.depths[a], valley.heights[b] + water.depths[b])
-  surface - max(valley.heights[a], valley.heights[b])
+fn depth_between(water: Water, valley: Valley, bags: Bags, a: Cell, b: Cell) -> Int {
+  (bed_a, bed_b) = (bed(valley, bags, a), bed(valley, bags, b))
+  max(bed_a + water.depths[a], bed_b + water.depths[b]) - max(bed_a, bed_b)
 }
 
-fn next_speed(speed: F32, water: Water, valley: Valley, drag: [F32], from: Cell, to: Cell) -> F32 {
+fn next_speed(
+  speed: F32,
+  water: Water,
+  valley: Valley,
+  bags: Bags,
+  drag: [F32],
+  from: Cell,
+  to: Cell,
+) -> F32 {
   if water.depths[from] == 0 and water.depths[to] == 0 { return 0 }
-  depth = depth_between(water, valley, from, to)
+  depth = depth_between(water, valley, bags, from, to)
   if depth == 0 { return 0 }
 
   fall = if to == from + 1 { fall_per_column } else { 0 }
-  drop = valley.heights[from] + water.depths[from] - valley.heights[to] - water.depths[to] + fall
+  drop =
+    bed(valley, bags, from) + water.depths[from] - bed(valley, bags, to) - water.depths[to] + fall
   friction = bed_friction * (abs(speed) + 0.2) / F32(depth) + (drag[from] + drag[to]) / 2
   pushed = speed + gravity * F32(drop) * step_seconds
   clamp(pushed / (1 + friction * step_seconds), -top_speed, top_speed)
 }
 
-fn Current.carry(self, edit water: Water, valley: Valley, from: Cell, to: Cell, speed: F32) {
+fn Current.carry(
+  self,
+  edit water: Water,
+  valley: Valley,
+  bags: Bags,
+  from: Cell,
+  to: Cell,
+  speed: F32,
+) {
   proved require (from % columns - to % columns).abs() <= 1
 
-  barrels = @barrels(speed, depth_between(water, valley, from, to))
-  if speed > 0 { water.pour(from, to, barrels) } else { water.pour(to, from, barrels) }
+  (source, sink) = if speed > 0 { (from, to) } else { (to, from) }
+  var barrels = @barrels(speed, depth_between(water, valley, bags, from, to))
+
+  // Momentum can run water up a bank, but only what stands above a bag gets onto it.
+  if bags.lifts[sink] > 0 {
+    above = bed(valley, bags, source) + water.depths[source] - bed(valley, bags, sink)
+    barrels = min(barrels, max(above, 0))
+  }
+
+  water.pour(source, sink, barrels)
 }
 
 fn Current.barrels(self, speed: F32, depth: Int) -> Size {

@@ -1,9 +1,16 @@
 import ../rules/arch { Arch }
+import ../rules/bags { Bags }
 import ../rules/footings { Footings }
 import ../rules/helpers { Sides }
 import ./current { steps_per_second }
 
-type Reach { valley: Valley, ice: Ice, water: Water, current: Current = Current() }
+type Reach {
+  valley: Valley,
+  ice: Ice,
+  water: Water,
+  bags: Bags = Bags(),
+  current: Current = Current(),
+}
 
 fn Reach.new() -> Reach {
   valley = Valley()
@@ -17,7 +24,7 @@ fn Reach.run(edit self, seconds: Int, floes_per_step: Int = 0) {
   for _ in 0..seconds * steps_per_second {
     for _ in 0..floes_per_step { launch(edit @ice, @valley, 0, edit rng) }
     held = List.filled(cell_count, @ice.arches.size > 0)
-    @current.step(edit @water, @valley, drag(@ice, held), 24_000)
+    @current.step(edit @water, @valley, @bags, drag(@ice, held), 24_000)
     step(edit @ice, @water, @current, held)
     expect @ice.floes.all(floe => (floe.pose.offset - 0.5).max_abs_component() <= 0.5)
   }
@@ -114,4 +121,24 @@ test "ice that's locked at the valley's lower end stays there until its chain br
   reach.ice.pull_post(cell - columns)
   reach.run(1)
   expect reach.ice.departed == packed
+}
+
+test "a flood carries floes against a wall, but over it only once it's well under water" {
+  set_time_limit(2m)
+  (depth, gets_over) = each((600, false), (1400, true))
+  var reach = Reach()
+  reach.valley.heights = List.filled(cell_count, 0)
+  reach.water = Water()
+  for cell in 0..cell_count {
+    (column, row) = (column_of(cell), grid.row_of(cell))
+    is_wall = column == 30 and row < 40
+    if is_wall { reach.bags.order([cell]) }
+    reach.bags.lay_next()
+    reach.water.admit(cell, max(depth - if is_wall { 800 } else { 0 }, 0))
+    if column == 29 and row is 5..=9 { reach.ice.admit(cell, 100, Pose { velocity: vec2(3, 0) }) }
+  }
+
+  reach.run(2)
+  expect reach.ice.floes.any(floe => column_of(floe.cell) >= 30 and grid.row_of(floe.cell) < 15)
+    == gets_over
 }

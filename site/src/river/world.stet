@@ -2,6 +2,7 @@
 // GPU.
 import random { Rng }
 import ../rules/arch { Arch }
+import ../rules/bags { Bags }
 import ../rules/footings { Footings }
 import ../rules/grid { Cell }
 import ../rules/held { is_held }
@@ -12,9 +13,13 @@ import ./digger { Digger }
 import ./drift
 import ./folk { Folk }
 import ./jams { Jams }
+import ./runs { Plan }
 import ./season { Season, year_steps }
 import ./valley { Valley }
 import ./villages { House, Village }
+
+// The villagers lay five bags a second.
+pub const steps_per_bag = steps_per_second / 5
 
 // The valley as one step left it.
 spec data Snapshot { ice: Ice, water: Water }
@@ -28,6 +33,7 @@ pub type World {
   pub readonly current: Current = Current(),
   pub readonly jams: Jams = Jams(),
   pub readonly digger: Digger = Digger(),
+  pub readonly bags: Bags = Bags(),
   pub readonly houses: List<House>,
   pub readonly folk: Folk = Folk(),
   pub readonly steps: Int = 0,
@@ -45,6 +51,12 @@ pub type World {
   // The jams hold just the ice that was behind a standing arch when they were last looked over.
   claim every cell in 0..grid.cell_count {
     @jams.held[cell] == is_held(cell, @past[last_look(@steps)].ice)
+  }
+  // Each bag that's ordered or laid is on land, and not in a house's cell.
+  claim every cell in 0..grid.cell_count {
+    if @bags.has(cell) {
+      not @valley.is_channel[cell] and every home in villages.dry_houses { home.cell != cell }
+    }
   }
 
 // The jams are looked over at the start, and then at steps 3, 9, 15 and so on.
@@ -132,6 +144,23 @@ pub fn World.toggle_post(edit self, cell: Cell) -> Bool {
   true
 }
 
+// Orders a run of bags, takes it up or refuses it, and says which it did.
+pub fn World.choose_run(edit self, from: Cell, to: Cell) -> Plan {
+  // It changes nothing but the bags, so it neither makes nor loses a barrel.
+  claim identical(self, World { ..old self, bags: @bags })
+  claim if result.is_refused() { identical(@bags, old @bags) }
+
+  run = runs.between(from, to)
+  plan = runs.plan(run, @bags, @valley)
+  match plan {
+    :lay(_) => @bags.order(run)
+    :take_up(_) => @bags.take_up(run)
+    else => {}
+  }
+
+  plan
+}
+
 pub fn World.step(edit self) {
   claim identical(@past, old @past + [Snapshot { ice: @ice, water: @water }])
 
@@ -141,13 +170,21 @@ pub fn World.step(edit self) {
 
   // No other ice than what the jams hold is stopped by them, or holds the water back.
   claim before drift.step(_, _, _, marks) { marks == old @jams.held }
-  claim before Current.step(_, _, _, drags, _) {
+  claim before Current.step(_, _, _, _, drags, _) {
     every cell, drag in drags { drag == 0 or (old @jams.held)[cell] }
+  }
+
+  // No water flows onto a bag from a cell where it stands no higher than the bag's top.
+  claim before Water.pour(pool, from, to, barrels) {
+    if barrels > 0 and (old @bags.laid).has(to) {
+      (old @valley).heights[from] + (old @bags).lifts[from] + pool.depths[from]
+        > (old @valley).heights[to] + 800
+    }
   }
 
   @steps += 1
   today = Season(@steps)
-  @current.step(edit @water, @valley, drift.drag(@ice, @jams.held), today.inflow())
+  @current.step(edit @water, @valley, @bags, drift.drag(@ice, @jams.held), today.inflow())
   if @rng.chance(today.floes_per_second() * step_seconds) {
     drift.launch(edit @ice, @valley, 0, edit @rng)
   }
@@ -158,6 +195,7 @@ pub fn World.step(edit self) {
   @folk.step(@water, @ice.arches.any(arch => jams.site_of(arch, @ice) == :bend))
   if @steps % 6 == 3 { @jams.step(edit @ice, @water, @valley, @steps, edit @rng) }
   if @steps % 6 == 0 { @current.soak(edit @water, @valley) }
+  if @steps % steps_per_bag == 0 { lay_bag(edit @bags, edit @water, @valley) }
   if @steps % year_steps == 0 { @houses = villages.dry_houses }
   villages.mark_floods(edit @houses, @water)
   @past = proof_only(@past + [Snapshot { ice: @ice, water: @water }])
@@ -169,6 +207,31 @@ fn work_digger(edit machine: Digger, edit ice: Ice, water: Water, edit record: J
   if machine.step(edit ice, water) is some(dug) and standing.first() is some(broken) {
     record.crack(dug, jams.site_of(broken, ice), now)
   }
+}
+
+// A cell's water runs off to the open ground beside it that's below its surface. If it were lifted
+// on the bag, it would pour off every side, and flood a house that the river hadn't reached.
+fn lay_bag(edit store: Bags, edit water: Water, land: Valley) {
+  // Laying a bag neither makes nor loses a barrel.
+  claim water.depths.sum() == old water.depths.sum() and water.meltwater == old water.meltwater
+  claim water.arrived == old water.arrived and water.departed == old water.departed
+
+  cell = store.ordered.first() else return
+  depth = water.depths[cell]
+  outlets = grid.sides(cell).filter(side => {
+    store.lifts[side] == 0
+      and land.heights[side] < land.heights[cell] + depth
+      and villages.dry_houses.all(home => home.cell != side)
+  })
+
+  for side in outlets { water.pour(cell, side, depth.ceil_div(outlets.size)) }
+
+  // With nowhere to run, it goes through the ground to the river, as puddles do.
+  if outlets.is_empty() {
+    water.pour(cell, land.midstream[grid.column_of(cell)], depth)
+  }
+
+  store.lay_next()
 }
 
 // Each floe has its turn to melt once a second, and one that's all gone is taken off the list.

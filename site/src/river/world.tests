@@ -1,4 +1,5 @@
 import ../rules/helpers { Sides }
+import ./helpers as bagging
 
 fn run(edit world: World, seconds: Int) {
   for _ in 0..seconds * steps_per_second { world.step() }
@@ -353,4 +354,118 @@ test "prompt digging can keep both villages dry through the hardest spring, but 
   world.steps = 4 * year_steps
   play(edit world, 225, delay: 2)
   expect flooded(world) == houses
+}
+
+test "villagers lay five bags a second from the first end, and ordering them moves no water" {
+  var world = World.under_way(11)
+  before = copy world.water
+  bagging.order_wall(edit world)
+  expect world.bags.in_store == 18 and world.bags.laid.is_empty() and world.water == before
+  run(edit world, 2)
+  expect world.bags.laid
+    == runs.between(bagging.cell(24, 8), bagging.cell(24, 13))
+      + runs.between(bagging.cell(25, 13), bagging.cell(28, 13))
+  run(edit world, 3)
+  expect world.bags.laid.size == 22 and world.bags.in_store == 18
+}
+
+// The places of Alderby's flooded houses, fifteen seconds after the first jam has burst.
+fn flooded_by_burst(take start: World) -> List<(Int, Int)> {
+  var world = start
+  expect run_until(edit world, 40, now => arch_at(:bend, now) is not none)
+  expect run_until(edit world, 90, now => arch_at(:bend, now) is none)
+  run(edit world, 15)
+  wet = world.houses.filter(house => house.village == :upper and house.was_flooded)
+  wet.map(house => (grid.column_of(house.cell), grid.row_of(house.cell)))
+}
+
+test "a wall keeps the first jam's flood from the houses behind it, unless it has a gap" {
+  set_time_limit(4m)
+  var world = World.under_way(each(11..=18))
+  expect flooded_by_burst(world).size == 8
+  bagging.order_wall(edit world)
+  walled = flooded_by_burst(world)
+  expect walled.size == 3 and walled.all(((column, _)) => column < 24)
+  run(edit world, 5)
+  expect world.choose_run(bagging.cell(28, 13), bagging.cell(28, 13)) == :take_up(1)
+  breached = flooded_by_burst(world)
+  expect (walled + [(26, 12), (30, 12)]).all(place => breached.has(place))
+}
+
+fn defended(number: Int) -> World {
+  var world = World.under_way(number)
+  bagging.order_wall_and_rings(edit world)
+  toggle_fence(edit world)
+  world
+}
+
+// The houses that have flooded fifteen seconds after the first jam is gone.
+fn cut_late(take start: World) -> List<Int> {
+  var world = start
+  expect run_until(edit world, 40, now => arch_at(:bend, now) is not none)
+  run(edit world, 18)
+  while arch_at(:bend, world) is some(standing) {
+    world.dig(standing.keystone)
+    world.step()
+  }
+
+  run(edit world, 15)
+  flooded(world)
+}
+
+test "with bags and posts, a cut after 18 seconds keeps both villages dry" {
+  set_time_limit(4m)
+  expect List.filled_by(8, k => cut_late(defended(11 + k))).count(houses => houses == [0, 0]) >= 7
+}
+
+test "bags and posts don't save a spring that's left alone, and its count adds up" {
+  set_time_limit(4m)
+  var world = defended(11)
+  low_bag = bagging.cell(26, 13)
+  expect not run_counting(edit world, 10, _ => false)
+  expect run_counting(edit world, 200, now => now.water.depths[low_bag] > 40)
+  expect run_counting(edit world, 200, now => now.season().is_over())
+  expect flooded(world).all(count => count > 0)
+  expect world.houses.any(house => house.cell == bagging.cell(26, 12) and house.was_flooded)
+}
+
+test "a house that's ringed in a flood stays counted, and the bags last through the winter" {
+  set_time_limit(4m)
+  var world = World.under_way(12)
+  (home, ring) = (bagging.cell(15, 29), bagging.sides_of(15, 29))
+  expect run_until(edit world, 60, now => now.water.depths[home] > 40)
+  bagging.order_ring(edit world, 15, 29)
+  expect not run_counting(edit world, 3, _ => false)
+  expect ring.all(side => world.water.depths[side] == 0)
+  expect run_counting(edit world, 200, now => now.season().is_over())
+  expect world.houses.any(house => house.cell == home and house.was_flooded)
+  expect run_counting(edit world, 30, now => now.season().year == 2)
+  expect world.bags.laid == ring and world.bags.in_store == 36
+}
+
+test "ringing a house just ahead of the flood doesn't throw water over its doorstep" {
+  set_time_limit(2m)
+  var world = World.under_way(12)
+  (column, row) = each((22, 13), (15, 13), (15, 29))
+  (home, margin) = (bagging.cell(column, row), each(150, 80))
+  expect run_until(edit world, 60, now => {
+    current.stage(now.water, now.valley, column) > now.valley.heights[home] - margin
+  })
+
+  // The side that's deepest in the water comes first.
+  for side in bagging.sides_of(column, row).sorted_by(side => world.valley.heights[side]) {
+    expect world.choose_run(side, side) == :lay(1)
+  }
+
+  expect not run_until(edit world, 3, now => now.water.depths[home] > 40)
+}
+
+test "a bag's cell is left dry, and no water goes to a house or onto another bag" {
+  var world = World(1)
+  (home, hemmed) = (bagging.cell(26, 12), bagging.cell(26, 11))
+  others = grid.sides(hemmed).filter(side => side != home)[..each(2, 3)].list()
+  for cell in others + [hemmed] { expect world.choose_run(cell, cell) == :lay(1) }
+  world.water.admit(hemmed, 500)
+  for _ in 0..4 { lay_bag(edit world.bags, edit world.water, world.valley) }
+  expect (others + [hemmed, home]).all(cell => world.water.depths[cell] == 0)
 }

@@ -38,3 +38,11 @@ pub fn neighbors(cell: Cell) -> List<Cell> {
 
   steps.filter_map(((east, south)) => cell_at(column_of(cell) + east, row_of(cell) + south))
 }
+
+// The cells that share a side with this one, which are all that its water can flow to.
+pub fn sides(cell: Cell) -> List<Cell> {
+  claim every other in result { (column_of(cell) - column_of(other)).abs() <= 1 }
+
+  neighbors(cell)
+    .filter(other => column_of(other) == column_of(cell) or row_of(other) == row_of(cell))
+}
