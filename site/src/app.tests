@@ -625,7 +625,7 @@ test "floes, sheep and villagers are drawn where they are" {
   // Every fourth walker has a red coat, and these two are onlookers.
   expect [32, 36].any(k => is_red(color_under(tab, twin.folk.walkers[k].at - vec2(0, 0.45))))
   for village in Village.all {
-    spare = villages.freeboard(village, twin.water, twin.valley).ceil_div(10)
+    spare = villages.freeboard(village, twin.water, twin.valley, twin.bags).ceil_div(10)
     expect tab.texts(css(".{village.name} p")) == ["{spare} cm to spare"] and 10 < spare < 70
   }
 }

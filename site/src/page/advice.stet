@@ -126,7 +126,7 @@ fn is_high(level: Int, mark: Int, was_high: Bool) -> Bool {
 }
 
 fn flood_in(village: Village, world: World, was: Flood) -> Flood {
-  spare = villages.freeboard(village, world.water, world.valley)
+  spare = villages.freeboard(village, world.water, world.valley, world.bags)
   if spare >= safe_freeboard or (spare > 0 and was == :dry) { return :dry }
   if jam_to_blame(village, world, was) is some(site) { :held(site) } else { :free }
 }

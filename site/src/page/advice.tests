@@ -107,7 +107,7 @@ test "a line that has been read changes as soon as the posts are pulled, even in
 fn is_true(line: Situation, world: World) -> Bool {
   sites = world.ice.arches.map(arch => jams.site_of(arch, world.ice))
   reached =
-    Village.all.filter(village => villages.freeboard(village, world.water, world.valley) <= 30)
+    Village.all.filter(village => villages.freeboard(village, world.water, world.valley, world.bags) <= 30)
   match line {
     :jammed | :dammed => sites.has(:bend)
     :caught => sites.has(:posts)

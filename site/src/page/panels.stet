@@ -35,7 +35,7 @@ view Pin(at: Vec2, children: view(), ...div) {
 }
 
 pub view Sign(village: Village) {
-  live freeboard = villages.freeboard(village, game.world.water, game.world.valley)
+  live freeboard = villages.freeboard(village, game.world.water, game.world.valley, game.world.bags)
 
   <Pin at={village.sign} class="sign {village.name}" class.urgent={@freeboard <= 0}>
     <h2>{village.title}</h2>

@@ -1,5 +1,6 @@
 // The two villages. A jam floods the upper one, and its surge floods the lower.
 import shading { Vec2, vec2 }
+import ../rules/bags { Bags }
 import ../rules/grid { Cell, column_of, columns, row_of }
 import ../rules/water { Water }
 import ./current { stage }
@@ -62,12 +63,12 @@ pub fn mark_floods(edit houses: List<House>, water: Water) {
   for edit home in houses { home.was_flooded = home.was_flooded or home.is_awash(water) }
 }
 
-// The highest that the river stands between midstream and a house. A surge piles up against the
+// The highest that the river stands between midstream and a place. A surge piles up against the
 // bank, and is over it well before midstream has risen as far.
-fn House.river_level(self, water: Water, valley: Valley) -> Int {
-  var cell = valley.midstream[column_of(@cell)], level = stage(water, valley, column_of(@cell))
-  while row_of(cell) != row_of(@cell) {
-    cell += if cell < @cell { columns } else { -columns }
+fn river_level(place: Cell, water: Water, valley: Valley) -> Int {
+  var cell = valley.midstream[column_of(place)], level = stage(water, valley, column_of(place))
+  while row_of(cell) != row_of(place) {
+    cell += if cell < place { columns } else { -columns }
     if water.depths[cell] <= puddle { break }
     level = max(level, valley.heights[cell] + water.depths[cell])
   }
@@ -75,26 +76,60 @@ fn House.river_level(self, water: Water, valley: Valley) -> Int {
   level
 }
 
+// How far the river has to rise to get to a house by the easiest way, or `least` if that's more.
+// The search spreads from the house, always by the lowest cell at its edge, until it finds the
+// river.
+fn House.rise_to_reach(
+  self,
+  least: Int,
+  water: Water,
+  valley: Valley,
+  bed: fn(Cell) -> Int,
+) -> Int {
+  var edge = Heap<(Int, Cell)>(), seen = Set.of([@cell]), rise = least, cell = @cell
+  while not valley.is_channel[cell] {
+    for side in grid.sides(cell) {
+      if seen.add(side) {
+        edge.push((bed(side) - river_level(side, water, valley), side), (a, b) => a < b)
+      }
+    }
+
+    (height, lowest) = edge.pop((a, b) => a < b) else panic("the valley has no river")
+    (rise, cell) = (max(rise, height), lowest)
+  }
+
+  rise
+}
+
+// The lie of the land between the river and a doorstep only counts where bags add to it.
+fn House.room(self, water: Water, valley: Valley, bags: Bags) -> Int {
+  plain = valley.heights[@cell] + doorstep - river_level(@cell, water, valley)
+  if bags.laid.is_empty() { return plain }
+  walled = @rise_to_reach(plain, water, valley, cell => current.bed(valley, bags, cell))
+  is_sheltered =
+    walled > plain and walled > @rise_to_reach(plain, water, valley, cell => valley.heights[cell])
+  if is_sheltered { walled } else { plain }
+}
+
 // Water that's already around the house uses up its share of the room, wherever it came from. The
 // river takes a moment to cross the ground, so the last millimeter goes only when it's at the door.
-fn House.freeboard(self, water: Water, valley: Valley) -> Int {
+fn House.freeboard(self, water: Water, valley: Valley, bags: Bags) -> Int {
   claim (result > 0) != @is_awash(water)
 
   if @is_awash(water) { return 0 }
-  room = valley.heights[@cell] + doorstep - @river_level(water, valley)
-  max(room * (doorstep - water.depths[@cell]) / doorstep, 1)
+  max(@room(water, valley, bags) * (doorstep - water.depths[@cell]) / doorstep, 1)
 }
 
 // How much higher the river could rise before it's over one of a village's doorsteps, in
 // millimeters.
-pub fn freeboard(village: Village, water: Water, valley: Valley) -> Int {
+pub fn freeboard(village: Village, water: Water, valley: Valley, bags: Bags) -> Int {
   // There's room to spare exactly while every doorstep is above the water.
   claim (result > 0) == every home in dry_houses {
     home.village != village or water.depths[home.cell] <= doorstep
   }
 
   homes = dry_houses.filter(home => home.village == village)
-  homes.map(home => home.freeboard(water, valley)).min() else panic("a village has no houses")
+  homes.map(home => home.freeboard(water, valley, bags)).min() else panic("a village has no houses")
 }
 
 // Moves a place just far enough to be clear of every house.

@@ -1,4 +1,6 @@
 import ./current { steps_per_second }
+import ./helpers { order_ring, order_wall, order_wall_and_rings }
+import ./jams
 import ./world { World }
 
 test "a village's room to spare falls as the river rises, and runs out as its first house floods" {
@@ -7,7 +9,7 @@ test "a village's room to spare falls as the river rises, and runs out as its fi
   var readings = Village.all.map(_ => List<Int>())
   while Village.all.any(village => world.flooded_in(village) == 0) {
     for village in Village.all {
-      spare = freeboard(village, world.water, world.valley)
+      spare = freeboard(village, world.water, world.valley, world.bags)
       homes = world.houses.filter(home => home.village == village)
       expect (spare > 0) != homes.any(home => home.is_awash(world.water))
       if world.flooded_in(village) == 0 { readings[Int(village)].push(spare) }
@@ -29,13 +31,13 @@ test "a village has less to spare for every rise of the river in its bed" {
   (valley, village) = (Valley(), each(Village.upper, Village.lower))
   var water = Water()
   current.fill(edit water, valley)
-  usual = freeboard(village, water, valley)
+  usual = freeboard(village, water, valley, Bags())
   for rise in 1..=50 {
     for cell, height in valley.heights {
       if height < rise { water.admit(cell, 1) }
     }
 
-    expect freeboard(village, water, valley) == usual - rise
+    expect freeboard(village, water, valley, Bags()) == usual - rise
   }
 }
 
@@ -45,8 +47,104 @@ test "water that gathers at any one house uses up the room, even if the river is
     var water = Water()
     current.fill(edit water, valley)
     water.add_meltwater(home.cell, doorstep)
-    expect 0 < freeboard(home.village, water, valley) <= 40
+    expect 0 < freeboard(home.village, water, valley, Bags()) <= 40
     water.add_meltwater(home.cell, 1)
-    expect freeboard(home.village, water, valley) <= 0
+    expect freeboard(home.village, water, valley, Bags()) <= 0
   }
+}
+
+// A slow, plain account of how far a still river can rise before it's over a house's doorstep.
+fn rise_that_floods(home: House, valley: Valley, bags: Bags) -> Int {
+  var rise = valley.heights[home.cell] + 40
+  loop {
+    var wet = Set.of([home.cell]), edge: List<Cell> = [home.cell]
+    while edge.pop() is some(cell) {
+      if valley.is_channel[cell] { return rise }
+      for (east, south) in [(1, 0), (-1, 0), (0, 1), (0, -1)] {
+        next = grid.cell_at(column_of(cell) + east, row_of(cell) + south) else continue
+        top = valley.heights[next] + if bags.laid.has(next) { 800 } else { 0 }
+        if top <= rise and wet.add(next) { edge.push(next) }
+      }
+    }
+
+    rise += 1
+  }
+}
+
+// The river is still, at its usual level, and every bag that was ordered has been laid.
+fn room_at(column: Int, row: Int, world: World) -> Int {
+  var bags = copy world.bags
+  for _ in 0..40 { bags.lay_next() }
+  home = house(:upper, column, row)
+  room = home.freeboard(world.water, world.valley, bags)
+  expect room == rise_that_floods(home, world.valley, bags)
+  room
+}
+
+test "a house's room goes by the lowest way over or round the bags" {
+  var world = World(1)
+  ground = copy world.valley.heights
+  bare = room_at(26, 12, world)
+  order_wall_and_rings(edit world)
+  expect room_at(26, 12, world) == ground[helpers.cell(26, 13)] + 800
+  expect room_at(22, 13, world) == ground[helpers.cell(22, 14)] + 800
+  expect room_at(11, 12, world) == ground[helpers.cell(11, 12)] + 40
+
+  // The water can now go round the wall's end, and over the ground just behind it.
+  expect world.choose_run(helpers.cell(24, 8), helpers.cell(24, 10)) == :take_up(3)
+  expect room_at(26, 12, world) == ground[helpers.cell(25, 10)]
+  expect world.choose_run(helpers.cell(28, 13), helpers.cell(28, 13)) == :take_up(1)
+  expect room_at(26, 12, world) == bare
+}
+
+test "bags that are only ordered, or that shelter no house, leave every figure as it was" {
+  var world = World.under_way(12)
+  order_wall(edit world)
+  var stray = Bags()
+  stray.order([helpers.cell(50, 10), helpers.cell(15, 28), helpers.cell(75, 21)])
+  for _ in 0..3 { stray.lay_next() }
+  for home in dry_houses {
+    usual = home.freeboard(world.water, world.valley, Bags())
+    expect home.freeboard(world.water, world.valley, world.bags) == usual
+    expect home.freeboard(world.water, world.valley, stray) == usual
+  }
+}
+
+test "bags leave Alderby room to spare in a flood that would be at its doors" {
+  var bare = World.under_way(12), walled = World.under_way(12)
+  order_wall_and_rings(edit walled)
+  for (world, is_safe) in [(after_lock(bare, 21), false), (after_lock(walled, 21), true)] {
+    spare = freeboard(:upper, world.water, world.valley, world.bags)
+    expect if is_safe { spare >= 50 } else { spare == 0 }
+  }
+}
+
+fn after_lock(take start: World, seconds: Int) -> World {
+  var world = start
+  while not world.ice.arches.any(arch => jams.site_of(arch, world.ice) == :bend) { world.step() }
+  for _ in 0..seconds * steps_per_second { world.step() }
+  world
+}
+
+test "a walled house's room runs out just before the water gets in" {
+  set_time_limit(5m)
+  var world = World.under_way(each(11, 12))
+  order_wall_and_rings(edit world)
+
+  // The jams on these posts raise the river over every bag.
+  for row in [-2, 2] {
+    expect world.toggle_post(world.valley.midstream[52] + row * columns)
+  }
+
+  home = each(house(:upper, 22, 13), house(:upper, 15, 29), house(:upper, 26, 12))
+  var spares = List<Int>()
+  while world.water.depths[home.cell] == 0 and not world.season().is_over() {
+    spares.push(home.freeboard(world.water, world.valley, world.bags))
+    world.step()
+  }
+
+  expect spares[spares.size - steps_per_second.ceil_div(4)..].all(spare => spare <= 40)
+
+  // It takes a few seconds for a trickle over the wall to cross the ground behind it.
+  expect spares[..spares.size - 5 * steps_per_second].all(spare => spare > 1)
 }
