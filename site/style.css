@@ -56,6 +56,8 @@ canvas { display: block; width: 100%; height: 100%; touch-action: none; cursor: 
 .sign h2 { font-size: 1rem; }
 .harm { grid-column: span 2; text-align: center; color: #ffb9a8; }
 .sounding { left: clamp(9%, var(--x), 91%); top: clamp(5%, var(--y), 95%); translate: 2.5rem -50%; }
+/* Sliding by the same share of its own width keeps the label inside the stage. */
+.run { --along: clamp(0%, var(--x), 100%); left: var(--along); top: clamp(4rem, var(--y), 100%); translate: calc(-1 * var(--along)) -3.5rem; }
 
 .report { top: 30%; left: 50%; translate: -50% -50%; width: max-content; max-width: 92vw; padding: 1.2rem 2rem; text-align: center; }
 .report h2 { margin-bottom: 0.4rem; font-size: 1.7rem; }

@@ -4,7 +4,7 @@ import widgets/toasts
 import widgets/tooltips
 import ./page/controls { Help, Toolbar }
 import ./page/game
-import ./page/panels { Bulletin, Report, Sign, Sounding }
+import ./page/panels { Bulletin, Report, RunLabel, Sign, Sounding }
 import ./page/stage { Stage }
 import ./page/tally { Tally }
 import ./river/villages { Village }
@@ -23,7 +23,7 @@ view Page() {
       <Stage/>
       if stage.has_gpu == true {
         for village in Village.all { <Sign village={village}/> }
-        <Sounding/>
+        if game.run_start is none { <Sounding/> } else { <RunLabel/> }
       }
     </div>
     if stage.has_gpu == false {

@@ -4,9 +4,10 @@ import test_tabs {
 }
 import ./paint/lens { Lens }
 import ./river/drift
+import ./river/helpers { ringed, sides_of, wall }
 import ./river/valley { Valley, center_of }
 import ./river/world { World }
-import ./rules/grid { cell_count, column_of }
+import ./rules/grid { Cell, cell_count, column_of }
 
 with test_tabs
 
@@ -363,8 +364,8 @@ const above_bridge = "Posts can only be planted below the bridge."
 const off_river = "A post has to stand in the open river."
 
 // The page says this and nothing else. Then the message is given time to go.
-fn check_refusal(tab: BrowserTab, message: Str, posts_left: Str = "5 posts") {
-  expect tab.is_visible(message) and tab.count(css(".toast")) == 1 and tab.is_visible(posts_left)
+fn check_refusal(tab: BrowserTab, message: Str, stock: Str = "5 posts") {
+  expect tab.is_visible(message) and tab.count(css(".toast")) == 1 and tab.is_visible(stock)
   expect becomes_true(10s, () => not tab.is_visible(message))
 }
 
@@ -418,7 +419,7 @@ test "above the bridge, a field, a pier and the river each keep their message wi
       (8.5, 19.5, above_bridge),
     ] {
       click_on(tab, x, y)
-      check_refusal(tab, message, posts_left: posts_left)
+      check_refusal(tab, message, stock: posts_left)
     }
   }
 }
@@ -686,6 +687,145 @@ test "however the page comes to a number's address, it starts that spring afresh
   check_start_and_play(tab, 7)
   tab.visit("/#7")
   check_start_and_play(tab, 7)
+}
+
+type Hand = mouse | keys | finger
+
+// The pixel of the canvas that shows the middle of a cell, before any zooming.
+fn spot_of(tab: BrowserTab, column: Int, row: Int) -> (F64, F64) {
+  canvas = tab.bounding_box(css("canvas"))
+  pixel = pixel_of(center_of(helpers.cell(column, row)), canvas)
+  (pixel.x - canvas.x, pixel.y - canvas.y)
+}
+
+// Chooses two cells, and returns what the label said before the second choice.
+fn choose_run(tab: BrowserTab, from: (Int, Int), to: (Int, Int), hand: Hand = :mouse) -> Text {
+  ((x, y), (end_x, end_y)) = (spot_of(tab, from.0, from.1), spot_of(tab, to.0, to.1))
+  match hand {
+    :mouse => {
+      click_at(tab, x, y)
+      tab.point_at(css("canvas"), end_x, end_y)
+      tab.pointer_down()
+    }
+    :finger => {
+      tap_at(tab, x, y)
+      tab.finger_down(css("canvas"), end_x, end_y)
+    }
+    :keys => {
+      tab.point_at(css("canvas"), x, y)
+      tab.press_in(css("canvas"), "enter")
+      press_times(tab, "right", to.0 - from.0)
+      press_times(tab, "down", to.1 - from.1)
+    }
+  }
+
+  [label] = tab.texts(css(".run")) else panic("the run has no label")
+  match hand {
+    :mouse => tab.pointer_up()
+    :finger => tab.finger_up()
+    :keys => tab.press("enter")
+  }
+
+  expect tab.count(css(".run")) == 0
+  label
+}
+
+fn open_with_bags(number: Int, width: Int = 960, height: Int = 600) -> BrowserTab {
+  tab = open_spring(number, width: width, height: height)
+  wait(500ms)
+  tab.press("p")
+  tab.press("3")
+  tab
+}
+
+fn order_wall(tab: BrowserTab, hand: Hand = :mouse) -> List<Text> {
+  List.filled_by(4, k => choose_run(tab, wall[k], wall[k + 1], hand: hand))
+}
+
+fn place_of(cell: Cell) -> (Int, Int) { (column_of(cell), grid.row_of(cell)) }
+
+fn order_rings(tab: BrowserTab) {
+  for (column, row) in ringed {
+    for side in sides_of(column, row) {
+      expect choose_run(tab, place_of(side), place_of(side)) == "Lay 1 bag"
+    }
+  }
+}
+
+test "clicks, keys and taps each order a wall of bags, and take part of it up" {
+  set_time_limit(10m)
+  (hand, width, height) =
+    each((Hand.mouse, 960, 600), (Hand.keys, 960, 600), (Hand.finger, 390, 800))
+  tab = open_with_bags(11, width: width, height: height)
+  expect tab.attribute("40 bags", "aria-pressed") == "true"
+  expect order_wall(tab, hand: hand) == ["Lay 6 bags", "Lay 8 bags", "Lay 4 bags", "Lay 4 bags"]
+  expect tab.is_visible("18 bags")
+  tab.press("p")
+  wait(5s)
+  expect choose_run(tab, (24, 13), (32, 13), hand: hand) == "Take up 9 bags"
+  expect tab.is_visible("27 bags") and tab.count(css(".toast")) == 0
+}
+
+test "a run of bags that's refused says why, and orders nothing" {
+  set_time_limit(10m)
+  tab = open_with_bags(11)
+  _ = order_wall(tab)
+  order_rings(tab)
+  for (from, to, message) in [
+    ((30, 10), (30, 20), "Sandbags can't go in the river."),
+    ((10, 12), (12, 12), "A house is in the way."),
+    ((50, 10), (58, 10), "That takes 9 bags, and you have 6."),
+  ] {
+    expect choose_run(tab, from, to) == message
+    check_refusal(tab, message, stock: "6 bags")
+  }
+
+  click_on(tab, 50.5, 10.5)
+  tab.press("escape")
+  expect choose_run(tab, (58, 10), (58, 10)) == "Lay 1 bag" and tab.is_visible("5 bags")
+}
+
+test "another tool or address drops a half-chosen run of bags, and a drag only pans" {
+  set_time_limit(10m)
+  tab = open_with_bags(12)
+  expect choose_run(tab, (50, 10), (52, 10)) == "Lay 3 bags"
+  click_on(tab, 50.5, 12.5)
+  tab.press("3")
+  expect tab.texts(css(".run")) == ["Lay 1 bag"]
+  for key in ["2", "3"] { tab.press(key) }
+  expect tab.count(css(".run")) == 0
+
+  click_on(tab, 50.5, 12.5)
+  tab.click("Zoom in")
+  sign = tab.bounding_box(css(".upper"))
+  pan(tab, 1, 1)
+  expect tab.bounding_box(css(".upper")) != sign
+  expect tab.count(css(".run")) == 1 and tab.is_visible("37 bags")
+  tab.visit("/#13")
+  wait(500ms)
+  expect tab.count(css(".run")) == 0 and tab.is_visible("40 bags")
+  tab.click("How to play")
+  expect tab.has_text(css("dialog"), "villagers lay a straight run between them")
+}
+
+test "Alderby's sign allows for the bags, and says when there are none to keep the water out" {
+  set_time_limit(10m)
+  tab = open_with_bags(12)
+  has_bags = each(true, false)
+  if has_bags {
+    _ = order_wall(tab)
+    order_rings(tab)
+  }
+
+  tab.press("p")
+  expect becomes_true(30s, () => tab.has_text(css(".bulletin"), "The bend has jammed."))
+  wait(21s)
+  gauge = tab.texts(css(".upper p"))[0]
+  expect if has_bags {
+    gauge.strip_suffix(" cm to spare")?.to_int() is some(spare) and spare >= 5
+  } else {
+    gauge == "Water at the doors"
+  }
 }
 
 test "the world outlasts the loss of the GPU" {

@@ -3,14 +3,17 @@ import icons { Icon }
 import widgets/dialog
 import widgets/shortcuts { Command }
 import ./game
+import ./words
 
-pub type Control = digger | posts | pause | hurry | help
+pub type Control = digger | posts | bags | drop_run | pause | hurry | help
 
 pub var shows_help = false
 
 pub const commands: List<Command<Control>> = [
   Command { id: :digger, label: "Take the digger", keys: "1" },
   Command { id: :posts, label: "Take the posts", keys: "2" },
+  Command { id: :bags, label: "Take the sandbags", keys: "3" },
+  Command { id: :drop_run, label: "Drop a half-chosen run", keys: "escape" },
   Command { id: :pause, label: "Pause", keys: "p" },
   Command { id: :hurry, label: "Hurry", keys: "f" },
   Command { id: :help, label: "How to play", keys: "?" },
@@ -20,6 +23,8 @@ pub fn run(control: Control) {
   match control {
     :digger => game.choose(:digger)
     :posts => game.choose(:posts)
+    :bags => game.choose(:bags)
+    :drop_run => game.drop_run()
     :pause => game.toggle_pause()
     :hurry => game.toggle_speed()
     :help => @shows_help = true
@@ -43,6 +48,14 @@ pub view Toolbar() {
       on.click={run(:posts)}
     >
       <Icon name={icons.fence}/>{game.posts_left.with_noun("post", "posts")}
+    </button>
+    <button
+      aria-pressed={game.tool == :bags}
+      data-tip="Lay a run of sandbags, or take one up"
+      data-tip-keys="3"
+      on.click={run(:bags)}
+    >
+      <Icon name={icons.brick_wall}/>{words.bags(game.world.bags.in_store)}
     </button>
     <button
       class="icon"
@@ -83,6 +96,12 @@ pub view Help() {
       "The more water a jam holds back, the larger the surge that it sends to Netherby. A row of "
       "posts below it catches the ice again and blunts the surge. Don't leave them in for long, or "
       "they'll make a jam of their own. Posts can only go in the open river, below the bridge."
+    </p>
+    <p>
+      "Sandbags buy you time, but 40 are too few to wall everything. Choose two cells of land, and "
+      "villagers lay a straight run between them, 80 cm high. Water goes round a wall's end, through "
+      "any gap and over the top, so run it up to high ground, or put a bag on each of a house's four "
+      "sides. Choose a run that's all bags to take it up."
     </p>
     <shortcuts.Sheet commands={commands}/>
     <button class="primary" on.click={@shows_help = false}>"Back to the river"</button>

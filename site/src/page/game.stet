@@ -3,14 +3,16 @@ import browser
 import widgets/toasts
 import ../paint/painter { Aim }
 import ../river/current { step_seconds }
+import ../river/runs
 import ../river/valley
 import ../river/world { World }
 import ../rules/footings { is_below_bridge, post_count }
 import ../rules/grid { Cell }
 import ./advice { Advice }
 import ./pointer { Pointer }
+import ./words
 
-pub type Tool = digger | posts
+pub type Tool = digger | posts | bags
 type Pointing = nowhere | by_keys(Cell) | by_pointer(Pointer)
 
 // An address that ends in a number, such as #7, always brings the same ice.
@@ -25,6 +27,9 @@ pub var is_paused = false
 pub var is_fast = false
 var pointing = Pointing.nowhere
 
+// The first end of a run of bags, until the second is chosen.
+pub var run_start: Cell? = none
+
 // The seconds that have passed since the world's last step.
 var unspent: F32 = 0
 
@@ -34,6 +39,11 @@ pub live cursor: Cell? = match @pointing {
   :by_pointer(pointer) if @tool == :posts => pointer.cell_for_posts(@world.ice.footings.posts)
   :by_pointer(pointer) => valley.cell_under(pointer.at)
 }
+
+// The run that a second choice would make. A finger that has lifted points nowhere, which leaves
+// just the first end.
+pub live run: List<Cell> = if @run_start is some(start) { runs.between(start, @cursor else start) } else { [] }
+pub live plan = runs.plan(@run, @world.bags, @world.valley)
 
 pub live posts_left = post_count - @world.ice.footings.posts.size
 pub live aim = Aim { cell: @cursor, is_for_post: @tool == :posts }
@@ -49,6 +59,7 @@ task follow_address {
     await Window.wait_for(["popstate"])
     @world = world_at_address()
     @advice = Advice(@world)
+    drop_run()
   }
 }
 
@@ -66,7 +77,12 @@ pub fn pass_time(seconds: F32) {
   }
 }
 
-pub fn choose(chosen: Tool) { @tool = chosen }
+pub fn choose(chosen: Tool) {
+  if chosen != @tool { drop_run() }
+  @tool = chosen
+}
+
+pub fn drop_run() { @run_start = none }
 
 pub fn toggle_pause() { @is_paused = not @is_paused }
 
@@ -82,6 +98,8 @@ pub fn use_tool() {
   cell = @cursor else return
   if @tool == :digger {
     @world.dig(cell)
+  } else if @tool == :bags {
+    choose_end(cell)
   } else if @world.ice.footings.fixed[cell] is not none {
     toasts.show("A post has to stand in the open river.")
   } else if not is_below_bridge(cell) {
@@ -91,4 +109,15 @@ pub fn use_tool() {
   }
 
   @advice.follow(@world)
+}
+
+fn choose_end(cell: Cell) {
+  start = @run_start else {
+    @run_start = cell
+    return
+  }
+
+  drop_run()
+  outcome = @world.choose_run(start, cell)
+  if outcome.is_refused() { toasts.show(words.label(outcome)) }
 }

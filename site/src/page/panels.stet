@@ -53,6 +53,14 @@ pub view Sounding() {
   <Pin at={valley.center_of(cell)} class="sounding">{description}</Pin>
 }
 
+pub view RunLabel() {
+  end = game.run.last() else return
+
+  <Pin at={valley.center_of(end)} class="run" class.urgent={game.plan.is_refused()}>
+    {words.label(game.plan)}
+  </Pin>
+}
+
 pub view Report() {
   <section class="panel report">
     <h2>{words.verdict(game.world)}</h2>

@@ -91,9 +91,9 @@ fn zoom_by(factor: F64) {
   )
 }
 
-// With the keyboard, the cursor starts in the bend.
+// With the keyboard, the cursor starts at a half-chosen run, or else in the bend.
 fn move_cursor(right: Int, down: Int) {
-  from = game.cursor else valley.cell_under(valley.bend) else return
+  from = game.cursor else game.run_start else valley.cell_under(valley.bend) else return
   game.point_at(arrows.step(from, right, down, @whole, edit @framing))
 }
 

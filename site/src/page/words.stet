@@ -1,5 +1,6 @@
 // What the page says about the world.
 import ../river/jams
+import ../river/runs { Plan }
 import ../river/villages { Village }
 import ../river/world { World }
 import ../rules/arch { packed }
@@ -15,6 +16,18 @@ pub fn describe(cell: Cell, world: World) -> Text? {
 
   if barrels >= packed { "Packed, but holding nothing" } else { "Loose ice" }
 }
+
+pub fn label(plan: Plan) -> Text {
+  match plan {
+    :lay(count) => "Lay {bags(count)}"
+    :take_up(count) => "Take up {bags(count)}"
+    :in_river => "Sandbags can't go in the river."
+    :house_in_way => "A house is in the way."
+    :too_few(needed, left) => "That takes {bags(needed)}, and you have {left}."
+  }
+}
+
+pub fn bags(count: Int) -> Text { count.with_noun("bag", "bags") }
 
 pub fn gauge(freeboard: Int) -> Text {
   claim (result == "Water at the doors") == (freeboard <= 0)
