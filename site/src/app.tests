@@ -828,6 +828,58 @@ test "Alderby's sign allows for the bags, and says when there are none to keep t
   }
 }
 
+fn is_burlap(color: TestColor) -> Bool { color.r > 180 and 35 < color.r - color.b < 80 }
+
+fn is_outline(color: TestColor) -> Bool { color.r > 215 and 30 < color.r - color.b < 80 }
+
+// The color this many cells above a cell's middle, whichever way up the picture is.
+fn color_above(tab: BrowserTab, column: Int, row: Int, cells: F64) -> TestColor {
+  (canvas, (x, y)) = (tab.bounding_box(css("canvas")), spot_of(tab, column, row))
+  tab.color_at(css("canvas"), x, y - cells * max(canvas.width, canvas.height) / 80.0)
+}
+
+test "the picture shows a run, then outlines, and then the bags and the villager who lays them" {
+  set_time_limit(10m)
+  tab = open_with_bags(11)
+  click_on(tab, 55.5, 34.5)
+  tab.point_at(css("canvas"), (63.5 - 2.0) * 12.0, (34.5 - 1.5) * 12.0)
+  look_after(tab, 0s)
+  expect color_above(tab, 60, 34, 0.6).b > 220 and color_above(tab, 65, 34, 0.6).b < 200
+  tab.press("escape")
+  _ = order_wall(tab)
+  look_after(tab, 0s)
+  expect is_outline(color_above(tab, 28, 13, 0.3)) and not is_burlap(color_above(tab, 28, 13, 0))
+
+  // The tenth bag is at (28, 13), and the villager is just past it.
+  tab.press("p")
+  wait(2s)
+  tab.press("p")
+  look_after(tab, 0s)
+  expect is_burlap(color_above(tab, 28, 13, 0.25)) and is_outline(color_above(tab, 32, 13, 0.3))
+  expect List.filled_by(9, k => color_of(tab, 29 + F64(k) * 0.16, 14)).any(is_red)
+  tab.resize(600, 1104)
+  tab.press("p")
+  look_after(tab, 3s)
+  expect is_burlap(color_above(tab, 28, 13, 0.25)) and not is_burlap(color_above(tab, 28, 15, 0.25))
+}
+
+fn is_spill(color: TestColor) -> Bool { color.b > 180 and color.b > color.r + 80 }
+
+test "by night the bags show against the flood, and so does the water that spills over one" {
+  set_time_limit(10m)
+  tab = open_with_bags(11)
+  _ = order_wall(tab)
+  order_rings(tab)
+  tab.press("p")
+  look_after(tab, 28s)
+  (bag, flood) = (color_above(tab, 28, 13, 0.25), color_above(tab, 28, 15, 0))
+  expect bag.r > 80 and bag.r > bag.b and flood.b > flood.r
+  expect count_near(tab, 22.5, 14.5, is_spill) == 0
+  expect becomes_true(20s, () => tab.count(css(".upper .harm")) == 1)
+  look_after(tab, 0s)
+  expect count_near(tab, 22.5, 14.5, is_spill) >= 3 and count_near(tab, 28.5, 13.5, is_spill) == 0
+}
+
 test "the world outlasts the loss of the GPU" {
   set_time_limit(10m)
   tab = open_valley()

@@ -106,8 +106,9 @@ test "a line that has been read changes as soon as the posts are pulled, even in
 // has next to nothing to spare.
 fn is_true(line: Situation, world: World) -> Bool {
   sites = world.ice.arches.map(arch => jams.site_of(arch, world.ice))
-  reached =
-    Village.all.filter(village => villages.freeboard(village, world.water, world.valley, world.bags) <= 30)
+  reached = Village.all.filter(
+    village => villages.freeboard(village, world.water, world.valley, world.bags) <= 30
+  )
   match line {
     :jammed | :dammed => sites.has(:bend)
     :caught => sites.has(:posts)

@@ -42,11 +42,22 @@ pub live cursor: Cell? = match @pointing {
 
 // The run that a second choice would make. A finger that has lifted points nowhere, which leaves
 // just the first end.
-pub live run: List<Cell> = if @run_start is some(start) { runs.between(start, @cursor else start) } else { [] }
+pub live run: List<Cell> = if @run_start is some(start) {
+  runs.between(start, @cursor else start)
+} else {
+  []
+}
+
 pub live plan = runs.plan(@run, @world.bags, @world.valley)
 
 pub live posts_left = post_count - @world.ice.footings.posts.size
-pub live aim = Aim { cell: @cursor, is_for_post: @tool == :posts }
+
+pub live aim = Aim {
+  cell: @cursor,
+  is_for_post: @tool == :posts,
+  run: @run,
+  is_refused: @plan.is_refused(),
+}
 
 pub live would_pull =
   @tool == :posts and @cursor is some(cell) and @world.ice.footings.posts.has(cell)

@@ -28,7 +28,7 @@ pub fn add_walker(edit sketch: Sketch, walker: Walker, number: Size) {
   )
 }
 
-fn add_person(edit sketch: Sketch, foot: Vec2, stride: F32, number: Size) {
+pub fn add_person(edit sketch: Sketch, foot: Vec2, stride: F32, number: Size) {
   sketch.shadow(foot, 0.35, 0.7)
   for step in [stride + 0.08, -stride - 0.08] {
     sketch.line(foot + up(0.4), foot + vec2(step, 0), 0.13, soot)

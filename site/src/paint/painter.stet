@@ -18,6 +18,7 @@ import ./floes { Slab }
 import ./land
 import ./lens { Lens }
 import ./maps { Maps }
+import ./sandbags
 import ./scene { Scene }
 import ./sketch { Sketch }
 import ./stream
@@ -38,8 +39,8 @@ pub fn Painter.new() -> Painter {
   }
 }
 
-// The cell that the player is pointing at.
-pub data Aim { cell: Cell?, is_for_post: Bool }
+// The cell that the player is pointing at, and any run of bags that's half chosen.
+pub data Aim { cell: Cell?, is_for_post: Bool, run: List<Cell>, is_refused: Bool }
 
 // The picture is of the moment `lag` seconds before the world's latest step.
 pub fn Painter.draw(self, canvas: HTMLCanvasElement, world: World, lens: Lens, aim: Aim, lag: F32) {
@@ -55,6 +56,7 @@ pub fn Painter.draw(self, canvas: HTMLCanvasElement, world: World, lens: Lens, a
     draw_slabs(edit pass, floes.slabs(world.ice, lag, scene), scene)
     draw_trees(edit pass, if lens.is_turned { @turned_trees } else { @trees }, scene)
     draw_villages(edit pass, world, scene)
+    draw_over_bags(edit pass, world, scene)
     draw_works(edit pass, world, scene)
     draw_arches(edit pass, world, scene)
     draw_air(edit pass, world, scene)
@@ -100,22 +102,37 @@ fn draw_trees(edit pass: RenderPass, trees: gpu.Buffer<Tree>, scene: Scene) {
   )
 }
 
-type Standing = house(House) | walker(Walker, Size)
+type Standing = house(House) | bag(Cell) | walker(Walker, Size)
 
 fn draw_villages(edit pass: RenderPass, world: World, scene: Scene) {
   var sketch = Sketch(scene)
   buildings.add_bridge(edit sketch)
   var standing = world.houses.map(house => (valley.center_of(house.cell), Standing.house(house)))
+  for cell in world.bags.laid { standing.push((valley.center_of(cell), :bag(cell))) }
   for number, walker in world.folk.walkers { standing.push((walker.at, :walker(walker, number))) }
 
   // Whatever stands lower in the picture is in front.
   for (_, thing) in standing.sorted_by(((at, _)) => scene.lens.turn(at).y) {
     match thing {
       :house(house) => buildings.add_house(edit sketch, house)
+      :bag(cell) => sandbags.add_stack(edit sketch, cell, world.bags)
       :walker(walker, number) => figures.add_walker(edit sketch, walker, number)
     }
   }
 
+  draw_sketch(edit pass, sketch)
+}
+
+// The laid bags stand among the houses. This is what goes over both.
+fn draw_over_bags(edit pass: RenderPass, world: World, scene: Scene) {
+  var sketch = Sketch(scene)
+  for cell in world.bags.laid {
+    sandbags.add_ghost(edit sketch, cell)
+    if sandbags.spill_over(cell, world) is some(way) { sandbags.add_spill(edit sketch, cell, way) }
+  }
+
+  for cell in world.bags.ordered { sandbags.add_outline(edit sketch, cell) }
+  sandbags.add_builder(edit sketch, world)
   draw_sketch(edit pass, sketch)
 }
 
@@ -147,6 +164,14 @@ fn draw_works(edit pass: RenderPass, world: World, scene: Scene) {
 fn draw_marks(edit pass: RenderPass, target: Cell?, aim: Aim, scene: Scene) {
   var sketch = Sketch(scene)
   if target is some(cell) { works.add_frame(edit sketch, cell, rgba(1, 0.6, 0.02, 1)) }
+  for cell in aim.run {
+    works.add_frame(
+      edit sketch,
+      cell,
+      if aim.is_refused { rgba(1, 0.06, 0.03, 1) } else { white.opaque() },
+    )
+  }
+
   if aim.cell is some(cell) {
     works.add_frame(edit sketch, cell, white.opaque())
     if aim.is_for_post { works.add_reach(edit sketch, cell) }

@@ -12,7 +12,9 @@ pub const ringed: List<(Int, Int)> = [(22, 13), (15, 13), (15, 29)]
 
 pub fn order_wall(edit world: World) {
   corners = wall.map(((column, row)) => cell(column, row))
-  for k in 1..corners.size { expect world.choose_run(corners[k - 1], corners[k]) is :lay(_) }
+  for k in 1..corners.size {
+    expect world.choose_run(corners[k - 1], corners[k]) is :lay(_)
+  }
 }
 
 pub fn sides_of(column: Int, row: Int) -> List<Cell> {
