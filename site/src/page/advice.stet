@@ -3,6 +3,7 @@ import ../river/current
 import ../river/jams { Site }
 import ../river/villages { Village }
 import ../river/world { World }
+import ../rules/arch { Arch }
 import ../rules/grid { column_of }
 
 // Cutting a jam that holds back more than this many millimeters is likely to flood the lower
@@ -13,6 +14,11 @@ const dangerous_head = 800
 // level.
 const surge_stage = 230
 const surge_column = 58
+
+// That can be too late, so one is also announced when the bend lets go of high
+// water. At first it comes before any other line, and it may take this long to reach Netherby.
+const announcing_steps = 3 * current.steps_per_second
+const surging_steps = 12 * current.steps_per_second
 
 // A jam that holds back no more than this many millimeters isn't blamed for a flood.
 const harmless_head = 150
@@ -65,7 +71,7 @@ pub type Advice { pub readonly shown: Situation, since: Int, jam_seen: Int, alar
 pub fn Advice.new(world: World) -> Advice {
   claim if villages.dry_houses.any(house => house.is_awash(world.water)) { result.shown.is_urgent }
 
-  alarms = Alarms {}.updated(world)
+  alarms = Alarms {}.updated(world, :running)
   Advice { shown: situation(world, alarms), since: world.steps, jam_seen: world.steps, alarms }
 }
 
@@ -80,7 +86,12 @@ pub fn Advice.follow(edit self, world: World) {
     @shown.is_urgent and not (old @shown).is_urgent
   }
 
-  @alarms = @alarms.updated(world)
+  // For three seconds after the bend lets go of high water, only the surge can replace a line.
+  claim if @alarms.let_go_at is some(step) and world.steps - step < 3 * current.steps_per_second {
+    @shown == :surging or @shown == old @shown
+  }
+
+  @alarms = @alarms.updated(world, @shown)
   due = situation(world, @alarms)
   if due != @shown and (@may_give_way(world) or (due.is_urgent and not @shown.is_urgent)) {
     (@shown, @since) = (due, world.steps)
@@ -103,21 +114,44 @@ fn Advice.may_give_way(self, world: World) -> Bool {
 type Flood = dry | held(Site) | free
 
 // The water ripples, so it takes less to keep each of these alarms going than to start it.
+// `dam_column` is where the bend's jam stands, and `let_go_at` is the step when it let a surge go.
 data Alarms {
+  dam_column: Int? = none,
+  let_go_at: Int? = none,
   is_dammed: Bool = false,
   is_surging: Bool = false,
   upper: Flood = :dry,
   lower: Flood = :dry,
 }
 
-fn Alarms.updated(self, world: World) -> Alarms {
+fn Alarms.updated(self, world: World, shown: Situation) -> Alarms {
   below_bend = current.stage(world.water, world.valley, surge_column)
+  dam_column = arch_at(:bend, world).map(arch => column_of(arch.keystone))
   Alarms {
+    dam_column,
+    let_go_at: if dam_column is not none {
+      none
+    } else if @lets_surge_go(world, shown) {
+      world.steps
+    } else {
+      @let_go_at
+    },
     is_dammed: head_at(:bend, world) is some(head) and is_high(head, dangerous_head, @is_dammed),
     is_surging: is_high(below_bend, surge_stage, @is_surging),
     upper: flood_in(:upper, world, @upper),
     lower: flood_in(:lower, world, @lower),
   }
+}
+
+// Whether the jam that last stood in the bend held high water, and has no post below it.
+fn Alarms.lets_surge_go(self, world: World, shown: Situation) -> Bool {
+  column = @dam_column else return false
+  was_high = @is_dammed or shown is :dammed | :jam_floods_upper
+  was_high and world.ice.footings.posts.all(post => column_of(post) <= column)
+}
+
+fn Alarms.has_let_go_within(self, steps: Int, world: World) -> Bool {
+  @let_go_at is some(step) and world.steps - step < steps
 }
 
 // Once a level has passed its mark, it counts as high until it's a quarter below it.
@@ -173,8 +207,11 @@ table flood_warning(upper: Flood, lower: Flood, is_jammed: Bool, is_surging: Boo
 }
 
 fn situation(world: World, alarms: Alarms) -> Situation {
+  if alarms.has_let_go_within(announcing_steps, world) { return :surging }
+
+  is_surging = alarms.is_surging or alarms.has_let_go_within(surging_steps, world)
   is_jammed = head_at(:bend, world) is not none
-  if flood_warning(alarms.upper, alarms.lower, is_jammed, alarms.is_surging) is some(warning) {
+  if flood_warning(alarms.upper, alarms.lower, is_jammed, is_surging) is some(warning) {
     return warning
   }
 
@@ -184,13 +221,16 @@ fn situation(world: World, alarms: Alarms) -> Situation {
   }
 
   if head_at(:posts, world) is not none { return :caught }
-  if alarms.is_surging { return :surging }
+  if is_surging { return :surging }
   if world.jams.cracks.any(crack => crack.site == :bend) { return :moving }
   if head_at(:bridge, world) is not none { return :choked }
   if world.season().floes_per_second() < 1 { :melting } else { :running }
 }
 
+fn arch_at(site: Site, world: World) -> Arch? {
+  world.ice.arches.first_where(arch => jams.site_of(arch, world.ice) == site)
+}
+
 fn head_at(site: Site, world: World) -> Int? {
-  found = try world.ice.arches.first_where(arch => jams.site_of(arch, world.ice) == site)
-  jams.head(found, world.water, world.valley)
+  jams.head(try arch_at(site, world), world.water, world.valley)
 }

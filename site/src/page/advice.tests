@@ -43,7 +43,7 @@ fn lines_of(play: Play) -> List<Situation> {
 test "the advice follows a jam from its first arch to its surge, and on to the end of the spring" {
   set_time_limit(2m)
   expect lines_of(Play { spring: 1 }) == [
-    :running, :jammed, :dammed, :jam_floods_upper, :upper_flooded, :surging, :lower_flooded,
+    :running, :jammed, :dammed, :jam_floods_upper, :surging, :lower_flooded,
     :lower_flooded_and_jammed, :melting, :over,
   ]
   expect lines_of(Play { spring: 12, digs_after: 4 })
@@ -73,7 +73,7 @@ test "the advice blames the posts when the water behind them floods a village" {
 test "the advice doesn't blame the posts for what the bend does" {
   set_time_limit(2m)
   expect first_warning(Play { spring: 12, fence: 52 }, :upper) == :jam_floods_upper
-  expect first_warning(Play { spring: 12 }, :lower) == :surging
+  expect first_warning(Play { spring: 12 }, :lower) == :lower_flooded
 }
 
 test "the advice stays as it is when an arch melts through and locks again" {
@@ -103,8 +103,9 @@ test "a line that has been read changes as soon as the posts are pulled, even in
 }
 
 // What a player should be able to see if a line is true. A flood has reached a village if its sign
-// has next to nothing to spare.
-fn is_true(line: Situation, world: World) -> Bool {
+// has next to nothing to spare. `high_water_seen` is the latest step when the bend held back high
+// water.
+fn is_true(line: Situation, world: World, high_water_seen: Int?) -> Bool {
   sites = world.ice.arches.map(arch => jams.site_of(arch, world.ice))
   reached = Village.all.filter(
     village => villages.freeboard(village, world.water, world.valley, world.bags) <= 30
@@ -117,6 +118,7 @@ fn is_true(line: Situation, world: World) -> Bool {
     :moving => not sites.has(:bend)
     :over => world.season().is_over()
     :surging => current.stage(world.water, world.valley, 58) > 150
+      or (high_water_seen is some(step) and 0 < world.steps - step <= 12 * steps_per_second)
     :jam_floods_upper => reached.has(:upper) and sites.has(:bend)
     :posts_flood_upper => reached.has(:upper) and sites.has(:posts)
     :bridge_floods_upper => reached.has(:upper) and sites.has(:bridge)
@@ -136,7 +138,7 @@ test "however a spring is played, the advice can be read, doesn't waver, and is 
   }
 
   var world = play.start()
-  var advice = Advice(world), stood = 0, untrue_for = 0
+  var advice = Advice(world), stood = 0, untrue_for = 0, high_water_seen: Int? = none
 
   // These are the changes of line since an arch last locked or fell, so the water made them all.
   var changes = Set<(Situation, Situation)>()
@@ -145,7 +147,11 @@ test "however a spring is played, the advice can be read, doesn't waver, and is 
     play.step(edit world, edit advice)
     stood += 1
     expect advice.shown.is_urgent or not world.houses.any(house => house.is_awash(world.water))
-    untrue_for = if is_true(advice.shown, world) { 0 } else { untrue_for + 1 }
+    if head_at(:bend, world) is some(head) and (head > 600 or advice.shown == :jam_floods_upper) {
+      high_water_seen = world.steps
+    }
+
+    untrue_for = if is_true(advice.shown, world, high_water_seen) { 0 } else { untrue_for + 1 }
     expect stood < 2 * steps_per_second or untrue_for <= steps_per_second / 2
     if world.ice.arches.size != arch_count { changes = Set() }
     if advice.shown == was { continue }
@@ -154,6 +160,57 @@ test "however a spring is played, the advice can be read, doesn't waver, and is 
     expect untrue_for == 0 and not changes.has((was, advice.shown))
     changes.add((was, advice.shown))
     stood = 0
+  }
+}
+
+// The lines that are shown at each step of the ten seconds after the first jam's last arch falls.
+fn lines_after_first_jam(play: Play) -> List<Situation> {
+  var world = play.start()
+  var advice = Advice(world)
+  while head_at(:bend, world) is none { play.step(edit world, edit advice) }
+  while head_at(:bend, world) is not none { play.step(edit world, edit advice) }
+  var lines = List<Situation>()
+  for _ in 0..10 * steps_per_second {
+    play.step(edit world, edit advice)
+    lines.push(advice.shown)
+  }
+
+  lines
+}
+
+test "a surge is named within three seconds of high water being let go, until it arrives" {
+  set_time_limit(4m)
+  lines =
+    lines_after_first_jam(Play { spring: each(11..=14), digs_after: each(none, some(8), some(18)) })
+  expect lines[3 * steps_per_second - 1..6 * steps_per_second].all(line => line == :surging)
+  expect lines[6 * steps_per_second..].all(line => line is :surging | :lower_flooded)
+}
+
+test "no surge is named for low water, or with posts below the bend, but posts above don't count" {
+  set_time_limit(2m)
+  expect not lines_after_first_jam(Play { spring: 12, digs_after: 4 }).has(:surging)
+  expect not lines_after_first_jam(Play { spring: 12, fence: 52, digs_after: 18 }).has(:surging)
+  expect lines_after_first_jam(Play { spring: 12, fence: 21, digs_after: 18 })[..3
+      * steps_per_second]
+    .has(:surging)
+}
+
+test "every surge of a spring is named in time, whatever else is flooded" {
+  set_time_limit(4m)
+  play = Play { spring: each(11..=14), fence: each(none, some(28)) }
+  var world = play.start()
+  var advice = Advice(world), due: Int? = none
+  for _ in 0..220 * steps_per_second {
+    was_high =
+      head_at(:bend, world) is not none and advice.shown.advice.starts_with("The water is high")
+    play.step(edit world, edit advice)
+    if head_at(:bend, world) is not none or advice.shown == :surging {
+      due = none
+    } else if was_high {
+      due = world.steps + 3 * steps_per_second
+    }
+
+    expect due != world.steps
   }
 }
 
