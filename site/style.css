@@ -64,7 +64,10 @@ canvas { display: block; width: 100%; height: 100%; touch-action: none; cursor: 
 
 .tally { right: 0.75rem; bottom: 0.75rem; width: 15rem; border: 0; font-variant-numeric: tabular-nums; }
 .tally summary { padding: 0; }
-.tally dl { display: block; margin: 0.6rem 0 0; }
+/* The rows are set close, so that the open count stays below Netherby's southern houses. */
+.tally[open] { padding-block: 0.3rem; }
+.tally dl { display: block; margin: 0.3rem 0 0; }
+.tally dt, .tally dd { line-height: 1.15; }
 .tally dl div { display: flex; justify-content: space-between; align-items: baseline; padding-left: 0.8rem; }
 .tally dl .source { padding-left: 0; font-weight: 600; }
 .tally .source dt { color: inherit; }
@@ -72,8 +75,13 @@ canvas { display: block; width: 100%; height: 100%; touch-action: none; cursor: 
 
 dialog p { color: inherit; }
 
+/* A wide, low window has no woods below the parked digger for the toolbar to lie over. */
+@media (min-aspect-ratio: 2/1) {
+  .toolbar { left: auto; right: 16.25rem; translate: none; }
+}
+
 /* A narrow window has no room for three panels in a row. */
-@media (max-width: 1080px) {
+@media (max-width: 1160px), (max-width: 1240px) and (min-aspect-ratio: 2/1) {
   .toolbar { left: auto; right: 0.75rem; translate: none; }
   .tally { bottom: 4rem; padding-block: 0.1rem; }
 }
@@ -85,6 +93,13 @@ dialog p { color: inherit; }
   .sign.lower { --top: 3.8rem; }
   .tally { bottom: 4rem; }
   .tally:not([open]) { width: 11.5rem; bottom: auto; top: 0.5rem; }
+}
+
+/* On a phone, either way up, the tools that have words go without their icons. */
+@media (max-width: 420px), (max-width: 800px) and (orientation: landscape), (max-width: 1000px) and (max-height: 500px) {
+  .toolbar { gap: 0; }
+  .toolbar button:not(.icon) { padding-inline: 0.5rem; }
+  .toolbar button:not(.icon) svg { display: none; }
 }
 
 /* In a tall window the panels go below the stage. The river only turns if that's still tall. */

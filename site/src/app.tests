@@ -190,6 +190,44 @@ test "in any window, the bend is in sight with nothing over it, and the river's 
   }
 }
 
+// The part of the window that shows a box of the picture, whose corners are measured from a place.
+fn box_of(at: Vec2, first: Vec2, last: Vec2, canvas: BoundingBox) -> BoundingBox {
+  lens = Lens(F32(canvas.width / canvas.height))
+  (from, to) = (pixel_of(at + lens.turn(first), canvas), pixel_of(at + lens.turn(last), canvas))
+  BoundingBox { x: from.x, y: from.y, width: to.x - from.x, height: to.y - from.y }
+}
+
+fn covers_a_house(panel: BoundingBox, canvas: BoundingBox) -> Bool {
+  villages.dry_houses.any(house => {
+    first = if house.is_church { vec2(-2.6, -4.3) } else { vec2(-1.7, -1.9) }
+    box_of(center_of(house.cell), first, vec2(1.7, 0.6), canvas).overlaps(panel)
+  })
+}
+
+test "the open count hides no house on a laptop" {
+  set_time_limit(10m)
+  tab = open_spring(1, width: 1280, height: 800)
+  wait(1s)
+  tab.click("The count, in barrels")
+  expect tab.is_visible("Over the banks")
+  expect not covers_a_house(tab.bounding_box(css(".tally")), tab.bounding_box(css("canvas")))
+}
+
+test "the toolbar fits any window, and covers no other panel, nor the parked digger" {
+  set_time_limit(10m)
+  tab = open_spring(1)
+  wait(1s)
+  for (width, height) in windows + [(1500, 560), (1200, 520), (1100, 700), (390, 800)] {
+    tab.resize(width, height)
+    wait(500ms)
+    (toolbar, canvas) = (tab.bounding_box(css(".toolbar")), tab.bounding_box(css("canvas")))
+    expect 0 <= toolbar.x and toolbar.x + toolbar.width <= F64(width)
+    expect tab.bounding_boxes(css(".panel")).filter(panel => panel.overlaps(toolbar)) == [toolbar]
+    digger = box_of(vec2(36.5, 38), vec2(-1.5, -2), vec2(2.8, 1.3), canvas)
+    expect not digger.overlaps(toolbar)
+  }
+}
+
 // Drags the valley as far as it will go, in a window of 960 by 600.
 fn pan(tab: BrowserTab, right: F64, down: F64) {
   for _ in 0..7 {
