@@ -50,9 +50,9 @@ canvas { display: block; width: 100%; height: 100%; touch-action: none; cursor: 
 }
 .sign.upper:not(.turned) { --right: 50% - var(--gap); }
 .sign.lower:not(.turned) { --left: 50% + var(--gap); }
-.sign.turned { left: auto; right: 0.3rem; translate: 0 -50%; }
-.sign.turned.upper { --bottom: 50%; }
-.sign.turned.lower { --top: 50%; }
+.sign.turned { left: clamp(5.9rem, var(--x), 100%); max-width: 5.8rem; padding-inline: 0.25rem; translate: -100% -50%; }
+.sign.turned.upper { top: clamp(var(--top), var(--y), 45%); translate: -100% 0; }
+.sign.turned.lower { --top: 45% + 6.5rem; }
 .sign h2 { font-size: 1rem; }
 .harm { grid-column: span 2; text-align: center; color: #ffb9a8; }
 .sounding { left: clamp(9%, var(--x), 91%); top: clamp(5%, var(--y), 95%); translate: 2.5rem -50%; }

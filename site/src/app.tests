@@ -269,11 +269,14 @@ fn check_signs(tab: BrowserTab) {
   }
 }
 
-// Whether a sign is level with its village's middle along the river, whichever way that runs.
+// Whether a sign is level with its village's middle along the river. When that runs down the
+// window, Alderby's is level with its last house.
 fn is_abreast(tab: BrowserTab, village: Village) -> Bool {
   (canvas, sign) = (tab.bounding_box(css("canvas")), tab.bounding_box(css(".{village.name}")))
   place = pixel_of(village.sign, canvas)
-  if canvas.width < canvas.height {
+  if canvas.width < canvas.height and village == :upper {
+    sign.y <= pixel_of(vec2(37.5, 16.5), canvas).y <= sign.y + sign.height
+  } else if canvas.width < canvas.height {
     sign.y <= place.y <= sign.y + sign.height
   } else {
     sign.x <= place.x <= sign.x + sign.width
@@ -304,6 +307,27 @@ test "in any window both signs stand at their villages, and can be read wherever
       wait(500ms)
       check_signs(tab)
     }
+  }
+}
+
+test "on a phone each sign is on the north bank with most of its village, and covers no house" {
+  set_time_limit(10m)
+  tab = open_spring(16)
+  for (seconds, flooded) in [(1s, 0), (43s, 2)] {
+    wait(seconds)
+    tab.click("Pause")
+    expect tab.count(css(".harm")) == flooded
+    for (width, height) in [(390, 800), (360, 800), (320, 568), (768, 1024), (500, 1300)] {
+      tab.resize(width, height)
+      wait(500ms)
+      canvas = tab.bounding_box(css("canvas"))
+      for sign in tab.bounding_boxes(css(".sign")) {
+        expect sign.x + sign.width < pixel_of(vec2(0, 15.5), canvas).x
+        expect not covers_a_house(sign, canvas)
+      }
+    }
+
+    tab.click("Pause")
   }
 }
 

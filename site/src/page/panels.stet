@@ -37,7 +37,11 @@ view Pin(at: Vec2, children: view(), ...div) {
 pub view Sign(village: Village) {
   live freeboard = villages.freeboard(village, game.world.water, game.world.valley, game.world.bags)
 
-  <Pin at={village.sign} class="sign {village.name}" class.urgent={@freeboard <= 0}>
+  <Pin
+    at={if stage.lens.is_turned { village.turned_sign } else { village.sign }}
+    class="sign {village.name}"
+    class.urgent={@freeboard <= 0}
+  >
     <h2>{village.title}</h2>
     <p>{words.gauge(@freeboard)}</p>
     if game.world.flooded_in(village) > 0 {

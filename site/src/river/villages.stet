@@ -6,10 +6,11 @@ import ../rules/water { Water }
 import ./current { stage }
 import ./valley { Valley, center_of }
 
-// `sign` is where the village's name is shown.
-pub table Village | title: Str | sign: Vec2 {
-  upper           | "Alderby"  | vec2(27, 6.8)
-  lower           | "Netherby" | vec2(74, 13.2)
+// `sign` is where the village's name is shown. When the river runs down the window, `turned_sign`
+// is at the sign's right edge. A phone has no room beside Alderby, so its sign hangs just below.
+pub table Village | title: Str | sign: Vec2     | turned_sign: Vec2 {
+  upper           | "Alderby"  | vec2(27, 6.8)  | vec2(35.6, 14.3)
+  lower           | "Netherby" | vec2(74, 13.2) | vec2(74, 14.3)
 }
 
 // A house is flooded once the water around it is deeper than its doorstep, in millimeters.
