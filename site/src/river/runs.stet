@@ -11,21 +11,34 @@ pub fn between(from: Cell, to: Cell) -> List<Cell> {
     == max((column_of(to) - column_of(from)).abs(), (row_of(to) - row_of(from)).abs()) + 1
   claim result[0] == from and result[result.size - 1] == to and are_distinct(result)
 
-  (east, south) = (column_of(to) - column_of(from), row_of(to) - row_of(from))
-  steps = max(east.abs(), south.abs())
-  List.filled_by(steps + 1, step => {
-    row = part_way(row_of(from), row_of(to), step, steps)
-    Cell(row * columns + part_way(column_of(from), column_of(to), step, steps))
-  })
+  steps = steps_between(from, to)
+  run = List.filled_by(steps + 1, step => cell_along(from, to, step))
+  prove every step, cell in run { steps_between(from, cell) == step }
+  run
+}
+
+fn steps_between(a: Cell, b: Cell) -> Int {
+  max((column_of(b) - column_of(a)).abs(), (row_of(b) - row_of(a)).abs())
+}
+
+fn cell_along(from: Cell, to: Cell, step: Int) -> Cell {
+  require 0 <= step <= steps_between(from, to)
+  claim steps_between(from, result) == step
+  claim if step == steps_between(from, to) { result == to }
+
+  steps = steps_between(from, to)
+  row = part_way(row_of(from), row_of(to), step, steps)
+  row * columns + part_way(column_of(from), column_of(to), step, steps)
 }
 
 // The nearest whole number. A tie goes to the larger, so it doesn't matter which end comes first.
-fn part_way(from: Int, to: Int, step: Int, steps: Int) -> Int {
-  if steps == 0 {
-    from
-  } else {
-    (2 * (from * (steps - step) + to * step) + steps) / (2 * steps)
-  }
+fn part_way(from: Size, to: Size, step: Int, steps: Int) -> Int {
+  require 0 <= step <= steps and (to - from).abs() <= steps
+  claim min(from, to) <= result <= max(from, to) and (result - from).abs() <= step
+  claim if (to - from).abs() == steps { (result - from).abs() == step }
+  claim if step == steps { result == to }
+
+  if steps == 0 { from } else { from + (2 * (to - from) * step + steps).floor_div(2 * steps) }
 }
 
 pub type Plan =

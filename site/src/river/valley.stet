@@ -43,7 +43,9 @@ fn land_height(at: Vec2, inland: F32) -> F32 {
 
 // What the simulation needs to know of each cell. `midstream` has a cell for each column.
 pub data Valley { heights: List<Int>, is_channel: List<Bool>, midstream: List<Cell> }
-  where midstream.size == grid.columns
+  where heights.size == cell_count
+    and is_channel.size == cell_count
+    and midstream.size == grid.columns
     and every column, cell in midstream { column_of(cell) == column and is_channel[cell] }
 
 pub fn Valley.new() -> Valley {

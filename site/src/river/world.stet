@@ -148,7 +148,24 @@ pub fn World.toggle_post(edit self, cell: Cell) -> Bool {
 pub fn World.choose_run(edit self, from: Cell, to: Cell) -> Plan {
   // It changes nothing but the bags, so it neither makes nor loses a barrel.
   claim identical(self, World { ..old self, bags: @bags })
+
+  // A run is refused whole, just if it meets the river or a house, or there are too few bags.
+  spec cells = runs.between(from, to)
+  claim result.is_refused()
+    == (cells.any(cell => @valley.is_channel[cell])
+      or villages.dry_houses.any(home => cells.has(home.cell))
+      or cells.count(cell => not (old @bags).has(cell)) > old @bags.in_store)
   claim if result.is_refused() { identical(@bags, old @bags) }
+
+  // Otherwise its cells all have bags, or have all lost them, and the other cells are as they were.
+  claim every cell in 0..grid.cell_count {
+    @bags.has(cell)
+      == if cells.has(cell) and not result.is_refused() {
+        result is :lay(_)
+      } else {
+        (old @bags).has(cell)
+      }
+  }
 
   run = runs.between(from, to)
   plan = runs.plan(run, @bags, @valley)
@@ -173,6 +190,9 @@ pub fn World.step(edit self) {
   claim before Current.step(_, _, _, _, drags, _) {
     every cell, drag in drags { drag == 0 or (old @jams.held)[cell] }
   }
+
+  // Only the player moves a bag to or from the store, so they all stay through the winter.
+  claim every cell in 0..grid.cell_count { @bags.has(cell) == (old @bags).has(cell) }
 
   // No water flows onto a bag from a cell where it stands no higher than the bag's top.
   claim before Water.pour(pool, from, to, barrels) {

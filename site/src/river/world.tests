@@ -333,6 +333,40 @@ test "the hardest spring stands up to any play" (seed: u8, moves: [Move; 8]) {
   }
 }
 
+type Reach = Int where -6 <= it <= 6
+data Choice { from: Cell, east: Reach, south: Reach, is_repeated: Bool }
+
+test "any runs of bags, in a flood over the whole valley, keep the count and the store" (
+  choices: [Choice; 6],
+  rise: u8,
+) {
+  set_time_limit(10m)
+  var world = World(1)
+  for cell in 0..grid.cell_count {
+    world.water.admit(cell, max(Int(rise) * 20 - max(world.valley.heights[cell], 0), 0))
+  }
+
+  for choice in choices {
+    (column, row) = (grid.column_of(choice.from), grid.row_of(choice.from))
+    to = grid.cell_at(column + choice.east, row + choice.south) else choice.from
+    outcome = world.choose_run(choice.from, to)
+    for _ in 0..12 { world.step() }
+    if choice.is_repeated and outcome is :lay(_) {
+      expect world.choose_run(to, choice.from) is :take_up(_)
+    }
+
+    placed = Set.of(world.bags.ordered + world.bags.laid)
+    expect world.bags.in_store + placed.size == 40
+    expect placed.all(cell => not world.valley.is_channel[cell])
+    expect world.houses.all(house => not placed.has(house.cell))
+    expect world.water.depths.sum() + world.water.departed == world.water.arrived + world.ice.melted
+    for village in Village.all {
+      expect villages.freeboard(village, world.water, world.valley, world.bags)
+        >= villages.freeboard(village, world.water, world.valley, Bags())
+    }
+  }
+}
+
 // The houses that a first spring floods, as the page plays it.
 fn first_spring(number: Int, delay: Int) -> List<Int> {
   var world = World.under_way(number)

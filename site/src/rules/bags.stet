@@ -64,5 +64,5 @@ pub fn Bags.take_up(edit self, run: [Cell]) {
   @ordered.retain(cell => not run.has(cell))
   @laid.retain(cell => not run.has(cell))
   @in_store = bag_count - @ordered.size - @laid.size
-  for cell in run { @lifts[cell] = 0 }
+  @lifts = List.filled_by(cell_count, cell => if run.has(cell) { 0 } else { @lifts[cell] })
 }
