@@ -74,6 +74,7 @@ canvas { display: block; width: 100%; height: 100%; touch-action: none; cursor: 
 .tally dd { margin: 0; }
 
 dialog p { color: inherit; }
+dialog h2 { outline: none; }
 
 /* A wide, low window has no woods below the parked digger for the toolbar to lie over. */
 @media (min-aspect-ratio: 2/1) {

@@ -558,6 +558,7 @@ test "any key that's held does what one press does, but for the arrows, which go
   }
 
   tab.click("Back to the river")
+  tab.press("2")
   tab.focus(css("canvas"))
   tab.key_down("left")
   for _ in 0..2 { tab.key_repeat("left") }
@@ -888,6 +889,15 @@ test "Alderby's sign allows for the bags, and says when there are none to keep t
   } else {
     gauge == "Water at the doors"
   }
+}
+
+test "the help opens at its top, in a window that's too low for it" {
+  set_time_limit(10m)
+  tab = open_spring(1, width: 390, height: 664)
+  wait(500ms)
+  tab.click("How to play")
+  wait(500ms)
+  expect tab.bounding_box(css("dialog h2")).y > tab.bounding_box(css("dialog")).y
 }
 
 fn is_burlap(color: TestColor) -> Bool { color.r > 180 and 35 < color.r - color.b < 80 }

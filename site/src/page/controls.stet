@@ -86,7 +86,7 @@ pub view Toolbar() {
 pub view Help() {
   if not @shows_help { return }
   <dialog.Dialog aria-label="How to play" on.close={@shows_help = false}>
-    <h2>"Keep both villages dry"</h2>
+    <h2 tabindex="-1" autofocus>"Keep both villages dry"</h2>
     <p>
       "Packed ice locks into arches, which show as lines. Digging out a cell brings down every arch "
       "that runs through it, so look for the largest knot. A jam that's left alone floods Alderby, "
