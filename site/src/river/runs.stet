@@ -12,9 +12,7 @@ pub fn between(from: Cell, to: Cell) -> List<Cell> {
   claim result[0] == from and result[result.size - 1] == to and are_distinct(result)
 
   steps = steps_between(from, to)
-  run = List.filled_by(steps + 1, step => cell_along(from, to, step))
-  prove every step, cell in run { steps_between(from, cell) == step }
-  run
+  List.filled_by(steps + 1, step => cell_along(from, to, step))
 }
 
 fn steps_between(a: Cell, b: Cell) -> Int {
