@@ -220,3 +220,35 @@ test flood_warning {
   :free, :free, false, true               => :lower_flooded
   :dry, :dry, true, true                  => none
 }
+
+// Each line of a year with no play, and the step after the page opens at which it comes.
+fn timetable(spring: Int) -> List<(Int, Situation)> {
+  var world = World.under_way(spring)
+  var advice = Advice(world), changes = List<(Int, Situation)>()
+  for step in 1..222 * steps_per_second {
+    was = advice.shown
+    world.step()
+    advice.follow(world)
+    if advice.shown != was { changes.push((step, advice.shown)) }
+  }
+
+  changes
+}
+
+test "with no bags and no play, each line comes at its usual moment" {
+  set_time_limit(2m)
+  expect timetable(11) == [
+    (195, :jammed), (461, :dammed), (772, :jam_floods_upper), (1068, :surging),
+    (1270, :lower_flooded), (1914, :running), (2157, :jammed), (2425, :dammed),
+    (2683, :jam_floods_upper), (3048, :surging), (3236, :lower_flooded), (3974, :running),
+    (4197, :jammed), (4452, :dammed), (4707, :jam_floods_upper), (5645, :surging),
+    (5724, :lower_flooded), (6480, :over),
+  ]
+  expect timetable(12) == [
+    (93, :jammed), (432, :dammed), (707, :jam_floods_upper), (1014, :surging),
+    (1220, :lower_flooded), (1842, :running), (2181, :jammed), (2507, :dammed),
+    (2746, :jam_floods_upper), (3114, :surging), (3304, :lower_flooded),
+    (3987, :lower_flooded_and_jammed), (4047, :jammed), (4272, :dammed), (4495, :jam_floods_upper),
+    (4878, :surging), (5062, :lower_flooded), (5798, :melting), (6000, :over),
+  ]
+}
