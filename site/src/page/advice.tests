@@ -1,4 +1,5 @@
 import ../river/current { steps_per_second }
+import ../river/helpers { cell, order_ring, order_wall_and_rings }
 import ../rules/grid
 
 // A player may plant two posts in one column as the page opens, and may go for each keystone in
@@ -251,4 +252,96 @@ test "with no bags and no play, each line comes at its usual moment" {
     (3987, :lower_flooded_and_jammed), (4047, :jammed), (4272, :dammed), (4495, :jam_floods_upper),
     (4878, :surging), (5062, :lower_flooded), (5798, :melting), (6000, :over),
   ]
+}
+
+// A spring as the page plays it, with the step at which the page opened.
+data Sitting { play: Play, world: World, advice: Advice, opened_at: Int }
+
+fn Sitting.new(play: Play) -> Sitting {
+  world = play.start()
+  Sitting { play, advice: Advice(world), opened_at: world.steps, world }
+}
+
+// They're ordered a quarter of a second in. A few steps either way make another spring of it.
+fn Sitting.with_wall_and_rings(play: Play) -> Sitting {
+  var sitting = Sitting(play)
+  sitting.run(steps_per_second / 4)
+  order_wall_and_rings(edit sitting.world)
+  sitting
+}
+
+fn Sitting.step(edit self) { @play.step(edit @world, edit @advice) }
+
+fn Sitting.run(edit self, steps: Int) {
+  for _ in 0..steps { @step() }
+}
+
+// Plays on until this many seconds after the page opened.
+fn Sitting.line_at(edit self, seconds: Int) -> Text {
+  @run(@opened_at + seconds * steps_per_second - @world.steps)
+  @advice.shown.advice
+}
+
+fn Sitting.wet_places(self) -> List<(Int, Int)> {
+  wet = @world.houses.filter(house => house.is_awash(@world.water))
+  wet.map(house => (column_of(house.cell), grid.row_of(house.cell)))
+}
+
+// The player looks twice a second, and orders a ring some seconds after seeing its house flood.
+fn Sitting.ring_late(edit self, column: Int, row: Int, seconds: Int) {
+  while not @wet_places().has((column, row)) { @run(steps_per_second / 2) }
+  @run(seconds * steps_per_second)
+  order_ring(edit @world, column, row)
+}
+
+const trapped_in_alderby =
+  "Your bags have trapped water in Alderby. Take one up once the river is down."
+
+test "a jam is blamed for water that's coming over a ring, and not for what it has left there" {
+  set_time_limit(2m)
+  var sitting = Sitting.with_wall_and_rings(Play { spring: 11 })
+  expect sitting.line_at(40)
+    == "The water is high behind the jam, and has reached Alderby. Plant posts, then cut it."
+  expect sitting.line_at(78)
+    == "Your bags have trapped water in Alderby, and the bend has jammed. Send the digger."
+  expect sitting.line_at(85)
+    == "The water is high behind the jam. Plant posts just below the bend before you cut it."
+  expect sitting.wet_places() == [(22, 13)]
+  expect sitting.line_at(98) == Situation.jam_floods_upper.advice
+}
+
+test "Netherby's flood comes before water that's trapped in Alderby, and posts aren't blamed" {
+  set_time_limit(2m)
+  var sitting = Sitting.with_wall_and_rings(Play { spring: 11 })
+  for row in [20, 23] { expect sitting.world.toggle_post(cell(52, row)) }
+  line = sitting.line_at(60)
+  expect sitting.wet_places().size == 10 and sitting.wet_places()[0] == (22, 13)
+  expect line == "The flood has reached Netherby."
+}
+
+test "the advice names water that a late ring has trapped, until a bag is taken up" {
+  set_time_limit(2m)
+  var sitting = Sitting(Play { spring: 11 })
+  sitting.ring_late(34, 13, seconds: 6)
+  expect sitting.line_at(66) == trapped_in_alderby
+  expect (sitting.world.water.depths[cell(34, 13)] + 5) / 10 == 12
+  expect sitting.world.choose_run(cell(34, 14), cell(34, 14)) == :take_up(1)
+  expect sitting.line_at(69) == Situation.running.advice and sitting.wet_places().is_empty()
+  expect sitting.world.houses.any(house => house.cell == cell(34, 13) and house.was_flooded)
+}
+
+test "the advice names water that's trapped in Netherby, or in Alderby if it's in both" {
+  set_time_limit(2m)
+  var sitting = Sitting(Play { spring: 11 })
+  is_in_both = each(false, true)
+  if is_in_both { sitting.ring_late(34, 13, seconds: 6) }
+  sitting.ring_late(71, 19, seconds: 4)
+  expect sitting.line_at(67)
+    == if is_in_both {
+      trapped_in_alderby
+    } else {
+      "Your bags have trapped water in Netherby. Take one up once the river is down."
+    }
+
+  expect sitting.wet_places() == if is_in_both { [(34, 13), (71, 19)] } else { [(71, 19)] }
 }
