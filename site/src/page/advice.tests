@@ -345,3 +345,43 @@ test "the advice names water that's trapped in Netherby, or in Alderby if it's i
 
   expect sitting.wet_places() == if is_in_both { [(34, 13), (71, 19)] } else { [(71, 19)] }
 }
+
+// Every line that's shown until this many seconds after the page opened.
+fn Sitting.lines_until(edit self, seconds: Int) -> Set<Situation> {
+  var lines = Set<Situation>()
+  while @world.steps < @opened_at + seconds * steps_per_second {
+    @step()
+    lines.add(@advice.shown)
+  }
+
+  lines
+}
+
+// The first jam has left water in the ring at (22, 13), and the second will be cut while it's low.
+fn before_second_jam() -> Sitting {
+  var sitting = Sitting.with_wall_and_rings(Play { spring: 11 })
+  _ = sitting.line_at(68)
+  sitting.play.digs_after = 3
+  sitting
+}
+
+test "no surge is named for cutting a low jam, while a ring has water in it" {
+  set_time_limit(2m)
+  var sitting = before_second_jam()
+  expect not sitting.lines_until(75).has(:surging) and head_at(:bend, sitting.world) is not none
+  expect not sitting.lines_until(85).has(:surging) and head_at(:bend, sitting.world) is none
+  expect sitting.line_at(85) == trapped_in_alderby
+  expect not sitting.lines_until(102).has(:surging)
+  expect not sitting.advice.shown.is_urgent and sitting.wet_places().is_empty()
+}
+
+test "water that's let out of a ring isn't blamed on a low jam, and names no surge" {
+  set_time_limit(2m)
+  var sitting = before_second_jam()
+  _ = sitting.line_at(75)
+  (column, row) = each((22, 14), (23, 13))
+  expect sitting.world.choose_run(cell(column, row), cell(column, row)) == :take_up(1)
+  lines = sitting.lines_until(85)
+  expect not lines.has(:jam_floods_upper) and not lines.has(:surging)
+  expect not sitting.advice.shown.is_urgent and sitting.wet_places().is_empty()
+}
