@@ -1,6 +1,6 @@
 import ../river/current { steps_per_second }
-import ../river/helpers { cell, order_ring, order_wall_and_rings }
-import ../rules/grid
+import ../river/helpers { cell, order_ring, order_wall, order_wall_and_rings, sides_of }
+import ../rules/grid { Cell }
 
 // A player may plant two posts in one column as the page opens, and may go for each keystone in
 // the bend some seconds after it locks.
@@ -384,4 +384,112 @@ test "water that's let out of a ring isn't blamed on a low jam, and names no sur
   lines = sitting.lines_until(85)
   expect not lines.has(:jam_floods_upper) and not lines.has(:surging)
   expect not sitting.advice.shown.is_urgent and sitting.wet_places().is_empty()
+}
+
+// The rest is a slow, plain account of trapped water, and what the advice may say of it. Levels
+// here are true ones, which allow for the valley's fall of 20 mm a column.
+fn true_bed(place: Cell, world: World) -> Int {
+  world.valley.heights[place]
+    + (if world.bags.laid.has(place) { 800 } else { 0 })
+    - 20 * column_of(place)
+}
+
+fn true_level(place: Cell, world: World) -> Int {
+  true_bed(place, world) + world.water.depths[place]
+}
+
+// The cells round a pond that spreads from a house at some level, or none if it finds the river.
+fn shore_of(home: Cell, level: Int, world: World) -> List<Cell>? {
+  var seen = Set.of([home]), edge: List<Cell> = [home], shore = List<Cell>()
+  while edge.pop() is some(place) {
+    if world.valley.is_channel[place] { return none }
+    for next in grid.sides(place).filter(side => seen.add(side)) {
+      if true_bed(next, world) < level { edge.push(next) } else { shore.push(next) }
+    }
+  }
+
+  shore
+}
+
+// The house's water is a pond with a dry shore, part of which is bags.
+fn is_plainly_trapped(home: Cell, world: World) -> Bool {
+  shore = shore_of(home, true_level(home, world), world) else return false
+  shore.any(place => world.bags.laid.has(place))
+    and shore.all(place => world.water.depths[place] == 0)
+}
+
+// The river is well above the doorstep, and whatever is in the way.
+fn is_plainly_reached(home: Cell, world: World) -> Bool {
+  level = true_level(world.valley.midstream[column_of(home)], world) - 100
+  level > true_bed(home, world) + 40 and shore_of(home, level, world) is none
+}
+
+// The steps for which each of these has been so in a village.
+data Spells { trapped: Int = 0, reached: Int = 0, dry: Int = 0 }
+
+fn Spells.next(self, village: Village, world: World) -> Spells {
+  homes = world.houses.filter(house => house.village == village).map(house => house.cell)
+  wet = homes.filter(home => world.water.depths[home] > 40)
+  is_trapped = not wet.is_empty() and wet.all(home => is_plainly_trapped(home, world))
+  Spells {
+    trapped: if is_trapped { @trapped + 1 } else { 0 },
+    reached: if wet.any(home => is_plainly_reached(home, world)) { @reached + 1 } else { 0 },
+    dry: if homes.all(home => world.water.depths[home] <= 30) { @dry + 1 } else { 0 },
+  }
+}
+
+type HouseNumber = Int where 0 <= it < 21
+
+// A ring is ordered at some time during the first jam's flood or its surge. It may lack a side.
+data Ring { house: HouseNumber, delay: u8, gap: u8 }
+type Fence = no_posts | above_bend | below_bend | at_netherby
+
+test "wherever the bags go, only the river's own water is blamed on a jam or names a surge" (
+  spring: u8,
+  has_wall: Bool,
+  rings: [Ring; 3],
+  fence: Fence,
+  patience: u8,
+) {
+  set_time_limit(10m)
+  columns: List<Int?> = [none, 28, 52, 80]
+  var sitting = Sitting(Play { spring, fence: columns[Int(fence)], digs_after: 40 })
+  if has_wall { order_wall(edit sitting.world) }
+
+  // This house is the first to flood, and its ring is the first to be overtopped.
+  order_ring(edit sitting.world, 22, 13)
+  var spells = [Spells {}, Spells {}], high_water_seen: Int? = none
+  for step in 0..110 * steps_per_second {
+    if step == 60 * steps_per_second { sitting.play.digs_after = patience % 16 }
+    for ring in rings.filter(ring => step == (50 + Int(ring.delay % 64)) * steps_per_second / 2) {
+      home = villages.dry_houses[ring.house].cell
+      for k, side in sides_of(column_of(home), grid.row_of(home)) {
+        if k + 4 != ring.gap % 8 { _ = sitting.world.choose_run(side, side) }
+      }
+    }
+
+    was = sitting.advice.shown
+    sitting.step()
+    world = sitting.world
+    line = sitting.advice.shown
+    expect line.is_urgent or sitting.wet_places().is_empty()
+    for k, village in Village.all {
+      spells[k] = spells[k].next(village, world)
+      names_bags = line.advice.starts_with("Your bags have trapped water in {village.title}")
+      if spells[k].trapped > 2 * steps_per_second {
+        expect names_bags or line == :surging or not line.advice.contains(village.title)
+      }
+
+      if spells[k].reached > 4 * steps_per_second or spells[k].dry > 3 * steps_per_second {
+        expect not names_bags
+      }
+    }
+
+    is_jam_flooding = line == :jam_floods_upper and spells[0].trapped <= 2 * steps_per_second
+    if head_at(:bend, world) is some(head) and (head > 600 or is_jam_flooding) {
+      high_water_seen = world.steps
+    }
+
+    if line == :surging and was != :surging { expect is_true(line, world, high_water_seen) }
+  }
 }
