@@ -4,7 +4,7 @@ import ../rules/bags { Bags }
 import ../rules/grid { Cell, column_of, columns, row_of }
 import ../rules/water { Water }
 import ./current { stage }
-import ./valley { Valley, center_of }
+import ./valley { Valley, center_of, fall_per_column }
 
 // `sign` is where the village's name is shown. When the river runs down the window, `turned_sign`
 // is at the sign's right edge. A phone has no room beside Alderby, so its sign hangs just below.
@@ -14,7 +14,7 @@ pub table Village | title: Str | sign: Vec2     | turned_sign: Vec2 {
 }
 
 // A house is flooded once the water around it is deeper than its doorstep, in millimeters.
-const doorstep = 40
+pub const doorstep = 40
 
 // Water on the bank that's no deeper than this has been left behind, and isn't part of the river.
 const puddle = 15
@@ -131,6 +131,41 @@ pub fn freeboard(village: Village, water: Water, valley: Valley, bags: Bags) -> 
 
   homes = dry_houses.filter(home => home.village == village)
   homes.map(home => home.freeboard(water, valley, bags)).min() else panic("a village has no houses")
+}
+
+// Whether there's a way from a house to the river, in steps from one cell to the next that
+// `is_open` allows.
+fn House.has_way_to_river(self, valley: Valley, is_open: fn(Cell, Cell) -> Bool) -> Bool {
+  var edge = Deque<Cell>(), seen = Set.of([@cell]), cell = @cell
+  while not valley.is_channel[cell] {
+    for side in grid.sides(cell) {
+      if is_open(cell, side) and seen.add(side) { edge.push_back(side) }
+    }
+
+    cell = edge.pop_front() else return false
+  }
+
+  true
+}
+
+// Whether the bags leave no way for water to run off the doorstep to the river. The land alone
+// always leaves one. Heights follow the valley's fall, so a level pond stands higher in each column
+// to the east.
+pub fn House.is_shut_off(self, valley: Valley, bags: Bags) -> Bool {
+  if bags.laid.is_empty() { return false }
+  not @has_way_to_river(valley, (from, to) => {
+    fall = (min(column_of(from), column_of(to)) - column_of(@cell)) * fall_per_column
+    current.bed(valley, bags, to) <= valley.heights[@cell] + doorstep + fall
+  })
+}
+
+// Whether the river is getting to a house, over or round any bags. The water in each cell of the
+// way has to stand above the bed of the next, so water that's only running out doesn't count.
+pub fn House.is_reached(self, water: Water, valley: Valley, bags: Bags) -> Bool {
+  @has_way_to_river(valley, (sink, source) => {
+    surface = current.bed(valley, bags, source) + water.depths[source]
+    water.depths[source] > 0 and surface > current.bed(valley, bags, sink)
+  })
 }
 
 // Moves a place just far enough to be clear of every house.

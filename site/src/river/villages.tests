@@ -148,3 +148,55 @@ test "a walled house's room runs out just before the water gets in" {
   // It takes a few seconds for a trickle over the wall to cross the ground behind it.
   expect spares[..spares.size - 5 * steps_per_second].all(spare => spare > 1)
 }
+
+fn laid(cells: [Cell]) -> Bags {
+  var bags = Bags()
+  bags.order(cells)
+  for _ in cells { bags.lay_next() }
+  bags
+}
+
+test "a ring shuts off its own house, and a bag that's out of the way shuts off none" {
+  valley = Valley()
+  for home in dry_houses {
+    ring = laid(grid.sides(home.cell))
+    expect dry_houses.filter(other => other.is_shut_off(valley, ring)) == [home]
+    expect not home.is_shut_off(valley, laid([0]))
+  }
+}
+
+// The places of the houses that are shut off by a wall through these corners.
+fn shut_off_by(corners: [(Int, Int)]) -> List<(Int, Int)> {
+  var world = World(1)
+  cells = corners.map(((column, row)) => helpers.cell(column, row))
+  for k in 1..cells.size { expect world.choose_run(cells[k - 1], cells[k]) is :lay(_) }
+  bags = laid(world.bags.ordered)
+  shut_off = dry_houses.filter(home => home.is_shut_off(world.valley, bags))
+  shut_off.map(home => (column_of(home.cell), row_of(home.cell)))
+}
+
+test "a wall shuts off the houses whose water can't run round it, downhill or down the valley" {
+  expect shut_off_by(helpers.wall) == [(26, 12), (30, 12), (32, 9), (34, 13), (37, 16)]
+
+  // Water gathers at the lower end, so that's the one that has to be closed.
+  expect shut_off_by(helpers.wall[2..]) == [(34, 13), (37, 16)]
+  expect shut_off_by(helpers.wall[..3]).is_empty()
+
+  // This is three sides of a ring, with the bank for a fourth.
+  expect shut_off_by([(21, 13), (22, 14), (23, 13)]) == [(22, 13)]
+  expect shut_off_by([(21, 13), (22, 12), (23, 13)]).is_empty()
+}
+
+test "the river reaches a ringed house just when it's over the lowest bag, however full the ring" {
+  (valley, home, lowest) = (Valley(), house(:upper, 22, 13), helpers.cell(22, 14))
+  (bags, over) = (laid(grid.sides(home.cell)), each(-300, 0, 1, 50))
+  var water = Water()
+  for cell in 0..grid.cell_count {
+    if bags.lifts[cell] > 0 or cell == home.cell { continue }
+    water.admit(cell, max(valley.heights[lowest] + 800 + over - valley.heights[cell], 0))
+  }
+
+  water.admit(lowest, 10)
+  water.admit(home.cell, each(50, 400))
+  expect home.is_reached(water, valley, bags) == (over > 0)
+}
