@@ -1,7 +1,7 @@
 // The line of advice, and when it changes.
 import ../river/current
 import ../river/jams { Site }
-import ../river/villages { Village }
+import ../river/villages { House, Village }
 import ../river/world { World }
 import ../rules/arch { Arch }
 import ../rules/grid { column_of }
@@ -37,6 +37,13 @@ const reading_steps = 2 * current.steps_per_second
 // long.
 const relocking_steps = current.steps_per_second / 2
 
+// Ripples lap over a bag's top, so the river has to stay below it or above it for this long before
+// the advice changes its mind.
+const lapping_steps = 2 * current.steps_per_second
+
+// Trapped water laps too, so it hasn't gone until it's this many millimeters below the doorsteps.
+const soaked_margin = 10
+
 pub table Situation        | is_urgent: Bool | advice: Str {
   running                  | false           | "The ice is running. Watch the bend, where the river narrows."
   jammed                   | false           | "The bend has jammed. Send the digger to the cell where the lines meet."
@@ -54,25 +61,45 @@ pub table Situation        | is_urgent: Bool | advice: Str {
   posts_flood_lower        | true            | "Your posts are holding the water back, and it has reached Netherby. Pull them up."
   lower_flooded            | true            | "The flood has reached Netherby."
   lower_flooded_and_jammed | true            | "There's floodwater in Netherby, and a jam in the bend is holding back more."
+  upper_trapped            | true            | "Your bags have trapped water in Alderby. Take one up once the river is down."
+  upper_trapped_and_jammed | true            | "Your bags have trapped water in Alderby, and the bend has jammed. Send the digger."
+  lower_trapped            | true            | "Your bags have trapped water in Netherby. Take one up once the river is down."
+  lower_trapped_and_jammed | true            | "Your bags have trapped water in Netherby, and the bend has jammed. Send the digger."
 }
 
 // The jam that a line speaks of.
 table jam_of(line: Situation) -> Site? {
   :jammed or :dammed or :jam_floods_upper or :lower_flooded_and_jammed => :bend
+  :upper_trapped_and_jammed or :lower_trapped_and_jammed => :bend
   :caught or :posts_flood_upper or :posts_flood_lower => :posts
   :choked or :bridge_floods_upper => :bridge
   else                            => none
 }
 
-// `shown` is the situation that the player is being told of. `since` is the step when that began,
-// and `jam_seen` is the latest at which any jam that it speaks of was standing.
-pub type Advice { pub readonly shown: Situation, since: Int, jam_seen: Int, alarms: Alarms }
+// The village that a line says the river has flooded.
+table flood_of(line: Situation) -> Village? {
+  :jam_floods_upper or :posts_flood_upper or :bridge_floods_upper or :upper_flooded => :upper
+  :posts_flood_lower or :lower_flooded or :lower_flooded_and_jammed => :lower
+  else => none
+}
+
+// `shown` is the situation that the player is being told of, and `since` is the step when that
+// began. `jam_seen` is the latest at which any jam that it speaks of was standing, and `flood_seen`
+// the latest at which any flood that it speaks of was more than trapped water.
+pub type Advice {
+  pub readonly shown: Situation,
+  since: Int,
+  jam_seen: Int,
+  flood_seen: Int,
+  alarms: Alarms,
+}
 
 pub fn Advice.new(world: World) -> Advice {
   claim if villages.dry_houses.any(house => house.is_awash(world.water)) { result.shown.is_urgent }
 
   alarms = Alarms {}.updated(world, :running)
-  Advice { shown: situation(world, alarms), since: world.steps, jam_seen: world.steps, alarms }
+  now = world.steps
+  Advice { shown: situation(world, alarms), since: now, jam_seen: now, flood_seen: now, alarms }
 }
 
 // Call this after each change to the world.
@@ -98,20 +125,45 @@ pub fn Advice.follow(edit self, world: World) {
   }
 
   if not @has_lost_jam(world) { @jam_seen = world.steps }
+  if not @has_lost_flood() { @flood_seen = world.steps }
 }
 
 fn Advice.has_lost_jam(self, world: World) -> Bool {
   jam_of(@shown) is some(site) and head_at(site, world) is none
 }
 
+fn Advice.has_lost_flood(self) -> Bool {
+  flood_of(@shown) is some(village) and @alarms.watch(village).is_trapped()
+}
+
 // A jam that went with no step passing had its post pulled, and won't lock again.
 fn Advice.may_give_way(self, world: World) -> Bool {
+  if world.steps - @since < reading_steps { return false }
+  if @has_lost_flood() { return world.steps - @flood_seen >= lapping_steps }
   may_relock = @has_lost_jam(world) and 0 < world.steps - @jam_seen <= relocking_steps
-  world.steps - @since >= reading_steps and not may_relock
+  not may_relock
 }
 
 // A flood is either held on a village by a jam, or free to run off.
 type Flood = dry | held(Site) | free
+
+// Whether a flood is only water that the bags have trapped, or that has since been let out of them.
+// `seen` is the latest step at which the river was getting to none of it.
+type Pool = open | trapped(seen: Int) | let_out
+
+// What's known of the water in one village.
+data Watch { flood: Flood = :dry, pool: Pool = :open }
+
+fn Watch.is_trapped(self) -> Bool { @pool is :trapped(_) }
+
+// The flood that the river answers for.
+fn Watch.river_flood(self) -> Flood {
+  match @pool {
+    :open => @flood
+    :trapped(_) => :dry
+    :let_out => :free
+  }
+}
 
 // The water ripples, so it takes less to keep each of these alarms going than to start it.
 // `dam_column` is where the bend's jam stands, and `let_go_at` is the step when it let a surge go.
@@ -120,8 +172,8 @@ data Alarms {
   let_go_at: Int? = none,
   is_dammed: Bool = false,
   is_surging: Bool = false,
-  upper: Flood = :dry,
-  lower: Flood = :dry,
+  upper: Watch = Watch {},
+  lower: Watch = Watch {},
 }
 
 fn Alarms.updated(self, world: World, shown: Situation) -> Alarms {
@@ -138,9 +190,13 @@ fn Alarms.updated(self, world: World, shown: Situation) -> Alarms {
     },
     is_dammed: head_at(:bend, world) is some(head) and is_high(head, dangerous_head, @is_dammed),
     is_surging: is_high(below_bend, surge_stage, @is_surging),
-    upper: flood_in(:upper, world, @upper),
-    lower: flood_in(:lower, world, @lower),
+    upper: @upper.updated(:upper, world, shown),
+    lower: @lower.updated(:lower, world, shown),
   }
+}
+
+fn Alarms.watch(self, village: Village) -> Watch {
+  if village == :upper { @upper } else { @lower }
 }
 
 // Whether the jam that last stood in the bend held high water, and has no post below it.
@@ -157,6 +213,33 @@ fn Alarms.has_let_go_within(self, steps: Int, world: World) -> Bool {
 // Once a level has passed its mark, it counts as high until it's a quarter below it.
 fn is_high(level: Int, mark: Int, was_high: Bool) -> Bool {
   level > if was_high { mark * 3 / 4 } else { mark }
+}
+
+fn Watch.updated(self, village: Village, world: World, shown: Situation) -> Watch {
+  flood = flood_in(village, world, @flood)
+  if flood == :dry { return Watch {} }
+
+  homes = villages.dry_houses.filter(home => home.village == village)
+  wet = homes.filter(home => home.is_awash(world.water))
+  if not wet.is_empty() {
+    return Watch { flood, pool: pool_at(wet, world, @pool, flood_of(shown) == village) }
+  }
+
+  has_soaked_away =
+    homes.all(home => world.water.depths[home.cell] <= villages.doorstep - soaked_margin)
+  if @pool != :open and has_soaked_away { Watch {} } else { Watch { flood, pool: @pool } }
+}
+
+// `is_named` says that the advice is still speaking of the river's flood at these houses.
+fn pool_at(wet: [House], world: World, was: Pool, is_named: Bool) -> Pool {
+  is_shut_off = wet.all(home => home.is_shut_off(world.valley, world.bags))
+  if was == :open and not is_shut_off { return :open }
+  if not wet.any(home => home.is_reached(world.water, world.valley, world.bags)) {
+    return if is_shut_off { :trapped(world.steps) } else { :let_out }
+  }
+
+  may_be_ripple = was is :trapped(seen) and world.steps - seen < lapping_steps
+  if is_shut_off and may_be_ripple and not is_named { was } else { :open }
 }
 
 fn flood_in(village: Village, world: World, was: Flood) -> Flood {
@@ -206,14 +289,29 @@ table flood_warning(upper: Flood, lower: Flood, is_jammed: Bool, is_surging: Boo
   _              | _             | false | _     => :lower_flooded
 }
 
+table trapped_warning(in_upper: Bool, in_lower: Bool, is_jammed: Bool) -> Situation? {
+  false | false | _     => none
+  true  | _     | true  => :upper_trapped_and_jammed
+  true  | _     | false => :upper_trapped
+  false | true  | true  => :lower_trapped_and_jammed
+  false | true  | false => :lower_trapped
+}
+
+// Trapped water is named only in place of a calm line.
 fn situation(world: World, alarms: Alarms) -> Situation {
+  line = river_situation(world, alarms)
+  if line.is_urgent { return line }
+  is_jammed = head_at(:bend, world) is not none
+  trapped_warning(alarms.upper.is_trapped(), alarms.lower.is_trapped(), is_jammed) else line
+}
+
+fn river_situation(world: World, alarms: Alarms) -> Situation {
   if alarms.has_let_go_within(announcing_steps, world) { return :surging }
 
   is_surging = alarms.is_surging or alarms.has_let_go_within(surging_steps, world)
   is_jammed = head_at(:bend, world) is not none
-  if flood_warning(alarms.upper, alarms.lower, is_jammed, is_surging) is some(warning) {
-    return warning
-  }
+  (upper, lower) = (alarms.upper.river_flood(), alarms.lower.river_flood())
+  if flood_warning(upper, lower, is_jammed, is_surging) is some(warning) { return warning }
 
   if world.season().is_over() { return :over }
   if is_jammed {

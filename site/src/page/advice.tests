@@ -1,3 +1,4 @@
+import random
 import ../river/current { steps_per_second }
 import ../river/helpers { cell, order_ring, order_wall, order_wall_and_rings, sides_of }
 import ../rules/grid { Cell }
@@ -111,6 +112,7 @@ fn is_true(line: Situation, world: World, high_water_seen: Int?) -> Bool {
   reached = Village.all.filter(
     village => villages.freeboard(village, world.water, world.valley, world.bags) <= 30
   )
+  has_bags = not world.bags.laid.is_empty()
   match line {
     :jammed | :dammed => sites.has(:bend)
     :caught => sites.has(:posts)
@@ -127,6 +129,8 @@ fn is_true(line: Situation, world: World, high_water_seen: Int?) -> Bool {
     :posts_flood_lower => reached.has(:lower) and sites.has(:posts)
     :lower_flooded => reached.has(:lower)
     :lower_flooded_and_jammed => reached.has(:lower) and sites.has(:bend)
+    :upper_trapped | :upper_trapped_and_jammed => reached.has(:upper) and has_bags
+    :lower_trapped | :lower_trapped_and_jammed => reached.has(:lower) and has_bags
   }
 }
 
@@ -287,10 +291,10 @@ fn Sitting.wet_places(self) -> List<(Int, Int)> {
   wet.map(house => (column_of(house.cell), grid.row_of(house.cell)))
 }
 
-// The player looks twice a second, and orders a ring some seconds after seeing its house flood.
+// Orders a ring some seconds after its house floods, and a fifth of a second to see that it has.
 fn Sitting.ring_late(edit self, column: Int, row: Int, seconds: Int) {
-  while not @wet_places().has((column, row)) { @run(steps_per_second / 2) }
-  @run(seconds * steps_per_second)
+  while not @wet_places().has((column, row)) { @step() }
+  @run(seconds * steps_per_second + steps_per_second / 5)
   order_ring(edit @world, column, row)
 }
 
@@ -386,6 +390,32 @@ test "water that's let out of a ring isn't blamed on a low jam, and names no sur
   expect not sitting.advice.shown.is_urgent and sitting.wet_places().is_empty()
 }
 
+test "ripples at a bag's top don't make the advice waver" {
+  set_time_limit(5m)
+
+  // In each of these, the posts keep the river at about the top of the ring at (22, 13).
+  var sitting = Sitting(
+    each(
+      Play { spring: 11, fence: 52, digs_after: 25 },
+      Play { spring: 17, fence: 52 },
+      Play { spring: 30, fence: 52 },
+      Play { spring: 38, fence: 28, digs_after: 25 },
+    )
+  )
+  order_wall_and_rings(edit sitting.world)
+  var changes = Map<(Situation, Situation), Int>()
+  for step in 0..200 * steps_per_second {
+    was = sitting.advice.shown
+    sitting.step()
+    line = sitting.advice.shown
+    if (flood_of(was) == :upper) == (flood_of(line) == :upper) { continue }
+    if changes.get((line, was)) is some(earlier) { expect step - earlier >= 4 * steps_per_second }
+    changes[(was, line)] = step
+  }
+
+  expect changes.any((change, _) => change.1 == :upper_trapped)
+}
+
 // The rest is a slow, plain account of trapped water, and what the advice may say of it. Levels
 // here are true ones, which allow for the valley's fall of 20 mm a column.
 fn true_bed(place: Cell, world: World) -> Int {
@@ -438,36 +468,34 @@ fn Spells.next(self, village: Village, world: World) -> Spells {
   }
 }
 
-type HouseNumber = Int where 0 <= it < 21
+// Now and then the player rings a wet house, perhaps on just three sides, or takes up a bag.
+fn Sitting.meddle(edit self, edit rng: random.Rng) {
+  if rng.chance(0.003) and rng.choice(@wet_places()) is some((column, row)) {
+    gap = rng.below(8)
+    for k, side in sides_of(column, row) {
+      if k != gap and not @world.bags.has(side) { _ = @world.choose_run(side, side) }
+    }
+  }
 
-// A ring is ordered at some time during the first jam's flood or its surge. It may lack a side.
-data Ring { house: HouseNumber, delay: u8, gap: u8 }
-type Fence = no_posts | above_bend | below_bend | at_netherby
+  if rng.chance(0.0005) and rng.choice(@world.bags.laid) is some(laid) {
+    bag = copy laid
+    expect @world.choose_run(bag, bag) == :take_up(1)
+  }
+}
 
-test "wherever the bags go, only the river's own water is blamed on a jam or names a surge" (
-  spring: u8,
-  has_wall: Bool,
-  rings: [Ring; 3],
-  fence: Fence,
-  patience: u8,
-) {
+test "wherever the bags go, only the river's own water is blamed on a jam or names a surge" {
   set_time_limit(10m)
-  columns: List<Int?> = [none, 28, 52, 80]
-  var sitting = Sitting(Play { spring, fence: columns[Int(fence)], digs_after: 40 })
-  if has_wall { order_wall(edit sitting.world) }
+  spring = each(0..32)
+  fences: List<Int?> = [none, 28, 52, 80]
+  var sitting = Sitting(Play { spring, fence: fences[spring % 4] }), rng = random.new(spring)
+  if rng.chance(0.5) { order_wall(edit sitting.world) }
 
-  // This house is the first to flood, and its ring is the first to be overtopped.
+  // This ring is the first to be overtopped.
   order_ring(edit sitting.world, 22, 13)
   var spells = [Spells {}, Spells {}], high_water_seen: Int? = none
   for step in 0..110 * steps_per_second {
-    if step == 60 * steps_per_second { sitting.play.digs_after = patience % 16 }
-    for ring in rings.filter(ring => step == (50 + Int(ring.delay % 64)) * steps_per_second / 2) {
-      home = villages.dry_houses[ring.house].cell
-      for k, side in sides_of(column_of(home), grid.row_of(home)) {
-        if k + 4 != ring.gap % 8 { _ = sitting.world.choose_run(side, side) }
-      }
-    }
-
+    if step == 60 * steps_per_second { sitting.play.digs_after = rng.below(16) }
+    sitting.meddle(edit rng)
     was = sitting.advice.shown
     sitting.step()
     world = sitting.world
