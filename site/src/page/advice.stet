@@ -113,6 +113,32 @@ pub fn Advice.follow(edit self, world: World) {
     @shown.is_urgent and not (old @shown).is_urgent
   }
 
+  // Where all of a village's wet doorsteps have trapped water, no line that blames a jam or posts
+  // for it begins, and none stays for two seconds after the last step when there was other water.
+  claim every village: Village {
+    if has_only_trapped_water(village, world) and blames_jam_for(village, @shown) {
+      @shown == old @shown
+        and @flood_seen == old @flood_seen
+        and world.steps - max(@since, @flood_seen) < 2 * current.steps_per_second
+    }
+  }
+
+  // Trapped water alone names no surge. That takes a river that's up below the bend, or the fall
+  // of a jam that held a high head, or that a line was calling high.
+  claim if @shown == :surging and old @shown != :surging {
+    (@alarms.let_go_at is some(step) and world.steps - step < 12 * current.steps_per_second)
+      or current.stage(world.water, world.valley, surge_column) > surge_stage * 3 / 4
+  }
+
+  claim if @alarms.let_go_at is not none and @alarms.let_go_at != old @alarms.let_go_at {
+    @alarms.let_go_at == world.steps
+      and (old @alarms.is_dammed or (old @shown) is :dammed | :jam_floods_upper)
+  }
+
+  claim if @alarms.is_dammed or (@shown == :dammed and old @shown != :dammed) {
+    head_at(:bend, world) is some(head) and head > 600
+  }
+
   // For three seconds after the bend lets go of high water, only the surge can replace a line.
   claim if @alarms.let_go_at is some(step) and world.steps - step < 3 * current.steps_per_second {
     @shown == :surging or @shown == old @shown
@@ -126,6 +152,22 @@ pub fn Advice.follow(edit self, world: World) {
 
   if not @has_lost_jam(world) { @jam_seen = world.steps }
   if not @has_lost_flood() { @flood_seen = world.steps }
+}
+
+spec fn has_only_trapped_water(village: Village, world: World) -> Bool {
+  homes = villages.dry_houses.filter(home => home.village == village)
+  wet = homes.filter(home => home.is_awash(world.water))
+  not wet.is_empty() and every home in wet {
+    home.is_shut_off(world.valley, world.bags)
+      and not home.is_reached(world.water, world.valley, world.bags)
+  }
+}
+
+spec fn blames_jam_for(village: Village, line: Situation) -> Bool {
+  match village {
+    :upper => line is :jam_floods_upper | :posts_flood_upper | :bridge_floods_upper
+    :lower => line is :posts_flood_lower | :lower_flooded_and_jammed
+  }
 }
 
 fn Advice.has_lost_jam(self, world: World) -> Bool {
@@ -216,6 +258,8 @@ fn is_high(level: Int, mark: Int, was_high: Bool) -> Bool {
 }
 
 fn Watch.updated(self, village: Village, world: World, shown: Situation) -> Watch {
+  claim if has_only_trapped_water(village, world) { result.is_trapped() }
+
   flood = flood_in(village, world, @flood)
   if flood == :dry { return Watch {} }
 
