@@ -965,3 +965,39 @@ test "the world outlasts the loss of the GPU" {
 test "a browser with no GPU is told so" {
   expect open_tab("/").is_visible("This page needs WebGPU.")
 }
+
+// How many of nine points at a house's door show bright water, whichever way up the picture is.
+fn water_at_door(tab: BrowserTab, column: Int, row: Int) -> Int {
+  (canvas, (x, y)) = (tab.bounding_box(css("canvas")), spot_of(tab, column, row))
+  spacing = 0.3 * max(canvas.width, canvas.height) / 80.0
+  List
+    .filled_by(
+      9,
+      k => tab.color_at(css("canvas"), x + F64(k % 3 - 1) * spacing, y + F64(k / 3 - 1) * spacing),
+    )
+    .count(is_spill)
+}
+
+test "water that's trapped in a ring shows in the picture, until a bag is taken up" {
+  set_time_limit(10m)
+  tab = open_with_bags(11)
+  tab.press("p")
+  wait(34250ms)
+  for side in sides_of(34, 13) {
+    expect choose_run(tab, place_of(side), place_of(side)) == "Lay 1 bag"
+  }
+
+  look_after(tab, 31s)
+  harm = tab.texts(css(".upper .harm"))
+  expect tab.has_text(css(".upper.urgent"), "Water at the doors")
+  expect tab.texts(css(".bulletin.urgent p"))
+    == ["Your bags have trapped water in Alderby. Take one up once the river is down."]
+  expect water_at_door(tab, 34, 13) >= 6
+
+  expect choose_run(tab, (34, 14), (34, 14)) == "Take up 1 bag"
+  look_after(tab, 2750ms)
+  expect water_at_door(tab, 34, 13) == 0 and tab.count(css(".bulletin.urgent, .upper.urgent")) == 0
+  expect tab.texts(css(".upper .harm")) == harm
+  tab.click("How to play")
+  expect tab.has_text(css("dialog"), "Once the river is down, take up a bag to let it out.")
+}
