@@ -2,6 +2,7 @@ import shading { Vec2, vec2 }
 import test_tabs {
   BoundingBox, BrowserTab, TestColor, becomes_true, css, open_blank_tab, open_tab, wait,
 }
+import ./page/words
 import ./paint/lens { Lens }
 import ./river/drift
 import ./river/helpers { ringed, sides_of, wall }
@@ -638,14 +639,14 @@ test "the advice changes once as the water gets high, and stays red all through 
 }
 
 // Pauses the page, and returns a world that has been run to the same step, so that a test knows
-// where to look for things. It's only right if the player has done nothing.
-fn pause_with_twin(tab: BrowserTab) -> World {
+// where to look for things. It's only right if the player has done nothing since `start`.
+fn pause_with_twin(tab: BrowserTab, take start: World) -> World {
   tab.click("Pause")
   look_after(tab, 0s)
   tab.click("The count, in barrels")
   (water, ice) = (figures(tab, "#water dd"), figures(tab, "#ice dd"))
   tab.click("The count, in barrels")
-  var twin = World(1)
+  var twin = start
   while twin.water.arrived < water[0] { twin.step() }
   expect ice[..3] == [twin.ice.arrived, twin.ice.total(:afloat), twin.ice.total(:stranded)]
   twin
@@ -661,7 +662,7 @@ test "a jam's keystone is drawn where it is, and digging it out with the keys fr
   expect tab.has_text(css(".bulletin"), "The ice is running.")
   expect becomes_true(30s, () => tab.has_text(css(".bulletin"), "The bend has jammed."))
   wait(3s)
-  twin = pause_with_twin(tab)
+  twin = pause_with_twin(tab, World(1))
   keystone =
     twin.ice.arches.map(arch => center_of(arch.keystone)).max_by(at => at.x) else panic("no jam")
   expect is_blue(color_under(tab, keystone))
@@ -681,7 +682,7 @@ fn is_wool(color: TestColor) -> Bool { color.r > 220 and color.b < color.r - 15 
 test "floes, sheep and villagers are drawn where they are" {
   set_time_limit(10m)
   tab = open_valley()
-  twin = pause_with_twin(tab)
+  twin = pause_with_twin(tab, World(1))
   large = twin.ice.floes.filter(floe => floe.size > 230 and drift.place_of(floe).x > 22)
   for floe in large[..6] { expect is_ice(color_under(tab, drift.place_of(floe))) }
   expect is_wool(color_under(tab, twin.folk.walkers[0].at - vec2(0, 0.5)))
@@ -698,7 +699,7 @@ test "at night the flood covers the meadow and puts out the lamps, and by day it
   set_time_limit(10m)
   tab = open_valley()
   wait(35s)
-  night = pause_with_twin(tab)
+  night = pause_with_twin(tab, World(1))
   expect is_water(color_of(tab, 23, 29.5)) and not is_water(color_of(tab, 60, 32))
   for house in night.houses[..7] {
     expect is_yellow(color_under(tab, center_of(house.cell) + vec2(0.77, 0.03)))
@@ -708,7 +709,7 @@ test "at night the flood covers the meadow and puts out the lamps, and by day it
   expect 0 < night.houses[..7].count(house => house.was_flooded) < 7
   tab.click("Pause")
   wait(31s)
-  day = pause_with_twin(tab)
+  day = pause_with_twin(tab, World(1))
   stranded =
     day.ice.floes.filter(floe => floe.state == :stranded and 50 < drift.place_of(floe).x < 66)
   largest = stranded.max_by(floe => floe.size) else panic("nothing is stranded")
@@ -1000,4 +1001,54 @@ test "water that's trapped in a ring shows in the picture, until a bag is taken 
   expect tab.texts(css(".upper .harm")) == harm
   tab.click("How to play")
   expect tab.has_text(css("dialog"), "Once the river is down, take up a bag to let it out.")
+}
+
+fn order_in_both(tab: BrowserTab, edit twin: World, from: (Int, Int), to: (Int, Int)) {
+  plan = twin.choose_run(helpers.cell(from.0, from.1), helpers.cell(to.0, to.1))
+  expect plan is :lay(_) and choose_run(tab, from, to) == words.label(plan)
+}
+
+test "every wet doorstep inside the bags shows its water, by night and day and both ways up" {
+  set_time_limit(10m)
+  (width, height) = each((960, 600), (390, 800))
+  tab = open_spring(11, width: width, height: height)
+  var twin = World(11), enclosed: List<(Int, Int)> = []
+  tab.press("3")
+
+  // Each village is enclosed at the height of its flood. Night has fallen by the first look.
+  for (seconds, has_wall, rings, looks_after) in [
+    (31s, true, [(22, 13), (15, 29)], 8s),
+    (8s, false, [(71, 19), (77, 34)], 10s),
+  ] {
+    wait(seconds)
+    twin = pause_with_twin(tab, twin)
+    if has_wall {
+      for k in 0..4 { order_in_both(tab, edit twin, wall[k], wall[k + 1]) }
+      enclosed.extend([(26, 12), (30, 12), (32, 9), (34, 13), (37, 16)])
+    }
+
+    for (column, row) in rings {
+      for side in sides_of(column, row) {
+        order_in_both(tab, edit twin, place_of(side), place_of(side))
+      }
+
+      enclosed.push((column, row))
+    }
+
+    tab.click("Pause")
+    wait(looks_after)
+    twin = pause_with_twin(tab, twin)
+    for house in twin.houses {
+      (column, row) = place_of(house.cell)
+      is_pooled = house.is_awash(twin.water) and enclosed.has((column, row))
+      expect is_pooled or not rings.has((column, row))
+      expect if is_pooled {
+        water_at_door(tab, column, row) >= 6
+      } else {
+        water_at_door(tab, column, row) == 0
+      }
+    }
+
+    tab.click("Pause")
+  }
 }
