@@ -1000,7 +1000,7 @@ test "water that's trapped in a ring shows in the picture, until a bag is taken 
   expect water_at_door(tab, 34, 13) == 0 and tab.count(css(".bulletin.urgent, .upper.urgent")) == 0
   expect tab.texts(css(".upper .harm")) == harm
   tab.click("How to play")
-  expect tab.has_text(css("dialog"), "Once the river is down, take up a bag to let it out.")
+  expect tab.has_text(css("dialog"), "take up a bag on the low side to let it out.")
 }
 
 fn order_in_both(tab: BrowserTab, edit twin: World, from: (Int, Int), to: (Int, Int)) {

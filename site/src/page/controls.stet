@@ -103,6 +103,11 @@ pub view Help() {
       "any gap and over the top, so run it up to high ground, or put a bag on each of a house's four "
       "sides. Choose a run that's all bags to take it up."
     </p>
+    <p>
+      "Water that gets inside the bags is trapped there, and a blue drop marks each house where it's "
+      "over the doorstep. Once the river is down, take up a bag on the low side to let it out. To "
+      "take up just one, choose it twice."
+    </p>
     <shortcuts.Sheet commands={commands}/>
     <button class="primary" on.click={@shows_help = false}>"Back to the river"</button>
   </dialog.Dialog>

@@ -131,6 +131,13 @@ fn draw_over_bags(edit pass: RenderPass, world: World, scene: Scene) {
     if sandbags.spill_over(cell, world) is some(way) { sandbags.add_spill(edit sketch, cell, way) }
   }
 
+  // A pool stays while the river tops it up, so that it doesn't flicker with the ripples.
+  for house in world.houses {
+    if house.is_awash(world.water) and house.is_shut_off(world.valley, world.bags) {
+      sandbags.add_pool(edit sketch, house.cell)
+    }
+  }
+
   for cell in world.bags.ordered { sandbags.add_outline(edit sketch, cell) }
   sandbags.add_builder(edit sketch, world)
   draw_sketch(edit pass, sketch)

@@ -1,5 +1,5 @@
 // The sandbags: the walls, the outlines of those to come, the villager who lays them, and the water
-// that spills over them.
+// that spills over them or is trapped by them.
 import shading { Rgb, Vec2, abs, fract, random, rgb, rgba, sin, vec2, white }
 import ../river/current
 import ../river/valley { center_of, fall_per_column }
@@ -13,6 +13,7 @@ import ./sketch { Sketch, up }
 const burlap = rgb(0.74, 0.58, 0.34)
 const seam = rgb(0.06, 0.035, 0.015)
 const spillwater = rgb(0.02, 0.3, 0.75)
+const poolwater = rgb(0.01, 0.27, 0.9)
 
 fn add_sack(edit sketch: Sketch, at: Vec2, length: F32, color: Rgb) {
   half = vec2(length / 2 - 0.2, 0)
@@ -120,5 +121,24 @@ pub fn add_spill(edit sketch: Sketch, cell: Cell, way: Vec2) {
       white.opaque() * (1 - age * 0.7),
       blur: 0.08,
     )
+  }
+}
+
+// A house hides its own cell, which is all that a ring holds. So the water is drawn in front of the
+// door, brimming against the bags, and a drop hangs over the roof to catch the eye. Both are as
+// bright by night.
+pub fn add_pool(edit sketch: Sketch, home: Cell) {
+  (at, time) = (sketch.place(center_of(home)), sketch.scene.time)
+  (middle, half) = (at + up(0.05), vec2(0.15, 0))
+  sketch.stroke(middle - half, middle + half, 1.4, white.opaque())
+  sketch.stroke(middle - half, middle + half, 1.2, poolwater.opaque())
+  for side in [F32(-1), 1] {
+    ripple = middle + vec2(sin(time * 2 + side) * 0.1 + side * 0.2, side * 0.17)
+    sketch.stroke(ripple - half, ripple + half, 0.09, white.opaque() * 0.45)
+  }
+
+  drop = at + up(2.5 + sin(time * 3) * 0.12)
+  for (rim, color) in [(F32(0.44), seam), (F32(0.28), white), (F32(0), poolwater)] {
+    sketch.taper(drop, drop + up(1.1), 1.1 + rim, rim, color.opaque())
   }
 }

@@ -72,6 +72,11 @@ pub fn Sketch.stroke(edit self, from: Vec2, to: Vec2, width: F32, color: Rgba, b
   @shapes.push(Shape { from, to, width, end_width: width, is_round: true, blur, color })
 }
 
+// A stroke with round ends, whose width changes along it.
+pub fn Sketch.taper(edit self, from: Vec2, to: Vec2, width: F32, end_width: F32, color: Rgba) {
+  @shapes.push(Shape { from, to, width, end_width, is_round: true, color })
+}
+
 pub fn Sketch.puff(edit self, at: Vec2, width: F32, color: Rgb, opacity: F32) {
   @stroke(at, at, width, @lit(color) * opacity, blur: width * 0.4)
 }
