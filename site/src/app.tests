@@ -1024,7 +1024,7 @@ test "every wet doorstep inside the bags shows its water, by night and day and b
     twin = pause_with_twin(tab, twin)
     if has_wall {
       for k in 0..4 { order_in_both(tab, edit twin, wall[k], wall[k + 1]) }
-      enclosed.extend([(26, 12), (30, 12), (32, 9), (34, 13), (37, 16)])
+      enclosed.extend([(25, 9), (26, 12), (30, 12), (32, 9), (34, 13), (37, 16)])
     }
 
     for (column, row) in rings {

@@ -148,14 +148,14 @@ fn House.has_way_to_river(self, valley: Valley, is_open: fn(Cell, Cell) -> Bool)
   true
 }
 
-// Whether the bags leave no way for water to run off the doorstep to the river. The land alone
-// always leaves one. Heights follow the valley's fall, so a level pond stands higher in each column
-// to the east.
+// Whether the bags leave no open ground for water to run off the doorstep to the river. The land
+// alone always leaves some. Heights follow the valley's fall, so a level pond stands higher in each
+// column to the east.
 pub fn House.is_shut_off(self, valley: Valley, bags: Bags) -> Bool {
   if bags.laid.is_empty() { return false }
   not @has_way_to_river(valley, (from, to) => {
     fall = (min(column_of(from), column_of(to)) - column_of(@cell)) * fall_per_column
-    current.bed(valley, bags, to) <= valley.heights[@cell] + doorstep + fall
+    bags.lifts[to] == 0 and valley.heights[to] <= valley.heights[@cell] + doorstep + fall
   })
 }
 

@@ -176,7 +176,8 @@ fn shut_off_by(corners: [(Int, Int)]) -> List<(Int, Int)> {
 }
 
 test "a wall shuts off the houses whose water can't run round it, downhill or down the valley" {
-  expect shut_off_by(helpers.wall) == [(26, 12), (30, 12), (32, 9), (34, 13), (37, 16)]
+  // The doorstep at (25, 9) is higher than the lowest bag, but a pond is slow to drain over that.
+  expect shut_off_by(helpers.wall) == [(25, 9), (26, 12), (30, 12), (32, 9), (34, 13), (37, 16)]
 
   // Water gathers at the lower end, so that's the one that has to be closed.
   expect shut_off_by(helpers.wall[2..]) == [(34, 13), (37, 16)]
