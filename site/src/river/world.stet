@@ -178,6 +178,18 @@ pub fn World.choose_run(edit self, from: Cell, to: Cell) -> Plan {
   plan
 }
 
+// Takes the valley back to an earlier moment, but for the posts and the bags.
+pub fn World.go_back(edit self, then: World) {
+  var ice = then.ice, water = then.water
+  ice.stand_among(@ice.footings)
+  for cell in @bags.laid {
+    if not then.bags.laid.has(cell) { run_off(cell, edit water, @bags, @valley) }
+  }
+
+  spec past = then.past[..then.steps] + [Snapshot { ice: then.past[then.steps].ice, water }]
+  self = World { ..then, valley: @valley, ice, water, bags: @bags, past: proof_only(past) }
+}
+
 pub fn World.step(edit self) {
   claim identical(@past, old @past + [Snapshot { ice: @ice, water: @water }])
 
@@ -229,14 +241,19 @@ fn work_digger(edit machine: Digger, edit ice: Ice, water: Water, edit record: J
   }
 }
 
-// A cell's water runs off to the open ground beside it that's below its surface. If it were lifted
-// on the bag, it would pour off every side, and flood a house that the river hadn't reached.
 fn lay_bag(edit store: Bags, edit water: Water, land: Valley) {
   // Laying a bag neither makes nor loses a barrel.
   claim water.depths.sum() == old water.depths.sum() and water.meltwater == old water.meltwater
   claim water.arrived == old water.arrived and water.departed == old water.departed
 
   cell = store.ordered.first() else return
+  run_off(cell, edit water, store, land)
+  store.lay_next()
+}
+
+// A cell's water runs off to the open ground beside it that's below its surface. If it were lifted
+// on a new bag, it would pour off every side, and flood a house that the river hadn't reached.
+fn run_off(cell: Cell, edit water: Water, store: Bags, land: Valley) {
   depth = water.depths[cell]
   outlets = grid.sides(cell).filter(side => {
     store.lifts[side] == 0
@@ -250,8 +267,6 @@ fn lay_bag(edit store: Bags, edit water: Water, land: Valley) {
   if outlets.is_empty() {
     water.pour(cell, land.midstream[grid.column_of(cell)], depth)
   }
-
-  store.lay_next()
 }
 
 // Each floe has its turn to melt once a second, and one that's all gone is taken off the list.

@@ -503,3 +503,51 @@ test "a bag's cell is left dry, and no water goes to a house or onto another bag
   for _ in 0..4 { lay_bag(edit world.bags, edit world.water, world.valley) }
   expect (others + [hemmed, home]).all(cell => world.water.depths[cell] == 0)
 }
+
+test "going back undoes the flood and the digger's work, and gives the same spring again" {
+  set_time_limit(2m)
+  then = jammed_world(11).0
+  var world = copy then
+  play(edit world, 45, delay: 25)
+  first_go = copy world
+  expect flooded(first_go).all(count => count > 0) and first_go.digger != then.digger
+  world.go_back(then)
+  expect world.steps == then.steps and flooded(world) == [0, 0] and world.digger == then.digger
+  expect world.ice == then.ice and world.water == then.water
+  play(edit world, 45, delay: 25)
+  expect world.ice == first_go.ice and world.water == first_go.water
+  expect world.houses == first_go.houses and world.folk.walkers == first_go.folk.walkers
+}
+
+test "going back keeps five posts that have all been moved, and drops the arches on the old ones" {
+  set_time_limit(2m)
+  var world = jammed_world(1).0
+  toggle_fence(edit world)
+  for column in 70..73 { expect world.toggle_post(world.valley.midstream[column]) }
+  expect run_until(edit world, 100, now => arch_at(:posts, now) is not none)
+  then = copy world
+  for post in then.ice.footings.posts { expect world.toggle_post(post) }
+  moved = world.valley.midstream[60..65].list()
+  for post in moved { expect world.toggle_post(post) }
+  run(edit world, 2)
+  world.go_back(then)
+  expect world.ice.footings.posts == moved and world.ice.floes == then.ice.floes
+  expect world.ice.arches == then.ice.arches.filter(arch => jams.site_of(arch, then.ice) != :posts)
+}
+
+test "going back to a flood leaves no water on a newer bag, and throws none into a house" {
+  set_time_limit(2m)
+  var world = jammed_world(11).0
+  run(edit world, 26)
+  then = copy world
+  bagging.order_wall_and_rings(edit world)
+  run(edit world, 6)
+  bags = copy world.bags
+  expect bags.ordered.size == 4 and bags.laid.count(bag => then.water.depths[bag] > 100) > 10
+  world.go_back(then)
+  expect world.bags == bags and bags.laid.all(bag => world.water.depths[bag] == 0)
+  expect world.water.depths.sum() == then.water.depths.sum() and world.houses == then.houses
+  for house in world.houses {
+    expect world.water.depths[house.cell] == then.water.depths[house.cell]
+  }
+}

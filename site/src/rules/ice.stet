@@ -369,6 +369,13 @@ pub fn Ice.pull_post(edit self, cell: Cell) {
   @locked = cells_of(@arches)
 }
 
+// Stands the ice among other posts. Any arch that has lost its footing falls.
+pub fn Ice.stand_among(edit self, take footings: Footings) {
+  @footings = footings
+  @arches.retain(arch => arch.is_footed(@footings))
+  @locked = cells_of(@arches)
+}
+
 // Replaces a floe with what remains of it, which is no larger, and floats nowhere new. Whatever it
 // has lost in size has melted.
 fn Ice.reduce(edit self, index: Size, take remains: Floe) {
