@@ -97,7 +97,15 @@ pub type Advice {
 pub fn Advice.new(world: World) -> Advice {
   claim if villages.dry_houses.any(house => house.is_awash(world.water)) { result.shown.is_urgent }
 
-  alarms = Alarms {}.updated(world, :running)
+  first_advice(world, Alarms {}.updated(world, :running))
+}
+
+// The advice for the same moment with other posts or bags, which the line may no longer fit.
+pub fn Advice.reconsidered(self, world: World) -> Advice {
+  first_advice(world, @alarms.updated(world, @shown))
+}
+
+fn first_advice(world: World, alarms: Alarms) -> Advice {
   now = world.steps
   Advice { shown: situation(world, alarms), since: now, jam_seen: now, flood_seen: now, alarms }
 }
