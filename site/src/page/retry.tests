@@ -1,3 +1,4 @@
+import random
 import ../river/helpers { cell, order_ring, order_wall }
 import ../river/villages { Village }
 import ./advice { Situation }
@@ -147,4 +148,133 @@ test "the advice doesn't speak of trapped water if the ring has since been opene
   expect sitting.world.choose_run(cell(34, 14), cell(34, 14)) == :take_up(1)
   expect sitting.try_again() and sitting.advice.shown == :upper_flooded
   expect sitting.run_until(:jammed) <= 3 * steps_per_second
+}
+
+fn check_same_spring(sitting: Sitting, first_go: World) {
+  expect sitting.world.water == first_go.water and sitting.world.ice == first_go.ice
+  expect sitting.world.houses == first_go.houses and sitting.world.bags == first_go.bags
+}
+
+test "bags that were waiting on dry ground as the jam began stay laid, and the spring is the same" {
+  set_time_limit(2m)
+  var sitting = Sitting(11)
+  sitting.run_to(5)
+  order_wall(edit sitting.world)
+  var unbroken = copy sitting
+  unbroken.run_to(45)
+  for (seconds, laid) in [(8, 15), (45, 22), (45, 22)] {
+    sitting.run_to(seconds)
+    bags = copy sitting.world.bags
+    expect sitting.try_again() and sitting.world.bags == bags and bags.laid.size == laid
+    sitting.run_to(45)
+    check_same_spring(sitting, unbroken.world)
+    expect sitting.try_again()
+  }
+}
+
+// The lower meadow is still under water as the second jam begins.
+fn with_bags_waiting_in_water() -> Sitting {
+  var sitting = Sitting(11)
+  sitting.run_to(71)
+  expect sitting.world.choose_run(cell(53, 32), cell(67, 32)) == :lay(15)
+  sitting.run_to(100)
+  sitting
+}
+
+test "bags that were waiting in the water as the jam began wait again, so the spring is the same" {
+  set_time_limit(2m)
+  var sitting = with_bags_waiting_in_water()
+  first_go = copy sitting.world
+  for _ in 0..2 {
+    expect sitting.try_again()
+    sitting.run_to(100)
+    check_same_spring(sitting, first_go)
+  }
+
+  expect sitting.try_again() and sitting.world.bags.ordered.size == 11
+}
+
+test "those bags stay laid if the player has changed anything" {
+  set_time_limit(2m)
+  var sitting = with_bags_waiting_in_water()
+  if each(true, false) {
+    expect sitting.world.toggle_post(cell(52, 25))
+  } else {
+    expect sitting.world.choose_run(cell(50, 10), cell(50, 10)) == :lay(1)
+  }
+
+  bags = copy sitting.world.bags
+  expect sitting.try_again() and sitting.world.bags == bags and bags.laid.size == 15
+}
+
+// A run of bags somewhere near the water, or a post in the river.
+fn Sitting.meddle(edit self, edit rng: random.Rng) {
+  column = rng.between(22, 74)
+  middle = grid.row_of(@world.valley.midstream[column])
+  if rng.chance(0.25) {
+    _ = @world.toggle_post(cell(column, middle))
+    return
+  }
+
+  row = middle + rng.between(5, 11) * if rng.chance(0.5) { 1 } else { -1 }
+  _ = @world.choose_run(cell(column, row), cell(column + rng.below(9), row))
+}
+
+// Plays for some seconds, after the first few of which the digger goes for any keystone.
+fn Sitting.play(edit self, seconds: Int, digs_after: Int) {
+  for step in 0..seconds * steps_per_second {
+    is_due = step >= digs_after * steps_per_second
+    if is_due and @keystone() is some(keystone) { @world.dig(keystone) }
+    @step()
+  }
+}
+
+test "whatever was ordered just before a jam, the same play gives the same spring" {
+  set_time_limit(10m)
+  seed = each(0..24)
+  var sitting = Sitting(11), rng = random.new(seed)
+  sitting.run_to(if seed % 2 == 0 { 6 } else { 71 })
+  for _ in 0..6 { sitting.meddle(edit rng) }
+
+  // A post in the bend can put its jam off. Once that's cut, no other can begin for 22 seconds.
+  while sitting.keystone() is none { sitting.step() }
+  (began, digs_after) = (sitting.world.steps, rng.below(20))
+  sitting.play(22, digs_after)
+  first_go = copy sitting.world
+  expect sitting.try_again() and sitting.world.steps == began
+  sitting.play(22, digs_after)
+  check_same_spring(sitting, first_go)
+}
+
+fn placed(world: World) -> List<List<grid.Cell>> {
+  [world.ice.footings.posts, world.bags.laid + world.bags.ordered]
+}
+
+test "however the posts and bags are changed, each try is at the moment that a plain diary gives" {
+  set_time_limit(10m)
+  spring = each(0..12)
+  var sitting = Sitting(spring), rng = random.new(spring)
+
+  // The diary has an entry for each step that hasn't been undone, saying if the bend had an arch.
+  var diary = List.filled(opening + 1, false), then: World? = none
+  for _ in 0..5 {
+    for _ in 0..rng.between(1, 80) * steps_per_second {
+      if rng.chance(0.004) { sitting.meddle(edit rng) }
+      if rng.chance(0.001) and sitting.keystone() is some(keystone) { sitting.world.dig(keystone) }
+      sitting.step()
+      is_jammed = sitting.keystone() is not none
+      if diary.size % 7200 == 0 { then = none }
+      if is_jammed and not diary[diary.size - 60..].has(true) { then = sitting.world }
+      diary.push(is_jammed)
+    }
+
+    plan = placed(sitting.world)
+    expect sitting.try_again() == (then is not none) and placed(sitting.world) == plan
+    start = then else continue
+    world = sitting.world
+    expect world.steps == start.steps and world.houses == start.houses
+    expect world.ice.floes == start.ice.floes and world.digger == start.digger
+    expect world.water.depths.sum() == start.water.depths.sum()
+    diary.truncate(start.steps + 1)
+  }
 }
