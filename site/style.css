@@ -20,9 +20,13 @@ canvas { display: block; width: 100%; height: 100%; touch-action: none; cursor: 
 
 .notice { top: 50%; left: 50%; translate: -50% -50%; }
 
-.toolbar { bottom: 0.75rem; left: 50%; translate: -50%; display: flex; gap: 0.25rem; padding: 0.35rem; }
+.toolbar { bottom: 0.75rem; left: 50%; translate: -50%; display: flex; gap: 0.125rem; padding: 0.35rem 0.25rem; }
+/* A touch screen has larger buttons, and those with no words give way in a narrow window. */
+.toolbar { width: max-content; max-width: 100vw; }
+.toolbar button.icon { flex-shrink: 1; min-width: 2rem; }
 .toolbar button { border: 0; box-shadow: none; background: none; white-space: nowrap; }
-.toolbar button:hover { background: rgb(255 255 255 / 0.12); }
+.toolbar button:not(.icon) { flex: none; padding-inline: 0.5rem; }
+.toolbar button:where(:enabled):hover { background: rgb(255 255 255 / 0.12); }
 .toolbar button[aria-pressed="true"] { color: #1d1503; background: #f2b632; }
 
 .toasts { --toasts-inset: auto 0.75rem 4.5rem auto; }
@@ -99,7 +103,7 @@ dialog h2 { outline: none; }
 /* On a phone, either way up, the tools that have words go without their icons. */
 @media (max-width: 420px), (max-width: 800px) and (orientation: landscape), (max-width: 1000px) and (max-height: 500px) {
   .toolbar { gap: 0; }
-  .toolbar button:not(.icon) { padding-inline: 0.5rem; }
+  .toolbar button:not(.icon) { padding-inline: 0.3rem; font-size: 0.8rem; }
   .toolbar button:not(.icon) svg { display: none; }
 }
 

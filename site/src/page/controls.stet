@@ -5,7 +5,7 @@ import widgets/shortcuts { Command }
 import ./game
 import ./words
 
-pub type Control = digger | posts | bags | drop_run | pause | hurry | help
+pub type Control = digger | posts | bags | drop_run | pause | hurry | try_again | help
 
 pub var shows_help = false
 
@@ -16,6 +16,7 @@ pub const commands: List<Command<Control>> = [
   Command { id: :drop_run, label: "Drop a half-chosen run", keys: "escape" },
   Command { id: :pause, label: "Pause", keys: "p" },
   Command { id: :hurry, label: "Hurry", keys: "f" },
+  Command { id: :try_again, label: "Try the jam again", keys: "r" },
   Command { id: :help, label: "How to play", keys: "?" },
 ]
 
@@ -27,6 +28,7 @@ pub fn run(control: Control) {
     :drop_run => game.drop_run()
     :pause => game.toggle_pause()
     :hurry => game.toggle_speed()
+    :try_again => game.try_again()
     :help => @shows_help = true
   }
 }
@@ -77,6 +79,16 @@ pub view Toolbar() {
     >
       <Icon name={icons.fast_forward}/>
     </button>
+    <button
+      class="icon"
+      aria-label="Try the jam again"
+      disabled={not game.can_try_again}
+      data-tip="Try the jam again"
+      data-tip-keys="R"
+      on.click={run(:try_again)}
+    >
+      <Icon name={icons.rotate_ccw}/>
+    </button>
     <button class="icon" aria-label="How to play" data-tip="How to play" on.click={run(:help)}>
       <Icon name={icons.info}/>
     </button>
@@ -107,6 +119,11 @@ pub view Help() {
       "Water that gets inside the bags is trapped there, and a blue drop marks each house where it's "
       "over the doorstep. Once the river is down, take up a bag on the low side to let it out. To "
       "take up just one, choose it twice."
+    </p>
+    <p>
+      "If a jam gets the better of you, press R or \"Try the jam again\", the toolbar's round arrow. "
+      "The valley goes back to the moment when the bend's latest jam began, and pauses. Your posts "
+      "and bags stay as you have them now."
     </p>
     <shortcuts.Sheet commands={commands}/>
     <button class="primary" on.click={@shows_help = false}>"Back to the river"</button>

@@ -10,6 +10,7 @@ import ../rules/footings { is_below_bridge, post_count }
 import ../rules/grid { Cell }
 import ./advice { Advice }
 import ./pointer { Pointer }
+import ./retry { Retry }
 import ./words
 
 pub type Tool = digger | posts | bags
@@ -22,6 +23,7 @@ fn world_at_address() -> World {
 
 pub var world = world_at_address()
 pub var advice = Advice(@world)
+var second_chance = Retry()
 pub var tool = Tool.digger
 pub var is_paused = false
 pub var is_fast = false
@@ -62,6 +64,8 @@ pub live aim = Aim {
 pub live would_pull =
   @tool == :posts and @cursor is some(cell) and @world.ice.footings.posts.has(cell)
 
+pub live can_try_again = @second_chance.is_offered()
+
 pub live lag = step_seconds - @unspent
 
 // A browser doesn't load the page again when only the part after the # changes.
@@ -70,6 +74,7 @@ task follow_address {
     await Window.wait_for(["popstate"])
     @world = world_at_address()
     @advice = Advice(@world)
+    @second_chance = Retry()
     drop_run()
   }
 }
@@ -84,8 +89,13 @@ pub fn pass_time(seconds: F32) {
   while @unspent >= step_seconds {
     @world.step()
     @advice.follow(@world)
+    @second_chance.follow(@world, @advice)
     @unspent -= step_seconds
   }
+}
+
+pub fn try_again() {
+  if @second_chance.go_back(edit @world, edit @advice) { (@is_paused, @unspent) = (true, 0) }
 }
 
 pub fn choose(chosen: Tool) {
