@@ -102,6 +102,11 @@ pub fn Advice.new(world: World) -> Advice {
 
 // The advice for the same moment with other posts or bags, which the line may no longer fit.
 pub fn Advice.reconsidered(self, world: World) -> Advice {
+  claim if villages.dry_houses.any(house => house.is_awash(world.water)) { result.shown.is_urgent }
+  claim every village: Village {
+    not (has_only_trapped_water(village, world) and blames_jam_for(village, result.shown))
+  }
+
   first_advice(world, @alarms.updated(world, @shown))
 }
 

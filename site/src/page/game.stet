@@ -84,6 +84,10 @@ pub fn pass_time(seconds: F32) {
   claim before World.step(_) { World.step.calls.size == Advice.follow.calls.size }
   claim after World.step(_) returned _ { Advice.follow called }
 
+  // No jam can begin unnoticed.
+  claim before World.step(_) { World.step.calls.size == Retry.follow.calls.size }
+  claim after World.step(_) returned _ { Retry.follow called }
+
   if @is_paused { return }
   @unspent += if @is_fast { seconds * 3 } else { seconds }
   while @unspent >= step_seconds {

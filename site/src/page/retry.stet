@@ -1,7 +1,9 @@
 // Keeps the moment when the bend's latest jam began, so that the player can try it again.
 import ../river/current { bed, steps_per_second }
 import ../river/jams
-import ../river/world { World, steps_per_bag }
+import ../river/season { year_steps }
+import ../river/villages
+import ../river/world { World, is_only_pushed_aside, steps_per_bag }
 import ../rules/grid { Cell }
 import ./advice { Advice }
 
@@ -9,7 +11,12 @@ import ./advice { Advice }
 const clear_steps = 2 * steps_per_second
 
 // `has_wet_gap` says that water got to the cell of a bag that was waiting then, before it was laid.
-data Outset { world: World, advice: Advice, has_wet_gap: Bool = false }
+type Outset { world: World, advice: Advice, has_wet_gap: Bool = false }
+  claim is_warned(@world, @advice)
+
+spec fn is_warned(world: World, advice: Advice) -> Bool {
+  advice.shown.is_urgent or not villages.dry_houses.any(house => house.is_awash(world.water))
+}
 
 // `arch_seen` is the latest step at which the bend had an arch.
 pub type Retry { outset: Outset? = none, arch_seen: Int? = none }
@@ -20,6 +27,22 @@ pub fn Retry.is_offered(self) -> Bool { @outset is not none }
 
 // Call this after each step, once the advice has followed it.
 pub fn Retry.follow(edit self, world: World, advice: Advice) {
+  proved require is_warned(world, advice)
+
+  // The moment that's kept is in this spring. It's this one if a jam begins, and otherwise stays.
+  spec has_arch = any arch in world.ice.arches { jams.site_of(arch, world.ice) == :bend }
+  spec was_clear = not (old @arch_seen is some(step) and world.steps - step <= 60)
+  claim @arch_seen == if has_arch { some(world.steps) } else { old @arch_seen }
+  claim if has_arch and was_clear {
+    @outset is some(kept) and identical(kept.world, world) and identical(kept.advice, advice)
+  } else if old @outset is some(was) and was.world.steps / year_steps == world.steps / year_steps {
+    @outset is some(kept)
+      and identical(kept.world, was.world)
+      and identical(kept.advice, was.advice)
+  } else {
+    @outset is none
+  }
+
   if @outset is some(outset) and outset.world.season().year != world.season().year {
     @outset = none
   }
@@ -54,6 +77,45 @@ fn is_getting_wet(cell: Cell, world: World) -> Bool {
 
 // Returns false if this spring has had no jam.
 pub fn Retry.go_back(edit self, edit world: World, edit advice: Advice) -> Bool {
+  claim result == (old @outset is not none)
+  claim if not result {
+    identical(world, old world) and identical(advice, old advice)
+  }
+
+  // Trying again never changes which cells have the player's posts and bags.
+  claim world.ice.footings.posts == old world.ice.footings.posts
+  claim every cell in 0..grid.cell_count { world.bags.has(cell) == (old world).bags.has(cell) }
+
+  // It's the moment when the jam began, with just the houses that had flooded by then. It will be
+  // next time too.
+  claim if old @outset is some(then) {
+    is_same_moment(world, then.world)
+      and is_warned(world, advice)
+      and @outset is some(kept)
+      and is_same_moment(kept.world, then.world)
+  }
+
+  // A try with another plan leaves what's kept alone.
+  claim if old @outset is some(then) and @outset is some(kept) {
+    identical(kept.advice, then.advice)
+      and identical(
+        kept.world,
+        if has_same_plan(old world, then.world) { world } else { then.world },
+      )
+  }
+
+  // The bags stay laid or ordered, unless that would change the spring.
+  claim identical(world.bags, old world.bags)
+    or (old @outset is some(then) and then.has_wet_gap and identical(world, then.world))
+
+  // With the same posts and bags, it's the very same world, and so the same play has the same end.
+  claim if old @outset is some(then) and has_same_plan(old world, then.world) {
+    identical(advice, then.advice)
+      and if then.has_wet_gap or identical(old world.bags, then.world.bags) {
+        identical(world, then.world)
+      }
+  }
+
   edit outset = @outset else return false
   if not has_same_plan(world, outset.world) {
     world.go_back(outset.world)
@@ -72,8 +134,21 @@ pub fn Retry.go_back(edit self, edit world: World, edit advice: Advice) -> Bool 
   true
 }
 
+spec fn is_same_moment(now: World, then: World) -> Bool {
+  now.steps == then.steps
+    and now.houses == then.houses
+    and identical(now.digger, then.digger)
+    and identical(now.ice.floes, then.ice.floes)
+    and now.ice.has_counts_of(then.ice)
+    and is_only_pushed_aside(now.water, then.water)
+}
+
 // Whether the player has changed no post or bag. The villagers' laying one is no change.
 fn has_same_plan(now: World, then: World) -> Bool {
+  claim if now.ice.footings.posts == then.ice.footings.posts and identical(now.bags, then.bags) {
+    result
+  }
+
   now.ice.footings.posts == then.ice.footings.posts
     and now.bags.laid + now.bags.ordered == then.bags.laid + then.bags.ordered
 }

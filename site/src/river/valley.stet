@@ -4,6 +4,7 @@ import shading { Vec2, abs, exp, floor, noise, smoothstep, vec2 }
 import ../rules/footings { Footing, bridge_column }
 import ../rules/grid { Cell, cell_at, cell_count, column_of, row_of }
 import ./course
+import ./villages
 
 pub const fall_per_column = 20
 pub const pier_rows: [Int; 2] = [18, 22]
@@ -46,6 +47,7 @@ pub data Valley { heights: List<Int>, is_channel: List<Bool>, midstream: List<Ce
   where heights.size == cell_count
     and is_channel.size == cell_count
     and midstream.size == grid.columns
+    and villages.dry_houses.all(home => not is_channel[home.cell])
     and every column, cell in midstream { column_of(cell) == column and is_channel[cell] }
 
 pub fn Valley.new() -> Valley {

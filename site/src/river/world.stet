@@ -42,7 +42,7 @@ pub type World {
 }
   // Melting gives the water just what it takes from the ice.
   claim @ice.melted == @water.meltwater
-  claim @steps >= 0 and @past.size == @steps + 1 and @past[@steps].water.depths == @water.depths
+  claim @steps >= 0 and @past.size == @steps + 1 and identical(@past[@steps].water, @water)
   // The houses never change, but each is marked just if water has been over its doorstep this year.
   claim @houses.size == villages.dry_houses.size
   claim every k, home in villages.dry_houses {
@@ -180,6 +180,21 @@ pub fn World.choose_run(edit self, from: Cell, to: Cell) -> Plan {
 
 // Takes the valley back to an earlier moment, but for the posts and the bags.
 pub fn World.go_back(edit self, then: World) {
+  require @valley == then.valley and @ice.footings.fixed == then.ice.footings.fixed
+  claim identical(@bags, old @bags) and identical(@ice.footings, old @ice.footings)
+  claim identical(self, World { ..then, ice: @ice, water: @water, bags: @bags, past: @past })
+
+  // The floes are where they were, and only an arch whose post has gone is missing.
+  claim identical(@ice.floes, then.ice.floes) and @ice.has_counts_of(then.ice)
+  claim @ice.arches == then.ice.arches.filter(arch => arch.is_footed(@ice.footings))
+
+  // Newer bags only push water aside, and never into a house.
+  claim is_only_pushed_aside(@water, then.water)
+  claim if @bags.laid == then.bags.laid { identical(@water, then.water) }
+  claim if @ice.footings.posts == then.ice.footings.posts and identical(@bags, then.bags) {
+    identical(self, then)
+  }
+
   var ice = then.ice, water = then.water
   ice.stand_among(@ice.footings)
   for cell in @bags.laid {
@@ -188,6 +203,14 @@ pub fn World.go_back(edit self, then: World) {
 
   spec past = then.past[..then.steps] + [Snapshot { ice: then.past[then.steps].ice, water }]
   self = World { ..then, valley: @valley, ice, water, bags: @bags, past: proof_only(past) }
+}
+
+// Whether the water's count is as it was, and so is its depth at every doorstep.
+pub spec fn is_only_pushed_aside(water: Water, before: Water) -> Bool {
+  water.arrived == before.arrived
+    and water.meltwater == before.meltwater
+    and water.departed == before.departed
+    and every home in villages.dry_houses { water.depths[home.cell] == before.depths[home.cell] }
 }
 
 pub fn World.step(edit self) {
@@ -254,6 +277,10 @@ fn lay_bag(edit store: Bags, edit water: Water, land: Valley) {
 // A cell's water runs off to the open ground beside it that's below its surface. If it were lifted
 // on a new bag, it would pour off every side, and flood a house that the river hadn't reached.
 fn run_off(cell: Cell, edit water: Water, store: Bags, land: Valley) {
+  claim if villages.dry_houses.all(home => home.cell != cell) {
+    is_only_pushed_aside(water, old water)
+  }
+
   depth = water.depths[cell]
   outlets = grid.sides(cell).filter(side => {
     store.lifts[side] == 0

@@ -371,6 +371,11 @@ pub fn Ice.pull_post(edit self, cell: Cell) {
 
 // Stands the ice among other posts. Any arch that has lost its footing falls.
 pub fn Ice.stand_among(edit self, take footings: Footings) {
+  claim identical(@footings, footings)
+  claim @arches == (old @arches).filter(arch => arch.is_footed(@footings))
+  claim identical(@floes, old @floes) and @has_counts_of(old self)
+  claim if identical(@footings, old @footings) { identical(self, old self) }
+
   @footings = footings
   @arches.retain(arch => arch.is_footed(@footings))
   @locked = cells_of(@arches)
