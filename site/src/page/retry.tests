@@ -207,6 +207,35 @@ test "those bags stay laid if the player has changed anything" {
   expect sitting.try_again() and sitting.world.bags == bags and bags.laid.size == 15
 }
 
+test "an early try, while the villagers are still laying, leaves the next jam as it was" {
+  set_time_limit(2m)
+  var sitting = Sitting(11)
+  for _ in 0..25 * steps_per_second / 4 { sitting.step() }
+  order_wall(edit sitting.world)
+  expect sitting.world.choose_run(cell(14, 14), cell(21, 14)) == :lay(8)
+  for _ in 0..3 * steps_per_second / 2 { sitting.step() }
+  tries_early = each(false, true)
+  if tries_early { expect sitting.try_again() }
+  bags = copy sitting.world.bags
+
+  sitting.run_to(85)
+  expect sitting.try_again()
+  expect sitting.world.ice.arrived == 160_299 and sitting.world.water.arrived == 3_197_470
+  if tries_early { expect bags.laid.size == 1 and bags.ordered.size == 29 }
+}
+
+test "a wall that was waiting on dry ground waits again, unless a post has been planted since" {
+  set_time_limit(2m)
+  var sitting = Sitting(11)
+  sitting.run_to(70)
+  order_wall(edit sitting.world)
+  sitting.run_to(80)
+  (plants, waiting) = each((false, 13), (true, 0))
+  if plants { expect sitting.world.toggle_post(cell(52, 25)) }
+  expect sitting.try_again() and sitting.world.steps == opening + 2157
+  expect sitting.world.bags.ordered.size == waiting and sitting.world.bags.laid.size == 22 - waiting
+}
+
 // A run of bags somewhere near the water, or a post in the river.
 fn Sitting.meddle(edit self, edit rng: random.Rng) {
   column = rng.between(22, 74)
