@@ -110,10 +110,7 @@ pub fn Retry.go_back(edit self, edit world: World, edit advice: Advice) -> Bool 
 
   // With the same posts and bags, it's the very same world, and so the same play has the same end.
   claim if old @outset is some(then) and has_same_plan(old world, then.world) {
-    identical(advice, then.advice)
-      and if then.has_wet_gap or identical(old world.bags, then.world.bags) {
-        identical(world, then.world)
-      }
+    identical(world, then.world) and identical(advice, then.advice)
   }
 
   edit outset = @outset else return false

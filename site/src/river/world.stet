@@ -229,6 +229,10 @@ pub fn World.step(edit self) {
   // Only the player moves a bag to or from the store, so they all stay through the winter.
   claim every cell in 0..grid.cell_count { @bags.has(cell) == (old @bags).has(cell) }
 
+  // Nor does time change the posts, or the order of the bags, so it never passes for a new plan.
+  claim @ice.footings.posts == old @ice.footings.posts
+  claim @bags.laid + @bags.ordered == old @bags.laid + old @bags.ordered
+
   // No water flows onto a bag from a cell where it stands no higher than the bag's top.
   claim before Water.pour(pool, from, to, barrels) {
     if barrels > 0 and (old @bags.laid).has(to) {
