@@ -1110,6 +1110,8 @@ test "R goes back to the first jam and pauses, as often as it's pressed" {
   check_first_jam(tab)
   tab.click("How to play")
   expect tab.has_text(css("dialog"), "press R or \"Try the jam again\"")
+  expect tab.has_text(css("dialog"), "put back as it was, so bags that were waiting wait again.")
+  expect tab.has_text(css("dialog"), "stay as you have them now, and laid bags stay laid.")
 }
 
 test "trying a jam again keeps the posts, the bags, the tool, the view and Hurry" {

@@ -122,8 +122,10 @@ pub view Help() {
     </p>
     <p>
       "If a jam gets the better of you, press R or \"Try the jam again\", the toolbar's round arrow. "
-      "The valley goes back to the moment when the bend's latest jam began, and pauses. Your posts "
-      "and bags stay as you have them now."
+      "The valley goes back to the moment when the bend's latest jam began, and pauses. If you've "
+      "changed no post or bag since, everything is put back as it was, so bags that were waiting wait "
+      "again. If you've changed any, your posts and bags stay as you have them now, and laid bags "
+      "stay laid."
     </p>
     <shortcuts.Sheet commands={commands}/>
     <button class="primary" on.click={@shows_help = false}>"Back to the river"</button>

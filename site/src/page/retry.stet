@@ -1,17 +1,16 @@
 // Keeps the moment when the bend's latest jam began, so that the player can try it again.
-import ../river/current { bed, steps_per_second }
+import ../river/current { steps_per_second }
 import ../river/jams
 import ../river/season { year_steps }
 import ../river/villages
-import ../river/world { World, is_only_pushed_aside, steps_per_bag }
-import ../rules/grid { Cell }
+import ../river/world { World, is_only_pushed_aside }
+import ../rules/grid
 import ./advice { Advice }
 
 // An arch that locks before the bend has had none for this long is part of the same jam.
 const clear_steps = 2 * steps_per_second
 
-// `has_wet_gap` says that water got to the cell of a bag that was waiting then, before it was laid.
-type Outset { world: World, advice: Advice, has_wet_gap: Bool = false }
+type Outset { world: World, advice: Advice }
   claim is_warned(@world, @advice)
 
 spec fn is_warned(world: World, advice: Advice) -> Bool {
@@ -52,27 +51,6 @@ pub fn Retry.follow(edit self, world: World, advice: Advice) {
     if not is_same_jam { @outset = Outset { world, advice } }
     @arch_seen = world.steps
   }
-
-  if edit @outset is some(outset) { outset.watch_gaps(world) }
-}
-
-fn Outset.watch_gaps(edit self, now: World) {
-  for turn, cell in @world.bags.ordered {
-    is_gap = now.steps - @world.steps <= (turn + 1) * steps_per_bag
-    if is_gap and is_getting_wet(cell, now) { @has_wet_gap = true }
-  }
-}
-
-// Whether a cell has water, or could get some from beside it or from a floe. If not, a bag there
-// changes nothing.
-fn is_getting_wet(cell: Cell, world: World) -> Bool {
-  depths = world.water.depths[..]
-  is_above = grid.sides(cell).any(side => {
-    depths[side] > 0
-      and bed(world.valley, world.bags, side) + depths[side] > world.valley.heights[cell]
-  })
-
-  depths[cell] > 0 or is_above or world.ice.floes.any(floe => floe.cell == cell)
 }
 
 // Returns false if this spring has had no jam.
@@ -89,42 +67,28 @@ pub fn Retry.go_back(edit self, edit world: World, edit advice: Advice) -> Bool 
   // It's the moment when the jam began, with just the houses that had flooded by then. It will be
   // next time too.
   claim if old @outset is some(then) {
-    is_same_moment(world, then.world)
-      and is_warned(world, advice)
-      and @outset is some(kept)
-      and is_same_moment(kept.world, then.world)
+    is_same_moment(world, then.world) and is_warned(world, advice)
   }
 
-  // A try with another plan leaves what's kept alone.
-  claim if old @outset is some(then) and @outset is some(kept) {
-    identical(kept.advice, then.advice)
-      and identical(
-        kept.world,
-        if has_same_plan(old world, then.world) { world } else { then.world },
-      )
-  }
+  claim identical(@outset, old @outset)
 
-  // The bags stay laid or ordered, unless that would change the spring.
-  claim identical(world.bags, old world.bags)
-    or (old @outset is some(then) and then.has_wet_gap and identical(world, then.world))
+  // With any post or bag changed, each bag stays laid or ordered.
+  claim if old @outset is some(then) and not has_same_plan(old world, then.world) {
+    identical(world.bags, old world.bags)
+  }
 
   // With the same posts and bags, it's the very same world, and so the same play has the same end.
   claim if old @outset is some(then) and has_same_plan(old world, then.world) {
     identical(world, then.world) and identical(advice, then.advice)
   }
 
-  edit outset = @outset else return false
-  if not has_same_plan(world, outset.world) {
-    world.go_back(outset.world)
-    advice = outset.advice.reconsidered(world)
-  } else if outset.has_wet_gap {
-    // The spring has to come out the same, which it wouldn't if those bags were there any sooner.
+  outset = @outset else return false
+  if has_same_plan(world, outset.world) {
+    // Bags that were waiting wait again, since laying them any sooner could change the spring.
     (world, advice) = (copy outset.world, copy outset.advice)
   } else {
-    // Any bags that are still waiting will be laid sooner now, and later tries have to match this
-    // one.
     world.go_back(outset.world)
-    (outset.world, advice) = (world, outset.advice)
+    advice = outset.advice.reconsidered(world)
   }
 
   @arch_seen = world.steps

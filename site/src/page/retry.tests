@@ -155,17 +155,19 @@ fn check_same_spring(sitting: Sitting, first_go: World) {
   expect sitting.world.houses == first_go.houses and sitting.world.bags == first_go.bags
 }
 
-test "bags that were waiting on dry ground as the jam began stay laid, and the spring is the same" {
+test "bags that were waiting on dry ground as the jam began wait again, and the spring is the same" {
   set_time_limit(2m)
   var sitting = Sitting(11)
   sitting.run_to(5)
   order_wall(edit sitting.world)
+  _ = sitting.run_until(:jammed)
+  bags = copy sitting.world.bags
   var unbroken = copy sitting
   unbroken.run_to(45)
   for (seconds, laid) in [(8, 15), (45, 22), (45, 22)] {
     sitting.run_to(seconds)
-    bags = copy sitting.world.bags
-    expect sitting.try_again() and sitting.world.bags == bags and bags.laid.size == laid
+    expect sitting.world.bags.laid.size == laid
+    expect sitting.try_again() and sitting.world.bags == bags and bags.laid.size == 7
     sitting.run_to(45)
     check_same_spring(sitting, unbroken.world)
     expect sitting.try_again()
