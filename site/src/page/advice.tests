@@ -416,6 +416,43 @@ test "ripples at a bag's top don't make the advice waver" {
   expect changes.any((change, _) => change.1 == :upper_trapped)
 }
 
+const spilling =
+  "Water is spilling past your posts into Netherby. Pulling them now would send a surge."
+
+const pull_them_up =
+  "Your posts are holding the water back, and it has reached Netherby. Pull them up."
+
+fn Sitting.toggle_posts(edit self, places: [(Int, Int)]) {
+  for (column, row) in places {
+    expect @world.toggle_post(cell(column, row))
+    @advice.follow(@world)
+  }
+}
+
+test "the advice warns against pulling posts that have caught a surge above Netherby" {
+  set_time_limit(2m)
+  var sitting = Sitting(Play { spring: 11 })
+  sitting.toggle_posts([(62, 19), (62, 23)])
+  expect sitting.line_at(50) == spilling and sitting.advice.shown.is_urgent
+  _ = sitting.line_at(70)
+  expect sitting.world.flooded_in(:lower) == 2
+}
+
+test "the advice says to pull posts that are level with Netherby, which spares most of it" {
+  set_time_limit(2m)
+  (pulls, flooded) = each((true, 2), (false, 9))
+  posts = [(76, 24), (76, 28)]
+  var sitting = Sitting(Play { spring: 11 })
+  sitting.toggle_posts(posts)
+  sitting.run(87 * steps_per_second / 10)
+  sitting.world.dig(cell(45, 33))
+  expect sitting.line_at(34) == pull_them_up
+  _ = sitting.line_at(35)
+  if pulls { sitting.toggle_posts(posts) }
+  _ = sitting.line_at(70)
+  expect sitting.world.flooded_in(:lower) == flooded
+}
+
 // The rest is a slow, plain account of trapped water, and what the advice may say of it. Levels
 // here are true ones, which allow for the valley's fall of 20 mm a column.
 fn true_bed(place: Cell, world: World) -> Int {
