@@ -96,6 +96,7 @@ pub type Advice {
 
 pub fn Advice.new(world: World) -> Advice {
   claim if villages.dry_houses.any(house => house.is_awash(world.water)) { result.shown.is_urgent }
+  claim not is_misleading(result.shown, world)
 
   first_advice(world, Alarms {}.updated(world, :running))
 }
@@ -103,6 +104,7 @@ pub fn Advice.new(world: World) -> Advice {
 // The advice for the same moment with other posts or bags, which the line may no longer fit.
 pub fn Advice.reconsidered(self, world: World) -> Advice {
   claim if villages.dry_houses.any(house => house.is_awash(world.water)) { result.shown.is_urgent }
+  claim not is_misleading(result.shown, world)
   claim every village: Village {
     not (has_only_trapped_water(village, world) and blames_jam_for(village, result.shown))
   }
@@ -119,6 +121,9 @@ fn first_advice(world: World, alarms: Alarms) -> Advice {
 pub fn Advice.follow(edit self, world: World) {
   // The advice is never calm while water is over a doorstep.
   claim if villages.dry_houses.any(house => house.is_awash(world.water)) { @shown.is_urgent }
+
+  // No line begins while it would mislead.
+  claim if @shown != old @shown { not is_misleading(@shown, world) }
 
   // A line stands for two seconds, unless it's calm and an urgent one replaces it.
   claim @since == if @shown == old @shown { old @since } else { world.steps }
@@ -165,6 +170,15 @@ pub fn Advice.follow(edit self, world: World) {
 
   if not @has_lost_jam(world) { @jam_seen = world.steps }
   if not @has_lost_flood() { @flood_seen = world.steps }
+}
+
+// Whether a line says to pull up the posts while an arch stands on one that's west of column 66.
+pub spec fn is_misleading(line: Situation, world: World) -> Bool {
+  line.advice.contains("Pull them up") and any arch in world.ice.arches {
+    any post in world.ice.footings.posts {
+      column_of(post) < 66 and (arch.from == post or arch.to == post)
+    }
+  }
 }
 
 spec fn has_only_trapped_water(village: Village, world: World) -> Bool {

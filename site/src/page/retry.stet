@@ -5,7 +5,7 @@ import ../river/season { year_steps }
 import ../river/villages
 import ../river/world { World, is_only_pushed_aside }
 import ../rules/grid
-import ./advice { Advice }
+import ./advice { Advice, is_misleading }
 
 // An arch that locks before the bend has had none for this long is part of the same jam.
 const clear_steps = 2 * steps_per_second
@@ -71,6 +71,9 @@ pub fn Retry.go_back(edit self, edit world: World, edit advice: Advice) -> Bool 
   }
 
   claim identical(@outset, old @outset)
+
+  // The game pauses on this line, so it mustn't mislead.
+  claim if result { not is_misleading(advice.shown, world) }
 
   // With any post or bag changed, each bag stays laid or ordered.
   claim if old @outset is some(then) and not has_same_plan(old world, then.world) {
