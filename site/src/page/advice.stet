@@ -27,6 +27,9 @@ const harmless_head = 150
 const backwater_columns = 30
 const spill_columns = 14
 
+// As a rule of thumb, pulling posts that hold ice west of this column makes Netherby's flood worse.
+const safe_pulling_column = 66
+
 // Water laps on and off a doorstep, so a flood isn't over until there are this many millimeters to
 // spare.
 const safe_freeboard = 30
@@ -59,6 +62,7 @@ pub table Situation        | is_urgent: Bool | advice: Str {
   bridge_floods_upper      | true            | "Ice at the bridge is holding the water back, and it has reached Alderby. Cut it free."
   upper_flooded            | true            | "There's floodwater in Alderby, but no jam is holding it there."
   posts_flood_lower        | true            | "Your posts are holding the water back, and it has reached Netherby. Pull them up."
+  posts_spill_lower        | true            | "Water is spilling past your posts into Netherby. Pulling them now would send a surge."
   lower_flooded            | true            | "The flood has reached Netherby."
   lower_flooded_and_jammed | true            | "There's floodwater in Netherby, and a jam in the bend is holding back more."
   upper_trapped            | true            | "Your bags have trapped water in Alderby. Take one up once the river is down."
@@ -71,7 +75,7 @@ pub table Situation        | is_urgent: Bool | advice: Str {
 table jam_of(line: Situation) -> Site? {
   :jammed or :dammed or :jam_floods_upper or :lower_flooded_and_jammed => :bend
   :upper_trapped_and_jammed or :lower_trapped_and_jammed => :bend
-  :caught or :posts_flood_upper or :posts_flood_lower => :posts
+  :caught or :posts_flood_upper or :posts_flood_lower or :posts_spill_lower => :posts
   :choked or :bridge_floods_upper => :bridge
   else                            => none
 }
@@ -79,7 +83,7 @@ table jam_of(line: Situation) -> Site? {
 // The village that a line says the river has flooded.
 table flood_of(line: Situation) -> Village? {
   :jam_floods_upper or :posts_flood_upper or :bridge_floods_upper or :upper_flooded => :upper
-  :posts_flood_lower or :lower_flooded or :lower_flooded_and_jammed => :lower
+  :posts_flood_lower or :posts_spill_lower or :lower_flooded or :lower_flooded_and_jammed => :lower
   else => none
 }
 
@@ -110,6 +114,16 @@ pub fn Advice.reconsidered(self, world: World) -> Advice {
   }
 
   first_advice(world, @alarms.updated(world, @shown))
+}
+
+// The advice for coming back to the very same moment. A line that was only being left up to be read
+// begins again, so it has to allow for any arch that had locked since it was chosen.
+pub fn Advice.resumed(self, world: World) -> Advice {
+  claim identical(result, Advice { ..self, shown: result.shown })
+  claim (result.shown == @shown) == not is_misleading(@shown, world)
+  claim not is_misleading(result.shown, world) and result.shown.is_urgent == @shown.is_urgent
+
+  Advice { ..self, shown: allowing_for_arches(@shown, world) }
 }
 
 fn first_advice(world: World, alarms: Alarms) -> Advice {
@@ -172,9 +186,11 @@ pub fn Advice.follow(edit self, world: World) {
   if not @has_lost_flood() { @flood_seen = world.steps }
 }
 
+const pulling_lines = Situation.all.filter(line => line.advice.contains("Pull them up"))
+
 // Whether a line says to pull up the posts while an arch stands on one that's west of column 66.
 pub spec fn is_misleading(line: Situation, world: World) -> Bool {
-  line.advice.contains("Pull them up") and any arch in world.ice.arches {
+  pulling_lines.has(line) and any arch in world.ice.arches {
     any post in world.ice.footings.posts {
       column_of(post) < 66 and (arch.from == post or arch.to == post)
     }
@@ -193,11 +209,12 @@ spec fn has_only_trapped_water(village: Village, world: World) -> Bool {
 spec fn blames_jam_for(village: Village, line: Situation) -> Bool {
   match village {
     :upper => line is :jam_floods_upper | :posts_flood_upper | :bridge_floods_upper
-    :lower => line is :posts_flood_lower | :lower_flooded_and_jammed
+    :lower => line is :posts_flood_lower | :posts_spill_lower | :lower_flooded_and_jammed
   }
 }
 
 fn Advice.has_lost_jam(self, world: World) -> Bool {
+  if @shown == :posts_spill_lower { return not would_pulling_surge(world) }
   jam_of(@shown) is some(site) and head_at(site, world) is none
 }
 
@@ -370,10 +387,29 @@ table trapped_warning(in_upper: Bool, in_lower: Bool, is_jammed: Bool) -> Situat
 
 // Trapped water is named only in place of a calm line.
 fn situation(world: World, alarms: Alarms) -> Situation {
-  line = river_situation(world, alarms)
+  claim not is_misleading(result, world)
+
+  line = allowing_for_arches(river_situation(world, alarms), world)
   if line.is_urgent { return line }
   is_jammed = head_at(:bend, world) is not none
   trapped_warning(alarms.upper.is_trapped(), alarms.lower.is_trapped(), is_jammed) else line
+}
+
+// What to do about a flood can depend on an arch that isn't to blame for it.
+fn allowing_for_arches(line: Situation, world: World) -> Situation {
+  claim (result == line) == not is_misleading(line, world)
+  claim not is_misleading(result, world)
+
+  match line {
+    :posts_flood_lower if would_pulling_surge(world) => :posts_spill_lower
+    else => line
+  }
+}
+
+fn would_pulling_surge(world: World) -> Bool {
+  world.ice.arches.any(arch => [arch.from, arch.to].any(foot => {
+    world.ice.footings.posts.has(foot) and column_of(foot) < safe_pulling_column
+  }))
 }
 
 fn river_situation(world: World, alarms: Alarms) -> Situation {

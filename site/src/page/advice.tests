@@ -126,7 +126,7 @@ fn is_true(line: Situation, world: World, high_water_seen: Int?) -> Bool {
     :posts_flood_upper => reached.has(:upper) and sites.has(:posts)
     :bridge_floods_upper => reached.has(:upper) and sites.has(:bridge)
     :upper_flooded => reached.has(:upper)
-    :posts_flood_lower => reached.has(:lower) and sites.has(:posts)
+    :posts_flood_lower | :posts_spill_lower => reached.has(:lower) and sites.has(:posts)
     :lower_flooded => reached.has(:lower)
     :lower_flooded_and_jammed => reached.has(:lower) and sites.has(:bend)
     :upper_trapped | :upper_trapped_and_jammed => reached.has(:upper) and has_bags
@@ -451,6 +451,27 @@ test "the advice says to pull posts that are level with Netherby, which spares m
   if pulls { sitting.toggle_posts(posts) }
   _ = sitting.line_at(70)
   expect sitting.world.flooded_in(:lower) == flooded
+}
+
+test "the advice says to pull posts from column 66 on, and not in column 65" {
+  set_time_limit(2m)
+  (fence, line) = each((65, spilling), (66, pull_them_up))
+  lines = lines_of(Play { spring: 11, fence }).map(shown => Text(shown.advice))
+  expect lines.filter(shown => shown == spilling or shown == pull_them_up) == [line]
+}
+
+test "the warning against pulling stays when its arch melts through and locks again" {
+  set_time_limit(2m)
+  var sitting = Sitting(Play { spring: 11, fence: 70 }), has_fallen = false
+  sitting.toggle_posts([(62, 19), (62, 23)])
+  _ = sitting.line_at(190)
+  for _ in 0..steps_per_second / 2 {
+    sitting.step()
+    has_fallen = has_fallen or not would_pulling_surge(sitting.world)
+    expect sitting.advice.shown.advice == spilling and head_at(:posts, sitting.world) is not none
+  }
+
+  expect has_fallen and would_pulling_surge(sitting.world)
 }
 
 // The rest is a slow, plain account of trapped water, and what the advice may say of it. Levels

@@ -82,13 +82,14 @@ pub fn Retry.go_back(edit self, edit world: World, edit advice: Advice) -> Bool 
 
   // With the same posts and bags, it's the very same world, and so the same play has the same end.
   claim if old @outset is some(then) and has_same_plan(old world, then.world) {
-    identical(world, then.world) and identical(advice, then.advice)
+    identical(world, then.world)
+      and (identical(advice, then.advice) or is_misleading(then.advice.shown, world))
   }
 
   outset = @outset else return false
   if has_same_plan(world, outset.world) {
     // Bags that were waiting wait again, since laying them any sooner could change the spring.
-    (world, advice) = (copy outset.world, copy outset.advice)
+    (world, advice) = (copy outset.world, outset.advice.resumed(outset.world))
   } else {
     world.go_back(outset.world)
     advice = outset.advice.reconsidered(world)
