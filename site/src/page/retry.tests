@@ -150,6 +150,49 @@ test "the advice doesn't speak of trapped water if the ring has since been opene
   expect sitting.run_until(:jammed) <= 3 * steps_per_second
 }
 
+const flooded_and_jammed =
+  "There's floodwater in Alderby, and the bend has jammed. Send the digger."
+
+test "the advice names the jam that's tried again, once the posts that flooded Alderby are pulled" {
+  set_time_limit(2m)
+  var sitting = Sitting(11)
+  sitting.run_to(50)
+  order_wall(edit sitting.world)
+  for seconds in [5, 80] {
+    sitting.run(seconds)
+    for row in [25, 29] { expect sitting.world.toggle_post(cell(52, row)) }
+    expect sitting.try_again()
+  }
+
+  expect sitting.keystone() is not none
+  expect sitting.advice.shown.advice == flooded_and_jammed and sitting.advice.shown.is_urgent
+}
+
+// The first jam leaves water in a ring, which is opened about when the second begins, at 71.9.
+fn with_ring_opened_at(seconds: Int) -> Sitting {
+  var sitting = Sitting(11)
+  sitting.run_to(34)
+  order_ring(edit sitting.world, 34, 13)
+  sitting.run_to(seconds)
+  expect sitting.world.choose_run(cell(34, 14), cell(34, 14)) == :take_up(1)
+  sitting.step()
+  sitting
+}
+
+test "the advice names the bend's jam when water is let out of a ring" {
+  set_time_limit(2m)
+  expect with_ring_opened_at(75).advice.shown.advice == flooded_and_jammed
+}
+
+test "a try with no change doesn't bring back the line that there's no jam" {
+  set_time_limit(2m)
+  var sitting = with_ring_opened_at(71)
+  while sitting.keystone() is none { sitting.step() }
+  expect sitting.advice.shown == :upper_flooded
+  sitting.run_to(80)
+  expect sitting.try_again() and sitting.advice.shown.advice == flooded_and_jammed
+}
+
 fn check_same_spring(sitting: Sitting, first_go: World) {
   expect sitting.world.water == first_go.water and sitting.world.ice == first_go.ice
   expect sitting.world.houses == first_go.houses and sitting.world.bags == first_go.bags
