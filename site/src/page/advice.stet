@@ -187,13 +187,16 @@ pub fn Advice.follow(edit self, world: World) {
 }
 
 const pulling_lines = Situation.all.filter(line => line.advice.contains("Pull them up"))
+const no_jam_lines = Situation.all.filter(line => line.advice.contains("no jam"))
 
-// Whether a line says to pull up the posts while an arch stands on one that's west of column 66.
+// Whether a line says to pull up the posts while an arch stands on one that's west of column 66, or
+// that there's no jam while the bend has an arch.
 pub spec fn is_misleading(line: Situation, world: World) -> Bool {
-  pulling_lines.has(line) and any arch in world.ice.arches {
-    any post in world.ice.footings.posts {
-      column_of(post) < 66 and (arch.from == post or arch.to == post)
-    }
+  any arch in world.ice.arches {
+    (no_jam_lines.has(line) and jams.site_of(arch, world.ice) == :bend)
+      or (pulling_lines.has(line) and any post in world.ice.footings.posts {
+        column_of(post) < 66 and (arch.from == post or arch.to == post)
+      })
   }
 }
 

@@ -125,7 +125,7 @@ fn is_true(line: Situation, world: World, high_water_seen: Int?) -> Bool {
     :jam_floods_upper => reached.has(:upper) and sites.has(:bend)
     :posts_flood_upper => reached.has(:upper) and sites.has(:posts)
     :bridge_floods_upper => reached.has(:upper) and sites.has(:bridge)
-    :upper_flooded => reached.has(:upper)
+    :upper_flooded => reached.has(:upper) and not sites.has(:bend)
     :posts_flood_lower | :posts_spill_lower => reached.has(:lower) and sites.has(:posts)
     :lower_flooded => reached.has(:lower)
     :lower_flooded_and_jammed => reached.has(:lower) and sites.has(:bend)
