@@ -61,6 +61,7 @@ pub table Situation        | is_urgent: Bool | advice: Str {
   posts_flood_upper        | true            | "Your posts are holding the water back, and it has reached Alderby. Pull one at a time."
   bridge_floods_upper      | true            | "Ice at the bridge is holding the water back, and it has reached Alderby. Cut it free."
   upper_flooded            | true            | "There's floodwater in Alderby, but no jam is holding it there."
+  upper_flooded_and_jammed | true | "There's floodwater in Alderby, and the bend has jammed. Send the digger."
   posts_flood_lower        | true            | "Your posts are holding the water back, and it has reached Netherby. Pull them up."
   posts_spill_lower        | true            | "Water is spilling past your posts into Netherby. Pulling them now would send a surge."
   lower_flooded            | true            | "The flood has reached Netherby."
@@ -73,7 +74,8 @@ pub table Situation        | is_urgent: Bool | advice: Str {
 
 // The jam that a line speaks of.
 table jam_of(line: Situation) -> Site? {
-  :jammed or :dammed or :jam_floods_upper or :lower_flooded_and_jammed => :bend
+  :jammed or :dammed or :jam_floods_upper => :bend
+  :upper_flooded_and_jammed or :lower_flooded_and_jammed => :bend
   :upper_trapped_and_jammed or :lower_trapped_and_jammed => :bend
   :caught or :posts_flood_upper or :posts_flood_lower or :posts_spill_lower => :posts
   :choked or :bridge_floods_upper => :bridge
@@ -82,7 +84,8 @@ table jam_of(line: Situation) -> Site? {
 
 // The village that a line says the river has flooded.
 table flood_of(line: Situation) -> Village? {
-  :jam_floods_upper or :posts_flood_upper or :bridge_floods_upper or :upper_flooded => :upper
+  :jam_floods_upper or :posts_flood_upper or :bridge_floods_upper => :upper
+  :upper_flooded or :upper_flooded_and_jammed => :upper
   :posts_flood_lower or :posts_spill_lower or :lower_flooded or :lower_flooded_and_jammed => :lower
   else => none
 }
@@ -211,7 +214,7 @@ spec fn has_only_trapped_water(village: Village, world: World) -> Bool {
 
 spec fn blames_jam_for(village: Village, line: Situation) -> Bool {
   match village {
-    :upper => line is :jam_floods_upper | :posts_flood_upper | :bridge_floods_upper
+    :upper => line is :jam_floods_upper | :posts_flood_upper | :bridge_floods_upper | :upper_flooded_and_jammed
     :lower => line is :posts_flood_lower | :posts_spill_lower | :lower_flooded_and_jammed
   }
 }
@@ -404,6 +407,7 @@ fn allowing_for_arches(line: Situation, world: World) -> Situation {
   claim not is_misleading(result, world)
 
   match line {
+    :upper_flooded if arch_at(:bend, world) is not none => :upper_flooded_and_jammed
     :posts_flood_lower if would_pulling_surge(world) => :posts_spill_lower
     else => line
   }

@@ -122,7 +122,7 @@ fn is_true(line: Situation, world: World, high_water_seen: Int?) -> Bool {
     :over => world.season().is_over()
     :surging => current.stage(world.water, world.valley, 58) > 150
       or (high_water_seen is some(step) and 0 < world.steps - step <= 12 * steps_per_second)
-    :jam_floods_upper => reached.has(:upper) and sites.has(:bend)
+    :jam_floods_upper | :upper_flooded_and_jammed => reached.has(:upper) and sites.has(:bend)
     :posts_flood_upper => reached.has(:upper) and sites.has(:posts)
     :bridge_floods_upper => reached.has(:upper) and sites.has(:bridge)
     :upper_flooded => reached.has(:upper) and not sites.has(:bend)

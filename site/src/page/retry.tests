@@ -146,7 +146,7 @@ test "the advice doesn't speak of trapped water if the ring has since been opene
   sitting.run_to(80)
   expect sitting.try_again() and sitting.advice.shown == :upper_trapped_and_jammed
   expect sitting.world.choose_run(cell(34, 14), cell(34, 14)) == :take_up(1)
-  expect sitting.try_again() and sitting.advice.shown == :upper_flooded
+  expect sitting.try_again() and sitting.advice.shown == :upper_flooded_and_jammed
   expect sitting.run_until(:jammed) <= 3 * steps_per_second
 }
 
