@@ -12,9 +12,15 @@ import ./rules/grid { Cell, cell_count, column_of }
 
 with test_tabs
 
-fn open_spring(number: Int, width: Int = 960, height: Int = 600) -> BrowserTab {
+fn open_spring(
+  number: Int,
+  width: Int = 960,
+  height: Int = 600,
+  has_touch: Bool = false,
+) -> BrowserTab {
   tab = open_blank_tab()
   tab.add_gpu()
+  if has_touch { tab.add_touch_screen() }
   tab.resize(width, height)
   tab.set_frame_rate(4)
   tab.set_gpu_drawing(false)
@@ -1209,4 +1215,40 @@ test "on a phone with a touch screen every button is in sight, and a tap tries t
   tab.tap(try_again)
   tab.tap("The count, in barrels")
   check_first_jam(tab)
+}
+
+fn is_within(inner: BoundingBox, outer: BoundingBox) -> Bool {
+  outer.x <= inner.x
+    and inner.x + inner.width <= outer.x + outer.width
+    and outer.y <= inner.y
+    and inner.y + inner.height <= outer.y + outer.height
+}
+
+// Each match is wholly in the window and in its own panel, and overlaps nothing else.
+fn check_clear(tab: BrowserTab, selector: Str) {
+  window = tab.bounding_box(css("html"))
+  panels = tab.bounding_boxes(css(".panel:not(.sounding), .toast, .floating-panel"))
+  for box in tab.bounding_boxes(css(selector)) {
+    met = panels.filter(panel => panel.overlaps(box))
+    expect is_within(box, window) and met.size == 1 and is_within(box, met[0])
+  }
+}
+
+test "on a small phone, all of the advice can be read and every button can be tapped" {
+  set_time_limit(10m)
+  (width, height) = each((320, 568), (568, 320))
+  tab = open_spring(11, width: width, height: height, has_touch: true)
+  wait(30s)
+  expect tab.texts(css(".bulletin p"))
+    == ["The water is high behind the jam, and has reached Alderby. Plant posts, then cut it."]
+  for button in ["Pause", "Hurry", "5 posts", "40 bags", "Digger"] {
+    tab.tap(button)
+    expect tab.attribute(button, "aria-pressed") == "true"
+    check_clear(tab, ".bulletin p, .toolbar button")
+  }
+
+  tab.tap(try_again)
+  expect tab.has_text(css(".bulletin"), "The bend has jammed.")
+  tab.tap("How to play")
+  expect tab.is_visible("Keep both villages dry")
 }
