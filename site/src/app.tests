@@ -2,6 +2,7 @@ import shading { Vec2, vec2 }
 import test_tabs {
   BoundingBox, BrowserTab, TestColor, becomes_true, css, open_blank_tab, open_tab, wait,
 }
+import ./page/advice { Situation }
 import ./page/words
 import ./paint/lens { Lens }
 import ./river/drift
@@ -178,6 +179,16 @@ const windows: List<(Int, Int)> = [
   (3840, 950),
 ]
 
+const toolbar_windows: List<(Int, Int)> = [(1500, 560), (1200, 520), (1100, 700), (390, 800)]
+
+const tall_windows: List<(Int, Int)> = [
+  (390, 800), (360, 800), (320, 568), (768, 1024), (500, 1300),
+]
+
+const phones: List<(Int, Int)> = [
+  (320, 568), (360, 800), (390, 664), (430, 900), (667, 320), (844, 290),
+]
+
 test "in any window, the bend is in sight with nothing over it, and the river's ends are not" {
   set_time_limit(10m)
   (tab, land) = (open_spring(1), Valley())
@@ -224,7 +235,7 @@ test "the toolbar fits any window, and covers no other panel, nor the parked dig
   set_time_limit(10m)
   tab = open_spring(1)
   wait(1s)
-  for (width, height) in windows + [(1500, 560), (1200, 520), (1100, 700), (390, 800)] {
+  for (width, height) in windows + toolbar_windows {
     tab.resize(width, height)
     wait(500ms)
     (toolbar, canvas) = (tab.bounding_box(css(".toolbar")), tab.bounding_box(css("canvas")))
@@ -324,7 +335,7 @@ test "on a phone each sign is on the north bank with most of its village, and co
     wait(seconds)
     tab.click("Pause")
     expect tab.count(css(".harm")) == flooded
-    for (width, height) in [(390, 800), (360, 800), (320, 568), (768, 1024), (500, 1300)] {
+    for (width, height) in tall_windows {
       tab.resize(width, height)
       wait(500ms)
       canvas = tab.bounding_box(css("canvas"))
@@ -1203,7 +1214,7 @@ test "on a phone with a touch screen every button is in sight, and a tap tries t
   tab.set_gpu_drawing(false)
   tab.visit("/#11")
   wait(8s)
-  for (width, height) in [(320, 568), (360, 800), (390, 664), (430, 900), (667, 320), (844, 290)] {
+  for (width, height) in phones {
     tab.resize(width, height)
     wait(500ms)
     for button in tab.bounding_boxes(css(".toolbar button")) {
@@ -1251,4 +1262,51 @@ test "on a small phone, all of the advice can be read and every button can be ta
   expect tab.has_text(css(".bulletin"), "The bend has jammed.")
   tab.tap("How to play")
   expect tab.is_visible("Keep both villages dry")
+}
+
+// The smallest phones on their sides, and windows where the panels only just fit in a row.
+const tight_windows: List<(Int, Int)> = [
+  (568, 320), (800, 280), (640, 520), (820, 600), (1180, 820),
+]
+
+fn in_every_window(tab: BrowserTab, check: fn()) {
+  for (width, height) in Set.of(windows + toolbar_windows + tall_windows + phones + tight_windows) {
+    tab.resize(width, height)
+    wait(500ms)
+    check()
+  }
+}
+
+test "in any window, each line of advice can be read, up to the longest that there is" {
+  set_time_limit(10m)
+  tab = open_spring(11, has_touch: each(false, true))
+  wait(500ms)
+  tab.press("2")
+  for (x, y) in [(52.5, 25.5), (52.5, 29.5), (62.5, 19.5), (62.5, 23.5)] { click_on(tab, x, y) }
+  tab.click("The count, in barrels")
+  var seen = Set<Text>()
+  for _ in 0..50 {
+    wait(2s)
+    if not seen.add(tab.texts(css(".bulletin p"))[0]) { continue }
+    tab.press("p")
+    in_every_window(tab, () => check_clear(tab, ".bulletin p, .toolbar button"))
+    tab.press("p")
+  }
+
+  expect Situation.all.all(line => seen.any(shown => shown.size >= line.advice.size))
+}
+
+test "in any window, no message or tooltip covers the advice" {
+  set_time_limit(10m)
+  tab = open_spring(11, has_touch: each(false, true))
+  wait(30s)
+  for key in ["p", "2"] { tab.press(key) }
+  in_every_window(tab, () => {
+    (x, y) = spot_of(tab, 44, 26)
+    click_at(tab, x, y)
+    tab.press_in("Digger", "tab")
+    wait(500ms)
+    expect tab.is_visible(off_river) and tab.count(css(".floating-panel")) == 1
+    check_clear(tab, ".bulletin p")
+  })
 }
