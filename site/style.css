@@ -2,6 +2,8 @@
 @palette { color: #f2b632; gray: cool }
 
 :root { --font-heading: "Iowan Old Style", Palatino, Georgia, serif; }
+/* The advice has the bottom left corner to itself, and other things keep to the room beside it. */
+:root { --advice-width: min(22rem, 100vw - 21rem); --beside-advice: calc(100vw - var(--advice-width) - 2rem); }
 html, body { margin: 0; height: 100%; overflow: hidden; background: #101b26; }
 /* A stage that's longer than 80 by 36 would show the river's ends (see paint/lens.stet). */
 .stage { position: fixed; inset: 0; max-width: 222dvh; max-height: 222vw; margin: auto; overflow: hidden; }
@@ -22,21 +24,21 @@ canvas { display: block; width: 100%; height: 100%; touch-action: none; cursor: 
 
 .toolbar { bottom: 0.75rem; left: 50%; translate: -50%; display: flex; gap: 0.125rem; padding: 0.35rem 0.25rem; }
 /* A touch screen has larger buttons, and those with no words give way in a narrow window. */
-.toolbar { width: max-content; max-width: 100vw; }
+.toolbar { width: max-content; max-width: var(--beside-advice); }
 .toolbar button.icon { flex-shrink: 1; min-width: 2rem; }
 .toolbar button { border: 0; box-shadow: none; background: none; white-space: nowrap; }
 .toolbar button:not(.icon) { flex: none; padding-inline: 0.5rem; }
 .toolbar button:where(:enabled):hover { background: rgb(255 255 255 / 0.12); }
 .toolbar button[aria-pressed="true"] { color: #1d1503; background: #f2b632; }
 
-.toasts { --toasts-inset: auto 0.75rem 4.5rem auto; }
+.toasts { --toasts-inset: auto 0.75rem 4.5rem auto; max-width: var(--beside-advice); }
 
 .panel h1, .panel h2 { margin: 0; font-size: 1.25rem; line-height: 1.3; letter-spacing: 0; }
 .panel p { margin: 0; }
 .panel.urgent { background: rgb(122 26 18 / 0.92); }
 
-.bulletin { bottom: 0.75rem; left: 0.75rem; width: 22rem; }
-.bulletin h1 { display: inline; margin-right: 0.6rem; }
+.bulletin { bottom: 0.75rem; left: 0.75rem; width: var(--advice-width); }
+.bulletin h1 { display: inline-block; margin-right: 0.6rem; }
 .bulletin small { display: inline; color: #c4d2dc; white-space: nowrap; }
 .bulletin p { min-height: 2lh; margin-top: 0.2rem; }
 
@@ -86,14 +88,15 @@ dialog h2 { outline: none; }
 }
 
 /* A narrow window has no room for three panels in a row. */
-@media (max-width: 1160px), (max-width: 1240px) and (min-aspect-ratio: 2/1) {
+@media (max-width: 1200px), (max-width: 1240px) and (min-aspect-ratio: 2/1) {
   .toolbar { left: auto; right: 0.75rem; translate: none; }
   .tally { bottom: 4rem; padding-block: 0.1rem; }
 }
 
 @media (max-height: 500px) {
   .toolbar { left: auto; right: 0.75rem; bottom: 0.3rem; translate: none; }
-  .bulletin { padding-block: 0.2rem; width: min(20rem, 44vw); font-size: 0.8rem; }
+  :root { --advice-width: min(20rem, 44vw, 100vw - 21rem); }
+  .bulletin { padding-block: 0.2rem; font-size: 0.8rem; }
   .bulletin h1 { font-size: 0.9rem; }
   .sign.lower { --top: 3.8rem; }
   .tally { bottom: 4rem; }
@@ -110,8 +113,13 @@ dialog h2 { outline: none; }
 /* In a tall window the panels go below the stage. The river only turns if that's still tall. */
 @media (orientation: portrait) {
   .stage { bottom: 9rem; }
-  .bulletin { inset: auto 0 3.4rem; width: auto; height: 5.6rem; border-radius: 0; box-shadow: none; }
-  .toolbar { right: 50%; bottom: 0.3rem; translate: 50%; }
+  .bulletin { inset: auto 0 3.4rem; width: auto; min-height: 5.6rem; padding-block: 0.3rem; border-radius: 0; box-shadow: none; }
+  .bulletin h1 { font-size: min(1.25rem, 5vw); }
+  .bulletin p { font-size: min(1em, 4vw); }
+  .toolbar { right: 50%; bottom: 0; translate: 50%; max-width: 100vw; height: 3.3rem; padding-block: 0; align-items: center; }
+  .toasts { --toasts-inset: auto 0.75rem 9.5rem auto; max-width: calc(100vw - 1.5rem); }
+  /* The toolbar's tooltips would open over the advice. */
+  main:has(.toolbar :is(:hover, :focus-visible)):not(:has(.zoom :hover)) .floating-panel { translate: 0 -6rem; }
   .tally { top: 0.5rem; bottom: auto; left: 0.5rem; }
   .tally:not([open]) { width: 11.5rem; }
   .zoom { right: 0; }

@@ -1,4 +1,5 @@
 // The page: the valley fills the window, and the panels lie over it.
+import widgets/floating
 import widgets/shortcuts
 import widgets/toasts
 import widgets/tooltips
@@ -36,6 +37,7 @@ view Page() {
       <Help/>
     }
     <toasts.ToastList/>
-    <tooltips.Tooltips/>
+    // A centered tooltip could reach past the toolbar's end, and over the advice.
+    <tooltips.Tooltips placement={floating.Placement { align: :start }}/>
   </main>
 }

@@ -1282,8 +1282,12 @@ test "in any window, each line of advice can be read, up to the longest that the
   tab = open_spring(11, has_touch: each(false, true))
   wait(500ms)
   tab.press("2")
-  for (x, y) in [(52.5, 25.5), (52.5, 29.5), (62.5, 19.5), (62.5, 23.5)] { click_on(tab, x, y) }
-  tab.click("The count, in barrels")
+  for (column, row) in [(52, 25), (52, 29), (62, 19), (62, 23)] {
+    (x, y) = spot_of(tab, column, row)
+    tap_at(tab, x, y)
+  }
+
+  tab.tap("The count, in barrels")
   var seen = Set<Text>()
   for _ in 0..50 {
     wait(2s)
@@ -1301,9 +1305,9 @@ test "in any window, no message or tooltip covers the advice" {
   tab = open_spring(11, has_touch: each(false, true))
   wait(30s)
   for key in ["p", "2"] { tab.press(key) }
+  press_times(tab, "up", 7)
   in_every_window(tab, () => {
-    (x, y) = spot_of(tab, 44, 26)
-    click_at(tab, x, y)
+    tab.press_in(css("canvas"), "enter")
     tab.press_in("Digger", "tab")
     wait(500ms)
     expect tab.is_visible(off_river) and tab.count(css(".floating-panel")) == 1
