@@ -1314,3 +1314,35 @@ test "in any window, no message or tooltip covers the advice" {
     check_clear(tab, ".bulletin p")
   })
 }
+
+// Opens the count, scrolls it from its first figure to its last, and closes it.
+fn check_count(tab: BrowserTab, hand: Hand) {
+  heading = "The count, in barrels"
+  if hand == :finger { tab.tap(heading) } else { tab.click(heading) }
+  for (down, figure) in [(-1.0, "#ice .source dd"), (1.0, "#water :last-child dd")] {
+    if hand == :finger {
+      tab.finger_down(css(".tally"), 100, 120.0 + down * 60.0)
+      tab.finger_move(css(".tally"), 100, 120.0 - down * 60.0)
+      tab.finger_up()
+    } else {
+      tab.scroll_by(css(".tally"), 0, down * 120.0)
+    }
+
+    panel = tab.bounding_box(css(".tally"))
+    expect is_within(panel, tab.bounding_box(css("html")))
+    expect is_within(tab.bounding_box(css(".tally summary")), panel)
+    expect is_within(tab.bounding_box(css(figure)), panel)
+    expect not tab.bounding_box(css(figure)).overlaps(tab.bounding_box(css(".tally summary")))
+  }
+
+  if hand == :finger { tab.tap(heading) } else { tab.click(heading) }
+  expect not tab.is_visible("Over the banks")
+}
+
+test "on a phone that's on its side, the count can be read and closed" {
+  set_time_limit(10m)
+  (width, height) = each((800, 280), (844, 290))
+  tab = open_spring(11, width: width, height: height, has_touch: true)
+  wait(500ms)
+  check_count(tab, :finger)
+}
