@@ -1346,3 +1346,11 @@ test "on a phone that's on its side, the count can be read and closed" {
   wait(500ms)
   check_count(tab, :finger)
 }
+
+test "in any window, the count can be read and closed" {
+  set_time_limit(10m)
+  hand = each(Hand.mouse, Hand.finger)
+  tab = open_spring(11, has_touch: hand == :finger)
+  tab.press("p")
+  in_every_window(tab, () => check_count(tab, hand))
+}
