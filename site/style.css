@@ -70,6 +70,8 @@ canvas { display: block; width: 100%; height: 100%; touch-action: none; cursor: 
 
 .tally { right: 0.75rem; bottom: 0.75rem; width: 15rem; border: 0; font-variant-numeric: tabular-nums; }
 .tally summary { padding: 0; }
+/* In a low window the figures scroll, which leaves room for the heading and the toolbar. */
+.tally .figures { max-height: calc(100dvh - 7.75rem); margin-inline: -0.9rem; padding-inline: 0.9rem; overflow-y: auto; scrollbar-width: thin; }
 /* The rows are set close, so that the open count stays below Netherby's southern houses. */
 .tally[open] { padding-block: 0.3rem; }
 .tally dl { display: block; margin: 0.3rem 0 0; }
@@ -122,6 +124,7 @@ dialog h2 { outline: none; }
   main:has(.toolbar :is(:hover, :focus-visible)):not(:has(.zoom :hover)) .floating-panel { translate: 0 -6rem; }
   .tally { top: 0.5rem; bottom: auto; left: 0.5rem; }
   .tally:not([open]) { width: 11.5rem; }
+  .tally .figures { max-height: calc(100dvh - 13.25rem); }
   .zoom { right: 0; }
   .sign { --top: 3.2rem; --bottom: 100%; --gap: 0rem; --half-width: 3.5rem; --half-height: 3rem; }
   .sign { display: block; max-width: 6.5rem; text-align: center; font-size: 0.7rem; }

@@ -1325,7 +1325,7 @@ fn check_count(tab: BrowserTab, hand: Hand) {
       tab.finger_move(css(".tally"), 100, 120.0 - down * 60.0)
       tab.finger_up()
     } else {
-      tab.scroll_by(css(".tally"), 0, down * 120.0)
+      tab.scroll_by(css(".figures"), 0, down * 120.0)
     }
 
     panel = tab.bounding_box(css(".tally"))

@@ -5,17 +5,19 @@ import ./game
 pub view Tally() {
   <details class="panel tally">
     <summary>"The count, in barrels"</summary>
-    <dl id="ice">
-      <Row label="Ice that came" barrels={game.world.ice.arrived} class="source"/>
-      for entry in count.ice_now(game.world) { <Row label={entry.label} barrels={entry.barrels}/> }
-    </dl>
-    <dl id="water">
-      <Row label="Water that came" barrels={game.world.water.arrived} class="source"/>
-      <Row label="Meltwater" barrels={game.world.water.meltwater} class="source"/>
-      for entry in count.water_now(game.world) {
-        <Row label={entry.label} barrels={entry.barrels}/>
-      }
-    </dl>
+    <div class="figures">
+      <dl id="ice">
+        <Row label="Ice that came" barrels={game.world.ice.arrived} class="source"/>
+        for entry in count.ice_now(game.world) { <Row label={entry.label} barrels={entry.barrels}/> }
+      </dl>
+      <dl id="water">
+        <Row label="Water that came" barrels={game.world.water.arrived} class="source"/>
+        <Row label="Meltwater" barrels={game.world.water.meltwater} class="source"/>
+        for entry in count.water_now(game.world) {
+          <Row label={entry.label} barrels={entry.barrels}/>
+        }
+      </dl>
+    </div>
   </details>
 }
 
