@@ -1354,3 +1354,34 @@ test "in any window, the count can be read and closed" {
   tab.press("p")
   in_every_window(tab, () => check_count(tab, hand))
 }
+
+// The first spring has just ended, with water trapped in Alderby. The game is paused, in a hurry.
+fn open_at_report(width: Int = 960, height: Int = 600, has_touch: Bool = false) -> BrowserTab {
+  tab = open_spring(11, width: width, height: height, has_touch: has_touch)
+  tab.press("p")
+  wait(500ms)
+  tab.press("3")
+  _ = order_wall(tab)
+  order_rings(tab)
+  for key in ["f", "p"] { tab.press(key) }
+  wait(67250ms)
+  tab.press("p")
+  expect tab.count(css(".report")) == 1 and tab.count(css(".harm")) == 2
+  expect tab.has_text(css(".bulletin"), "Take one up once the river is down.")
+  tab
+}
+
+test "on a phone the report leaves the signs in sight, and can be closed to take up a bag" {
+  set_time_limit(10m)
+  tab = open_at_report(width: 390, height: 664)
+  check_signs(tab)
+  check_clear(tab, ".bulletin p")
+  tab.click("Close")
+  expect choose_run(tab, (22, 14), (22, 14)) == "Take up 1 bag" and tab.is_visible("7 bags")
+
+  tab.press("p")
+  wait(3s)
+  expect tab.is_visible("Spring 1, day 4 of 4") and tab.count(css(".report")) == 0
+  wait(77s)
+  expect tab.is_visible("Spring 2, day 4 of 4") and tab.count(css(".report")) == 1
+}
