@@ -1385,3 +1385,43 @@ test "on a phone the report leaves the signs in sight, and can be closed to take
   wait(77s)
   expect tab.is_visible("Spring 2, day 4 of 4") and tab.count(css(".report")) == 1
 }
+
+test "in any window, the report meets no other panel, even with the count open" {
+  set_time_limit(10m)
+  tab = open_at_report(has_touch: each(false, true))
+  in_every_window(tab, () => {
+    check_clear(tab, ".report, .report button")
+    check_signs(tab)
+  })
+
+  tab.tap("The count, in barrels")
+  in_every_window(tab, () => check_clear(tab, ".report, .report button"))
+}
+
+test "a tap, a click or a key closes the report and changes nothing else, and R brings it round again" {
+  set_time_limit(10m)
+  tab = open_at_report(width: 320, height: 568, has_touch: true)
+  (x, y) = spot_of(tab, 50, 10)
+  tap_at(tab, x, y)
+  tab.tap("The count, in barrels")
+  for hand in [Hand.finger, Hand.mouse, Hand.keys] {
+    others = css(".panel:not(.report), [aria-pressed=true]")
+    before = tab.texts(others)
+    match hand {
+      :finger => tab.tap("Close")
+      :mouse => tab.click("Close")
+      :keys => {
+        tab.press_in("Digger", "shift+tab")
+        tab.press("enter")
+      }
+    }
+
+    wait(500ms)
+    expect tab.count(css(".report")) == 0 and tab.count(css(".run")) == 1
+    expect tab.texts(others) == before
+    for key in ["r", "p"] { tab.press(key) }
+    wait(20s)
+    expect becomes_true(15s, () => tab.count(css(".report")) == 1)
+    tab.press("p")
+  }
+}
