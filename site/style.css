@@ -65,8 +65,9 @@ canvas { display: block; width: 100%; height: 100%; touch-action: none; cursor: 
 /* Sliding by the same share of its own width keeps the label inside the stage. */
 .run { --along: clamp(0%, var(--x), 100%); left: var(--along); top: clamp(4rem, var(--y), 100%); translate: calc(-1 * var(--along)) -3.5rem; }
 
-.report { top: 30%; left: 50%; translate: -50% -50%; width: max-content; max-width: 92vw; padding: 1.2rem 2rem; text-align: center; }
+.report { top: 50%; left: 50%; translate: -50% -50%; width: max-content; max-width: 92vw; padding: 1.2rem 2rem; text-align: center; }
 .report h2 { margin-bottom: 0.4rem; font-size: 1.7rem; }
+.report button { margin-top: 0.4rem; }
 
 .tally { right: 0.75rem; bottom: 0.75rem; width: 15rem; border: 0; font-variant-numeric: tabular-nums; }
 .tally summary { padding: 0; }
@@ -95,14 +96,22 @@ dialog h2 { outline: none; }
   .tally { bottom: 4rem; padding-block: 0.1rem; }
 }
 
+/* In a small window the report is smaller, and keeps to the left of the open count. */
+@media (max-width: 950px), (max-height: 500px) {
+  .report { left: auto; right: max(16.25rem, 50% - 8rem); translate: 0 -50%; padding: 0.5rem 0.6rem; font-size: 0.8rem; }
+  .report h2 { margin-bottom: 0.1rem; font-size: 0.9rem; }
+}
+
 @media (max-height: 500px) {
   .toolbar { left: auto; right: 0.75rem; bottom: 0.3rem; translate: none; }
   :root { --advice-width: min(20rem, 44vw, 100vw - 21rem); }
   .bulletin { padding-block: 0.2rem; font-size: 0.8rem; }
   .bulletin h1 { font-size: 0.9rem; }
   .sign.lower { --top: 3.8rem; }
+  .report { top: 40%; right: max(16.25rem, 50% - 4rem); display: grid; column-gap: 0.6rem; text-align: left; }
+  .report button { grid-area: 1 / 2 / 4; align-self: center; margin: 0; }
   .tally { bottom: 4rem; }
-  .tally:not([open]) { width: 11.5rem; bottom: auto; top: 0.5rem; }
+  .tally:not([open]) { width: 11.5rem; font-size: 0.875rem; bottom: auto; top: 0.5rem; }
 }
 
 /* On a phone, either way up, the tools that have words go without their icons. */
@@ -122,10 +131,12 @@ dialog h2 { outline: none; }
   .toasts { --toasts-inset: auto 0.75rem 9.5rem auto; max-width: calc(100vw - 1.5rem); }
   /* The toolbar's tooltips would open over the advice. */
   main:has(.toolbar :is(:hover, :focus-visible)):not(:has(.zoom :hover)) .floating-panel { translate: 0 -6rem; }
-  .tally { top: 0.5rem; bottom: auto; left: 0.5rem; }
-  .tally:not([open]) { width: 11.5rem; }
+  .tally { top: 0.3rem; bottom: auto; left: 0.5rem; }
+  .tally:not([open]) { width: 11.5rem; font-size: 0.875rem; }
   .tally .figures { max-height: calc(100dvh - 13.25rem); }
   .zoom { right: 0; }
+  .report { inset: auto 0.4rem 9.4rem auto; translate: none; max-width: min(100vw - 6.5rem, 28rem); }
+  main:has(.report) .toasts { --toasts-inset: auto 0.75rem 18.5rem auto; }
   .sign { --top: 3.2rem; --bottom: 100%; --gap: 0rem; --half-width: 3.5rem; --half-height: 3rem; }
   .sign { display: block; max-width: 6.5rem; text-align: center; font-size: 0.7rem; }
   .sounding { translate: -50% -4rem; }

@@ -31,7 +31,7 @@ view Page() {
       <p class="panel notice">"This page needs WebGPU."</p>
     } else {
       <Bulletin/>
-      if game.world.season().is_over() { <Report/> }
+      if game.shows_report { <Report/> }
       <Toolbar/>
       <Tally/>
       <Help/>

@@ -27,6 +27,7 @@ var second_chance = Retry()
 pub var tool = Tool.digger
 pub var is_paused = false
 pub var is_fast = false
+var has_closed_report = false
 var pointing = Pointing.nowhere
 
 // The first end of a run of bags, until the second is chosen.
@@ -66,6 +67,8 @@ pub live would_pull =
 
 pub live can_try_again = @second_chance.is_offered()
 
+pub live shows_report = @world.season().is_over() and not @has_closed_report
+
 pub live lag = step_seconds - @unspent
 
 // A browser doesn't load the page again when only the part after the # changes.
@@ -94,6 +97,7 @@ pub fn pass_time(seconds: F32) {
     @world.step()
     @advice.follow(@world)
     @second_chance.follow(@world, @advice)
+    if not @world.season().is_over() { @has_closed_report = false }
     @unspent -= step_seconds
   }
 }
@@ -108,6 +112,8 @@ pub fn choose(chosen: Tool) {
 }
 
 pub fn drop_run() { @run_start = none }
+
+pub fn close_report() { @has_closed_report = true }
 
 pub fn toggle_pause() { @is_paused = not @is_paused }
 

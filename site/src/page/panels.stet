@@ -71,5 +71,6 @@ pub view Report() {
     for village in Village.all {
       <p>"{village.title}: {words.damage(village, game.world)}"</p>
     }
+    <button class="primary" on.click={game.close_report()}>"Close"</button>
   </section>
 }
