@@ -1207,12 +1207,7 @@ test "a new address has no jam to try again until its own begins" {
 
 test "on a phone with a touch screen every button is in sight, and a tap tries the jam again" {
   set_time_limit(10m)
-  tab = open_blank_tab()
-  tab.add_gpu()
-  tab.add_touch_screen()
-  tab.set_frame_rate(4)
-  tab.set_gpu_drawing(false)
-  tab.visit("/#11")
+  tab = open_spring(11, has_touch: true)
   wait(8s)
   for (width, height) in phones {
     tab.resize(width, height)
@@ -1226,6 +1221,38 @@ test "on a phone with a touch screen every button is in sight, and a tap tries t
   tab.tap(try_again)
   tab.tap("The count, in barrels")
   check_first_jam(tab)
+}
+
+test "the page warns in red against pulling posts that hold a surge" {
+  set_time_limit(10m)
+  tab = open_spring(11)
+  tab.press("p")
+  wait(500ms)
+  tab.press("2")
+  for y in [19.5, 23.5] { click_on(tab, 62.5, y) }
+  tab.press("p")
+  wait(50s)
+  expect tab.texts(css(".bulletin.urgent p"))
+    == ["Water is spilling past your posts into Netherby. Pulling them now would send a surge."]
+}
+
+test "the page names in red the jam that's tried again, with floodwater in Alderby" {
+  set_time_limit(10m)
+  tab = open_spring(11)
+  wait(50s)
+  tab.press("3")
+  _ = order_wall(tab)
+  tab.press("2")
+  for time in [5s, 80s] {
+    wait(time)
+    for y in [25.5, 29.5] { click_on(tab, 52.5, y) }
+    tab.press("r")
+    expect tab.attribute("Pause", "aria-pressed") == "true"
+    tab.press("p")
+  }
+
+  expect tab.texts(css(".bulletin.urgent p"))
+    == ["There's floodwater in Alderby, and the bend has jammed. Send the digger."]
 }
 
 fn is_within(inner: BoundingBox, outer: BoundingBox) -> Bool {
