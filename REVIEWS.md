@@ -1,5 +1,7 @@
 # Reviews
 
+Nothing in the two reviews of 2027-01-08 is still open. The owner has answered their questions, and README.md has the rules. The first one's bug 1 is now the rule for trying again, the second one's bug 4 is a known limit, and the rest are fixed.
+
 ## 2027-01-08, at 4d5d263
 
 A cell is (column, row), and seconds are counted from when the page opens. "The wall" and "the rings" are README.md's.
