@@ -72,7 +72,7 @@ canvas { display: block; width: 100%; height: 100%; touch-action: none; cursor: 
 .tally { right: 0.75rem; bottom: 0.75rem; width: 15rem; border: 0; font-variant-numeric: tabular-nums; }
 .tally summary { padding: 0; }
 /* In a low window the figures scroll, which leaves room for the heading and the toolbar. */
-.tally .figures { max-height: calc(100dvh - 7.75rem); margin-inline: -0.9rem; padding-inline: 0.9rem; overflow-y: auto; scrollbar-width: thin; }
+.tally .figures { max-height: calc(100dvh - 8.1rem); margin-inline: -0.9rem; padding-inline: 0.9rem; overflow-y: auto; scrollbar-width: thin; }
 /* The rows are set close, so that the open count stays below Netherby's southern houses. */
 .tally[open] { padding-block: 0.3rem; }
 .tally dl { display: block; margin: 0.3rem 0 0; }

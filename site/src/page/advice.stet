@@ -61,7 +61,7 @@ pub table Situation        | is_urgent: Bool | advice: Str {
   posts_flood_upper        | true            | "Your posts are holding the water back, and it has reached Alderby. Pull one at a time."
   bridge_floods_upper      | true            | "Ice at the bridge is holding the water back, and it has reached Alderby. Cut it free."
   upper_flooded            | true            | "There's floodwater in Alderby, but no jam is holding it there."
-  upper_flooded_and_jammed | true | "There's floodwater in Alderby, and the bend has jammed. Send the digger."
+  upper_flooded_and_jammed | true            | "There's floodwater in Alderby, and the bend has jammed. Send the digger."
   posts_flood_lower        | true            | "Your posts are holding the water back, and it has reached Netherby. Pull them up."
   posts_spill_lower        | true            | "Water is spilling past your posts into Netherby. Pulling them now would send a surge."
   lower_flooded            | true            | "The flood has reached Netherby."
@@ -78,8 +78,8 @@ table jam_of(line: Situation) -> Site? {
   :upper_flooded_and_jammed or :lower_flooded_and_jammed => :bend
   :upper_trapped_and_jammed or :lower_trapped_and_jammed => :bend
   :caught or :posts_flood_upper or :posts_flood_lower or :posts_spill_lower => :posts
-  :choked or :bridge_floods_upper => :bridge
-  else                            => none
+  :choked or :bridge_floods_upper         => :bridge
+  else                                    => none
 }
 
 // The village that a line says the river has flooded.
@@ -87,7 +87,7 @@ table flood_of(line: Situation) -> Village? {
   :jam_floods_upper or :posts_flood_upper or :bridge_floods_upper => :upper
   :upper_flooded or :upper_flooded_and_jammed => :upper
   :posts_flood_lower or :posts_spill_lower or :lower_flooded or :lower_flooded_and_jammed => :lower
-  else => none
+  else                                        => none
 }
 
 // `shown` is the situation that the player is being told of, and `since` is the step when that
@@ -214,12 +214,14 @@ spec fn has_only_trapped_water(village: Village, world: World) -> Bool {
 
 spec fn blames_jam_for(village: Village, line: Situation) -> Bool {
   match village {
-    :upper => line is :jam_floods_upper | :posts_flood_upper | :bridge_floods_upper | :upper_flooded_and_jammed
+    :upper => line is :jam_floods_upper | :posts_flood_upper | :bridge_floods_upper
+      or line == :upper_flooded_and_jammed
     :lower => line is :posts_flood_lower | :posts_spill_lower | :lower_flooded_and_jammed
   }
 }
 
 fn Advice.has_lost_jam(self, world: World) -> Bool {
+  // This line speaks of the ice on the western posts, whatever any others are holding.
   if @shown == :posts_spill_lower { return not would_pulling_surge(world) }
   jam_of(@shown) is some(site) and head_at(site, world) is none
 }

@@ -70,7 +70,7 @@ pub fn Retry.go_back(edit self, edit world: World, edit advice: Advice) -> Bool 
     is_same_moment(world, then.world) and is_warned(world, advice)
   }
 
-  claim identical(@outset, old @outset)
+  claim identical(@outset, old @outset) and if result { @arch_seen == world.steps }
 
   // The game pauses on this line, so it mustn't mislead.
   claim if result { not is_misleading(advice.shown, world) }

@@ -8,7 +8,9 @@ pub view Tally() {
     <div class="figures">
       <dl id="ice">
         <Row label="Ice that came" barrels={game.world.ice.arrived} class="source"/>
-        for entry in count.ice_now(game.world) { <Row label={entry.label} barrels={entry.barrels}/> }
+        for entry in count.ice_now(game.world) {
+          <Row label={entry.label} barrels={entry.barrels}/>
+        }
       </dl>
       <dl id="water">
         <Row label="Water that came" barrels={game.world.water.arrived} class="source"/>
