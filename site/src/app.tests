@@ -1452,3 +1452,50 @@ test "a tap, a click or a key closes the report and changes nothing else, and R 
     tab.press("p")
   }
 }
+
+test "the river stands still while the help is open" {
+  set_time_limit(10m)
+  tab = open_with_count()
+  wait(3s)
+  tab.click("How to play")
+  before = figures(tab, ".tally dd")
+  wait(20s)
+  expect before.size == 11 and figures(tab, ".tally dd") == before
+  tab.click("Back to the river")
+  wait(2s)
+  expect tab.has_text(css(".bulletin"), "The ice is running.")
+  wait(3s)
+  expect tab.has_text(css(".bulletin"), "The bend has jammed.")
+}
+
+test "the pointer's label says what ice is in a cell, and there's none for open water" {
+  set_time_limit(10m)
+  tab = open_spring(11)
+  wait(8s)
+  tab.press("r")
+  labels: List<(Int, List<Text>)> = [
+    (45, ["Locked in 1 arch"]),
+    (43, ["Packed, but holding nothing"]),
+    (42, ["Loose ice"]),
+    (44, []),
+  ]
+
+  for (column, label) in labels {
+    (x, y) = spot_of(tab, column, 33)
+    tab.point_at(css("canvas"), x, y)
+    expect tab.texts(css(".sounding")) == label
+  }
+}
+
+test "each figure of the count stands beside its own label" {
+  set_time_limit(10m)
+  tab = open_with_count()
+  wait(8s)
+  tab.press("r")
+  (labels, barrels) = (tab.texts(css(".tally dt")), tab.texts(css(".tally dd")))
+  expect List.filled_by(labels.size, row => "{labels[row]} {barrels[row]}") == [
+    "Ice that came 57,080", "Afloat 55,086", "Stranded 345", "In the bucket 0", "Melted 1,649",
+    "Gone downstream 0", "Water that came 1,514,432", "Meltwater 1,649", "In the river 870,645",
+    "Over the banks 7,368", "Gone downstream 638,068",
+  ]
+}

@@ -579,3 +579,25 @@ test "wherever the bags go, only the river's own water is blamed on a jam or nam
     if line == :surging and was != :surging { expect is_true(line, world, high_water_seen) }
   }
 }
+
+test "the advice names ice at the bridge, until the bend jams" {
+  set_time_limit(2m)
+  var sitting = Sitting(Play { spring: 1 })
+  expect sitting.line_at(70) == "Ice has locked against the bridge. The digger can cut it free."
+  expect not sitting.advice.shown.is_urgent
+  expect sitting.line_at(80)
+    == "The bend has jammed. Send the digger to the cell where the lines meet."
+}
+
+test "the line about water that's trapped in Netherby gives way to one that asks for the digger" {
+  set_time_limit(2m)
+  var sitting = Sitting(Play { spring: 11 })
+  sitting.run(93 * steps_per_second / 2)
+  order_ring(edit sitting.world, 71, 19)
+  line = sitting.line_at(62)
+  expect line == "Your bags have trapped water in Netherby. Take one up once the river is down."
+  while sitting.advice.shown.advice == line { sitting.step() }
+  expect sitting.advice.shown.is_urgent and head_at(:bend, sitting.world) is not none
+  expect sitting.advice.shown.advice
+    == "Your bags have trapped water in Netherby, and the bend has jammed. Send the digger."
+}

@@ -352,3 +352,32 @@ test "however the posts and bags are changed, each try is at the moment that a p
     diary.truncate(start.steps + 1)
   }
 }
+
+test "a post that's planted and pulled again is no change" {
+  set_time_limit(2m)
+  var sitting = Sitting(11)
+  sitting.run_to(70)
+  order_wall(edit sitting.world)
+  sitting.run_to(79)
+  expect sitting.world.toggle_post(cell(52, 25))
+  for _ in 0..steps_per_second / 2 { sitting.step() }
+  expect sitting.world.toggle_post(cell(52, 25))
+  sitting.run_to(80)
+  expect sitting.try_again()
+  expect sitting.world.bags.laid.size == 9 and sitting.world.bags.ordered.size == 13
+}
+
+test "a run that's taken up and ordered again is a change only if it's from the other end" {
+  set_time_limit(2m)
+  (west, east) = (cell(50, 10), cell(70, 10))
+  (from, to, laid, ordered) = each((west, east, 9, 12), (east, west, 21, 0))
+  var sitting = Sitting(11)
+  sitting.run_to(70)
+  expect sitting.world.choose_run(west, east) == :lay(21)
+  sitting.run_to(76)
+  expect sitting.world.choose_run(west, east) == :take_up(21)
+  expect sitting.world.choose_run(from, to) == :lay(21)
+  sitting.run_to(82)
+  expect sitting.try_again()
+  expect sitting.world.bags.laid.size == laid and sitting.world.bags.ordered.size == ordered
+}
