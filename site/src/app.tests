@@ -216,7 +216,7 @@ fn box_of(at: Vec2, first: Vec2, last: Vec2, canvas: BoundingBox) -> BoundingBox
 }
 
 fn covers_a_house(panel: BoundingBox, canvas: BoundingBox) -> Bool {
-  villages.dry_houses.any(house => {
+  villages.all_houses.any(house => {
     first = if house.is_church { vec2(-2.6, -4.3) } else { vec2(-1.7, -1.9) }
     box_of(center_of(house.cell), first, vec2(1.7, 0.6), canvas).overlaps(panel)
   })

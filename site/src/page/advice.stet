@@ -102,7 +102,7 @@ pub type Advice {
 }
 
 pub fn Advice.new(world: World) -> Advice {
-  claim if villages.dry_houses.any(house => house.is_awash(world.water)) { result.shown.is_urgent }
+  claim if villages.all_houses.any(house => house.is_awash(world.water)) { result.shown.is_urgent }
   claim not is_misleading(result.shown, world)
 
   first_advice(world, Alarms {}.updated(world, :running))
@@ -110,7 +110,7 @@ pub fn Advice.new(world: World) -> Advice {
 
 // The advice for the same moment with other posts or bags, which the line may no longer fit.
 pub fn Advice.reconsidered(self, world: World) -> Advice {
-  claim if villages.dry_houses.any(house => house.is_awash(world.water)) { result.shown.is_urgent }
+  claim if villages.all_houses.any(house => house.is_awash(world.water)) { result.shown.is_urgent }
   claim not is_misleading(result.shown, world)
   claim every village: Village {
     not (has_only_trapped_water(village, world) and blames_jam_for(village, result.shown))
@@ -137,7 +137,7 @@ fn first_advice(world: World, alarms: Alarms) -> Advice {
 // Call this after each change to the world.
 pub fn Advice.follow(edit self, world: World) {
   // The advice is never calm while water is over a doorstep.
-  claim if villages.dry_houses.any(house => house.is_awash(world.water)) { @shown.is_urgent }
+  claim if villages.all_houses.any(house => house.is_awash(world.water)) { @shown.is_urgent }
 
   // No line begins while it would mislead.
   claim if @shown != old @shown { not is_misleading(@shown, world) }
@@ -204,7 +204,7 @@ pub spec fn is_misleading(line: Situation, world: World) -> Bool {
 }
 
 spec fn has_only_trapped_water(village: Village, world: World) -> Bool {
-  homes = villages.dry_houses.filter(home => home.village == village)
+  homes = villages.all_houses.filter(home => home.village == village)
   wet = homes.filter(home => home.is_awash(world.water))
   not wet.is_empty() and every home in wet {
     home.is_shut_off(world.valley, world.bags)
@@ -315,7 +315,7 @@ fn Watch.updated(self, village: Village, world: World, shown: Situation) -> Watc
   flood = flood_in(village, world, @flood)
   if flood == :dry { return Watch {} }
 
-  homes = villages.dry_houses.filter(home => home.village == village)
+  homes = village.houses()
   wet = homes.filter(home => home.is_awash(world.water))
   if not wet.is_empty() {
     return Watch { flood, pool: pool_at(wet, world, @pool, flood_of(shown) == village) }
@@ -364,11 +364,9 @@ fn dams_near(village: Village, world: World) -> List<Dam> {
     head: jams.head(arch, world.water, world.valley),
   })
 
-  homes = world.houses.filter(house => house.village == village)
   dams.filter(
-    dam => homes.any(
-      home => -backwater_columns <= column_of(home.cell) - dam.column <= spill_columns
-    )
+    dam => village.houses()
+      .any(home => -backwater_columns <= column_of(home.cell) - dam.column <= spill_columns)
   )
 }
 

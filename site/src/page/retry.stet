@@ -14,7 +14,7 @@ type Outset { world: World, advice: Advice }
   claim is_warned(@world, @advice)
 
 spec fn is_warned(world: World, advice: Advice) -> Bool {
-  advice.shown.is_urgent or not villages.dry_houses.any(house => house.is_awash(world.water))
+  advice.shown.is_urgent or not villages.all_houses.any(house => house.is_awash(world.water))
 }
 
 // `arch_seen` is the latest step at which the bend had an arch.

@@ -36,8 +36,7 @@ pub fn gauge(freeboard: Int) -> Text {
 }
 
 pub fn damage(village: Village, world: World) -> Text {
-  (flooded, houses) =
-    (world.flooded_in(village), world.houses.count(house => house.village == village))
+  (flooded, houses) = (world.flooded_in(village), village.houses().size)
   if flooded == 0 { "All {houses} houses dry" } else { "{flooded} of {houses} houses flooded" }
 }
 

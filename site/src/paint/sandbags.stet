@@ -48,7 +48,7 @@ pub fn add_stack(edit sketch: Sketch, cell: Cell, bags: Bags) {
 // gap.
 pub fn add_ghost(edit sketch: Sketch, cell: Cell) {
   at = sketch.place(center_of(cell))
-  is_hidden = villages.dry_houses.any(house => {
+  is_hidden = villages.all_houses.any(house => {
     way = at - sketch.place(center_of(house.cell))
     abs(way.x) < 1.5 and -2.5 < way.y < 0
   })

@@ -27,7 +27,7 @@ pub fn plant() -> List<Tree> {
 
 // No tree may hide the river, a road or a house.
 fn density(at: Vec2) -> F32 {
-  is_crowded = villages.dry_houses.any(house => (valley.center_of(house.cell) - at).length() < 2.8)
+  is_crowded = villages.all_houses.any(house => (valley.center_of(house.cell) - at).length() < 2.8)
   if is_crowded or course.inland(at) < 3.8 or land.road_distance(at) < 1.4 or land.is_ploughed(at) {
     return 0
   }

@@ -19,7 +19,7 @@ test "the digger gets past a house that's dead ahead" {
 
 test "a house that's squarely in the way costs the digger only a few seconds" (cell: Cell) {
   set_time_limit(2m)
-  for house in villages.dry_houses {
+  for house in villages.all_houses {
     heading = (center_of(cell) - center_of(house.cell)).normalize() else vec2(1, 0)
     at = villages.clear_of_houses(center_of(house.cell) - heading * 2)
     var machine = Digger { at, heading }

@@ -50,7 +50,7 @@ pub fn Plan.is_refused(self) -> Bool { self is not (:lay(_) | :take_up(_)) }
 
 pub fn plan(run: [Cell], bags: Bags, valley: Valley) -> Plan {
   if run.any(cell => valley.is_channel[cell]) { return :in_river }
-  if villages.dry_houses.any(house => run.has(house.cell)) { return :house_in_way }
+  if villages.all_houses.any(house => run.has(house.cell)) { return :house_in_way }
   needed = bags.gaps_in(run).size
   if needed > bags.in_store { return :too_few(needed, bags.in_store) }
   if needed == 0 { :take_up(run.size) } else { :lay(needed) }

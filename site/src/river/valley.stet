@@ -47,7 +47,7 @@ pub data Valley { heights: List<Int>, is_channel: List<Bool>, midstream: List<Ce
   where heights.size == cell_count
     and is_channel.size == cell_count
     and midstream.size == grid.columns
-    and villages.dry_houses.all(home => not is_channel[home.cell])
+    and villages.all_houses.all(home => not is_channel[home.cell])
     and every column, cell in midstream { column_of(cell) == column and is_channel[cell] }
 
 pub fn Valley.new() -> Valley {

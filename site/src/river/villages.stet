@@ -25,7 +25,8 @@ fn house(village: Village, column: Int, row: Int, is_church: Bool = false) -> Ho
   House { village, cell: row * columns + column, is_church }
 }
 
-pub const dry_houses: List<House> = [
+// None of these is marked as flooded. A World keeps its own list, which has the marks.
+pub const all_houses: List<House> = [
   house(:upper, 11, 12),
   house(:upper, 15, 13),
   house(:upper, 15, 9, is_church: true),
@@ -48,6 +49,15 @@ pub const dry_houses: List<House> = [
   house(:lower, 77, 34),
   house(:lower, 80, 33),
 ]
+
+const upper_houses = all_houses.filter(home => home.village == :upper)
+const lower_houses = all_houses.filter(home => home.village == :lower)
+
+pub fn Village.houses(self) -> [House] {
+  claim result == all_houses.filter(home => home.village == self)
+
+  if self == :upper { upper_houses } else { lower_houses }
+}
 
 pub fn House.is_awash(self, water: Water) -> Bool {
   claim result == (water.depths[@cell] > 40)
@@ -125,12 +135,12 @@ fn House.freeboard(self, water: Water, valley: Valley, bags: Bags) -> Int {
 // millimeters.
 pub fn freeboard(village: Village, water: Water, valley: Valley, bags: Bags) -> Int {
   // There's room to spare exactly while every doorstep is above the water.
-  claim (result > 0) == every home in dry_houses {
+  claim (result > 0) == every home in all_houses {
     home.village != village or water.depths[home.cell] <= doorstep
   }
 
-  homes = dry_houses.filter(home => home.village == village)
-  homes.map(home => home.freeboard(water, valley, bags)).min() else panic("a village has no houses")
+  spares = village.houses().map(home => home.freeboard(water, valley, bags))
+  spares.min() else panic("a village has no houses")
 }
 
 // Whether there's a way from a house to the river, in steps from one cell to the next that
@@ -171,7 +181,7 @@ pub fn House.is_reached(self, water: Water, valley: Valley, bags: Bags) -> Bool 
 // Moves a place just far enough to be clear of every house.
 pub fn clear_of_houses(at: Vec2) -> Vec2 {
   var clear = at
-  for home in dry_houses {
+  for home in all_houses {
     away = clear - center_of(home.cell)
     clear += away.normalize_or_zero() * max(1.4 - away.length(), 0)
   }

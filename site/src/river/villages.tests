@@ -10,8 +10,7 @@ test "a village's room to spare falls as the river rises, and runs out as its fi
   while Village.all.any(village => world.flooded_in(village) == 0) {
     for village in Village.all {
       spare = freeboard(village, world.water, world.valley, world.bags)
-      homes = world.houses.filter(home => home.village == village)
-      expect (spare > 0) != homes.any(home => home.is_awash(world.water))
+      expect (spare > 0) != village.houses().any(home => home.is_awash(world.water))
       if world.flooded_in(village) == 0 { readings[Int(village)].push(spare) }
     }
 
@@ -43,7 +42,7 @@ test "a village has less to spare for every rise of the river in its bed" {
 
 test "water that gathers at any one house uses up the room, even if the river is low" {
   valley = Valley()
-  for home in dry_houses {
+  for home in all_houses {
     var water = Water()
     current.fill(edit water, valley)
     water.add_meltwater(home.cell, doorstep)
@@ -103,7 +102,7 @@ test "bags that are only ordered, or that shelter no house, leave every figure a
   var stray = Bags()
   stray.order([helpers.cell(50, 10), helpers.cell(15, 28), helpers.cell(75, 21)])
   for _ in 0..3 { stray.lay_next() }
-  for home in dry_houses {
+  for home in all_houses {
     usual = home.freeboard(world.water, world.valley, Bags())
     expect home.freeboard(world.water, world.valley, world.bags) == usual
     expect home.freeboard(world.water, world.valley, stray) == usual
@@ -158,9 +157,9 @@ fn laid(cells: [Cell]) -> Bags {
 
 test "a ring shuts off its own house, and a bag that's out of the way shuts off none" {
   valley = Valley()
-  for home in dry_houses {
+  for home in all_houses {
     ring = laid(grid.sides(home.cell))
-    expect dry_houses.filter(other => other.is_shut_off(valley, ring)) == [home]
+    expect all_houses.filter(other => other.is_shut_off(valley, ring)) == [home]
     expect not home.is_shut_off(valley, laid([0]))
   }
 }
@@ -171,7 +170,7 @@ fn shut_off_by(corners: [(Int, Int)]) -> List<(Int, Int)> {
   cells = corners.map(((column, row)) => helpers.cell(column, row))
   for k in 1..cells.size { expect world.choose_run(cells[k - 1], cells[k]) is :lay(_) }
   bags = laid(world.bags.ordered)
-  shut_off = dry_houses.filter(home => home.is_shut_off(world.valley, bags))
+  shut_off = all_houses.filter(home => home.is_shut_off(world.valley, bags))
   shut_off.map(home => (column_of(home.cell), row_of(home.cell)))
 }
 

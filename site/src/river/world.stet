@@ -44,8 +44,8 @@ pub type World {
   claim @ice.melted == @water.meltwater
   claim @steps >= 0 and @past.size == @steps + 1 and identical(@past[@steps].water, @water)
   // The houses never change, but each is marked just if water has been over its doorstep this year.
-  claim @houses.size == villages.dry_houses.size
-  claim every k, home in villages.dry_houses {
+  claim @houses.size == villages.all_houses.size
+  claim every k, home in villages.all_houses {
     @houses[k] == House { ..home, was_flooded: has_flooded(home.cell, @past) }
   }
   // The jams hold just the ice that was behind a standing arch when they were last looked over.
@@ -55,7 +55,7 @@ pub type World {
   // Each bag that's ordered or laid is on land, and not in a house's cell.
   claim every cell in 0..grid.cell_count {
     if @bags.has(cell) {
-      not @valley.is_channel[cell] and every home in villages.dry_houses { home.cell != cell }
+      not @valley.is_channel[cell] and every home in villages.all_houses { home.cell != cell }
     }
   }
 
@@ -95,7 +95,7 @@ pub fn World.new(seed: Int) -> World {
   var water = Water()
   current.fill(edit water, valley)
   ice = Ice(Footings(cell => valley.footing_at(cell)))
-  var houses = villages.dry_houses
+  var houses = villages.all_houses
   villages.mark_floods(edit houses, water)
   prove every cell in 0..grid.cell_count { not is_held(cell, ice) }
 
@@ -117,7 +117,7 @@ pub fn World.strain(self, arch: Arch) -> F32 { jams.strain(arch, @ice, @water, @
 // The houses that have been flooded this spring.
 pub fn World.flooded_in(self, village: Village) -> Int {
   claim result
-    == villages.dry_houses.count(home => home.village == village and has_flooded(home.cell, @past))
+    == villages.all_houses.count(home => home.village == village and has_flooded(home.cell, @past))
 
   @houses.count(house => house.village == village and house.was_flooded)
 }
@@ -153,7 +153,7 @@ pub fn World.choose_run(edit self, from: Cell, to: Cell) -> Plan {
   spec cells = runs.between(from, to)
   claim result.is_refused()
     == (cells.any(cell => @valley.is_channel[cell])
-      or villages.dry_houses.any(home => cells.has(home.cell))
+      or villages.all_houses.any(home => cells.has(home.cell))
       or cells.count(cell => not (old @bags).has(cell)) > old @bags.in_store)
   claim if result.is_refused() { identical(@bags, old @bags) }
 
@@ -210,7 +210,7 @@ pub spec fn is_only_pushed_aside(water: Water, before: Water) -> Bool {
   water.arrived == before.arrived
     and water.meltwater == before.meltwater
     and water.departed == before.departed
-    and every home in villages.dry_houses { water.depths[home.cell] == before.depths[home.cell] }
+    and every home in villages.all_houses { water.depths[home.cell] == before.depths[home.cell] }
 }
 
 pub fn World.step(edit self) {
@@ -255,7 +255,7 @@ pub fn World.step(edit self) {
   if @steps % 6 == 3 { @jams.step(edit @ice, @water, @valley, @steps, edit @rng) }
   if @steps % 6 == 0 { @current.soak(edit @water, @valley) }
   if @steps % steps_per_bag == 0 { lay_bag(edit @bags, edit @water, @valley) }
-  if @steps % year_steps == 0 { @houses = villages.dry_houses }
+  if @steps % year_steps == 0 { @houses = villages.all_houses }
   villages.mark_floods(edit @houses, @water)
   @past = proof_only(@past + [Snapshot { ice: @ice, water: @water }])
 }
@@ -281,7 +281,7 @@ fn lay_bag(edit store: Bags, edit water: Water, land: Valley) {
 // A cell's water runs off to the open ground beside it that's below its surface. If it were lifted
 // on a new bag, it would pour off every side, and flood a house that the river hadn't reached.
 fn run_off(cell: Cell, edit water: Water, store: Bags, land: Valley) {
-  claim if villages.dry_houses.all(home => home.cell != cell) {
+  claim if villages.all_houses.all(home => home.cell != cell) {
     is_only_pushed_aside(water, old water)
   }
 
@@ -289,7 +289,7 @@ fn run_off(cell: Cell, edit water: Water, store: Bags, land: Valley) {
   outlets = grid.sides(cell).filter(side => {
     store.lifts[side] == 0
       and land.heights[side] < land.heights[cell] + depth
-      and villages.dry_houses.all(home => home.cell != side)
+      and villages.all_houses.all(home => home.cell != side)
   })
 
   for side in outlets { water.pour(cell, side, depth.ceil_div(outlets.size)) }

@@ -294,7 +294,7 @@ test "the digger goes round the houses, and gets to any cell" (
     machine.send(cell)
     for _ in 0..45 * steps_per_second {
       _ = machine.step(edit ice, dry)
-      expect villages.dry_houses.all(
+      expect villages.all_houses.all(
         house => (valley.center_of(house.cell) - machine.at).length() > 1
       )
     }
