@@ -3,7 +3,6 @@ import ../river/current
 import ../river/jams { Site }
 import ../river/villages { House, Village }
 import ../river/world { World }
-import ../rules/arch { Arch }
 import ../rules/grid { column_of }
 
 // Cutting a jam that holds back more than this many millimeters is likely to flood the lower
@@ -171,7 +170,7 @@ pub fn Advice.follow(edit self, world: World) {
   }
 
   claim if @alarms.is_dammed or (@shown == :dammed and old @shown != :dammed) {
-    head_at(:bend, world) is some(head) and head > 600
+    bend_head(world) is some(head) and head > 600
   }
 
   // For three seconds after the bend lets go of high water, only the surge can replace a line.
@@ -223,7 +222,7 @@ spec fn blames_jam_for(village: Village, line: Situation) -> Bool {
 fn Advice.has_lost_jam(self, world: World) -> Bool {
   // This line speaks of the ice on the western posts, whatever any others are holding.
   if @shown == :posts_spill_lower { return not would_pulling_surge(world) }
-  jam_of(@shown) is some(site) and head_at(site, world) is none
+  jam_of(@shown) is some(site) and not jams.has_arch(site, world.ice)
 }
 
 fn Advice.has_lost_flood(self) -> Bool {
@@ -272,7 +271,7 @@ data Alarms {
 
 fn Alarms.updated(self, world: World, shown: Situation) -> Alarms {
   below_bend = current.stage(world.water, world.valley, surge_column)
-  dam_column = arch_at(:bend, world).map(arch => column_of(arch.keystone))
+  dam_column = jams.oldest_arch(:bend, world.ice).map(arch => column_of(arch.keystone))
   Alarms {
     dam_column,
     let_go_at: if dam_column is not none {
@@ -282,7 +281,7 @@ fn Alarms.updated(self, world: World, shown: Situation) -> Alarms {
     } else {
       @let_go_at
     },
-    is_dammed: head_at(:bend, world) is some(head) and is_high(head, dangerous_head, @is_dammed),
+    is_dammed: bend_head(world) is some(head) and is_high(head, dangerous_head, @is_dammed),
     is_surging: is_high(below_bend, surge_stage, @is_surging),
     upper: @upper.updated(:upper, world, shown),
     lower: @lower.updated(:lower, world, shown),
@@ -397,7 +396,7 @@ fn situation(world: World, alarms: Alarms) -> Situation {
 
   line = allowing_for_arches(river_situation(world, alarms), world)
   if line.is_urgent { return line }
-  is_jammed = head_at(:bend, world) is not none
+  is_jammed = jams.has_arch(:bend, world.ice)
   trapped_warning(alarms.upper.is_trapped(), alarms.lower.is_trapped(), is_jammed) else line
 }
 
@@ -407,7 +406,7 @@ fn allowing_for_arches(line: Situation, world: World) -> Situation {
   claim not is_misleading(result, world)
 
   match line {
-    :upper_flooded if arch_at(:bend, world) is not none => :upper_flooded_and_jammed
+    :upper_flooded if jams.has_arch(:bend, world.ice) => :upper_flooded_and_jammed
     :posts_flood_lower if would_pulling_surge(world) => :posts_spill_lower
     else => line
   }
@@ -423,7 +422,7 @@ fn river_situation(world: World, alarms: Alarms) -> Situation {
   if alarms.has_let_go_within(announcing_steps, world) { return :surging }
 
   is_surging = alarms.is_surging or alarms.has_let_go_within(surging_steps, world)
-  is_jammed = head_at(:bend, world) is not none
+  is_jammed = jams.has_arch(:bend, world.ice)
   (upper, lower) = (alarms.upper.river_flood(), alarms.lower.river_flood())
   if flood_warning(upper, lower, is_jammed, is_surging) is some(warning) { return warning }
 
@@ -432,17 +431,14 @@ fn river_situation(world: World, alarms: Alarms) -> Situation {
     return if alarms.is_dammed { :dammed } else { :jammed }
   }
 
-  if head_at(:posts, world) is not none { return :caught }
+  if jams.has_arch(:posts, world.ice) { return :caught }
   if is_surging { return :surging }
   if world.jams.cracks.any(crack => crack.site == :bend) { return :moving }
-  if head_at(:bridge, world) is not none { return :choked }
+  if jams.has_arch(:bridge, world.ice) { return :choked }
   if world.season().floes_per_second() < 1 { :melting } else { :running }
 }
 
-fn arch_at(site: Site, world: World) -> Arch? {
-  world.ice.arches.first_where(arch => jams.site_of(arch, world.ice) == site)
-}
-
-fn head_at(site: Site, world: World) -> Int? {
-  jams.head(try arch_at(site, world), world.water, world.valley)
+// How much higher the water stands above the bend's jam than below it, if it has one.
+fn bend_head(world: World) -> Int? {
+  jams.head(try jams.oldest_arch(:bend, world.ice), world.water, world.valley)
 }

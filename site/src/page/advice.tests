@@ -152,7 +152,7 @@ test "however a spring is played, the advice can be read, doesn't waver, and is 
     play.step(edit world, edit advice)
     stood += 1
     expect advice.shown.is_urgent or not world.houses.any(house => house.is_awash(world.water))
-    if head_at(:bend, world) is some(head) and (head > 600 or advice.shown == :jam_floods_upper) {
+    if bend_head(world) is some(head) and (head > 600 or advice.shown == :jam_floods_upper) {
       high_water_seen = world.steps
     }
 
@@ -172,8 +172,8 @@ test "however a spring is played, the advice can be read, doesn't waver, and is 
 fn lines_after_first_jam(play: Play) -> List<Situation> {
   var world = play.start()
   var advice = Advice(world)
-  while head_at(:bend, world) is none { play.step(edit world, edit advice) }
-  while head_at(:bend, world) is not none { play.step(edit world, edit advice) }
+  while not jams.has_arch(:bend, world.ice) { play.step(edit world, edit advice) }
+  while jams.has_arch(:bend, world.ice) { play.step(edit world, edit advice) }
   var lines = List<Situation>()
   for _ in 0..10 * steps_per_second {
     play.step(edit world, edit advice)
@@ -207,9 +207,9 @@ test "every surge of a spring is named in time, whatever else is flooded" {
   var advice = Advice(world), due: Int? = none
   for _ in 0..220 * steps_per_second {
     was_high =
-      head_at(:bend, world) is not none and advice.shown.advice.starts_with("The water is high")
+      jams.has_arch(:bend, world.ice) and advice.shown.advice.starts_with("The water is high")
     play.step(edit world, edit advice)
-    if head_at(:bend, world) is not none or advice.shown == :surging {
+    if jams.has_arch(:bend, world.ice) or advice.shown == :surging {
       due = none
     } else if was_high {
       due = world.steps + 3 * steps_per_second
@@ -372,8 +372,8 @@ fn before_second_jam() -> Sitting {
 test "no surge is named for cutting a low jam, while a ring has water in it" {
   set_time_limit(2m)
   var sitting = before_second_jam()
-  expect not sitting.lines_until(75).has(:surging) and head_at(:bend, sitting.world) is not none
-  expect not sitting.lines_until(85).has(:surging) and head_at(:bend, sitting.world) is none
+  expect not sitting.lines_until(75).has(:surging) and jams.has_arch(:bend, sitting.world.ice)
+  expect not sitting.lines_until(85).has(:surging) and not jams.has_arch(:bend, sitting.world.ice)
   expect sitting.line_at(85) == trapped_in_alderby
   expect not sitting.lines_until(102).has(:surging)
   expect not sitting.advice.shown.is_urgent and sitting.wet_places().is_empty()
@@ -468,7 +468,7 @@ test "the warning against pulling stays when its arch melts through and locks ag
   for _ in 0..steps_per_second / 2 {
     sitting.step()
     has_fallen = has_fallen or not would_pulling_surge(sitting.world)
-    expect sitting.advice.shown.advice == spilling and head_at(:posts, sitting.world) is not none
+    expect sitting.advice.shown.advice == spilling and jams.has_arch(:posts, sitting.world.ice)
   }
 
   expect has_fallen and would_pulling_surge(sitting.world)
@@ -572,7 +572,7 @@ test "wherever the bags go, only the river's own water is blamed on a jam or nam
     }
 
     is_jam_flooding = line == :jam_floods_upper and spells[0].trapped <= 2 * steps_per_second
-    if head_at(:bend, world) is some(head) and (head > 600 or is_jam_flooding) {
+    if bend_head(world) is some(head) and (head > 600 or is_jam_flooding) {
       high_water_seen = world.steps
     }
 
@@ -597,7 +597,7 @@ test "the line about water that's trapped in Netherby gives way to one that asks
   line = sitting.line_at(62)
   expect line == "Your bags have trapped water in Netherby. Take one up once the river is down."
   while sitting.advice.shown.advice == line { sitting.step() }
-  expect sitting.advice.shown.is_urgent and head_at(:bend, sitting.world) is not none
+  expect sitting.advice.shown.is_urgent and jams.has_arch(:bend, sitting.world.ice)
   expect sitting.advice.shown.advice
     == "Your bags have trapped water in Netherby, and the bend has jammed. Send the digger."
 }

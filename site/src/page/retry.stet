@@ -46,7 +46,7 @@ pub fn Retry.follow(edit self, world: World, advice: Advice) {
     @outset = none
   }
 
-  if world.ice.arches.any(arch => jams.site_of(arch, world.ice) == :bend) {
+  if jams.has_arch(:bend, world.ice) {
     is_same_jam = @arch_seen is some(step) and world.steps - step <= clear_steps
     if not is_same_jam { @outset = Outset { world, advice } }
     @arch_seen = world.steps

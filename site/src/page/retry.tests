@@ -41,12 +41,12 @@ fn Sitting.try_again(edit self) -> Bool { @retry.go_back(edit @world, edit @advi
 
 fn Sitting.flooded(self) -> List<Int> { Village.all.map(village => @world.flooded_in(village)) }
 
-fn Sitting.keystone(self) -> grid.Cell? {
-  @world.ice.arches.first_where(arch => jams.site_of(arch, @world.ice) == :bend)?.keystone
-}
+fn Sitting.is_jammed(self) -> Bool { jams.has_arch(:bend, @world.ice) }
+
+fn Sitting.keystone(self) -> grid.Cell? { jams.oldest_arch(:bend, @world.ice)?.keystone }
 
 fn check_first_jam(sitting: Sitting) {
-  expect sitting.world.steps == opening + 195 and sitting.keystone() is not none
+  expect sitting.world.steps == opening + 195 and sitting.is_jammed()
   expect sitting.world.ice.arrived == 57_080 and sitting.world.water.arrived == 1_514_432
   expect sitting.flooded() == [0, 0] and sitting.advice.shown == :jammed
 }
@@ -105,7 +105,7 @@ test "it goes to the latest jam of this spring, with the houses that had flooded
     sitting.step()
   }
 
-  while sitting.keystone() is none {
+  while not sitting.is_jammed() {
     expect not sitting.try_again()
     sitting.step()
   }
@@ -122,10 +122,10 @@ test "an arch that melts through and locks again begins no new jam" {
   began = sitting.retry.outset?.world.steps
   for _ in 0..6 * steps_per_second {
     sitting.step()
-    has_fallen = has_fallen or sitting.keystone() is none
+    has_fallen = has_fallen or not sitting.is_jammed()
   }
 
-  expect has_fallen and sitting.keystone() is not none
+  expect has_fallen and sitting.is_jammed()
   expect sitting.try_again() and sitting.world.steps == began
 }
 
@@ -164,7 +164,7 @@ test "the advice names the jam that's tried again, once the posts that flooded A
     expect sitting.try_again()
   }
 
-  expect sitting.keystone() is not none
+  expect sitting.is_jammed()
   expect sitting.advice.shown.advice == flooded_and_jammed and sitting.advice.shown.is_urgent
 }
 
@@ -187,7 +187,7 @@ test "the advice names the bend's jam when water is let out of a ring" {
 test "a try with no change doesn't bring back the line that there's no jam" {
   set_time_limit(2m)
   var sitting = with_ring_opened_at(71)
-  while sitting.keystone() is none { sitting.step() }
+  while not sitting.is_jammed() { sitting.step() }
   expect sitting.advice.shown == :upper_flooded
   sitting.run_to(80)
   expect sitting.try_again() and sitting.advice.shown.advice == flooded_and_jammed
@@ -311,7 +311,7 @@ test "whatever was ordered just before a jam, the same play gives the same sprin
   for _ in 0..6 { sitting.meddle(edit rng) }
 
   // A post in the bend can put its jam off. Once that's cut, no other can begin for 22 seconds.
-  while sitting.keystone() is none { sitting.step() }
+  while not sitting.is_jammed() { sitting.step() }
   (began, digs_after) = (sitting.world.steps, rng.below(20))
   sitting.play(22, digs_after)
   first_go = copy sitting.world
@@ -330,13 +330,15 @@ test "however the posts and bags are changed, each try is at the moment that a p
   var sitting = Sitting(spring), rng = random.new(spring)
 
   // The diary has an entry for each step that hasn't been undone, saying if the bend had an arch.
+  // It looks for one itself, so as to share nothing with the code that it checks.
   var diary = List.filled(opening + 1, false), then: World? = none
   for _ in 0..5 {
     for _ in 0..rng.between(1, 80) * steps_per_second {
       if rng.chance(0.004) { sitting.meddle(edit rng) }
       if rng.chance(0.001) and sitting.keystone() is some(keystone) { sitting.world.dig(keystone) }
       sitting.step()
-      is_jammed = sitting.keystone() is not none
+      is_jammed =
+        sitting.world.ice.arches.any(arch => jams.site_of(arch, sitting.world.ice) == :bend)
       if diary.size % 7200 == 0 { then = none }
       if is_jammed and not diary[diary.size - 60..].has(true) { then = sitting.world }
       diary.push(is_jammed)

@@ -112,6 +112,18 @@ pub fn site_of(arch: Arch, ice: Ice) -> Site {
   }
 }
 
+pub fn has_arch(site: Site, ice: Ice) -> Bool {
+  claim result == any arch in ice.arches { site_of(arch, ice) == site }
+
+  ice.arches.any(arch => site_of(arch, ice) == site)
+}
+
+pub fn oldest_arch(site: Site, ice: Ice) -> Arch? {
+  claim (result is not none) == has_arch(site, ice)
+
+  ice.arches.first_where(arch => site_of(arch, ice) == site)
+}
+
 pub fn arches_through(cell: Cell, ice: Ice) -> Int {
   ice.arches.count(arch => arch.chain.has(cell))
 }

@@ -120,7 +120,7 @@ test "bags leave Alderby room to spare in a flood that would be at its doors" {
 
 fn after_lock(take start: World, seconds: Int) -> World {
   var world = start
-  while not world.ice.arches.any(arch => jams.site_of(arch, world.ice) == :bend) { world.step() }
+  while not jams.has_arch(:bend, world.ice) { world.step() }
   for _ in 0..seconds * steps_per_second { world.step() }
   world
 }

@@ -251,7 +251,7 @@ pub fn World.step(edit self) {
   drift.step(edit @ice, @water, @current, @jams.held)
   work_digger(edit @digger, edit @ice, @water, edit @jams, @steps)
   thaw(edit @ice, edit @water, @steps, edit @rng)
-  @folk.step(@water, @ice.arches.any(arch => jams.site_of(arch, @ice) == :bend))
+  @folk.step(@water, jams.has_arch(:bend, @ice))
   if @steps % 6 == 3 { @jams.step(edit @ice, @water, @valley, @steps, edit @rng) }
   if @steps % 6 == 0 { @current.soak(edit @water, @valley) }
   if @steps % steps_per_bag == 0 { lay_bag(edit @bags, edit @water, @valley) }

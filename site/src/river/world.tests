@@ -22,18 +22,14 @@ fn run_until(edit world: World, seconds: Int, is_done: fn(World) -> Bool) -> Boo
   false
 }
 
-fn arch_at(site: jams.Site, world: World) -> Arch? {
-  world.ice.arches.first_where(arch => jams.site_of(arch, world.ice) == site)
-}
-
 const meadow = 30 * grid.columns + 26
 
 test "left alone, the bend jams, floods the meadow, bursts, and leaves ice on the fields" {
   set_time_limit(2m)
   var world = World(each(1..=4))
-  expect run_until(edit world, 40, now => arch_at(:bend, now) is not none)
+  expect run_until(edit world, 40, now => jams.has_arch(:bend, now.ice))
   expect run_until(edit world, 30, now => now.water.depths[meadow] > 100)
-  expect run_until(edit world, 90, now => arch_at(:bend, now) is none)
+  expect run_until(edit world, 90, now => not jams.has_arch(:bend, now.ice))
   expect run_until(edit world, 40, now => now.flooded_in(:lower) >= 5)
   run(edit world, 20)
   expect world.ice.total(:stranded) > 0
@@ -41,8 +37,8 @@ test "left alone, the bend jams, floods the meadow, bursts, and leaves ice on th
 
 fn jammed_world(seed: Int) -> (World, Arch) {
   var world = World(seed)
-  expect run_until(edit world, 40, now => arch_at(:bend, now) is not none)
-  first = arch_at(:bend, world) else panic("no jam")
+  expect run_until(edit world, 40, now => jams.has_arch(:bend, now.ice))
+  first = jams.oldest_arch(:bend, world.ice) else panic("no jam")
   (world, first)
 }
 
@@ -80,9 +76,9 @@ fn toggle_fence(edit world: World) {
 test "posts catch the ice from a broken jam, and let it go when they're pulled" {
   var world = jammed_world(each(1..=3)).0
   toggle_fence(edit world)
-  expect run_until(edit world, 100, now => arch_at(:posts, now) is not none)
+  expect run_until(edit world, 100, now => jams.has_arch(:posts, now.ice))
   toggle_fence(edit world)
-  expect world.ice.footings.posts.is_empty() and arch_at(:posts, world) is none
+  expect world.ice.footings.posts.is_empty() and not jams.has_arch(:posts, world.ice)
 }
 
 // The barrels of ice that come into the valley in each of the first three springs.
@@ -150,7 +146,7 @@ test "no floe that's behind the bend's first arch gets below it until the last h
   sides = Sides(first)
   jam = Set.of(shapes_in(sides.behind, world))
   expect jam.size > 250
-  while arch_at(:bend, world) is not none {
+  while jams.has_arch(:bend, world.ice) {
     expect shapes_in(sides.below, world).count(shape => jam.has(shape)) == 0
     world.step()
   }
@@ -170,7 +166,7 @@ test "a jam keeps its ice while an arch stands, and lets it all go once the last
   waiting = world.ice.floes.filter(floe => grid.column_of(floe.cell) < 50)
   expect jam.size > 50 and waiting.count(floe => jam.has(floe.pose.shape)) == jam.size
 
-  while arch_at(:bend, world) is some(standing) {
+  while jams.oldest_arch(:bend, world.ice) is some(standing) {
     world.dig(standing.keystone)
     world.step()
   }
@@ -179,7 +175,7 @@ test "a jam keeps its ice while an arch stands, and lets it all go once the last
   for cell, is_stuck in world.jams.held { expect not is_stuck or grid.column_of(cell) < 30 }
 
   // The cracked ice can't lock again for 22 seconds, which is time enough to get away.
-  expect not run_until(edit world, 21, now => arch_at(:bend, now) is not none)
+  expect not run_until(edit world, 21, now => jams.has_arch(:bend, now.ice))
   expect shapes_above(50, world).count(shape => jam.has(shape)) == 0
 }
 
@@ -200,7 +196,7 @@ test "a jam that's dug out in high water is let go at once, at the banks too, an
     floe => world.jams.held[floe.cell] and grid.column_of(floe.cell) > 30
   )
   expect jam.size > 200 and jam.any(floe => not world.valley.is_channel[floe.cell])
-  while arch_at(:bend, world) is some(standing) {
+  while jams.oldest_arch(:bend, world.ice) is some(standing) {
     expect is_barred_in(30, 55, world)
     world.dig(standing.keystone)
     world.step()
@@ -229,9 +225,9 @@ test "a jam that holds all its ice still lets water by, floods Alderby, bursts a
   var world = jammed_world(12).0
   expect run_counting(edit world, 30, now => now.water.depths[meadow] > 100)
   expect run_counting(edit world, 30, now => now.flooded_in(:upper) > 0)
-  expect arch_at(:bend, world) is not none
+  expect jams.has_arch(:bend, world.ice)
   expect world.current.velocity(world.valley.midstream[48]).x > 0.5
-  expect run_counting(edit world, 30, now => arch_at(:bend, now) is none)
+  expect run_counting(edit world, 30, now => not jams.has_arch(:bend, now.ice))
   expect not run_counting(edit world, 20, _ => false)
   expect world.ice.floes.any(floe => {
     floe.state == :stranded and grid.column_of(floe.cell) < 33 and grid.row_of(floe.cell) > 26
@@ -406,8 +402,8 @@ test "villagers lay five bags a second from the first end, and ordering them mov
 // The places of Alderby's flooded houses, fifteen seconds after the first jam has burst.
 fn flooded_by_burst(take start: World) -> List<(Int, Int)> {
   var world = start
-  expect run_until(edit world, 40, now => arch_at(:bend, now) is not none)
-  expect run_until(edit world, 90, now => arch_at(:bend, now) is none)
+  expect run_until(edit world, 40, now => jams.has_arch(:bend, now.ice))
+  expect run_until(edit world, 90, now => not jams.has_arch(:bend, now.ice))
   run(edit world, 15)
   wet = world.houses.filter(house => house.village == :upper and house.was_flooded)
   wet.map(house => (grid.column_of(house.cell), grid.row_of(house.cell)))
@@ -436,9 +432,9 @@ fn defended(number: Int) -> World {
 // The houses that have flooded fifteen seconds after the first jam is gone.
 fn cut_late(take start: World) -> List<Int> {
   var world = start
-  expect run_until(edit world, 40, now => arch_at(:bend, now) is not none)
+  expect run_until(edit world, 40, now => jams.has_arch(:bend, now.ice))
   run(edit world, 18)
-  while arch_at(:bend, world) is some(standing) {
+  while jams.oldest_arch(:bend, world.ice) is some(standing) {
     world.dig(standing.keystone)
     world.step()
   }
@@ -524,7 +520,7 @@ test "going back keeps five posts that have all been moved, and drops the arches
   var world = jammed_world(1).0
   toggle_fence(edit world)
   for column in 70..73 { expect world.toggle_post(world.valley.midstream[column]) }
-  expect run_until(edit world, 100, now => arch_at(:posts, now) is not none)
+  expect run_until(edit world, 100, now => jams.has_arch(:posts, now.ice))
   then = copy world
   for post in then.ice.footings.posts { expect world.toggle_post(post) }
   moved = world.valley.midstream[60..65].list()
