@@ -1021,8 +1021,8 @@ test "water that's trapped in a ring shows in the picture, until a bag is taken 
 }
 
 fn order_in_both(tab: BrowserTab, edit twin: World, from: (Int, Int), to: (Int, Int)) {
-  plan = twin.choose_run(helpers.cell(from.0, from.1), helpers.cell(to.0, to.1))
-  expect plan is :lay(_) and choose_run(tab, from, to) == words.label(plan)
+  outcome = twin.choose_run(helpers.cell(from.0, from.1), helpers.cell(to.0, to.1))
+  expect outcome is :lay(_) and choose_run(tab, from, to) == words.label(outcome)
 }
 
 test "every wet doorstep inside the bags shows its water, by night and day and both ways up" {

@@ -10,7 +10,7 @@ import ../rules/footings { is_below_bridge, post_count }
 import ../rules/grid { Cell }
 import ./advice { Advice }
 import ./pointer { Pointer }
-import ./retry { Retry }
+import ./latest_jam { LatestJam }
 import ./words
 
 pub type Tool = digger | posts | bags
@@ -23,7 +23,7 @@ fn world_at_address() -> World {
 
 pub var world = world_at_address()
 pub var advice = Advice(@world)
-var second_chance = Retry()
+var latest_jam = LatestJam()
 pub var tool = Tool.digger
 pub var is_paused = false
 pub var is_fast = false
@@ -51,7 +51,7 @@ pub live run: List<Cell> = if @run_start is some(start) {
   []
 }
 
-pub live plan = runs.plan(@run, @world.bags, @world.valley)
+pub live run_outcome = runs.outcome_of(@run, @world.bags, @world.valley)
 
 pub live posts_left = post_count - @world.ice.footings.posts.size
 
@@ -59,13 +59,13 @@ pub live aim = Aim {
   cell: @cursor,
   is_for_post: @tool == :posts,
   run: @run,
-  is_refused: @plan.is_refused(),
+  is_refused: @run_outcome.is_refused(),
 }
 
 pub live would_pull =
   @tool == :posts and @cursor is some(cell) and @world.ice.footings.posts.has(cell)
 
-pub live can_try_again = @second_chance.is_offered()
+pub live can_try_again = @latest_jam.can_try_again()
 
 pub live shows_report = @world.season().is_over() and not @has_closed_report
 
@@ -77,7 +77,7 @@ task follow_address {
     await Window.wait_for(["popstate"])
     @world = world_at_address()
     @advice = Advice(@world)
-    @second_chance = Retry()
+    @latest_jam = LatestJam()
     drop_run()
   }
 }
@@ -88,22 +88,22 @@ pub fn pass_time(seconds: F32) {
   claim after World.step(_) returned _ { Advice.follow called }
 
   // No jam can begin unnoticed.
-  claim before World.step(_) { World.step.calls.size == Retry.follow.calls.size }
-  claim after World.step(_) returned _ { Retry.follow called }
+  claim before World.step(_) { World.step.calls.size == LatestJam.follow.calls.size }
+  claim after World.step(_) returned _ { LatestJam.follow called }
 
   if @is_paused { return }
   @unspent += if @is_fast { seconds * 3 } else { seconds }
   while @unspent >= step_seconds {
     @world.step()
     @advice.follow(@world)
-    @second_chance.follow(@world, @advice)
+    @latest_jam.follow(@world, @advice)
     if not @world.season().is_over() { @has_closed_report = false }
     @unspent -= step_seconds
   }
 }
 
 pub fn try_again() {
-  if @second_chance.go_back(edit @world, edit @advice) { (@is_paused, @unspent) = (true, 0) }
+  if @latest_jam.try_again(edit @world, edit @advice) { (@is_paused, @unspent) = (true, 0) }
 }
 
 pub fn choose(chosen: Tool) {

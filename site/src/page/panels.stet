@@ -60,8 +60,8 @@ pub view Sounding() {
 pub view RunLabel() {
   end = game.run.last() else return
 
-  <Pin at={valley.center_of(end)} class="run" class.urgent={game.plan.is_refused()}>
-    {words.label(game.plan)}
+  <Pin at={valley.center_of(end)} class="run" class.urgent={game.run_outcome.is_refused()}>
+    {words.label(game.run_outcome)}
   </Pin>
 }
 

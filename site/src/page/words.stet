@@ -1,6 +1,6 @@
 // What the page says about the world.
 import ../river/jams
-import ../river/runs { Plan }
+import ../river/runs { Outcome }
 import ../river/villages { Village }
 import ../river/world { World }
 import ../rules/arch { packed }
@@ -17,8 +17,8 @@ pub fn describe(cell: Cell, world: World) -> Text? {
   if barrels >= packed { "Packed, but holding nothing" } else { "Loose ice" }
 }
 
-pub fn label(plan: Plan) -> Text {
-  match plan {
+pub fn label(outcome: Outcome) -> Text {
+  match outcome {
     :lay(count) => "Lay {bags(count)}"
     :take_up(count) => "Take up {bags(count)}"
     :in_river => "Sandbags can't go in the river."

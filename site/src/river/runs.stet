@@ -39,16 +39,16 @@ fn part_way(from: Size, to: Size, step: Int, steps: Int) -> Int {
   if steps == 0 { from } else { from + (2 * (to - from) * step + steps).floor_div(2 * steps) }
 }
 
-pub type Plan =
+pub type Outcome =
   | lay(count: Int)
   | take_up(count: Int)
   | in_river
   | house_in_way
   | too_few(needed: Int, left: Int)
 
-pub fn Plan.is_refused(self) -> Bool { self is not (:lay(_) | :take_up(_)) }
+pub fn Outcome.is_refused(self) -> Bool { self is not (:lay(_) | :take_up(_)) }
 
-pub fn plan(run: [Cell], bags: Bags, valley: Valley) -> Plan {
+pub fn outcome_of(run: [Cell], bags: Bags, valley: Valley) -> Outcome {
   if run.any(cell => valley.is_channel[cell]) { return :in_river }
   if villages.all_houses.any(house => run.has(house.cell)) { return :house_in_way }
   needed = bags.gaps_in(run).size

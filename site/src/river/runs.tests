@@ -25,10 +25,10 @@ test "a run is refused for the river, then for a house, and then for want of bag
   valley = Valley()
   var bags = Bags()
   bags.order(between(cell(20, 4), cell(53, 4)))
-  expect plan(between(cell(30, 10), cell(30, 20)), bags, valley) == :in_river
-  expect plan(between(cell(4, 12), cell(12, 12)), bags, valley) == :house_in_way
-  expect plan(between(cell(50, 10), cell(56, 10)), bags, valley) == :too_few(7, 6)
-  expect plan(between(cell(50, 10), cell(55, 10)), bags, valley) == :lay(6)
+  expect outcome_of(between(cell(30, 10), cell(30, 20)), bags, valley) == :in_river
+  expect outcome_of(between(cell(4, 12), cell(12, 12)), bags, valley) == :house_in_way
+  expect outcome_of(between(cell(50, 10), cell(56, 10)), bags, valley) == :too_few(7, 6)
+  expect outcome_of(between(cell(50, 10), cell(55, 10)), bags, valley) == :lay(6)
 }
 
 test "a cell that has a bag costs nothing, and a run of them is taken up" {
@@ -36,6 +36,6 @@ test "a cell that has a bag costs nothing, and a run of them is taken up" {
   var bags = Bags()
   bags.order(between(cell(20, 4), cell(53, 4)))
   bags.lay_next()
-  expect plan(between(cell(20, 4), cell(59, 4)), bags, valley) == :lay(6)
-  expect plan(between(cell(20, 4), cell(28, 4)), bags, valley) == :take_up(9)
+  expect outcome_of(between(cell(20, 4), cell(59, 4)), bags, valley) == :lay(6)
+  expect outcome_of(between(cell(20, 4), cell(28, 4)), bags, valley) == :take_up(9)
 }

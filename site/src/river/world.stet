@@ -13,7 +13,7 @@ import ./digger { Digger }
 import ./drift
 import ./folk { Folk }
 import ./jams { Jams }
-import ./runs { Plan }
+import ./runs { Outcome }
 import ./season { Season, year_steps }
 import ./valley { Valley }
 import ./villages { House, Village }
@@ -145,7 +145,7 @@ pub fn World.toggle_post(edit self, cell: Cell) -> Bool {
 }
 
 // Orders a run of bags, takes it up or refuses it, and says which it did.
-pub fn World.choose_run(edit self, from: Cell, to: Cell) -> Plan {
+pub fn World.choose_run(edit self, from: Cell, to: Cell) -> Outcome {
   // It changes nothing but the bags, so it neither makes nor loses a barrel.
   claim identical(self, World { ..old self, bags: @bags })
 
@@ -168,18 +168,18 @@ pub fn World.choose_run(edit self, from: Cell, to: Cell) -> Plan {
   }
 
   run = runs.between(from, to)
-  plan = runs.plan(run, @bags, @valley)
-  match plan {
+  outcome = runs.outcome_of(run, @bags, @valley)
+  match outcome {
     :lay(_) => @bags.order(run)
     :take_up(_) => @bags.take_up(run)
     else => {}
   }
 
-  plan
+  outcome
 }
 
 // Takes the valley back to an earlier moment, but for the posts and the bags.
-pub fn World.go_back(edit self, then: World) {
+pub fn World.try_again_from(edit self, then: World) {
   require @valley == then.valley and @ice.footings.fixed == then.ice.footings.fixed
   claim identical(@bags, old @bags) and identical(@ice.footings, old @ice.footings)
   claim identical(self, World { ..then, ice: @ice, water: @water, bags: @bags, past: @past })
@@ -229,7 +229,7 @@ pub fn World.step(edit self) {
   // Only the player moves a bag to or from the store, so they all stay through the winter.
   claim every cell in 0..grid.cell_count { @bags.has(cell) == (old @bags).has(cell) }
 
-  // Nor does time change the posts, or the order of the bags, so it never passes for a new plan.
+  // Nor does time change the posts, or the order of the bags, so that's only the player's doing.
   claim @ice.footings.posts == old @ice.footings.posts
   claim @bags.laid + @bags.ordered == old @bags.laid + old @bags.ordered
 

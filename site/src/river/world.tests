@@ -500,14 +500,14 @@ test "a bag's cell is left dry, and no water goes to a house or onto another bag
   expect (others + [hemmed, home]).all(cell => world.water.depths[cell] == 0)
 }
 
-test "going back undoes the flood and the digger's work, and gives the same spring again" {
+test "trying again undoes the flood and the digger's work, and gives the same spring again" {
   set_time_limit(2m)
   then = jammed_world(11).0
   var world = copy then
   play(edit world, 45, delay: 25)
   first_go = copy world
   expect flooded(first_go).all(count => count > 0) and first_go.digger != then.digger
-  world.go_back(then)
+  world.try_again_from(then)
   expect world.steps == then.steps and flooded(world) == [0, 0] and world.digger == then.digger
   expect world.ice == then.ice and world.water == then.water
   play(edit world, 45, delay: 25)
@@ -515,7 +515,7 @@ test "going back undoes the flood and the digger's work, and gives the same spri
   expect world.houses == first_go.houses and world.folk.walkers == first_go.folk.walkers
 }
 
-test "going back keeps five posts that have all been moved, and drops the arches on the old ones" {
+test "trying again keeps five posts that have all been moved, and drops the arches on the old ones" {
   set_time_limit(2m)
   var world = jammed_world(1).0
   toggle_fence(edit world)
@@ -526,12 +526,12 @@ test "going back keeps five posts that have all been moved, and drops the arches
   moved = world.valley.midstream[60..65].list()
   for post in moved { expect world.toggle_post(post) }
   run(edit world, 2)
-  world.go_back(then)
+  world.try_again_from(then)
   expect world.ice.footings.posts == moved and world.ice.floes == then.ice.floes
   expect world.ice.arches == then.ice.arches.filter(arch => jams.site_of(arch, then.ice) != :posts)
 }
 
-test "going back to a flood leaves no water on a newer bag, and throws none into a house" {
+test "trying again from a flood leaves no water on a newer bag, and throws none into a house" {
   set_time_limit(2m)
   var world = jammed_world(11).0
   run(edit world, 26)
@@ -540,7 +540,7 @@ test "going back to a flood leaves no water on a newer bag, and throws none into
   run(edit world, 6)
   bags = copy world.bags
   expect bags.ordered.size == 4 and bags.laid.count(bag => then.water.depths[bag] > 100) > 10
-  world.go_back(then)
+  world.try_again_from(then)
   expect world.bags == bags and bags.laid.all(bag => world.water.depths[bag] == 0)
   expect world.water.depths.sum() == then.water.depths.sum() and world.houses == then.houses
   for house in world.houses {

@@ -5,7 +5,7 @@ import ./advice { Situation }
 import ../rules/grid
 
 // A spring as the page plays it.
-data Sitting { world: World, advice: Advice, retry: Retry = Retry() }
+data Sitting { world: World, advice: Advice, latest_jam: LatestJam = LatestJam() }
 
 // The page opens this many steps into the first spring.
 const opening = 18 * steps_per_second
@@ -18,7 +18,7 @@ fn Sitting.new(spring: Int) -> Sitting {
 fn Sitting.step(edit self) {
   @world.step()
   @advice.follow(@world)
-  @retry.follow(@world, @advice)
+  @latest_jam.follow(@world, @advice)
 }
 
 fn Sitting.run(edit self, seconds: Int) {
@@ -37,7 +37,7 @@ fn Sitting.run_until(edit self, line: Situation) -> Int {
   @world.steps - start
 }
 
-fn Sitting.try_again(edit self) -> Bool { @retry.go_back(edit @world, edit @advice) }
+fn Sitting.try_again(edit self) -> Bool { @latest_jam.try_again(edit @world, edit @advice) }
 
 fn Sitting.flooded(self) -> List<Int> { Village.all.map(village => @world.flooded_in(village)) }
 
@@ -101,7 +101,7 @@ test "it goes to the latest jam of this spring, with the houses that had flooded
   }
 
   while sitting.world.season().year == 1 {
-    expect sitting.retry.is_offered()
+    expect sitting.latest_jam.can_try_again()
     sitting.step()
   }
 
@@ -119,7 +119,7 @@ test "an arch that melts through and locks again begins no new jam" {
   set_time_limit(2m)
   var sitting = Sitting(7), has_fallen = false
   sitting.run_to(171)
-  began = sitting.retry.outset?.world.steps
+  began = sitting.latest_jam.outset?.world.steps
   for _ in 0..6 * steps_per_second {
     sitting.step()
     has_fallen = has_fallen or not sitting.is_jammed()
@@ -133,9 +133,9 @@ test "an arch begins a jam after two clear seconds, and not a step sooner" {
   var sitting = Sitting(11)
   _ = sitting.run_until(:jammed)
   (clear, is_new) = each((0, false), (59, false), (60, true))
-  var retry = Retry { arch_seen: sitting.world.steps - clear - 1 }
-  retry.follow(sitting.world, sitting.advice)
-  expect retry.is_offered() == is_new
+  var latest_jam = LatestJam { arch_seen: sitting.world.steps - clear - 1 }
+  latest_jam.follow(sitting.world, sitting.advice)
+  expect latest_jam.can_try_again() == is_new
 }
 
 test "the advice doesn't speak of trapped water if the ring has since been opened" {
@@ -344,8 +344,8 @@ test "however the posts and bags are changed, each try is at the moment that a p
       diary.push(is_jammed)
     }
 
-    plan = placed(sitting.world)
-    expect sitting.try_again() == (then is not none) and placed(sitting.world) == plan
+    before = placed(sitting.world)
+    expect sitting.try_again() == (then is not none) and placed(sitting.world) == before
     start = then else continue
     world = sitting.world
     expect world.steps == start.steps and world.houses == start.houses

@@ -18,14 +18,14 @@ spec fn is_warned(world: World, advice: Advice) -> Bool {
 }
 
 // `arch_seen` is the latest step at which the bend had an arch.
-pub type Retry { outset: Outset? = none, arch_seen: Int? = none }
+pub type LatestJam { outset: Outset? = none, arch_seen: Int? = none }
 
-pub fn Retry.new() -> Retry { Retry {} }
+pub fn LatestJam.new() -> LatestJam { LatestJam {} }
 
-pub fn Retry.is_offered(self) -> Bool { @outset is not none }
+pub fn LatestJam.can_try_again(self) -> Bool { @outset is not none }
 
 // Call this after each step, once the advice has followed it.
-pub fn Retry.follow(edit self, world: World, advice: Advice) {
+pub fn LatestJam.follow(edit self, world: World, advice: Advice) {
   proved require is_warned(world, advice)
 
   // The moment that's kept is in this spring. It's this one if a jam begins, and otherwise stays.
@@ -54,7 +54,7 @@ pub fn Retry.follow(edit self, world: World, advice: Advice) {
 }
 
 // Returns false if this spring has had no jam.
-pub fn Retry.go_back(edit self, edit world: World, edit advice: Advice) -> Bool {
+pub fn LatestJam.try_again(edit self, edit world: World, edit advice: Advice) -> Bool {
   claim result == (old @outset is not none)
   claim if not result {
     identical(world, old world) and identical(advice, old advice)
@@ -76,22 +76,22 @@ pub fn Retry.go_back(edit self, edit world: World, edit advice: Advice) -> Bool 
   claim if result { not is_misleading(advice.shown, world) }
 
   // With any post or bag changed, each bag stays laid or ordered.
-  claim if old @outset is some(then) and not has_same_plan(old world, then.world) {
+  claim if old @outset is some(then) and not has_same_posts_and_bags(old world, then.world) {
     identical(world.bags, old world.bags)
   }
 
   // With the same posts and bags, it's the very same world, and so the same play has the same end.
-  claim if old @outset is some(then) and has_same_plan(old world, then.world) {
+  claim if old @outset is some(then) and has_same_posts_and_bags(old world, then.world) {
     identical(world, then.world)
       and (identical(advice, then.advice) or is_misleading(then.advice.shown, world))
   }
 
   outset = @outset else return false
-  if has_same_plan(world, outset.world) {
+  if has_same_posts_and_bags(world, outset.world) {
     // Bags that were waiting wait again, since laying them any sooner could change the spring.
     (world, advice) = (copy outset.world, outset.advice.resumed(outset.world))
   } else {
-    world.go_back(outset.world)
+    world.try_again_from(outset.world)
     advice = outset.advice.reconsidered(world)
   }
 
@@ -109,7 +109,7 @@ spec fn is_same_moment(now: World, then: World) -> Bool {
 }
 
 // Whether the player has changed no post or bag. The villagers' laying one is no change.
-fn has_same_plan(now: World, then: World) -> Bool {
+fn has_same_posts_and_bags(now: World, then: World) -> Bool {
   claim if now.ice.footings.posts == then.ice.footings.posts and identical(now.bags, then.bags) {
     result
   }
