@@ -57,7 +57,7 @@ pub view Toolbar() {
       data-tip-keys="3"
       on.click={run(:bags)}
     >
-      <Icon name={icons.brick_wall}/>{words.bags(game.world.bags.in_store)}
+      <Icon name={icons.brick_wall}/>{words.bags(game.sitting.world.bags.in_store)}
     </button>
     <button
       class="icon"

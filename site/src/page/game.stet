@@ -11,23 +11,21 @@ import ../rules/grid { Cell }
 import ./advice { Advice }
 import ./pointer { Pointer }
 import ./latest_jam { LatestJam }
+import ./sitting { Sitting }
 import ./words
 
 pub type Tool = digger | posts | bags
 type Pointing = nowhere | by_keys(Cell) | by_pointer(Pointer)
 
 // An address that ends in a number, such as #7, always brings the same ice.
-fn world_at_address() -> World {
-  World.under_way(window.location.hash.strip_prefix("#")?.to_int() else Random.below(1_000_000))
+fn sitting_at_address() -> Sitting {
+  Sitting(window.location.hash.strip_prefix("#")?.to_int() else Random.below(1_000_000))
 }
 
-pub var world = world_at_address()
-pub var advice = Advice(@world)
-var latest_jam = LatestJam()
+pub var sitting = sitting_at_address()
 pub var tool = Tool.digger
 pub var is_paused = false
 pub var is_fast = false
-var has_closed_report = false
 var pointing = Pointing.nowhere
 
 // The first end of a run of bags, until the second is chosen.
@@ -39,7 +37,8 @@ var unspent: F32 = 0
 pub live cursor: Cell? = match @pointing {
   :nowhere => none
   :by_keys(cell) => cell
-  :by_pointer(pointer) if @tool == :posts => pointer.cell_for_posts(@world.ice.footings.posts)
+  :by_pointer(pointer) if @tool == :posts =>
+    pointer.cell_for_posts(@sitting.world.ice.footings.posts)
   :by_pointer(pointer) => valley.cell_under(pointer.at)
 }
 
@@ -51,9 +50,9 @@ pub live run: List<Cell> = if @run_start is some(start) {
   []
 }
 
-pub live run_outcome = runs.outcome_of(@run, @world.bags, @world.valley)
+pub live run_outcome = runs.outcome_of(@run, @sitting.world.bags, @sitting.world.valley)
 
-pub live posts_left = post_count - @world.ice.footings.posts.size
+pub live posts_left = post_count - @sitting.world.ice.footings.posts.size
 
 pub live aim = Aim {
   cell: @cursor,
@@ -63,11 +62,11 @@ pub live aim = Aim {
 }
 
 pub live would_pull =
-  @tool == :posts and @cursor is some(cell) and @world.ice.footings.posts.has(cell)
+  @tool == :posts and @cursor is some(cell) and @sitting.world.ice.footings.posts.has(cell)
 
-pub live can_try_again = @latest_jam.can_try_again()
+pub live can_try_again = @sitting.latest_jam.can_try_again()
 
-pub live shows_report = @world.season().is_over() and not @has_closed_report
+pub live shows_report = @sitting.shows_report()
 
 pub live lag = step_seconds - @unspent
 
@@ -75,9 +74,7 @@ pub live lag = step_seconds - @unspent
 task follow_address {
   loop {
     await Window.wait_for(["popstate"])
-    @world = world_at_address()
-    @advice = Advice(@world)
-    @latest_jam = LatestJam()
+    @sitting = sitting_at_address()
     drop_run()
   }
 }
@@ -94,16 +91,13 @@ pub fn pass_time(seconds: F32) {
   if @is_paused { return }
   @unspent += if @is_fast { seconds * 3 } else { seconds }
   while @unspent >= step_seconds {
-    @world.step()
-    @advice.follow(@world)
-    @latest_jam.follow(@world, @advice)
-    if not @world.season().is_over() { @has_closed_report = false }
+    @sitting.step()
     @unspent -= step_seconds
   }
 }
 
 pub fn try_again() {
-  if @latest_jam.try_again(edit @world, edit @advice) { (@is_paused, @unspent) = (true, 0) }
+  if @sitting.try_again() { (@is_paused, @unspent) = (true, 0) }
 }
 
 pub fn choose(chosen: Tool) {
@@ -113,7 +107,7 @@ pub fn choose(chosen: Tool) {
 
 pub fn drop_run() { @run_start = none }
 
-pub fn close_report() { @has_closed_report = true }
+pub fn close_report() { @sitting.has_closed_report = true }
 
 pub fn toggle_pause() { @is_paused = not @is_paused }
 
@@ -128,18 +122,18 @@ pub fn point_at(cell: Cell) { @pointing = :by_keys(cell) }
 pub fn use_tool() {
   cell = @cursor else return
   if @tool == :digger {
-    @world.dig(cell)
+    @sitting.world.dig(cell)
   } else if @tool == :bags {
     choose_end(cell)
-  } else if @world.ice.footings.fixed[cell] is not none {
+  } else if @sitting.world.ice.footings.fixed[cell] is not none {
     toasts.show("A post has to stand in the open river.")
   } else if not is_below_bridge(cell) {
     toasts.show("Posts can only be planted below the bridge.")
-  } else if not @world.toggle_post(cell) {
+  } else if not @sitting.world.toggle_post(cell) {
     toasts.show("You have no posts left. Choose one to pull it up.")
   }
 
-  @advice.follow(@world)
+  @sitting.advice.follow(@sitting.world)
 }
 
 fn choose_end(cell: Cell) {
@@ -149,6 +143,6 @@ fn choose_end(cell: Cell) {
   }
 
   drop_run()
-  outcome = @world.choose_run(start, cell)
+  outcome = @sitting.world.choose_run(start, cell)
   if outcome.is_refused() { toasts.show(words.label(outcome)) }
 }

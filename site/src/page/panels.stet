@@ -8,12 +8,12 @@ import ./stage
 import ./words
 
 pub view Bulletin() {
-  live situation = game.advice.shown
+  live situation = game.sitting.advice.shown
 
   <header class="panel bulletin" class.urgent={@situation.is_urgent}>
     <h1>"The Spring Ice Jam"</h1>
     <small>
-      "Spring {game.world.season().year}, day {game.world.season().day()} of {day_count}"
+      "Spring {game.sitting.world.season().year}, day {game.sitting.world.season().day()} of {day_count}"
     </small>
     <p role="status">{@situation.advice}</p>
   </header>
@@ -35,7 +35,9 @@ view Pin(at: Vec2, children: view(), ...div) {
 }
 
 pub view Sign(village: Village) {
-  live freeboard = villages.freeboard(village, game.world.water, game.world.valley, game.world.bags)
+  live freeboard = villages.freeboard(
+    village, game.sitting.world.water, game.sitting.world.valley, game.sitting.world.bags,
+  )
 
   <Pin
     at={if stage.lens.is_turned { village.turned_sign } else { village.sign }}
@@ -44,15 +46,15 @@ pub view Sign(village: Village) {
   >
     <h2>{village.title}</h2>
     <p>{words.gauge(@freeboard)}</p>
-    if game.world.flooded_in(village) > 0 {
-      <p class="harm">{words.damage(village, game.world)}</p>
+    if game.sitting.world.flooded_in(village) > 0 {
+      <p class="harm">{words.damage(village, game.sitting.world)}</p>
     }
   </Pin>
 }
 
 pub view Sounding() {
   cell = game.cursor else return
-  description = words.describe(cell, game.world) else return
+  description = words.describe(cell, game.sitting.world) else return
 
   <Pin at={valley.center_of(cell)} class="sounding">{description}</Pin>
 }
@@ -67,9 +69,9 @@ pub view RunLabel() {
 
 pub view Report() {
   <section class="panel report">
-    <h2>{words.verdict(game.world)}</h2>
+    <h2>{words.verdict(game.sitting.world)}</h2>
     for village in Village.all {
-      <p>"{village.title}: {words.damage(village, game.world)}"</p>
+      <p>"{village.title}: {words.damage(village, game.sitting.world)}"</p>
     }
     <button class="primary" on.click={game.close_report()}>"Close"</button>
   </section>

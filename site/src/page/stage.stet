@@ -50,7 +50,7 @@ task play {
     last_frame = now
     graphics.resize_to_display(canvas)
     @whole = Lens(F32(canvas.width) / F32(max(canvas.height, 1)))
-    painter.draw(canvas, game.world, @lens, game.aim, game.lag)
+    painter.draw(canvas, game.sitting.world, @lens, game.aim, game.lag)
   }
 }
 
