@@ -6,7 +6,7 @@ import ./page/advice { Situation }
 import ./page/words
 import ./paint/lens { Lens }
 import ./river/drift
-import ./river/helpers { ringed, sides_of, wall }
+import ./river/defenses { place_of, ringed, sides_of, wall }
 import ./river/valley { Valley, center_of }
 import ./river/world { World }
 import ./rules/grid { Cell, cell_count, column_of }
@@ -775,7 +775,7 @@ type Hand = mouse | keys | finger
 // The pixel of the canvas that shows the middle of a cell, before any zooming.
 fn spot_of(tab: BrowserTab, column: Int, row: Int) -> (F64, F64) {
   canvas = tab.bounding_box(css("canvas"))
-  pixel = pixel_of(center_of(helpers.cell(column, row)), canvas)
+  pixel = pixel_of(center_of(defenses.cell(column, row)), canvas)
   (pixel.x - canvas.x, pixel.y - canvas.y)
 }
 
@@ -822,8 +822,6 @@ fn open_with_bags(number: Int, width: Int = 960, height: Int = 600) -> BrowserTa
 fn order_wall(tab: BrowserTab, hand: Hand = :mouse) -> List<Text> {
   List.filled_by(4, k => choose_run(tab, wall[k], wall[k + 1], hand: hand))
 }
-
-fn place_of(cell: Cell) -> (Int, Int) { (column_of(cell), grid.row_of(cell)) }
 
 fn order_rings(tab: BrowserTab) {
   for (column, row) in ringed {
@@ -1021,7 +1019,7 @@ test "water that's trapped in a ring shows in the picture, until a bag is taken 
 }
 
 fn order_in_both(tab: BrowserTab, edit twin: World, from: (Int, Int), to: (Int, Int)) {
-  outcome = twin.choose_run(helpers.cell(from.0, from.1), helpers.cell(to.0, to.1))
+  outcome = twin.choose_run(defenses.cell(from.0, from.1), defenses.cell(to.0, to.1))
   expect outcome is :lay(_) and choose_run(tab, from, to) == words.label(outcome)
 }
 

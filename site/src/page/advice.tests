@@ -1,6 +1,8 @@
 import random
 import ../river/current { steps_per_second }
-import ../river/helpers { cell, order_ring, order_wall, order_wall_and_rings, sides_of }
+import ../river/defenses {
+  cell, order_ring, order_wall, order_wall_and_rings, place_of, sides_of, take_up_bag, toggle_fence,
+}
 import ../rules/grid { Cell }
 
 // A player may plant two posts in one column as the page opens, and may go for each keystone in
@@ -9,12 +11,7 @@ data Play { spring: Int, fence: Int? = none, digs_after: Int? = none }
 
 fn Play.start(self) -> World {
   var world = World.under_way(@spring)
-  if @fence is some(column) {
-    for row in [-2, 2] {
-      expect world.toggle_post(world.valley.midstream[column] + row * grid.columns)
-    }
-  }
-
+  if @fence is some(column) { toggle_fence(edit world, column: column) }
   world
 }
 
@@ -288,7 +285,7 @@ fn Sitting.line_at(edit self, seconds: Int) -> Text {
 
 fn Sitting.wet_places(self) -> List<(Int, Int)> {
   wet = @world.houses.filter(house => house.is_awash(@world.water))
-  wet.map(house => (column_of(house.cell), grid.row_of(house.cell)))
+  wet.map(house => place_of(house.cell))
 }
 
 // Orders a ring some seconds after its house floods, and a fifth of a second to see that it has.
@@ -329,7 +326,7 @@ test "the advice names water that a late ring has trapped, until a bag is taken 
   sitting.ring_late(34, 13, seconds: 6)
   expect sitting.line_at(66) == trapped_in_alderby
   expect (sitting.world.water.depths[cell(34, 13)] + 5) / 10 == 12
-  expect sitting.world.choose_run(cell(34, 14), cell(34, 14)) == :take_up(1)
+  take_up_bag(edit sitting.world, 34, 14)
   expect sitting.line_at(69) == Situation.running.advice and sitting.wet_places().is_empty()
   expect sitting.world.houses.any(house => house.cell == cell(34, 13) and house.was_flooded)
 }
@@ -384,7 +381,7 @@ test "water that's let out of a ring isn't blamed on a low jam, and names no sur
   var sitting = before_second_jam()
   _ = sitting.line_at(75)
   (column, row) = each((22, 14), (23, 13))
-  expect sitting.world.choose_run(cell(column, row), cell(column, row)) == :take_up(1)
+  take_up_bag(edit sitting.world, column, row)
   lines = sitting.lines_until(85)
   expect not lines.has(:jam_floods_upper) and not lines.has(:surging)
   expect not sitting.advice.shown.is_urgent and sitting.wet_places().is_empty()

@@ -1,5 +1,5 @@
 import random
-import ../river/helpers { cell, order_ring, order_wall }
+import ../river/defenses { cell, order_ring, order_wall, take_up_bag }
 import ../river/villages { Village }
 import ./advice { Situation }
 import ../rules/grid
@@ -145,7 +145,7 @@ test "the advice doesn't speak of trapped water if the ring has since been opene
   order_ring(edit sitting.world, 34, 13)
   sitting.run_to(80)
   expect sitting.try_again() and sitting.advice.shown == :upper_trapped_and_jammed
-  expect sitting.world.choose_run(cell(34, 14), cell(34, 14)) == :take_up(1)
+  take_up_bag(edit sitting.world, 34, 14)
   expect sitting.try_again() and sitting.advice.shown == :upper_flooded_and_jammed
   expect sitting.run_until(:jammed) <= 3 * steps_per_second
 }
@@ -174,7 +174,7 @@ fn with_ring_opened_at(seconds: Int) -> Sitting {
   sitting.run_to(34)
   order_ring(edit sitting.world, 34, 13)
   sitting.run_to(seconds)
-  expect sitting.world.choose_run(cell(34, 14), cell(34, 14)) == :take_up(1)
+  take_up_bag(edit sitting.world, 34, 14)
   sitting.step()
   sitting
 }

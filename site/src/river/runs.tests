@@ -1,5 +1,5 @@
 import ../rules/grid { touches }
-import ./helpers { cell }
+import ./defenses { cell }
 
 test "a run has a cell for each step along its longer direction" {
   expect between(cell(3, 2), cell(3, 2)) == [cell(3, 2)]

@@ -1,5 +1,7 @@
 import ./current { steps_per_second }
-import ./helpers { order_ring, order_wall, order_wall_and_rings }
+import ./defenses {
+  Place, cell, order_wall, order_wall_and_rings, place_of, take_up_bag, toggle_fence, wall,
+}
 import ./jams
 import ./world { World }
 
@@ -85,14 +87,14 @@ test "a house's room goes by the lowest way over or round the bags" {
   ground = copy world.valley.heights
   bare = room_at(26, 12, world)
   order_wall_and_rings(edit world)
-  expect room_at(26, 12, world) == ground[helpers.cell(26, 13)] + 800
-  expect room_at(22, 13, world) == ground[helpers.cell(22, 14)] + 800
-  expect room_at(11, 12, world) == ground[helpers.cell(11, 12)] + 40
+  expect room_at(26, 12, world) == ground[cell(26, 13)] + 800
+  expect room_at(22, 13, world) == ground[cell(22, 14)] + 800
+  expect room_at(11, 12, world) == ground[cell(11, 12)] + 40
 
   // The water can now go round the wall's end, and over the ground just behind it.
-  expect world.choose_run(helpers.cell(24, 8), helpers.cell(24, 10)) == :take_up(3)
-  expect room_at(26, 12, world) == ground[helpers.cell(25, 10)]
-  expect world.choose_run(helpers.cell(28, 13), helpers.cell(28, 13)) == :take_up(1)
+  expect world.choose_run(cell(24, 8), cell(24, 10)) == :take_up(3)
+  expect room_at(26, 12, world) == ground[cell(25, 10)]
+  take_up_bag(edit world, 28, 13)
   expect room_at(26, 12, world) == bare
 }
 
@@ -100,7 +102,7 @@ test "bags that are only ordered, or that shelter no house, leave every figure a
   var world = World.under_way(12)
   order_wall(edit world)
   var stray = Bags()
-  stray.order([helpers.cell(50, 10), helpers.cell(15, 28), helpers.cell(75, 21)])
+  stray.order([cell(50, 10), cell(15, 28), cell(75, 21)])
   for _ in 0..3 { stray.lay_next() }
   for home in all_houses {
     usual = home.freeboard(world.water, world.valley, Bags())
@@ -131,9 +133,7 @@ test "a walled house's room runs out just before the water gets in" {
   order_wall_and_rings(edit world)
 
   // The jams on these posts raise the river over every bag.
-  for row in [-2, 2] {
-    expect world.toggle_post(world.valley.midstream[52] + row * columns)
-  }
+  toggle_fence(edit world)
 
   home = each(house(:upper, 22, 13), house(:upper, 15, 29), house(:upper, 26, 12))
   var spares = List<Int>()
@@ -165,22 +165,21 @@ test "a ring shuts off its own house, and a bag that's out of the way shuts off 
 }
 
 // The places of the houses that are shut off by a wall through these corners.
-fn shut_off_by(corners: [(Int, Int)]) -> List<(Int, Int)> {
+fn shut_off_by(corners: [Place]) -> List<Place> {
   var world = World(1)
-  cells = corners.map(((column, row)) => helpers.cell(column, row))
-  for k in 1..cells.size { expect world.choose_run(cells[k - 1], cells[k]) is :lay(_) }
+  order_wall(edit world, corners: corners)
   bags = laid(world.bags.ordered)
   shut_off = all_houses.filter(home => home.is_shut_off(world.valley, bags))
-  shut_off.map(home => (column_of(home.cell), row_of(home.cell)))
+  shut_off.map(home => place_of(home.cell))
 }
 
 test "a wall shuts off the houses whose water can't run round it, downhill or down the valley" {
   // The doorstep at (25, 9) is higher than the lowest bag, but a pond is slow to drain over that.
-  expect shut_off_by(helpers.wall) == [(25, 9), (26, 12), (30, 12), (32, 9), (34, 13), (37, 16)]
+  expect shut_off_by(wall) == [(25, 9), (26, 12), (30, 12), (32, 9), (34, 13), (37, 16)]
 
   // Water gathers at the lower end, so that's the one that has to be closed.
-  expect shut_off_by(helpers.wall[2..]) == [(34, 13), (37, 16)]
-  expect shut_off_by(helpers.wall[..3]).is_empty()
+  expect shut_off_by(wall[2..]) == [(34, 13), (37, 16)]
+  expect shut_off_by(wall[..3]).is_empty()
 
   // This is three sides of a ring, with the bank for a fourth.
   expect shut_off_by([(21, 13), (22, 14), (23, 13)]) == [(22, 13)]
@@ -188,7 +187,7 @@ test "a wall shuts off the houses whose water can't run round it, downhill or do
 }
 
 test "the river reaches a ringed house just when it's over the lowest bag, however full the ring" {
-  (valley, home, lowest) = (Valley(), house(:upper, 22, 13), helpers.cell(22, 14))
+  (valley, home, lowest) = (Valley(), house(:upper, 22, 13), cell(22, 14))
   (bags, over) = (laid(grid.sides(home.cell)), each(-300, 0, 1, 50))
   var water = Water()
   for cell in 0..grid.cell_count {

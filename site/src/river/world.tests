@@ -1,5 +1,7 @@
-import ../rules/helpers { Sides }
-import ./helpers as bagging
+import ../rules/sides as helpers { Sides }
+import ./defenses {
+  cell, order_ring, order_wall, order_wall_and_rings, place_of, sides_of, take_up_bag, toggle_fence,
+}
 
 fn run(edit world: World, seconds: Int) {
   for _ in 0..seconds * steps_per_second { world.step() }
@@ -63,13 +65,6 @@ test "a post can be planted in all the open river below the bridge, and nowhere 
     }
 
     expect world.ice.footings.posts.is_empty()
-  }
-}
-
-// Two posts divide the river just below the bend into three gaps.
-fn toggle_fence(edit world: World) {
-  for row in [-2, 2] {
-    expect world.toggle_post(world.valley.midstream[52] + row * grid.columns)
   }
 }
 
@@ -389,12 +384,11 @@ test "prompt digging can keep both villages dry through the hardest spring, but 
 test "villagers lay five bags a second from the first end, and ordering them moves no water" {
   var world = World.under_way(11)
   before = copy world.water
-  bagging.order_wall(edit world)
+  order_wall(edit world)
   expect world.bags.in_store == 18 and world.bags.laid.is_empty() and world.water == before
   run(edit world, 2)
   expect world.bags.laid
-    == runs.between(bagging.cell(24, 8), bagging.cell(24, 13))
-      + runs.between(bagging.cell(25, 13), bagging.cell(28, 13))
+    == runs.between(cell(24, 8), cell(24, 13)) + runs.between(cell(25, 13), cell(28, 13))
   run(edit world, 3)
   expect world.bags.laid.size == 22 and world.bags.in_store == 18
 }
@@ -406,25 +400,25 @@ fn flooded_by_burst(take start: World) -> List<(Int, Int)> {
   expect run_until(edit world, 90, now => not jams.has_arch(:bend, now.ice))
   run(edit world, 15)
   wet = world.houses.filter(house => house.village == :upper and house.was_flooded)
-  wet.map(house => (grid.column_of(house.cell), grid.row_of(house.cell)))
+  wet.map(house => place_of(house.cell))
 }
 
 test "a wall keeps the first jam's flood from the houses behind it, unless it has a gap" {
   set_time_limit(4m)
   var world = World.under_way(each(11..=18))
   expect flooded_by_burst(world).size == 8
-  bagging.order_wall(edit world)
+  order_wall(edit world)
   walled = flooded_by_burst(world)
   expect walled.size == 3 and walled.all(((column, _)) => column < 24)
   run(edit world, 5)
-  expect world.choose_run(bagging.cell(28, 13), bagging.cell(28, 13)) == :take_up(1)
+  take_up_bag(edit world, 28, 13)
   breached = flooded_by_burst(world)
   expect (walled + [(26, 12), (30, 12)]).all(place => breached.has(place))
 }
 
 fn defended(number: Int) -> World {
   var world = World.under_way(number)
-  bagging.order_wall_and_rings(edit world)
+  order_wall_and_rings(edit world)
   toggle_fence(edit world)
   world
 }
@@ -451,20 +445,20 @@ test "with bags and posts, a cut after 18 seconds keeps both villages dry" {
 test "bags and posts don't save a spring that's left alone, and its count adds up" {
   set_time_limit(4m)
   var world = defended(11)
-  low_bag = bagging.cell(26, 13)
+  low_bag = cell(26, 13)
   expect not run_counting(edit world, 10, _ => false)
   expect run_counting(edit world, 200, now => now.water.depths[low_bag] > 40)
   expect run_counting(edit world, 200, now => now.season().is_over())
   expect flooded(world).all(count => count > 0)
-  expect world.houses.any(house => house.cell == bagging.cell(26, 12) and house.was_flooded)
+  expect world.houses.any(house => house.cell == cell(26, 12) and house.was_flooded)
 }
 
 test "a house that's ringed in a flood stays counted, and the bags last through the winter" {
   set_time_limit(4m)
   var world = World.under_way(12)
-  (home, ring) = (bagging.cell(15, 29), bagging.sides_of(15, 29))
+  (home, ring) = (cell(15, 29), sides_of(15, 29))
   expect run_until(edit world, 60, now => now.water.depths[home] > 40)
-  bagging.order_ring(edit world, 15, 29)
+  order_ring(edit world, 15, 29)
   expect not run_counting(edit world, 3, _ => false)
   expect ring.all(side => world.water.depths[side] == 0)
   expect run_counting(edit world, 200, now => now.season().is_over())
@@ -477,13 +471,13 @@ test "ringing a house just ahead of the flood doesn't throw water over its doors
   set_time_limit(2m)
   var world = World.under_way(12)
   (column, row) = each((22, 13), (15, 13), (15, 29))
-  (home, margin) = (bagging.cell(column, row), each(150, 80))
+  (home, margin) = (cell(column, row), each(150, 80))
   expect run_until(edit world, 60, now => {
     current.stage(now.water, now.valley, column) > now.valley.heights[home] - margin
   })
 
   // The side that's deepest in the water comes first.
-  for side in bagging.sides_of(column, row).sorted_by(side => world.valley.heights[side]) {
+  for side in sides_of(column, row).sorted_by(side => world.valley.heights[side]) {
     expect world.choose_run(side, side) == :lay(1)
   }
 
@@ -492,7 +486,7 @@ test "ringing a house just ahead of the flood doesn't throw water over its doors
 
 test "a bag's cell is left dry, and no water goes to a house or onto another bag" {
   var world = World(1)
-  (home, hemmed) = (bagging.cell(26, 12), bagging.cell(26, 11))
+  (home, hemmed) = (cell(26, 12), cell(26, 11))
   others = grid.sides(hemmed).filter(side => side != home)[..each(2, 3)].list()
   for cell in others + [hemmed] { expect world.choose_run(cell, cell) == :lay(1) }
   world.water.admit(hemmed, 500)
@@ -536,7 +530,7 @@ test "trying again from a flood leaves no water on a newer bag, and throws none 
   var world = jammed_world(11).0
   run(edit world, 26)
   then = copy world
-  bagging.order_wall_and_rings(edit world)
+  order_wall_and_rings(edit world)
   run(edit world, 6)
   bags = copy world.bags
   expect bags.ordered.size == 4 and bags.laid.count(bag => then.water.depths[bag] > 100) > 10
