@@ -2,7 +2,7 @@ import ./current { steps_per_second }
 import ./defenses {
   Place, cell, order_wall, order_wall_and_rings, place_of, take_up_bag, toggle_fence, wall,
 }
-import ./jams
+import ./play { Playable }
 import ./world { World }
 
 test "a village's room to spare falls as the river rises, and runs out as its first house floods" {
@@ -111,20 +111,18 @@ test "bags that are only ordered, or that shelter no house, leave every figure a
   }
 }
 
+// What Alderby has to spare, 21 seconds into the first jam.
+fn spare_in_flood(take start: World) -> Int {
+  var world = start
+  world.run_to_jam()
+  world.run(21s)
+  freeboard(:upper, world.water, world.valley, world.bags)
+}
+
 test "bags leave Alderby room to spare in a flood that would be at its doors" {
   var bare = World.under_way(12), walled = World.under_way(12)
   order_wall_and_rings(edit walled)
-  for (world, is_safe) in [(after_lock(bare, 21), false), (after_lock(walled, 21), true)] {
-    spare = freeboard(:upper, world.water, world.valley, world.bags)
-    expect if is_safe { spare >= 50 } else { spare == 0 }
-  }
-}
-
-fn after_lock(take start: World, seconds: Int) -> World {
-  var world = start
-  while not jams.has_arch(:bend, world.ice) { world.step() }
-  for _ in 0..seconds * steps_per_second { world.step() }
-  world
+  expect spare_in_flood(bare) == 0 and spare_in_flood(walled) >= 50
 }
 
 test "a walled house's room runs out just before the water gets in" {

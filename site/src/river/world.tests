@@ -2,26 +2,14 @@ import ../rules/sides as helpers { Sides }
 import ./defenses {
   cell, order_ring, order_wall, order_wall_and_rings, place_of, sides_of, take_up_bag, toggle_fence,
 }
-
-fn run(edit world: World, seconds: Int) {
-  for _ in 0..seconds * steps_per_second { world.step() }
-}
+import ./play { Playable }
 
 test "by the end of the year, all the ice has melted or gone downstream" {
   set_time_limit(2m)
   var world = World(1)
-  run(edit world, 239)
+  world.run(239s)
   expect world.ice.floes.is_empty()
   expect world.ice.melted > 0 and world.ice.departed > 0
-}
-
-fn run_until(edit world: World, seconds: Int, is_done: fn(World) -> Bool) -> Bool {
-  for _ in 0..seconds * steps_per_second {
-    if is_done(world) { return true }
-    world.step()
-  }
-
-  false
 }
 
 const meadow = 30 * grid.columns + 26
@@ -29,30 +17,31 @@ const meadow = 30 * grid.columns + 26
 test "left alone, the bend jams, floods the meadow, bursts, and leaves ice on the fields" {
   set_time_limit(2m)
   var world = World(each(1..=4))
-  expect run_until(edit world, 40, now => jams.has_arch(:bend, now.ice))
-  expect run_until(edit world, 30, now => now.water.depths[meadow] > 100)
-  expect run_until(edit world, 90, now => not jams.has_arch(:bend, now.ice))
-  expect run_until(edit world, 40, now => now.flooded_in(:lower) >= 5)
-  run(edit world, 20)
+  world.run_to_jam()
+  expect world.run_until(30s, now => now.water.depths[meadow] > 100)
+  world.run_out_jam()
+  expect world.run_until(40s, now => now.flooded_in(:lower) >= 5)
+  world.run(20s)
   expect world.ice.total(:stranded) > 0
 }
 
-fn jammed_world(seed: Int) -> (World, Arch) {
+fn jammed_world(seed: Int) -> World {
   var world = World(seed)
-  expect run_until(edit world, 40, now => jams.has_arch(:bend, now.ice))
-  first = jams.oldest_arch(:bend, world.ice) else panic("no jam")
-  (world, first)
+  world.run_to_jam()
+  world
 }
 
+fn first_arch(world: World) -> Arch { jams.oldest_arch(:bend, world.ice) else panic("no jam") }
+
 test "the digger lifts a keystone out, the arch falls, and the load is tipped out again" {
-  (start, first) = jammed_world(1)
-  var world = start
+  var world = jammed_world(1)
+  first = first_arch(world)
   world.dig(first.keystone)
-  expect run_until(edit world, 15, now => now.ice.total(:in_bucket) >= arch.packed)
+  expect world.run_until(15s, now => now.ice.total(:in_bucket) >= arch.packed)
   expect not world.ice.arches.has(first)
   expect world.jams.cracks.any(crack => crack.cell == first.keystone)
   expect (world.digger.at - valley.center_of(first.keystone)).length() < 4
-  expect run_until(edit world, 3, now => now.ice.total(:in_bucket) == 0)
+  expect world.run_until(3s, now => now.ice.total(:in_bucket) == 0)
 }
 
 test "a post can be planted in all the open river below the bridge, and nowhere else" {
@@ -69,9 +58,9 @@ test "a post can be planted in all the open river below the bridge, and nowhere 
 }
 
 test "posts catch the ice from a broken jam, and let it go when they're pulled" {
-  var world = jammed_world(each(1..=3)).0
+  var world = jammed_world(each(1..=3))
   toggle_fence(edit world)
-  expect run_until(edit world, 100, now => jams.has_arch(:posts, now.ice))
+  expect world.run_until(100s, now => jams.has_arch(:posts, now.ice))
   toggle_fence(edit world)
   expect world.ice.footings.posts.is_empty() and not jams.has_arch(:posts, world.ice)
 }
@@ -110,20 +99,6 @@ test "five posts across the river, as far upstream as they can go, don't keep th
   for year, barrels in ice_brought(bare) { expect with_posts[year] * 10 >= barrels * 9 }
 }
 
-// Plays for a while as someone who looks once a second, goes for the oldest jam's keystone if it
-// has stood for `delay` seconds, and leaves the posts to hold whatever they catch.
-fn play(edit world: World, seconds: Int, delay: Int) {
-  for _ in 0..seconds {
-    due = world.ice.arches.filter(found => {
-      jams.site_of(found, world.ice) == :bend
-        and world.steps - found.formed_at >= delay * steps_per_second
-    })
-
-    if due.first() is some(oldest) { world.dig(oldest.keystone) }
-    run(edit world, 1)
-  }
-}
-
 // No two floes in a spring have the same shape, so it serves to follow them.
 fn shapes_above(column: Int, world: World) -> List<F32> {
   afloat = world.ice.floes.filter(floe => floe.state == :afloat)
@@ -136,12 +111,12 @@ fn shapes_in(cells: [Bool], world: World) -> List<u32> {
 
 test "no floe that's behind the bend's first arch gets below it until the last has fallen" {
   set_time_limit(2m)
-  (start, first) = jammed_world(each(11..=18))
-  var world = start
+  var world = jammed_world(each(11..=18))
+  first = first_arch(world)
   sides = Sides(first)
   jam = Set.of(shapes_in(sides.behind, world))
   expect jam.size > 250
-  while jams.has_arch(:bend, world.ice) {
+  while world.is_jammed() {
     expect shapes_in(sides.below, world).count(shape => jam.has(shape)) == 0
     world.step()
   }
@@ -149,28 +124,24 @@ test "no floe that's behind the bend's first arch gets below it until the last h
 
 test "a jam keeps its ice while an arch stands, and lets it all go once the last is dug out" {
   set_time_limit(2m)
-  var world = jammed_world(each(1..=3)).0
-  run(edit world, 8)
+  var world = jammed_world(each(1..=3))
+  world.run(8s)
   jam = world.ice.floes
     .filter(floe => world.jams.held[floe.cell] and grid.column_of(floe.cell) > 30)
     .map(floe => floe.pose.shape)
 
-  run(edit world, 4)
+  world.run(4s)
 
   // Ice that waits at an arch's end may be stranded there, as one floe is in #2.
   waiting = world.ice.floes.filter(floe => grid.column_of(floe.cell) < 50)
   expect jam.size > 50 and waiting.count(floe => jam.has(floe.pose.shape)) == jam.size
 
-  while jams.oldest_arch(:bend, world.ice) is some(standing) {
-    world.dig(standing.keystone)
-    world.step()
-  }
-
-  for _ in 0..steps_per_second / 5 { world.step() }
+  world.run_out_jam(player: :watchful(0s))
+  world.run(200ms)
   for cell, is_stuck in world.jams.held { expect not is_stuck or grid.column_of(cell) < 30 }
 
   // The cracked ice can't lock again for 22 seconds, which is time enough to get away.
-  expect not run_until(edit world, 21, now => jams.has_arch(:bend, now.ice))
+  expect not world.run_until(21s, now => now.is_jammed())
   expect shapes_above(50, world).count(shape => jam.has(shape)) == 0
 }
 
@@ -185,29 +156,29 @@ fn is_barred_in(first: Int, last: Int, world: World) -> Bool {
 
 test "a jam that's dug out in high water is let go at once, at the banks too, and flows away" {
   set_time_limit(2m)
-  var world = jammed_world(12).0
-  run(edit world, 15)
+  var world = jammed_world(12)
+  world.run(15s)
   jam = world.ice.floes.filter(
     floe => world.jams.held[floe.cell] and grid.column_of(floe.cell) > 30
   )
   expect jam.size > 200 and jam.any(floe => not world.valley.is_channel[floe.cell])
-  while jams.oldest_arch(:bend, world.ice) is some(standing) {
+  while world.is_jammed() {
     expect is_barred_in(30, 55, world)
-    world.dig(standing.keystone)
-    world.step()
+    world.take_turn(:watchful(0s), 0)
   }
 
   expect not is_barred_in(0, 82, world)
-  for _ in 0..steps_per_second / 5 { world.step() }
+  world.run(200ms)
   for cell, is_stuck in world.jams.held { expect not is_stuck or grid.column_of(cell) < 30 }
 
-  run(edit world, 21)
+  world.run(21s)
   left = shapes_above(50, world)
   expect jam.count(floe => left.has(floe.pose.shape)) == 0
 }
 
-fn run_counting(edit world: World, seconds: Int, is_done: fn(World) -> Bool) -> Bool {
-  run_until(edit world, seconds, now => {
+// Plays as `run_until` does, and checks the count at every step.
+fn run_counting(edit world: World, limit: Duration, is_done: fn(World) -> Bool) -> Bool {
+  world.run_until(limit, now => {
     here = now.ice.total(:afloat) + now.ice.total(:stranded)
     expect here + now.ice.melted + now.ice.departed == now.ice.arrived
     expect now.water.depths.sum() + now.water.departed == now.water.arrived + now.ice.melted
@@ -217,33 +188,31 @@ fn run_counting(edit world: World, seconds: Int, is_done: fn(World) -> Bool) -> 
 
 test "a jam that holds all its ice still lets water by, floods Alderby, bursts and strands floes" {
   set_time_limit(2m)
-  var world = jammed_world(12).0
-  expect run_counting(edit world, 30, now => now.water.depths[meadow] > 100)
-  expect run_counting(edit world, 30, now => now.flooded_in(:upper) > 0)
-  expect jams.has_arch(:bend, world.ice)
+  var world = jammed_world(12)
+  expect run_counting(edit world, 30s, now => now.water.depths[meadow] > 100)
+  expect run_counting(edit world, 30s, now => now.flooded_in(:upper) > 0)
+  expect world.is_jammed()
   expect world.current.velocity(world.valley.midstream[48]).x > 0.5
-  expect run_counting(edit world, 30, now => not jams.has_arch(:bend, now.ice))
-  expect not run_counting(edit world, 20, _ => false)
+  expect run_counting(edit world, 30s, now => not now.is_jammed())
+  expect not run_counting(edit world, 20s, _ => false)
   expect world.ice.floes.any(floe => {
     floe.state == :stranded and grid.column_of(floe.cell) < 33 and grid.row_of(floe.cell) > 26
   })
 }
 
-fn flooded(world: World) -> List<Int> { Village.all.map(village => world.flooded_in(village)) }
-
 test "a jam that's cut early floods nobody" {
-  var world = jammed_world(each(1..=3)).0
-  play(edit world, 40, delay: 4)
-  expect flooded(world) == [0, 0]
+  var world = jammed_world(each(1..=3))
+  world.run(40s, player: :glancing(4s))
+  expect world.flooded() == [0, 0]
 }
 
 test "a spring with nobody at work floods both villages, which start the next one dry" {
   set_time_limit(2m)
   var world = World(each(1..=2))
-  run(edit world, 230)
-  expect flooded(world).all(count => count >= 3)
-  run(edit world, 11)
-  expect flooded(world) == [0, 0]
+  world.run(230s)
+  expect world.flooded().all(count => count >= 3)
+  world.run(11s)
+  expect world.flooded() == [0, 0]
 }
 
 test "a house that's still awash as the next spring begins is flooded in that one too" {
@@ -252,26 +221,26 @@ test "a house that's still awash as the next spring begins is flooded in that on
   world.water.admit(world.houses[0].cell, 1000)
   world.houses[1].was_flooded = true
   world.step()
-  expect flooded(world) == [2, 0]
+  expect world.flooded() == [2, 0]
   world.water.admit(world.houses[12].cell, 1000)
   world.step()
-  expect flooded(world) == [1, 1] and not world.houses[1].was_flooded
+  expect world.flooded() == [1, 1] and not world.houses[1].was_flooded
 }
 
 test "an address always brings the same flood" {
   set_time_limit(2m)
   var world = World.under_way(11)
-  run(edit world, 220)
-  expect flooded(world) == [8, 9]
+  world.run(220s)
+  expect world.flooded() == [8, 9]
 }
 
 test "a jam that's cut late floods most of the lower village, and posts save nearly all of it" {
-  var bare = jammed_world(each(1..=3)).0
-  run(edit bare, 28)
+  var bare = jammed_world(each(1..=3))
+  bare.run(28s)
   var fenced = copy bare
   toggle_fence(edit fenced)
-  play(edit bare, 30, delay: 0)
-  play(edit fenced, 30, delay: 0)
+  bare.run(30s, player: :glancing(0s))
+  fenced.run(30s, player: :glancing(0s))
   expect bare.flooded_in(:lower) >= 5 and fenced.flooded_in(:lower) <= 1
 }
 
@@ -295,8 +264,8 @@ test "the digger goes round the houses, and gets to any cell" (
 }
 
 test "during a jam the sheep leave the flooded meadow, and onlookers climb the crag" {
-  var world = jammed_world(1).0
-  run(edit world, 28)
+  var world = jammed_world(1)
+  world.run(28s)
   expect world.water.depths[meadow] > 300
   for walker in world.folk.walkers {
     expect valley.cell_under(walker.at) is some(cell) and world.water.depths[cell] < 60
@@ -319,7 +288,7 @@ test "the hardest spring stands up to any play" (seed: u8, moves: [Move; 8]) {
     cell =
       world.valley.midstream[move.column % grid.columns] + (Int(move.row % 11) - 5) * grid.columns
     if move.is_post { _ = world.toggle_post(cell) } else { world.dig(cell) }
-    for _ in 0..12 { world.step() }
+    world.run(400ms)
     expect world.ice.floes.all(floe => (floe.pose.offset - 0.5).max_abs_component() <= 0.5)
   }
 }
@@ -341,7 +310,7 @@ test "any runs of bags, in a flood over the whole valley, keep the count and the
     (column, row) = (grid.column_of(choice.from), grid.row_of(choice.from))
     to = grid.cell_at(column + choice.east, row + choice.south) else choice.from
     outcome = world.choose_run(choice.from, to)
-    for _ in 0..12 { world.step() }
+    world.run(400ms)
     if choice.is_repeated and outcome is :lay(_) {
       expect world.choose_run(to, choice.from) is :take_up(_)
     }
@@ -359,17 +328,17 @@ test "any runs of bags, in a flood over the whole valley, keep the count and the
 }
 
 // The houses that a first spring floods, as the page plays it.
-fn first_spring(number: Int, delay: Int) -> List<Int> {
+fn first_spring(number: Int, delay: Duration) -> List<Int> {
   var world = World.under_way(number)
-  play(edit world, 221, delay)
-  flooded(world)
+  world.run(221s, player: :glancing(delay))
+  world.flooded()
 }
 
 test "digging within three seconds keeps a first spring dry, where waiting two more doesn't" {
   set_time_limit(4m)
   (number, when_slow) = each((23, [0, 1]), (38, [2, 2]))
-  expect first_spring(number, delay: 2) == [0, 0]
-  expect first_spring(number, delay: 4) == when_slow
+  expect first_spring(number, delay: 2s) == [0, 0]
+  expect first_spring(number, delay: 4s) == when_slow
 }
 
 test "prompt digging can keep both villages dry through the hardest spring, but doesn't always" {
@@ -377,8 +346,8 @@ test "prompt digging can keep both villages dry through the hardest spring, but 
   (seed, houses) = each((1, [0, 0]), (13, [0, 1]))
   var world = World(seed)
   world.steps = 4 * year_steps
-  play(edit world, 225, delay: 2)
-  expect flooded(world) == houses
+  world.run(225s, player: :glancing(2s))
+  expect world.flooded() == houses
 }
 
 test "villagers lay five bags a second from the first end, and ordering them moves no water" {
@@ -386,19 +355,19 @@ test "villagers lay five bags a second from the first end, and ordering them mov
   before = copy world.water
   order_wall(edit world)
   expect world.bags.in_store == 18 and world.bags.laid.is_empty() and world.water == before
-  run(edit world, 2)
+  world.run(2s)
   expect world.bags.laid
     == runs.between(cell(24, 8), cell(24, 13)) + runs.between(cell(25, 13), cell(28, 13))
-  run(edit world, 3)
+  world.run(3s)
   expect world.bags.laid.size == 22 and world.bags.in_store == 18
 }
 
 // The places of Alderby's flooded houses, fifteen seconds after the first jam has burst.
 fn flooded_by_burst(take start: World) -> List<(Int, Int)> {
   var world = start
-  expect run_until(edit world, 40, now => jams.has_arch(:bend, now.ice))
-  expect run_until(edit world, 90, now => not jams.has_arch(:bend, now.ice))
-  run(edit world, 15)
+  world.run_to_jam()
+  world.run_out_jam()
+  world.run(15s)
   wet = world.houses.filter(house => house.village == :upper and house.was_flooded)
   wet.map(house => place_of(house.cell))
 }
@@ -410,7 +379,7 @@ test "a wall keeps the first jam's flood from the houses behind it, unless it ha
   order_wall(edit world)
   walled = flooded_by_burst(world)
   expect walled.size == 3 and walled.all(((column, _)) => column < 24)
-  run(edit world, 5)
+  world.run(5s)
   take_up_bag(edit world, 28, 13)
   breached = flooded_by_burst(world)
   expect (walled + [(26, 12), (30, 12)]).all(place => breached.has(place))
@@ -426,15 +395,11 @@ fn defended(number: Int) -> World {
 // The houses that have flooded fifteen seconds after the first jam is gone.
 fn cut_late(take start: World) -> List<Int> {
   var world = start
-  expect run_until(edit world, 40, now => jams.has_arch(:bend, now.ice))
-  run(edit world, 18)
-  while jams.oldest_arch(:bend, world.ice) is some(standing) {
-    world.dig(standing.keystone)
-    world.step()
-  }
-
-  run(edit world, 15)
-  flooded(world)
+  world.run_to_jam()
+  world.run(18s)
+  world.run_out_jam(player: :watchful(0s))
+  world.run(15s)
+  world.flooded()
 }
 
 test "with bags and posts, a cut after 18 seconds keeps both villages dry" {
@@ -446,10 +411,10 @@ test "bags and posts don't save a spring that's left alone, and its count adds u
   set_time_limit(4m)
   var world = defended(11)
   low_bag = cell(26, 13)
-  expect not run_counting(edit world, 10, _ => false)
-  expect run_counting(edit world, 200, now => now.water.depths[low_bag] > 40)
-  expect run_counting(edit world, 200, now => now.season().is_over())
-  expect flooded(world).all(count => count > 0)
+  expect not run_counting(edit world, 10s, _ => false)
+  expect run_counting(edit world, 200s, now => now.water.depths[low_bag] > 40)
+  expect run_counting(edit world, 200s, now => now.season().is_over())
+  expect world.flooded().all(count => count > 0)
   expect world.houses.any(house => house.cell == cell(26, 12) and house.was_flooded)
 }
 
@@ -457,13 +422,13 @@ test "a house that's ringed in a flood stays counted, and the bags last through 
   set_time_limit(4m)
   var world = World.under_way(12)
   (home, ring) = (cell(15, 29), sides_of(15, 29))
-  expect run_until(edit world, 60, now => now.water.depths[home] > 40)
+  expect world.run_until(60s, now => now.water.depths[home] > 40)
   order_ring(edit world, 15, 29)
-  expect not run_counting(edit world, 3, _ => false)
+  expect not run_counting(edit world, 3s, _ => false)
   expect ring.all(side => world.water.depths[side] == 0)
-  expect run_counting(edit world, 200, now => now.season().is_over())
+  expect run_counting(edit world, 200s, now => now.season().is_over())
   expect world.houses.any(house => house.cell == home and house.was_flooded)
-  expect run_counting(edit world, 30, now => now.season().year == 2)
+  expect run_counting(edit world, 30s, now => now.season().year == 2)
   expect world.bags.laid == ring and world.bags.in_store == 36
 }
 
@@ -472,7 +437,7 @@ test "ringing a house just ahead of the flood doesn't throw water over its doors
   var world = World.under_way(12)
   (column, row) = each((22, 13), (15, 13), (15, 29))
   (home, margin) = (cell(column, row), each(150, 80))
-  expect run_until(edit world, 60, now => {
+  expect world.run_until(60s, now => {
     current.stage(now.water, now.valley, column) > now.valley.heights[home] - margin
   })
 
@@ -481,7 +446,7 @@ test "ringing a house just ahead of the flood doesn't throw water over its doors
     expect world.choose_run(side, side) == :lay(1)
   }
 
-  expect not run_until(edit world, 3, now => now.water.depths[home] > 40)
+  expect not world.run_until(3s, now => now.water.depths[home] > 40)
 }
 
 test "a bag's cell is left dry, and no water goes to a house or onto another bag" {
@@ -496,30 +461,30 @@ test "a bag's cell is left dry, and no water goes to a house or onto another bag
 
 test "trying again undoes the flood and the digger's work, and gives the same spring again" {
   set_time_limit(2m)
-  then = jammed_world(11).0
+  then = jammed_world(11)
   var world = copy then
-  play(edit world, 45, delay: 25)
+  world.run(45s, player: :glancing(25s))
   first_go = copy world
-  expect flooded(first_go).all(count => count > 0) and first_go.digger != then.digger
+  expect first_go.flooded().all(count => count > 0) and first_go.digger != then.digger
   world.try_again_from(then)
-  expect world.steps == then.steps and flooded(world) == [0, 0] and world.digger == then.digger
+  expect world.steps == then.steps and world.flooded() == [0, 0] and world.digger == then.digger
   expect world.ice == then.ice and world.water == then.water
-  play(edit world, 45, delay: 25)
+  world.run(45s, player: :glancing(25s))
   expect world.ice == first_go.ice and world.water == first_go.water
   expect world.houses == first_go.houses and world.folk.walkers == first_go.folk.walkers
 }
 
 test "trying again keeps five posts that have all been moved, and drops the arches on the old ones" {
   set_time_limit(2m)
-  var world = jammed_world(1).0
+  var world = jammed_world(1)
   toggle_fence(edit world)
   for column in 70..73 { expect world.toggle_post(world.valley.midstream[column]) }
-  expect run_until(edit world, 100, now => jams.has_arch(:posts, now.ice))
+  expect world.run_until(100s, now => jams.has_arch(:posts, now.ice))
   then = copy world
   for post in then.ice.footings.posts { expect world.toggle_post(post) }
   moved = world.valley.midstream[60..65].list()
   for post in moved { expect world.toggle_post(post) }
-  run(edit world, 2)
+  world.run(2s)
   world.try_again_from(then)
   expect world.ice.footings.posts == moved and world.ice.floes == then.ice.floes
   expect world.ice.arches == then.ice.arches.filter(arch => jams.site_of(arch, then.ice) != :posts)
@@ -527,11 +492,11 @@ test "trying again keeps five posts that have all been moved, and drops the arch
 
 test "trying again from a flood leaves no water on a newer bag, and throws none into a house" {
   set_time_limit(2m)
-  var world = jammed_world(11).0
-  run(edit world, 26)
+  var world = jammed_world(11)
+  world.run(26s)
   then = copy world
   order_wall_and_rings(edit world)
-  run(edit world, 6)
+  world.run(6s)
   bags = copy world.bags
   expect bags.ordered.size == 4 and bags.laid.count(bag => then.water.depths[bag] > 100) > 10
   world.try_again_from(then)
