@@ -2,11 +2,11 @@ import shading { Vec2, vec2 }
 import test_tabs {
   BoundingBox, BrowserTab, TestColor, becomes_true, css, open_blank_tab, open_tab, wait,
 }
+import ./helpers/defenses { place_of, ringed, sides_of, wall }
 import ./page/advice { Situation }
 import ./page/words
 import ./paint/lens { Lens }
 import ./river/drift
-import ./river/defenses { place_of, ringed, sides_of, wall }
 import ./river/valley { Valley, center_of }
 import ./river/world { World }
 import ./rules/grid { Cell, cell_count, column_of }

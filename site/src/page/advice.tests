@@ -1,39 +1,29 @@
 import random
-import ../river/current { steps_per_second }
-import ../river/defenses {
-  cell, order_ring, order_wall, order_wall_and_rings, place_of, sides_of, take_up_bag, toggle_fence,
+import ../helpers/defenses {
+  Place, cell, order_ring, order_wall, order_wall_and_rings, sides_of, take_up_bag, toggle_fence,
 }
+import ../helpers/play { Playable, Player, steps_in, with_fence, with_wall_and_rings }
 import ../rules/grid { Cell }
+import ./sitting { Sitting }
 
-// A player may plant two posts in one column as the page opens, and may go for each keystone in
-// the bend some seconds after it locks.
-data Play { spring: Int, fence: Int? = none, digs_after: Int? = none }
+const prompt = Player.watchful(4s)
 
-fn Play.start(self) -> World {
-  var world = World.under_way(@spring)
-  if @fence is some(column) { toggle_fence(edit world, column: column) }
-  world
+// The line that's shown after each step.
+fn lines_during(edit sitting: Sitting, time: Duration, player: Player = :idle) -> List<Situation> {
+  var lines = List<Situation>()
+  for step in 0..steps_in(time) {
+    sitting.take_turn(player, step)
+    lines.push(sitting.advice.shown)
+  }
+
+  lines
 }
 
-fn Play.step(self, edit world: World, edit advice: Advice) {
-  due = world.ice.arches.first_where(arch => {
-    @digs_after is some(delay)
-      and jams.site_of(arch, world.ice) == :bend
-      and world.steps - arch.formed_at >= delay * steps_per_second
-  })
-
-  if due is some(oldest) { world.dig(oldest.keystone) }
-  world.step()
-  advice.follow(world)
-}
-
-// Each line that a spring shows, in the order that they first come.
-fn lines_of(play: Play) -> List<Situation> {
-  var world = play.start(), seen = List<Situation>()
-  var advice = Advice(world)
-  for _ in 0..220 * steps_per_second {
-    if advice.shown != :choked and not seen.has(advice.shown) { seen.push(advice.shown) }
-    play.step(edit world, edit advice)
+// Each line that a spring shows, in the order that they first come, but for the bridge's.
+fn lines_of(take start: Sitting, player: Player) -> List<Situation> {
+  var sitting = start, seen = List<Situation>()
+  for line in lines_during(edit sitting, 220s, player: player) {
+    if line != :choked and not seen.has(line) { seen.push(line) }
   }
 
   seen
@@ -41,64 +31,58 @@ fn lines_of(play: Play) -> List<Situation> {
 
 test "the advice follows a jam from its first arch to its surge, and on to the end of the spring" {
   set_time_limit(2m)
-  expect lines_of(Play { spring: 1 }) == [
+  expect lines_of(Sitting(1), :idle) == [
     :running, :jammed, :dammed, :jam_floods_upper, :surging, :lower_flooded,
     :lower_flooded_and_jammed, :melting, :over,
   ]
-  expect lines_of(Play { spring: 12, digs_after: 4 })
-    == [:running, :jammed, :moving, :melting, :over]
+  expect lines_of(Sitting(12), prompt) == [:running, :jammed, :moving, :melting, :over]
 }
 
 // The advice at the moment that a village's first house floods.
-fn first_warning(play: Play, village: Village) -> Situation {
-  var world = play.start()
-  var advice = Advice(world)
-  while world.flooded_in(village) == 0 { play.step(edit world, edit advice) }
-  advice.shown
+fn first_warning(take start: Sitting, player: Player, village: Village) -> Situation {
+  var sitting = start
+  expect sitting.run_until(220s, now => now.world.flooded_in(village) > 0, player: player)
+  sitting.advice.shown
 }
 
 test "the advice blames the posts when the water behind them floods a village" {
   set_time_limit(2m)
-  warning = first_warning(Play { spring: 12, fence: 52, digs_after: 4 }, :upper)
+  warning = first_warning(with_fence(12, 52), prompt, :upper)
   expect warning.is_urgent and warning.advice.starts_with("Your posts are holding the water back")
 
   // Here the bend has jammed again, but holds back little.
-  expect first_warning(Play { spring: 15, fence: 52, digs_after: 4 }, :upper) == :posts_flood_upper
+  expect first_warning(with_fence(15, 52), prompt, :upper) == :posts_flood_upper
   for fence in [67, 80] {
-    expect first_warning(Play { spring: 12, fence, digs_after: 4 }, :lower) == :posts_flood_lower
+    expect first_warning(with_fence(12, fence), prompt, :lower) == :posts_flood_lower
   }
 }
 
 test "the advice doesn't blame the posts for what the bend does" {
   set_time_limit(2m)
-  expect first_warning(Play { spring: 12, fence: 52 }, :upper) == :jam_floods_upper
-  expect first_warning(Play { spring: 12 }, :lower) == :lower_flooded
+  expect first_warning(with_fence(12, 52), :idle, :upper) == :jam_floods_upper
+  expect first_warning(Sitting(12), :idle, :lower) == :lower_flooded
 }
 
 test "the advice stays as it is when an arch melts through and locks again" {
   set_time_limit(2m)
-  play = Play { spring: 7 }
-  var world = play.start()
-  var advice = Advice(world), has_fallen = false
-  for _ in 0..171 * steps_per_second { play.step(edit world, edit advice) }
-  for _ in 0..6 * steps_per_second {
-    play.step(edit world, edit advice)
-    has_fallen = has_fallen or world.ice.arches.is_empty()
-    expect advice.shown == :jam_floods_upper
+  var sitting = Sitting(7), has_fallen = false
+  sitting.run_to(171s)
+  for _ in 0..steps_in(6s) {
+    sitting.step()
+    has_fallen = has_fallen or sitting.world.ice.arches.is_empty()
+    expect sitting.advice.shown == :jam_floods_upper
   }
 
   expect has_fallen
 }
 
 test "a line that has been read changes as soon as the posts are pulled, even in a pause" {
-  play = Play { spring: 12, fence: 52, digs_after: 4 }
-  var world = play.start()
-  var advice = Advice(world)
-  for _ in 0..20 * steps_per_second { play.step(edit world, edit advice) }
-  expect advice.shown == :caught
-  for post in copy world.ice.footings.posts { expect world.toggle_post(post) }
-  advice.follow(world)
-  expect advice.shown == :moving
+  var sitting = with_fence(12, 52)
+  sitting.run_to(20s, player: prompt)
+  expect sitting.advice.shown == :caught
+  toggle_fence(edit sitting.world)
+  sitting.advice.follow(sitting.world)
+  expect sitting.advice.shown == :moving
 }
 
 // What a player should be able to see if a line is true. A flood has reached a village if its sign
@@ -118,7 +102,7 @@ fn is_true(line: Situation, world: World, high_water_seen: Int?) -> Bool {
     :moving => not sites.has(:bend)
     :over => world.season().is_over()
     :surging => current.stage(world.water, world.valley, 58) > 150
-      or (high_water_seen is some(step) and 0 < world.steps - step <= 12 * steps_per_second)
+      or (high_water_seen is some(step) and 0 < world.steps - step <= steps_in(12s))
     :jam_floods_upper | :upper_flooded_and_jammed => reached.has(:upper) and sites.has(:bend)
     :posts_flood_upper => reached.has(:upper) and sites.has(:posts)
     :bridge_floods_upper => reached.has(:upper) and sites.has(:bridge)
@@ -133,86 +117,72 @@ fn is_true(line: Situation, world: World, high_water_seen: Int?) -> Bool {
 
 test "however a spring is played, the advice can be read, doesn't waver, and is urgent in a flood" {
   set_time_limit(10m)
-  play = Play {
-    spring: each(12, 15),
-    fence: each(none, some(28), some(52), some(80)),
-    digs_after: each(none, some(4)),
-  }
-
-  var world = play.start()
-  var advice = Advice(world), stood = 0, untrue_for = 0, high_water_seen: Int? = none
+  var sitting = with_fence(each(12, 15), each(none, some(28), some(52), some(80)))
+  player = each(Player.idle, prompt)
+  var stood = 0, untrue_for = 0, high_water_seen: Int? = none
 
   // These are the changes of line since an arch last locked or fell, so the water made them all.
   var changes = Set<(Situation, Situation)>()
-  for _ in 0..225 * steps_per_second {
-    (was, arch_count) = (advice.shown, world.ice.arches.size)
-    play.step(edit world, edit advice)
+  for step in 0..steps_in(225s) {
+    (was, arch_count) = (sitting.advice.shown, sitting.world.ice.arches.size)
+    sitting.take_turn(player, step)
+    world = sitting.world
+    line = sitting.advice.shown
     stood += 1
-    expect advice.shown.is_urgent or not world.houses.any(house => house.is_awash(world.water))
-    if bend_head(world) is some(head) and (head > 600 or advice.shown == :jam_floods_upper) {
+    expect line.is_urgent or sitting.wet_places().is_empty()
+    if bend_head(world) is some(head) and (head > 600 or line == :jam_floods_upper) {
       high_water_seen = world.steps
     }
 
-    untrue_for = if is_true(advice.shown, world, high_water_seen) { 0 } else { untrue_for + 1 }
-    expect stood < 2 * steps_per_second or untrue_for <= steps_per_second / 2
+    untrue_for = if is_true(line, world, high_water_seen) { 0 } else { untrue_for + 1 }
+    expect stood < steps_in(2s) or untrue_for <= steps_in(500ms)
     if world.ice.arches.size != arch_count { changes = Set() }
-    if advice.shown == was { continue }
+    if line == was { continue }
 
-    expect stood >= 2 * steps_per_second or (advice.shown.is_urgent and not was.is_urgent)
-    expect untrue_for == 0 and not changes.has((was, advice.shown))
-    changes.add((was, advice.shown))
+    expect stood >= steps_in(2s) or (line.is_urgent and not was.is_urgent)
+    expect untrue_for == 0 and not changes.has((was, line))
+    changes.add((was, line))
     stood = 0
   }
 }
 
 // The lines that are shown at each step of the ten seconds after the first jam's last arch falls.
-fn lines_after_first_jam(play: Play) -> List<Situation> {
-  var world = play.start()
-  var advice = Advice(world)
-  while not jams.has_arch(:bend, world.ice) { play.step(edit world, edit advice) }
-  while jams.has_arch(:bend, world.ice) { play.step(edit world, edit advice) }
-  var lines = List<Situation>()
-  for _ in 0..10 * steps_per_second {
-    play.step(edit world, edit advice)
-    lines.push(advice.shown)
-  }
-
-  lines
+fn lines_after_first_jam(take start: Sitting, player: Player) -> List<Situation> {
+  var sitting = start
+  sitting.run_to_jam()
+  sitting.run_out_jam(player: player)
+  lines_during(edit sitting, 10s, player: player)
 }
 
 test "a surge is named within three seconds of high water being let go, until it arrives" {
   set_time_limit(4m)
-  lines =
-    lines_after_first_jam(Play { spring: each(11..=14), digs_after: each(none, some(8), some(18)) })
-  expect lines[3 * steps_per_second - 1..6 * steps_per_second].all(line => line == :surging)
-  expect lines[6 * steps_per_second..].all(line => line is :surging | :lower_flooded)
+  player = each(Player.idle, Player.watchful(8s), Player.watchful(18s))
+  lines = lines_after_first_jam(Sitting(each(11..=14)), player)
+  expect lines[steps_in(3s) - 1..steps_in(6s)].all(line => line == :surging)
+  expect lines[steps_in(6s)..].all(line => line is :surging | :lower_flooded)
 }
 
 test "no surge is named for low water, or with posts below the bend, but posts above don't count" {
   set_time_limit(2m)
-  expect not lines_after_first_jam(Play { spring: 12, digs_after: 4 }).has(:surging)
-  expect not lines_after_first_jam(Play { spring: 12, fence: 52, digs_after: 18 }).has(:surging)
-  expect lines_after_first_jam(Play { spring: 12, fence: 21, digs_after: 18 })[..3
-      * steps_per_second]
-    .has(:surging)
+  expect not lines_after_first_jam(Sitting(12), prompt).has(:surging)
+  expect not lines_after_first_jam(with_fence(12, 52), :watchful(18s)).has(:surging)
+  lines = lines_after_first_jam(with_fence(12, 21), :watchful(18s))
+  expect lines[..steps_in(3s)].has(:surging)
 }
 
 test "every surge of a spring is named in time, whatever else is flooded" {
   set_time_limit(4m)
-  play = Play { spring: each(11..=14), fence: each(none, some(28)) }
-  var world = play.start()
-  var advice = Advice(world), due: Int? = none
-  for _ in 0..220 * steps_per_second {
-    was_high =
-      jams.has_arch(:bend, world.ice) and advice.shown.advice.starts_with("The water is high")
-    play.step(edit world, edit advice)
-    if jams.has_arch(:bend, world.ice) or advice.shown == :surging {
+  var sitting = with_fence(each(11..=14), each(none, some(28))), due: Int? = none
+  for step in 0..steps_in(220s) {
+    was_high = sitting.is_jammed() and sitting.advice.shown.advice.starts_with("The water is high")
+    sitting.step()
+    if sitting.is_jammed() or sitting.advice.shown == :surging {
       due = none
     } else if was_high {
-      due = world.steps + 3 * steps_per_second
+      due = step + steps_in(3s)
     }
 
-    expect due != world.steps
+    expect due != step
   }
 }
 
@@ -225,13 +195,11 @@ test flood_warning {
 
 // Each line of a year with no play, and the step after the page opens at which it comes.
 fn timetable(spring: Int) -> List<(Int, Situation)> {
-  var world = World.under_way(spring)
-  var advice = Advice(world), changes = List<(Int, Situation)>()
-  for step in 1..222 * steps_per_second {
-    was = advice.shown
-    world.step()
-    advice.follow(world)
-    if advice.shown != was { changes.push((step, advice.shown)) }
+  var sitting = Sitting(spring), changes = List<(Int, Situation)>()
+  for step in 1..steps_in(222s) {
+    was = sitting.advice.shown
+    sitting.step()
+    if sitting.advice.shown != was { changes.push((step, sitting.advice.shown)) }
   }
 
   changes
@@ -255,44 +223,11 @@ test "with no bags and no play, each line comes at its usual moment" {
   ]
 }
 
-// A spring as the page plays it, with the step at which the page opened.
-data Sitting { play: Play, world: World, advice: Advice, opened_at: Int }
-
-fn Sitting.new(play: Play) -> Sitting {
-  world = play.start()
-  Sitting { play, advice: Advice(world), opened_at: world.steps, world }
-}
-
-// They're ordered a quarter of a second in. A few steps either way make another spring of it.
-fn Sitting.with_wall_and_rings(play: Play) -> Sitting {
-  var sitting = Sitting(play)
-  sitting.run(steps_per_second / 4)
-  order_wall_and_rings(edit sitting.world)
-  sitting
-}
-
-fn Sitting.step(edit self) { @play.step(edit @world, edit @advice) }
-
-fn Sitting.run(edit self, steps: Int) {
-  for _ in 0..steps { @step() }
-}
-
-// Plays on until this many seconds after the page opened.
-fn Sitting.line_at(edit self, seconds: Int) -> Text {
-  @run(@opened_at + seconds * steps_per_second - @world.steps)
-  @advice.shown.advice
-}
-
-fn Sitting.wet_places(self) -> List<(Int, Int)> {
-  wet = @world.houses.filter(house => house.is_awash(@world.water))
-  wet.map(house => place_of(house.cell))
-}
-
-// Orders a ring some seconds after its house floods, and a fifth of a second to see that it has.
-fn Sitting.ring_late(edit self, column: Int, row: Int, seconds: Int) {
-  while not @wet_places().has((column, row)) { @step() }
-  @run(seconds * steps_per_second + steps_per_second / 5)
-  order_ring(edit @world, column, row)
+// Orders a ring some time after its house floods, and a fifth of a second to see that it has.
+fn ring_late(edit sitting: Sitting, column: Int, row: Int, after: Duration) {
+  expect sitting.run_until(1m, now => now.wet_places().has((column, row)))
+  sitting.run(after + 200ms)
+  order_ring(edit sitting.world, column, row)
 }
 
 const trapped_in_alderby =
@@ -300,44 +235,52 @@ const trapped_in_alderby =
 
 test "a jam is blamed for water that's coming over a ring, and not for what it has left there" {
   set_time_limit(2m)
-  var sitting = Sitting.with_wall_and_rings(Play { spring: 11 })
-  expect sitting.line_at(40)
+  var sitting = with_wall_and_rings(11)
+  sitting.run_to(40s)
+  expect sitting.advice.shown.advice
     == "The water is high behind the jam, and has reached Alderby. Plant posts, then cut it."
-  expect sitting.line_at(78)
+  sitting.run_to(78s)
+  expect sitting.advice.shown.advice
     == "Your bags have trapped water in Alderby, and the bend has jammed. Send the digger."
-  expect sitting.line_at(85)
+  sitting.run_to(85s)
+  expect sitting.advice.shown.advice
     == "The water is high behind the jam. Plant posts just below the bend before you cut it."
   expect sitting.wet_places() == [(22, 13)]
-  expect sitting.line_at(98) == Situation.jam_floods_upper.advice
+  sitting.run_to(98s)
+  expect sitting.advice.shown.advice == Situation.jam_floods_upper.advice
 }
 
 test "Netherby's flood comes before water that's trapped in Alderby, and posts aren't blamed" {
   set_time_limit(2m)
-  var sitting = Sitting.with_wall_and_rings(Play { spring: 11 })
+  var sitting = with_wall_and_rings(11)
   for row in [20, 23] { expect sitting.world.toggle_post(cell(52, row)) }
-  line = sitting.line_at(60)
+  sitting.run_to(60s)
+  line = sitting.advice.shown.advice
   expect sitting.wet_places().size == 10 and sitting.wet_places()[0] == (22, 13)
   expect line == "The flood has reached Netherby."
 }
 
 test "the advice names water that a late ring has trapped, until a bag is taken up" {
   set_time_limit(2m)
-  var sitting = Sitting(Play { spring: 11 })
-  sitting.ring_late(34, 13, seconds: 6)
-  expect sitting.line_at(66) == trapped_in_alderby
+  var sitting = Sitting(11)
+  ring_late(edit sitting, 34, 13, 6s)
+  sitting.run_to(66s)
+  expect sitting.advice.shown.advice == trapped_in_alderby
   expect (sitting.world.water.depths[cell(34, 13)] + 5) / 10 == 12
   take_up_bag(edit sitting.world, 34, 14)
-  expect sitting.line_at(69) == Situation.running.advice and sitting.wet_places().is_empty()
+  sitting.run_to(69s)
+  expect sitting.advice.shown.advice == Situation.running.advice and sitting.wet_places().is_empty()
   expect sitting.world.houses.any(house => house.cell == cell(34, 13) and house.was_flooded)
 }
 
 test "the advice names water that's trapped in Netherby, or in Alderby if it's in both" {
   set_time_limit(2m)
-  var sitting = Sitting(Play { spring: 11 })
+  var sitting = Sitting(11)
   is_in_both = each(false, true)
-  if is_in_both { sitting.ring_late(34, 13, seconds: 6) }
-  sitting.ring_late(71, 19, seconds: 4)
-  expect sitting.line_at(67)
+  if is_in_both { ring_late(edit sitting, 34, 13, 6s) }
+  ring_late(edit sitting, 71, 19, 4s)
+  sitting.run_to(67s)
+  expect sitting.advice.shown.advice
     == if is_in_both {
       trapped_in_alderby
     } else {
@@ -347,42 +290,34 @@ test "the advice names water that's trapped in Netherby, or in Alderby if it's i
   expect sitting.wet_places() == if is_in_both { [(34, 13), (71, 19)] } else { [(71, 19)] }
 }
 
-// Every line that's shown until this many seconds after the page opened.
-fn Sitting.lines_until(edit self, seconds: Int) -> Set<Situation> {
-  var lines = Set<Situation>()
-  while @world.steps < @opened_at + seconds * steps_per_second {
-    @step()
-    lines.add(@advice.shown)
-  }
-
-  lines
-}
-
-// The first jam has left water in the ring at (22, 13), and the second will be cut while it's low.
+// The first jam has left water in the ring at (22, 13), and the second is about to begin.
 fn before_second_jam() -> Sitting {
-  var sitting = Sitting.with_wall_and_rings(Play { spring: 11 })
-  _ = sitting.line_at(68)
-  sitting.play.digs_after = 3
+  var sitting = with_wall_and_rings(11)
+  sitting.run_to(68s)
   sitting
 }
+
+// This player cuts the second jam while it's low.
+const low_cutter = Player.watchful(3s)
 
 test "no surge is named for cutting a low jam, while a ring has water in it" {
   set_time_limit(2m)
   var sitting = before_second_jam()
-  expect not sitting.lines_until(75).has(:surging) and jams.has_arch(:bend, sitting.world.ice)
-  expect not sitting.lines_until(85).has(:surging) and not jams.has_arch(:bend, sitting.world.ice)
-  expect sitting.line_at(85) == trapped_in_alderby
-  expect not sitting.lines_until(102).has(:surging)
+  expect not lines_during(edit sitting, 7s, player: low_cutter).has(:surging)
+  expect sitting.is_jammed()
+  expect not lines_during(edit sitting, 10s, player: low_cutter).has(:surging)
+  expect not sitting.is_jammed() and sitting.advice.shown.advice == trapped_in_alderby
+  expect not lines_during(edit sitting, 17s, player: low_cutter).has(:surging)
   expect not sitting.advice.shown.is_urgent and sitting.wet_places().is_empty()
 }
 
 test "water that's let out of a ring isn't blamed on a low jam, and names no surge" {
   set_time_limit(2m)
   var sitting = before_second_jam()
-  _ = sitting.line_at(75)
+  sitting.run_to(75s, player: low_cutter)
   (column, row) = each((22, 14), (23, 13))
   take_up_bag(edit sitting.world, column, row)
-  lines = sitting.lines_until(85)
+  lines = lines_during(edit sitting, 10s, player: low_cutter)
   expect not lines.has(:jam_floods_upper) and not lines.has(:surging)
   expect not sitting.advice.shown.is_urgent and sitting.wet_places().is_empty()
 }
@@ -391,22 +326,18 @@ test "ripples at a bag's top don't make the advice waver" {
   set_time_limit(5m)
 
   // In each of these, the posts keep the river at about the top of the ring at (22, 13).
-  var sitting = Sitting(
-    each(
-      Play { spring: 11, fence: 52, digs_after: 25 },
-      Play { spring: 17, fence: 52 },
-      Play { spring: 30, fence: 52 },
-      Play { spring: 38, fence: 28, digs_after: 25 },
-    )
-  )
+  late = Player.watchful(25s)
+  (spring, fence, player) =
+    each((11, 52, late), (17, 52, Player.idle), (30, 52, Player.idle), (38, 28, late))
+  var sitting = with_fence(spring, fence)
   order_wall_and_rings(edit sitting.world)
   var changes = Map<(Situation, Situation), Int>()
-  for step in 0..200 * steps_per_second {
+  for step in 0..steps_in(200s) {
     was = sitting.advice.shown
-    sitting.step()
+    sitting.take_turn(player, step)
     line = sitting.advice.shown
     if (flood_of(was) == :upper) == (flood_of(line) == :upper) { continue }
-    if changes.get((line, was)) is some(earlier) { expect step - earlier >= 4 * steps_per_second }
+    if changes.get((line, was)) is some(earlier) { expect step - earlier >= steps_in(4s) }
     changes[(was, line)] = step
   }
 
@@ -419,19 +350,21 @@ const spilling =
 const pull_them_up =
   "Your posts are holding the water back, and it has reached Netherby. Pull them up."
 
-fn Sitting.toggle_posts(edit self, places: [(Int, Int)]) {
+// The advice follows each post at once, as it does in the page.
+fn toggle_posts(edit sitting: Sitting, places: [Place]) {
   for (column, row) in places {
-    expect @world.toggle_post(cell(column, row))
-    @advice.follow(@world)
+    expect sitting.world.toggle_post(cell(column, row))
+    sitting.advice.follow(sitting.world)
   }
 }
 
 test "the advice warns against pulling posts that have caught a surge above Netherby" {
   set_time_limit(2m)
-  var sitting = Sitting(Play { spring: 11 })
-  sitting.toggle_posts([(62, 19), (62, 23)])
-  expect sitting.line_at(50) == spilling and sitting.advice.shown.is_urgent
-  _ = sitting.line_at(70)
+  var sitting = Sitting(11)
+  toggle_posts(edit sitting, [(62, 19), (62, 23)])
+  sitting.run_to(50s)
+  expect sitting.advice.shown.advice == spilling and sitting.advice.shown.is_urgent
+  sitting.run_to(70s)
   expect sitting.world.flooded_in(:lower) == 2
 }
 
@@ -439,30 +372,31 @@ test "the advice says to pull posts that are level with Netherby, which spares m
   set_time_limit(2m)
   (pulls, flooded) = each((true, 2), (false, 9))
   posts = [(76, 24), (76, 28)]
-  var sitting = Sitting(Play { spring: 11 })
-  sitting.toggle_posts(posts)
-  sitting.run(87 * steps_per_second / 10)
+  var sitting = Sitting(11)
+  toggle_posts(edit sitting, posts)
+  sitting.run_to(8.7s)
   sitting.world.dig(cell(45, 33))
-  expect sitting.line_at(34) == pull_them_up
-  _ = sitting.line_at(35)
-  if pulls { sitting.toggle_posts(posts) }
-  _ = sitting.line_at(70)
+  sitting.run_to(34s)
+  expect sitting.advice.shown.advice == pull_them_up
+  sitting.run_to(35s)
+  if pulls { toggle_posts(edit sitting, posts) }
+  sitting.run_to(70s)
   expect sitting.world.flooded_in(:lower) == flooded
 }
 
 test "the advice says to pull posts from column 66 on, and not in column 65" {
   set_time_limit(2m)
   (fence, line) = each((65, spilling), (66, pull_them_up))
-  lines = lines_of(Play { spring: 11, fence }).map(shown => Text(shown.advice))
+  lines = lines_of(with_fence(11, fence), :idle).map(shown => Text(shown.advice))
   expect lines.filter(shown => shown == spilling or shown == pull_them_up) == [line]
 }
 
 test "the warning against pulling stays when its arch melts through and locks again" {
   set_time_limit(2m)
-  var sitting = Sitting(Play { spring: 11, fence: 70 }), has_fallen = false
-  sitting.toggle_posts([(62, 19), (62, 23)])
-  _ = sitting.line_at(190)
-  for _ in 0..steps_per_second / 2 {
+  var sitting = with_fence(11, 70), has_fallen = false
+  toggle_posts(edit sitting, [(62, 19), (62, 23)])
+  sitting.run_to(190s)
+  for _ in 0..steps_in(500ms) {
     sitting.step()
     has_fallen = has_fallen or not would_pulling_surge(sitting.world)
     expect sitting.advice.shown.advice == spilling and jams.has_arch(:posts, sitting.world.ice)
@@ -524,17 +458,17 @@ fn Spells.next(self, village: Village, world: World) -> Spells {
 }
 
 // Now and then the player rings a wet house, perhaps on just three sides, or takes up a bag.
-fn Sitting.meddle(edit self, edit rng: random.Rng) {
-  if rng.chance(0.003) and rng.choice(@wet_places()) is some((column, row)) {
+fn meddle(edit sitting: Sitting, edit rng: random.Rng) {
+  if rng.chance(0.003) and rng.choice(sitting.wet_places()) is some((column, row)) {
     gap = rng.below(8)
     for k, side in sides_of(column, row) {
-      if k != gap and not @world.bags.has(side) { _ = @world.choose_run(side, side) }
+      if k != gap and not sitting.world.bags.has(side) { _ = sitting.world.choose_run(side, side) }
     }
   }
 
-  if rng.chance(0.0005) and rng.choice(@world.bags.laid) is some(laid) {
+  if rng.chance(0.0005) and rng.choice(sitting.world.bags.laid) is some(laid) {
     bag = copy laid
-    expect @world.choose_run(bag, bag) == :take_up(1)
+    expect sitting.world.choose_run(bag, bag) == :take_up(1)
   }
 }
 
@@ -542,33 +476,31 @@ test "wherever the bags go, only the river's own water is blamed on a jam or nam
   set_time_limit(10m)
   spring = each(0..32)
   fences: List<Int?> = [none, 28, 52, 80]
-  var sitting = Sitting(Play { spring, fence: fences[spring % 4] }), rng = random.new(spring)
+  var sitting = with_fence(spring, fences[spring % 4]), rng = random.new(spring)
   if rng.chance(0.5) { order_wall(edit sitting.world) }
 
   // This ring is the first to be overtopped.
   order_ring(edit sitting.world, 22, 13)
-  var spells = [Spells {}, Spells {}], high_water_seen: Int? = none
-  for step in 0..110 * steps_per_second {
-    if step == 60 * steps_per_second { sitting.play.digs_after = rng.below(16) }
-    sitting.meddle(edit rng)
+  var spells = [Spells {}, Spells {}], high_water_seen: Int? = none, player = Player.idle
+  for step in 0..steps_in(110s) {
+    if step == steps_in(60s) { player = :watchful(1s * rng.below(16)) }
+    meddle(edit sitting, edit rng)
     was = sitting.advice.shown
-    sitting.step()
+    sitting.take_turn(player, step)
     world = sitting.world
     line = sitting.advice.shown
     expect line.is_urgent or sitting.wet_places().is_empty()
     for k, village in Village.all {
       spells[k] = spells[k].next(village, world)
       names_bags = line.advice.starts_with("Your bags have trapped water in {village.title}")
-      if spells[k].trapped > 2 * steps_per_second {
+      if spells[k].trapped > steps_in(2s) {
         expect names_bags or line == :surging or not line.advice.contains(village.title)
       }
 
-      if spells[k].reached > 4 * steps_per_second or spells[k].dry > 3 * steps_per_second {
-        expect not names_bags
-      }
+      if spells[k].reached > steps_in(4s) or spells[k].dry > steps_in(3s) { expect not names_bags }
     }
 
-    is_jam_flooding = line == :jam_floods_upper and spells[0].trapped <= 2 * steps_per_second
+    is_jam_flooding = line == :jam_floods_upper and spells[0].trapped <= steps_in(2s)
     if bend_head(world) is some(head) and (head > 600 or is_jam_flooding) {
       high_water_seen = world.steps
     }
@@ -579,22 +511,26 @@ test "wherever the bags go, only the river's own water is blamed on a jam or nam
 
 test "the advice names ice at the bridge, until the bend jams" {
   set_time_limit(2m)
-  var sitting = Sitting(Play { spring: 1 })
-  expect sitting.line_at(70) == "Ice has locked against the bridge. The digger can cut it free."
+  var sitting = Sitting(1)
+  sitting.run_to(70s)
+  expect sitting.advice.shown.advice
+    == "Ice has locked against the bridge. The digger can cut it free."
   expect not sitting.advice.shown.is_urgent
-  expect sitting.line_at(80)
+  sitting.run_to(80s)
+  expect sitting.advice.shown.advice
     == "The bend has jammed. Send the digger to the cell where the lines meet."
 }
 
 test "the line about water that's trapped in Netherby gives way to one that asks for the digger" {
   set_time_limit(2m)
-  var sitting = Sitting(Play { spring: 11 })
-  sitting.run(93 * steps_per_second / 2)
+  var sitting = Sitting(11)
+  sitting.run_to(46.5s)
   order_ring(edit sitting.world, 71, 19)
-  line = sitting.line_at(62)
+  sitting.run_to(62s)
+  line = sitting.advice.shown.advice
   expect line == "Your bags have trapped water in Netherby. Take one up once the river is down."
-  while sitting.advice.shown.advice == line { sitting.step() }
-  expect sitting.advice.shown.is_urgent and jams.has_arch(:bend, sitting.world.ice)
+  expect sitting.run_until(20s, now => now.advice.shown.advice != line)
+  expect sitting.advice.shown.is_urgent and sitting.is_jammed()
   expect sitting.advice.shown.advice
     == "Your bags have trapped water in Netherby, and the bend has jammed. Send the digger."
 }

@@ -1,49 +1,19 @@
 import random
-import ../river/defenses { cell, order_ring, order_wall, take_up_bag }
-import ../river/villages { Village }
-import ./advice { Situation }
+import ../helpers/defenses { cell, order_ring, order_wall, take_up_bag }
+import ../helpers/play { Playable, Player, opening, steps_in }
 import ../rules/grid
+import ./advice { Situation }
+import ./sitting { Sitting }
 
-// A spring as the page plays it.
-data Sitting { world: World, advice: Advice, latest_jam: LatestJam = LatestJam() }
-
-// The page opens this many steps into the first spring.
-const opening = 18 * steps_per_second
-
-fn Sitting.new(spring: Int) -> Sitting {
-  world = World.under_way(spring)
-  Sitting { advice: Advice(world), world }
+fn steps_until(edit sitting: Sitting, line: Situation) -> Int {
+  start = sitting.world.steps
+  expect sitting.run_until(1m, now => now.advice.shown == line)
+  sitting.world.steps - start
 }
 
-fn Sitting.step(edit self) {
-  @world.step()
-  @advice.follow(@world)
-  @latest_jam.follow(@world, @advice)
+fn keystone_of(sitting: Sitting) -> grid.Cell? {
+  jams.oldest_arch(:bend, sitting.world.ice)?.keystone
 }
-
-fn Sitting.run(edit self, seconds: Int) {
-  for _ in 0..seconds * steps_per_second { @step() }
-}
-
-// Plays on until this many seconds after the page opened.
-fn Sitting.run_to(edit self, seconds: Int) {
-  while @world.steps < opening + seconds * steps_per_second { @step() }
-}
-
-// Returns the number of steps that it took.
-fn Sitting.run_until(edit self, line: Situation) -> Int {
-  start = @world.steps
-  while @advice.shown != line { @step() }
-  @world.steps - start
-}
-
-fn Sitting.try_again(edit self) -> Bool { @latest_jam.try_again(edit @world, edit @advice) }
-
-fn Sitting.flooded(self) -> List<Int> { Village.all.map(village => @world.flooded_in(village)) }
-
-fn Sitting.is_jammed(self) -> Bool { jams.has_arch(:bend, @world.ice) }
-
-fn Sitting.keystone(self) -> grid.Cell? { jams.oldest_arch(:bend, @world.ice)?.keystone }
 
 fn check_first_jam(sitting: Sitting) {
   expect sitting.world.steps == opening + 195 and sitting.is_jammed()
@@ -54,48 +24,49 @@ fn check_first_jam(sitting: Sitting) {
 test "a jam that was missed comes again just as it did, with no word of its surge" {
   set_time_limit(2m)
   var sitting = Sitting(11)
-  sitting.run_to(3)
+  sitting.run_to(3s)
   expect not sitting.try_again() and sitting.world.steps == opening + 90
-  sitting.run_to(55)
+  sitting.run_to(55s)
   expect sitting.flooded() == [8, 9]
   for _ in 0..2 {
     expect sitting.try_again()
     check_first_jam(sitting)
 
     // These come to 19.2 and 29.1 seconds.
-    expect sitting.run_until(:jam_floods_upper) == 577 and sitting.run_until(:surging) == 296
+    expect steps_until(edit sitting, :jam_floods_upper) == 577
+      and steps_until(edit sitting, :surging) == 296
   }
 }
 
 test "a jam that's tried again can be dug out in time" {
   set_time_limit(2m)
   var sitting = Sitting(11)
-  sitting.run_to(55)
+  sitting.run_to(55s)
   expect sitting.try_again()
-  sitting.run(3)
-  sitting.world.dig(sitting.keystone() else panic("no jam"))
-  sitting.run(47)
+  sitting.run(3s)
+  sitting.world.dig(keystone_of(sitting) else panic("no jam"))
+  sitting.run(47s)
   expect sitting.flooded() == [0, 0]
 }
 
 test "a wall that was laid too late is there for the next try" {
   set_time_limit(2m)
   var sitting = Sitting(11)
-  sitting.run_to(62)
+  sitting.run_to(62s)
   order_wall(edit sitting.world)
-  sitting.run_to(70)
+  sitting.run_to(70s)
   expect sitting.try_again()
   check_first_jam(sitting)
   expect sitting.world.bags.laid.size == 22 and sitting.world.bags.in_store == 18
-  sitting.run(45)
+  sitting.run(45s)
   expect sitting.world.flooded_in(:upper) == 3
 }
 
 test "it goes to the latest jam of this spring, with the houses that had flooded by then" {
   set_time_limit(4m)
   var sitting = Sitting(11)
-  for (seconds, step, ice) in [(80, 2157, 162_629), (80, 2157, 162_629), (210, 4197, 278_737)] {
-    sitting.run_to(seconds)
+  for (time, step, ice) in [(80s, 2157, 162_629), (80s, 2157, 162_629), (210s, 4197, 278_737)] {
+    sitting.run_to(time)
     expect sitting.try_again() and sitting.world.steps == opening + step
     expect sitting.world.ice.arrived == ice and sitting.flooded() == [8, 9]
   }
@@ -111,16 +82,16 @@ test "it goes to the latest jam of this spring, with the houses that had flooded
   }
 
   began = sitting.world.steps
-  sitting.run(1)
+  sitting.run(1s)
   expect sitting.try_again() and sitting.world.steps == began
 }
 
 test "an arch that melts through and locks again begins no new jam" {
   set_time_limit(2m)
   var sitting = Sitting(7), has_fallen = false
-  sitting.run_to(171)
+  sitting.run_to(171s)
   began = sitting.latest_jam.outset?.world.steps
-  for _ in 0..6 * steps_per_second {
+  for _ in 0..steps_in(6s) {
     sitting.step()
     has_fallen = has_fallen or not sitting.is_jammed()
   }
@@ -131,7 +102,7 @@ test "an arch that melts through and locks again begins no new jam" {
 
 test "an arch begins a jam after two clear seconds, and not a step sooner" {
   var sitting = Sitting(11)
-  _ = sitting.run_until(:jammed)
+  sitting.run_to_jam()
   (clear, is_new) = each((0, false), (59, false), (60, true))
   var latest_jam = LatestJam { arch_seen: sitting.world.steps - clear - 1 }
   latest_jam.follow(sitting.world, sitting.advice)
@@ -141,13 +112,13 @@ test "an arch begins a jam after two clear seconds, and not a step sooner" {
 test "the advice doesn't speak of trapped water if the ring has since been opened" {
   set_time_limit(2m)
   var sitting = Sitting(11)
-  sitting.run_to(34)
+  sitting.run_to(34s)
   order_ring(edit sitting.world, 34, 13)
-  sitting.run_to(80)
+  sitting.run_to(80s)
   expect sitting.try_again() and sitting.advice.shown == :upper_trapped_and_jammed
   take_up_bag(edit sitting.world, 34, 14)
   expect sitting.try_again() and sitting.advice.shown == :upper_flooded_and_jammed
-  expect sitting.run_until(:jammed) <= 3 * steps_per_second
+  expect steps_until(edit sitting, :jammed) <= steps_in(3s)
 }
 
 const flooded_and_jammed =
@@ -156,10 +127,10 @@ const flooded_and_jammed =
 test "the advice names the jam that's tried again, once the posts that flooded Alderby are pulled" {
   set_time_limit(2m)
   var sitting = Sitting(11)
-  sitting.run_to(50)
+  sitting.run_to(50s)
   order_wall(edit sitting.world)
-  for seconds in [5, 80] {
-    sitting.run(seconds)
+  for time in [5s, 80s] {
+    sitting.run(time)
     for row in [25, 29] { expect sitting.world.toggle_post(cell(52, row)) }
     expect sitting.try_again()
   }
@@ -169,11 +140,11 @@ test "the advice names the jam that's tried again, once the posts that flooded A
 }
 
 // The first jam leaves water in a ring, which is opened about when the second begins, at 71.9.
-fn with_ring_opened_at(seconds: Int) -> Sitting {
+fn with_ring_opened_at(time: Duration) -> Sitting {
   var sitting = Sitting(11)
-  sitting.run_to(34)
+  sitting.run_to(34s)
   order_ring(edit sitting.world, 34, 13)
-  sitting.run_to(seconds)
+  sitting.run_to(time)
   take_up_bag(edit sitting.world, 34, 14)
   sitting.step()
   sitting
@@ -181,15 +152,15 @@ fn with_ring_opened_at(seconds: Int) -> Sitting {
 
 test "the advice names the bend's jam when water is let out of a ring" {
   set_time_limit(2m)
-  expect with_ring_opened_at(75).advice.shown.advice == flooded_and_jammed
+  expect with_ring_opened_at(75s).advice.shown.advice == flooded_and_jammed
 }
 
 test "a try with no change doesn't bring back the line that there's no jam" {
   set_time_limit(2m)
-  var sitting = with_ring_opened_at(71)
-  while not sitting.is_jammed() { sitting.step() }
+  var sitting = with_ring_opened_at(71s)
+  sitting.run_to_jam()
   expect sitting.advice.shown == :upper_flooded
-  sitting.run_to(80)
+  sitting.run_to(80s)
   expect sitting.try_again() and sitting.advice.shown.advice == flooded_and_jammed
 }
 
@@ -201,17 +172,17 @@ fn check_same_spring(sitting: Sitting, first_go: World) {
 test "bags that were waiting on dry ground as the jam began wait again, and the spring is the same" {
   set_time_limit(2m)
   var sitting = Sitting(11)
-  sitting.run_to(5)
+  sitting.run_to(5s)
   order_wall(edit sitting.world)
-  _ = sitting.run_until(:jammed)
+  sitting.run_to_jam()
   bags = copy sitting.world.bags
   var unbroken = copy sitting
-  unbroken.run_to(45)
-  for (seconds, laid) in [(8, 15), (45, 22), (45, 22)] {
-    sitting.run_to(seconds)
+  unbroken.run_to(45s)
+  for (time, laid) in [(8s, 15), (45s, 22), (45s, 22)] {
+    sitting.run_to(time)
     expect sitting.world.bags.laid.size == laid
     expect sitting.try_again() and sitting.world.bags == bags and bags.laid.size == 7
-    sitting.run_to(45)
+    sitting.run_to(45s)
     check_same_spring(sitting, unbroken.world)
     expect sitting.try_again()
   }
@@ -220,9 +191,9 @@ test "bags that were waiting on dry ground as the jam began wait again, and the 
 // The lower meadow is still under water as the second jam begins.
 fn with_bags_waiting_in_water() -> Sitting {
   var sitting = Sitting(11)
-  sitting.run_to(71)
+  sitting.run_to(71s)
   expect sitting.world.choose_run(cell(53, 32), cell(67, 32)) == :lay(15)
-  sitting.run_to(100)
+  sitting.run_to(100s)
   sitting
 }
 
@@ -232,7 +203,7 @@ test "bags that were waiting in the water as the jam began wait again, so the sp
   first_go = copy sitting.world
   for _ in 0..2 {
     expect sitting.try_again()
-    sitting.run_to(100)
+    sitting.run_to(100s)
     check_same_spring(sitting, first_go)
   }
 
@@ -255,15 +226,15 @@ test "those bags stay laid if the player has changed anything" {
 test "an early try, while the villagers are still laying, leaves the next jam as it was" {
   set_time_limit(2m)
   var sitting = Sitting(11)
-  for _ in 0..25 * steps_per_second / 4 { sitting.step() }
+  sitting.run_to(6.25s)
   order_wall(edit sitting.world)
   expect sitting.world.choose_run(cell(14, 14), cell(21, 14)) == :lay(8)
-  for _ in 0..3 * steps_per_second / 2 { sitting.step() }
+  sitting.run(1.5s)
   tries_early = each(false, true)
   if tries_early { expect sitting.try_again() }
   bags = copy sitting.world.bags
 
-  sitting.run_to(85)
+  sitting.run_to(85s)
   expect sitting.try_again()
   expect sitting.world.ice.arrived == 160_299 and sitting.world.water.arrived == 3_197_470
   if tries_early { expect bags.laid.size == 1 and bags.ordered.size == 29 }
@@ -272,51 +243,71 @@ test "an early try, while the villagers are still laying, leaves the next jam as
 test "a wall that was waiting on dry ground waits again, unless a post has been planted since" {
   set_time_limit(2m)
   var sitting = Sitting(11)
-  sitting.run_to(70)
+  sitting.run_to(70s)
   order_wall(edit sitting.world)
-  sitting.run_to(80)
+  sitting.run_to(80s)
   (plants, waiting) = each((false, 13), (true, 0))
   if plants { expect sitting.world.toggle_post(cell(52, 25)) }
   expect sitting.try_again() and sitting.world.steps == opening + 2157
   expect sitting.world.bags.ordered.size == waiting and sitting.world.bags.laid.size == 22 - waiting
 }
 
+test "a post that's planted and pulled again is no change" {
+  set_time_limit(2m)
+  var sitting = Sitting(11)
+  sitting.run_to(70s)
+  order_wall(edit sitting.world)
+  sitting.run_to(79s)
+  expect sitting.world.toggle_post(cell(52, 25))
+  sitting.run(500ms)
+  expect sitting.world.toggle_post(cell(52, 25))
+  sitting.run_to(80s)
+  expect sitting.try_again()
+  expect sitting.world.bags.laid.size == 9 and sitting.world.bags.ordered.size == 13
+}
+
+test "a run that's taken up and ordered again is a change only if it's from the other end" {
+  set_time_limit(2m)
+  (west, east) = (cell(50, 10), cell(70, 10))
+  (from, to, laid, ordered) = each((west, east, 9, 12), (east, west, 21, 0))
+  var sitting = Sitting(11)
+  sitting.run_to(70s)
+  expect sitting.world.choose_run(west, east) == :lay(21)
+  sitting.run_to(76s)
+  expect sitting.world.choose_run(west, east) == :take_up(21)
+  expect sitting.world.choose_run(from, to) == :lay(21)
+  sitting.run_to(82s)
+  expect sitting.try_again()
+  expect sitting.world.bags.laid.size == laid and sitting.world.bags.ordered.size == ordered
+}
+
 // A run of bags somewhere near the water, or a post in the river.
-fn Sitting.meddle(edit self, edit rng: random.Rng) {
+fn meddle(edit world: World, edit rng: random.Rng) {
   column = rng.between(22, 74)
-  middle = grid.row_of(@world.valley.midstream[column])
+  middle = grid.row_of(world.valley.midstream[column])
   if rng.chance(0.25) {
-    _ = @world.toggle_post(cell(column, middle))
+    _ = world.toggle_post(cell(column, middle))
     return
   }
 
   row = middle + rng.between(5, 11) * if rng.chance(0.5) { 1 } else { -1 }
-  _ = @world.choose_run(cell(column, row), cell(column + rng.below(9), row))
-}
-
-// Plays for some seconds, after the first few of which the digger goes for any keystone.
-fn Sitting.play(edit self, seconds: Int, digs_after: Int) {
-  for step in 0..seconds * steps_per_second {
-    is_due = step >= digs_after * steps_per_second
-    if is_due and @keystone() is some(keystone) { @world.dig(keystone) }
-    @step()
-  }
+  _ = world.choose_run(cell(column, row), cell(column + rng.below(9), row))
 }
 
 test "whatever was ordered just before a jam, the same play gives the same spring" {
   set_time_limit(10m)
   seed = each(0..24)
   var sitting = Sitting(11), rng = random.new(seed)
-  sitting.run_to(if seed % 2 == 0 { 6 } else { 71 })
-  for _ in 0..6 { sitting.meddle(edit rng) }
+  sitting.run_to(if seed % 2 == 0 { 6s } else { 71s })
+  for _ in 0..6 { meddle(edit sitting.world, edit rng) }
 
   // A post in the bend can put its jam off. Once that's cut, no other can begin for 22 seconds.
-  while not sitting.is_jammed() { sitting.step() }
-  (began, digs_after) = (sitting.world.steps, rng.below(20))
-  sitting.play(22, digs_after)
+  expect sitting.run_until(4m, now => now.is_jammed())
+  (began, player) = (sitting.world.steps, Player.absent(1s * rng.below(20)))
+  sitting.run(22s, player: player)
   first_go = copy sitting.world
   expect sitting.try_again() and sitting.world.steps == began
-  sitting.play(22, digs_after)
+  sitting.run(22s, player: player)
   check_same_spring(sitting, first_go)
 }
 
@@ -334,8 +325,11 @@ test "however the posts and bags are changed, each try is at the moment that a p
   var diary = List.filled(opening + 1, false), then: World? = none
   for _ in 0..5 {
     for _ in 0..rng.between(1, 80) * steps_per_second {
-      if rng.chance(0.004) { sitting.meddle(edit rng) }
-      if rng.chance(0.001) and sitting.keystone() is some(keystone) { sitting.world.dig(keystone) }
+      if rng.chance(0.004) { meddle(edit sitting.world, edit rng) }
+      if rng.chance(0.001) and keystone_of(sitting) is some(keystone) {
+        sitting.world.dig(keystone)
+      }
+
       sitting.step()
       is_jammed =
         sitting.world.ice.arches.any(arch => jams.site_of(arch, sitting.world.ice) == :bend)
@@ -353,33 +347,4 @@ test "however the posts and bags are changed, each try is at the moment that a p
     expect world.water.depths.sum() == start.water.depths.sum()
     diary.truncate(start.steps + 1)
   }
-}
-
-test "a post that's planted and pulled again is no change" {
-  set_time_limit(2m)
-  var sitting = Sitting(11)
-  sitting.run_to(70)
-  order_wall(edit sitting.world)
-  sitting.run_to(79)
-  expect sitting.world.toggle_post(cell(52, 25))
-  for _ in 0..steps_per_second / 2 { sitting.step() }
-  expect sitting.world.toggle_post(cell(52, 25))
-  sitting.run_to(80)
-  expect sitting.try_again()
-  expect sitting.world.bags.laid.size == 9 and sitting.world.bags.ordered.size == 13
-}
-
-test "a run that's taken up and ordered again is a change only if it's from the other end" {
-  set_time_limit(2m)
-  (west, east) = (cell(50, 10), cell(70, 10))
-  (from, to, laid, ordered) = each((west, east, 9, 12), (east, west, 21, 0))
-  var sitting = Sitting(11)
-  sitting.run_to(70)
-  expect sitting.world.choose_run(west, east) == :lay(21)
-  sitting.run_to(76)
-  expect sitting.world.choose_run(west, east) == :take_up(21)
-  expect sitting.world.choose_run(from, to) == :lay(21)
-  sitting.run_to(82)
-  expect sitting.try_again()
-  expect sitting.world.bags.laid.size == laid and sitting.world.bags.ordered.size == ordered
 }

@@ -1,7 +1,7 @@
+import ../helpers/sides as helpers { Sides }
 import ../rules/arch { Arch }
 import ../rules/bags { Bags }
 import ../rules/footings { Footings }
-import ../rules/sides as helpers { Sides }
 import ./current { steps_per_second }
 
 type Reach {

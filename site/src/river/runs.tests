@@ -1,5 +1,5 @@
+import ../helpers/defenses { cell }
 import ../rules/grid { touches }
-import ./defenses { cell }
 
 test "a run has a cell for each step along its longer direction" {
   expect between(cell(3, 2), cell(3, 2)) == [cell(3, 2)]

@@ -1,8 +1,8 @@
-import ./current { steps_per_second }
-import ./defenses {
+import ../helpers/defenses {
   Place, cell, order_wall, order_wall_and_rings, place_of, take_up_bag, toggle_fence, wall,
 }
-import ./play { Playable }
+import ../helpers/play { Playable }
+import ./current { steps_per_second }
 import ./world { World }
 
 test "a village's room to spare falls as the river rises, and runs out as its first house floods" {

@@ -1,8 +1,8 @@
-import ../rules/sides as helpers { Sides }
-import ./defenses {
+import ../helpers/defenses {
   cell, order_ring, order_wall, order_wall_and_rings, place_of, sides_of, take_up_bag, toggle_fence,
 }
-import ./play { Playable }
+import ../helpers/play { Playable }
+import ../helpers/sides as helpers { Sides }
 
 test "by the end of the year, all the ice has melted or gone downstream" {
   set_time_limit(2m)

@@ -1,6 +1,6 @@
 // The posts and the bags that tests set up, and the cells where they go.
+import ../river/world { World }
 import ../rules/grid { Cell, cell_at, column_of, row_of }
-import ./world { World }
 
 // A cell's column and row.
 pub type Place = (Int, Int)

@@ -1,6 +1,6 @@
 // A slow, plain account of an arch's two sides, which shares no code with the rules.
-import ./arch { Arch }
-import ./grid { Cell, cell_at, cell_count, column_of, columns, row_of, rows }
+import ../rules/arch { Arch }
+import ../rules/grid { Cell, cell_at, cell_count, column_of, columns, row_of, rows }
 
 // `behind` and `below` mark the cells on each side. Those that are level with the arch are in
 // neither: its own, and those that lie straight back from each of its feet.

@@ -1,10 +1,12 @@
 // How the tests play the game without a page. It's the same for a bare World and for a Sitting,
 // which has the advice too. All times are the river's.
+import ../page/sitting { Sitting }
+import ../river/current { steps_per_second }
+import ../river/jams
+import ../river/villages { Village }
+import ../river/world { World }
 import ../rules/grid { Cell }
-import ./current { steps_per_second }
-import ./jams
-import ./villages { Village }
-import ./world { World }
+import ./defenses { Place, order_wall_and_rings, place_of, toggle_fence }
 
 // The page opens this many steps into the first spring.
 pub const opening = 18 * steps_per_second
@@ -56,6 +58,27 @@ pub World is Playable {
   fn advance(edit self) { @step() }
 }
 
+pub Sitting is Playable {
+  fn river(self) -> read World { @world }
+  fn send_digger(edit self, cell: Cell) { @world.dig(cell) }
+  fn advance(edit self) { @step() }
+}
+
+// If there's a column, a fence is planted there as the page opens.
+pub fn with_fence(spring: Int, fence: Int?) -> Sitting {
+  var sitting = Sitting(spring)
+  if fence is some(column) { toggle_fence(edit sitting.world, column: column) }
+  sitting
+}
+
+// They're ordered a quarter of a second in. A few steps either way make another spring of it.
+pub fn with_wall_and_rings(spring: Int) -> Sitting {
+  var sitting = Sitting(spring)
+  sitting.run(250ms)
+  order_wall_and_rings(edit sitting.world)
+  sitting
+}
+
 // Gives the player a turn, and takes a step. `step` counts from the start of the run.
 pub fn Playable.take_turn(edit self, player: Player, step: Int) {
   if player.target(@river(), step) is some(keystone) { @send_digger(keystone) }
@@ -100,4 +123,10 @@ pub fn Playable.run_out_jam(edit self, player: Player = :idle) {
 // The number of houses that have flooded in Alderby, and in Netherby.
 pub fn Playable.flooded(self) -> List<Int> {
   Village.all.map(village => @river().flooded_in(village))
+}
+
+// The houses that have water over their doorsteps now.
+pub fn Playable.wet_places(self) -> List<Place> {
+  wet = @river().houses.filter(house => house.is_awash(@river().water))
+  wet.map(house => place_of(house.cell))
 }
