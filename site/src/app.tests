@@ -3,7 +3,7 @@ import test_tabs {
   BoundingBox, BrowserTab, TestColor, becomes_true, css, open_blank_tab, open_tab, wait,
 }
 import ./helpers/defenses { place_of, ringed, sides_of, wall }
-import ./page/advice { Situation }
+import ./page/advice { Line }
 import ./page/words
 import ./paint/lens { Lens }
 import ./river/drift
@@ -1322,7 +1322,7 @@ test "in any window, each line of advice can be read, up to the longest that the
     tab.press("p")
   }
 
-  expect Situation.all.all(line => seen.any(shown => shown.size >= line.advice.size))
+  expect Line.all.all(line => seen.any(shown => shown.size >= line.text.size))
 }
 
 test "in any window, no message or tooltip covers the advice" {

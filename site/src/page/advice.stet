@@ -4,6 +4,7 @@ import ../river/jams { Site }
 import ../river/villages { House, Village }
 import ../river/world { World }
 import ../rules/grid { column_of }
+import ../rules/ice { Ice }
 
 // Cutting a jam that holds back more than this many millimeters is likely to flood the lower
 // village.
@@ -46,54 +47,56 @@ const lapping_steps = 2 * current.steps_per_second
 // Trapped water laps too, so it hasn't gone until it's this many millimeters below the doorsteps.
 const soaked_margin = 10
 
-pub table Situation        | is_urgent: Bool | advice: Str {
-  running                  | false           | "The ice is running. Watch the bend, where the river narrows."
-  jammed                   | false           | "The bend has jammed. Send the digger to the cell where the lines meet."
-  dammed                   | true            | "The water is high behind the jam. Plant posts just below the bend before you cut it."
-  surging                  | true            | "A surge is running down toward Netherby."
-  moving                   | false           | "The jam has let go, and the ice is on the move."
-  caught                   | false           | "Your posts are holding ice. Pull them one at a time to let it go gently."
-  choked                   | false           | "Ice has locked against the bridge. The digger can cut it free."
-  melting                  | false           | "The last of the ice is melting."
-  over                     | false           | "The ice is out. Soon it will be winter again."
-  jam_floods_upper         | true            | "The water is high behind the jam, and has reached Alderby. Plant posts, then cut it."
-  posts_flood_upper        | true            | "Your posts are holding the water back, and it has reached Alderby. Pull one at a time."
-  bridge_floods_upper      | true            | "Ice at the bridge is holding the water back, and it has reached Alderby. Cut it free."
-  upper_flooded            | true            | "There's floodwater in Alderby, but no jam is holding it there."
-  upper_flooded_and_jammed | true            | "There's floodwater in Alderby, and the bend has jammed. Send the digger."
-  posts_flood_lower        | true            | "Your posts are holding the water back, and it has reached Netherby. Pull them up."
-  posts_spill_lower        | true            | "Water is spilling past your posts into Netherby. Pulling them now would send a surge."
-  lower_flooded            | true            | "The flood has reached Netherby."
-  lower_flooded_and_jammed | true            | "There's floodwater in Netherby, and a jam in the bend is holding back more."
-  upper_trapped            | true            | "Your bags have trapped water in Alderby. Take one up once the river is down."
-  upper_trapped_and_jammed | true            | "Your bags have trapped water in Alderby, and the bend has jammed. Send the digger."
-  lower_trapped            | true            | "Your bags have trapped water in Netherby. Take one up once the river is down."
-  lower_trapped_and_jammed | true            | "Your bags have trapped water in Netherby, and the bend has jammed. Send the digger."
+// `jam` is the jam that a line speaks of, and `flood` the village that it says the river has
+// flooded. Trapped water isn't the river's.
+pub table Line             | is_urgent: Bool | jam: Jam?      | flood: Village? | text: Str {
+  running                  | false           | none           | none            | "The ice is running. Watch the bend, where the river narrows."
+  jammed                   | false           | :bend          | none            | "The bend has jammed. Send the digger to the cell where the lines meet."
+  dammed                   | true            | :bend          | none            | "The water is high behind the jam. Plant posts just below the bend before you cut it."
+  surging                  | true            | none           | none            | "A surge is running down toward Netherby."
+  moving                   | false           | none           | none            | "The jam has let go, and the ice is on the move."
+  caught                   | false           | :posts         | none            | "Your posts are holding ice. Pull them one at a time to let it go gently."
+  choked                   | false           | :bridge        | none            | "Ice has locked against the bridge. The digger can cut it free."
+  melting                  | false           | none           | none            | "The last of the ice is melting."
+  over                     | false           | none           | none            | "The ice is out. Soon it will be winter again."
+  jam_floods_upper         | true            | :bend          | :upper          | "The water is high behind the jam, and has reached Alderby. Plant posts, then cut it."
+  posts_flood_upper        | true            | :posts         | :upper          | "Your posts are holding the water back, and it has reached Alderby. Pull one at a time."
+  bridge_floods_upper      | true            | :bridge        | :upper          | "Ice at the bridge is holding the water back, and it has reached Alderby. Cut it free."
+  upper_flooded            | true            | none           | :upper          | "There's floodwater in Alderby, but no jam is holding it there."
+  upper_flooded_and_jammed | true            | :bend          | :upper          | "There's floodwater in Alderby, and the bend has jammed. Send the digger."
+  posts_flood_lower        | true            | :posts         | :lower          | "Your posts are holding the water back, and it has reached Netherby. Pull them up."
+  posts_spill_lower        | true            | :western_posts | :lower          | "Water is spilling past your posts into Netherby. Pulling them now would send a surge."
+  lower_flooded            | true            | none           | :lower          | "The flood has reached Netherby."
+  lower_flooded_and_jammed | true            | :bend          | :lower          | "There's floodwater in Netherby, and a jam in the bend is holding back more."
+  upper_trapped            | true            | none           | none            | "Your bags have trapped water in Alderby. Take one up once the river is down."
+  upper_trapped_and_jammed | true            | :bend          | none            | "Your bags have trapped water in Alderby, and the bend has jammed. Send the digger."
+  lower_trapped            | true            | none           | none            | "Your bags have trapped water in Netherby. Take one up once the river is down."
+  lower_trapped_and_jammed | true            | :bend          | none            | "Your bags have trapped water in Netherby, and the bend has jammed. Send the digger."
 }
 
-// The jam that a line speaks of.
-table jam_of(line: Situation) -> Site? {
-  :jammed or :dammed or :jam_floods_upper => :bend
-  :upper_flooded_and_jammed or :lower_flooded_and_jammed => :bend
-  :upper_trapped_and_jammed or :lower_trapped_and_jammed => :bend
-  :caught or :posts_flood_upper or :posts_flood_lower or :posts_spill_lower => :posts
-  :choked or :bridge_floods_upper         => :bridge
-  else                                    => none
+// The ice on the western posts is a jam of its own, whatever any other posts are holding.
+pub type Jam = bend | bridge | posts | western_posts
+
+pub fn Jam.is_standing(self, ice: Ice) -> Bool {
+  match self {
+    :bend => jams.has_arch(:bend, ice)
+    :bridge => jams.has_arch(:bridge, ice)
+    :posts => jams.has_arch(:posts, ice)
+    :western_posts => would_pulling_surge(ice)
+  }
 }
 
-// The village that a line says the river has flooded.
-table flood_of(line: Situation) -> Village? {
-  :jam_floods_upper or :posts_flood_upper or :bridge_floods_upper => :upper
-  :upper_flooded or :upper_flooded_and_jammed => :upper
-  :posts_flood_lower or :posts_spill_lower or :lower_flooded or :lower_flooded_and_jammed => :lower
-  else                                        => none
+pub fn would_pulling_surge(ice: Ice) -> Bool {
+  ice.arches.any(arch => [arch.from, arch.to].any(foot => {
+    ice.footings.posts.has(foot) and column_of(foot) < safe_pulling_column
+  }))
 }
 
-// `shown` is the situation that the player is being told of, and `since` is the step when that
+// `shown` is the line that the player sees, and `since` is the step when that
 // began. `jam_seen` is the latest at which any jam that it speaks of was standing, and `flood_seen`
 // the latest at which any flood that it speaks of was more than trapped water.
 pub type Advice {
-  pub readonly shown: Situation,
+  pub readonly shown: Line,
   since: Int,
   jam_seen: Int,
   flood_seen: Int,
@@ -125,12 +128,18 @@ pub fn Advice.resumed(self, world: World) -> Advice {
   claim (result.shown == @shown) == not is_misleading(@shown, world)
   claim not is_misleading(result.shown, world) and result.shown.is_urgent == @shown.is_urgent
 
-  Advice { ..self, shown: allowing_for_arches(@shown, world) }
+  shown = match @shown {
+    :upper_flooded if jams.has_arch(:bend, world.ice) => Line.upper_flooded_and_jammed
+    :posts_flood_lower if would_pulling_surge(world.ice) => Line.posts_spill_lower
+    else => @shown
+  }
+
+  Advice { ..self, shown }
 }
 
 fn first_advice(world: World, alarms: Alarms) -> Advice {
   now = world.steps
-  Advice { shown: situation(world, alarms), since: now, jam_seen: now, flood_seen: now, alarms }
+  Advice { shown: line_for(world, alarms), since: now, jam_seen: now, flood_seen: now, alarms }
 }
 
 // Call this after each change to the world.
@@ -179,7 +188,7 @@ pub fn Advice.follow(edit self, world: World) {
   }
 
   @alarms = @alarms.updated(world, @shown)
-  due = situation(world, @alarms)
+  due = line_for(world, @alarms)
   if due != @shown and (@may_give_way(world) or (due.is_urgent and not @shown.is_urgent)) {
     (@shown, @since) = (due, world.steps)
   }
@@ -188,12 +197,17 @@ pub fn Advice.follow(edit self, world: World) {
   if not @has_lost_flood() { @flood_seen = world.steps }
 }
 
-const pulling_lines = Situation.all.filter(line => line.advice.contains("Pull them up"))
-const no_jam_lines = Situation.all.filter(line => line.advice.contains("no jam"))
+// These go by the words that the player reads, and not by the table's other columns, so that the
+// claims also cover any new line that says the same. Rewording could leave them with no line to
+// cover, which the `expect` would catch.
+const pulling_lines = Line.all.filter(line => line.text.contains("Pull them up"))
+const no_jam_lines = Line.all.filter(line => line.text.contains("no jam"))
+
+expect pulling_lines == [:posts_flood_lower] and no_jam_lines == [:upper_flooded]
 
 // Whether a line says to pull up the posts while an arch stands on one that's west of column 66, or
 // that there's no jam while the bend has an arch.
-pub spec fn is_misleading(line: Situation, world: World) -> Bool {
+pub spec fn is_misleading(line: Line, world: World) -> Bool {
   any arch in world.ice.arches {
     (no_jam_lines.has(line) and jams.site_of(arch, world.ice) == :bend)
       or (pulling_lines.has(line) and any post in world.ice.footings.posts {
@@ -211,7 +225,7 @@ spec fn has_only_trapped_water(village: Village, world: World) -> Bool {
   }
 }
 
-spec fn blames_jam_for(village: Village, line: Situation) -> Bool {
+spec fn blames_jam_for(village: Village, line: Line) -> Bool {
   match village {
     :upper => line is :jam_floods_upper | :posts_flood_upper | :bridge_floods_upper
       or line == :upper_flooded_and_jammed
@@ -220,13 +234,11 @@ spec fn blames_jam_for(village: Village, line: Situation) -> Bool {
 }
 
 fn Advice.has_lost_jam(self, world: World) -> Bool {
-  // This line speaks of the ice on the western posts, whatever any others are holding.
-  if @shown == :posts_spill_lower { return not would_pulling_surge(world) }
-  jam_of(@shown) is some(site) and not jams.has_arch(site, world.ice)
+  @shown.jam is some(jam) and not jam.is_standing(world.ice)
 }
 
 fn Advice.has_lost_flood(self) -> Bool {
-  flood_of(@shown) is some(village) and @alarms.watch(village).is_trapped()
+  @shown.flood is some(village) and @alarms.watch(village).is_trapped()
 }
 
 // A jam that went with no step passing had its post pulled, and won't lock again.
@@ -269,7 +281,7 @@ data Alarms {
   lower: Watch = Watch {},
 }
 
-fn Alarms.updated(self, world: World, shown: Situation) -> Alarms {
+fn Alarms.updated(self, world: World, shown: Line) -> Alarms {
   below_bend = current.stage(world.water, world.valley, surge_column)
   dam_column = jams.oldest_arch(:bend, world.ice).map(arch => column_of(arch.keystone))
   Alarms {
@@ -293,7 +305,7 @@ fn Alarms.watch(self, village: Village) -> Watch {
 }
 
 // Whether the jam that last stood in the bend held high water, and has no post below it.
-fn Alarms.lets_surge_go(self, world: World, shown: Situation) -> Bool {
+fn Alarms.lets_surge_go(self, world: World, shown: Line) -> Bool {
   column = @dam_column else return false
   was_high = @is_dammed or shown is :dammed | :jam_floods_upper
   was_high and world.ice.footings.posts.all(post => column_of(post) <= column)
@@ -308,7 +320,7 @@ fn is_high(level: Int, mark: Int, was_high: Bool) -> Bool {
   level > if was_high { mark * 3 / 4 } else { mark }
 }
 
-fn Watch.updated(self, village: Village, world: World, shown: Situation) -> Watch {
+fn Watch.updated(self, village: Village, world: World, shown: Line) -> Watch {
   claim if has_only_trapped_water(village, world) { result.is_trapped() }
 
   flood = flood_in(village, world, @flood)
@@ -317,7 +329,7 @@ fn Watch.updated(self, village: Village, world: World, shown: Situation) -> Watc
   homes = village.houses()
   wet = homes.filter(home => home.is_awash(world.water))
   if not wet.is_empty() {
-    return Watch { flood, pool: pool_at(wet, world, @pool, flood_of(shown) == village) }
+    return Watch { flood, pool: pool_at(wet, world, @pool, shown.flood == village) }
   }
 
   has_soaked_away =
@@ -369,73 +381,63 @@ fn dams_near(village: Village, world: World) -> List<Dam> {
   )
 }
 
-// Where both villages are flooded, a jam that the player can do something about comes first.
-table flood_warning(upper: Flood, lower: Flood, is_jammed: Bool, is_surging: Bool) -> Situation? {
-  :dry           | :dry          | _     | _     => none
-  :held(:bend)   | _             | _     | _     => :jam_floods_upper
-  _              | :held(:posts) | _     | _     => :posts_flood_lower
-  :held(:posts)  | _             | _     | _     => :posts_flood_upper
-  :held(:bridge) | _             | _     | _     => :bridge_floods_upper
-  :free          | :dry          | _     | true  => :surging
-  :free          | :dry          | _     | false => :upper_flooded
-  _              | _             | true  | _     => :lower_flooded_and_jammed
-  _              | _             | false | _     => :lower_flooded
+// The first line that applies is chosen, and every urgent one comes before the calm ones.
+pub fn line_for(world: World, alarms: Alarms) -> Line {
+  claim not is_misleading(result, world)
+
+  if alarms.has_let_go_within(announcing_steps, world) { return :surging }
+
+  is_jammed = jams.has_arch(:bend, world.ice)
+  is_surging = alarms.is_surging or alarms.has_let_go_within(surging_steps, world)
+  (upper, lower) = (alarms.upper.river_flood(), alarms.lower.river_flood())
+  if flood_line(upper, lower, is_jammed, is_surging, would_pulling_surge(world.ice)) is some(line) {
+    return line
+  }
+
+  // High water that has reached no house isn't named once the spring is over.
+  (is_over, is_caught) = (world.season().is_over(), jams.has_arch(:posts, world.ice))
+  if is_jammed and alarms.is_dammed and not is_over { return :dammed }
+  if is_surging and not (is_jammed or is_caught or is_over) { return :surging }
+
+  if trapped_line(alarms.upper.is_trapped(), alarms.lower.is_trapped(), is_jammed) is some(line) {
+    return line
+  }
+
+  if is_over { return :over }
+  if is_jammed { return :jammed }
+  if is_caught { return :caught }
+  if world.jams.cracks.any(crack => crack.site == :bend) { return :moving }
+  if jams.has_arch(:bridge, world.ice) { return :choked }
+  if world.season().floes_per_second() < 1 { :melting } else { :running }
 }
 
-table trapped_warning(in_upper: Bool, in_lower: Bool, is_jammed: Bool) -> Situation? {
+// Where both villages are flooded, a jam that the player can do something about comes first.
+table flood_line(
+  upper: Flood,
+  lower: Flood,
+  is_jammed: Bool,
+  is_surging: Bool,
+  pulling_surges: Bool,
+) -> Line? {
+  :dry           | :dry          | _     | _     | _     => none
+  :held(:bend)   | _             | _     | _     | _     => :jam_floods_upper
+  _              | :held(:posts) | _     | _     | true  => :posts_spill_lower
+  _              | :held(:posts) | _     | _     | false => :posts_flood_lower
+  :held(:posts)  | _             | _     | _     | _     => :posts_flood_upper
+  :held(:bridge) | _             | _     | _     | _     => :bridge_floods_upper
+  :free          | :dry          | _     | true  | _     => :surging
+  :free          | :dry          | true  | false | _     => :upper_flooded_and_jammed
+  :free          | :dry          | false | false | _     => :upper_flooded
+  _              | _             | true  | _     | _     => :lower_flooded_and_jammed
+  _              | _             | false | _     | _     => :lower_flooded
+}
+
+table trapped_line(in_upper: Bool, in_lower: Bool, is_jammed: Bool) -> Line? {
   false | false | _     => none
   true  | _     | true  => :upper_trapped_and_jammed
   true  | _     | false => :upper_trapped
   false | true  | true  => :lower_trapped_and_jammed
   false | true  | false => :lower_trapped
-}
-
-// Trapped water is named only in place of a calm line.
-fn situation(world: World, alarms: Alarms) -> Situation {
-  claim not is_misleading(result, world)
-
-  line = allowing_for_arches(river_situation(world, alarms), world)
-  if line.is_urgent { return line }
-  is_jammed = jams.has_arch(:bend, world.ice)
-  trapped_warning(alarms.upper.is_trapped(), alarms.lower.is_trapped(), is_jammed) else line
-}
-
-// What to do about a flood can depend on an arch that isn't to blame for it.
-fn allowing_for_arches(line: Situation, world: World) -> Situation {
-  claim (result == line) == not is_misleading(line, world)
-  claim not is_misleading(result, world)
-
-  match line {
-    :upper_flooded if jams.has_arch(:bend, world.ice) => :upper_flooded_and_jammed
-    :posts_flood_lower if would_pulling_surge(world) => :posts_spill_lower
-    else => line
-  }
-}
-
-fn would_pulling_surge(world: World) -> Bool {
-  world.ice.arches.any(arch => [arch.from, arch.to].any(foot => {
-    world.ice.footings.posts.has(foot) and column_of(foot) < safe_pulling_column
-  }))
-}
-
-fn river_situation(world: World, alarms: Alarms) -> Situation {
-  if alarms.has_let_go_within(announcing_steps, world) { return :surging }
-
-  is_surging = alarms.is_surging or alarms.has_let_go_within(surging_steps, world)
-  is_jammed = jams.has_arch(:bend, world.ice)
-  (upper, lower) = (alarms.upper.river_flood(), alarms.lower.river_flood())
-  if flood_warning(upper, lower, is_jammed, is_surging) is some(warning) { return warning }
-
-  if world.season().is_over() { return :over }
-  if is_jammed {
-    return if alarms.is_dammed { :dammed } else { :jammed }
-  }
-
-  if jams.has_arch(:posts, world.ice) { return :caught }
-  if is_surging { return :surging }
-  if world.jams.cracks.any(crack => crack.site == :bend) { return :moving }
-  if jams.has_arch(:bridge, world.ice) { return :choked }
-  if world.season().floes_per_second() < 1 { :melting } else { :running }
 }
 
 // How much higher the water stands above the bend's jam than below it, if it has one.

@@ -9,8 +9,8 @@ import ./sitting { Sitting }
 const prompt = Player.watchful(4s)
 
 // The line that's shown after each step.
-fn lines_during(edit sitting: Sitting, time: Duration, player: Player = :idle) -> List<Situation> {
-  var lines = List<Situation>()
+fn lines_during(edit sitting: Sitting, time: Duration, player: Player = :idle) -> List<Line> {
+  var lines = List<Line>()
   for step in 0..steps_in(time) {
     sitting.take_turn(player, step)
     lines.push(sitting.advice.shown)
@@ -20,8 +20,8 @@ fn lines_during(edit sitting: Sitting, time: Duration, player: Player = :idle) -
 }
 
 // Each line that a spring shows, in the order that they first come, but for the bridge's.
-fn lines_of(take start: Sitting, player: Player) -> List<Situation> {
-  var sitting = start, seen = List<Situation>()
+fn lines_of(take start: Sitting, player: Player) -> List<Line> {
+  var sitting = start, seen = List<Line>()
   for line in lines_during(edit sitting, 220s, player: player) {
     if line != :choked and not seen.has(line) { seen.push(line) }
   }
@@ -39,7 +39,7 @@ test "the advice follows a jam from its first arch to its surge, and on to the e
 }
 
 // The advice at the moment that a village's first house floods.
-fn first_warning(take start: Sitting, player: Player, village: Village) -> Situation {
+fn first_warning(take start: Sitting, player: Player, village: Village) -> Line {
   var sitting = start
   expect sitting.run_until(220s, now => now.world.flooded_in(village) > 0, player: player)
   sitting.advice.shown
@@ -48,7 +48,7 @@ fn first_warning(take start: Sitting, player: Player, village: Village) -> Situa
 test "the advice blames the posts when the water behind them floods a village" {
   set_time_limit(2m)
   warning = first_warning(with_fence(12, 52), prompt, :upper)
-  expect warning.is_urgent and warning.advice.starts_with("Your posts are holding the water back")
+  expect warning.is_urgent and warning.text.starts_with("Your posts are holding the water back")
 
   // Here the bend has jammed again, but holds back little.
   expect first_warning(with_fence(15, 52), prompt, :upper) == :posts_flood_upper
@@ -88,7 +88,7 @@ test "a line that has been read changes as soon as the posts are pulled, even in
 // What a player should be able to see if a line is true. A flood has reached a village if its sign
 // has next to nothing to spare. `high_water_seen` is the latest step when the bend held back high
 // water.
-fn is_true(line: Situation, world: World, high_water_seen: Int?) -> Bool {
+fn is_true(line: Line, world: World, high_water_seen: Int?) -> Bool {
   sites = world.ice.arches.map(arch => jams.site_of(arch, world.ice))
   reached = Village.all.filter(
     village => villages.freeboard(village, world.water, world.valley, world.bags) <= 30
@@ -122,7 +122,7 @@ test "however a spring is played, the advice can be read, doesn't waver, and is 
   var stood = 0, untrue_for = 0, high_water_seen: Int? = none
 
   // These are the changes of line since an arch last locked or fell, so the water made them all.
-  var changes = Set<(Situation, Situation)>()
+  var changes = Set<(Line, Line)>()
   for step in 0..steps_in(225s) {
     (was, arch_count) = (sitting.advice.shown, sitting.world.ice.arches.size)
     sitting.take_turn(player, step)
@@ -147,7 +147,7 @@ test "however a spring is played, the advice can be read, doesn't waver, and is 
 }
 
 // The lines that are shown at each step of the ten seconds after the first jam's last arch falls.
-fn lines_after_first_jam(take start: Sitting, player: Player) -> List<Situation> {
+fn lines_after_first_jam(take start: Sitting, player: Player) -> List<Line> {
   var sitting = start
   sitting.run_to_jam()
   sitting.run_out_jam(player: player)
@@ -174,7 +174,7 @@ test "every surge of a spring is named in time, whatever else is flooded" {
   set_time_limit(4m)
   var sitting = with_fence(each(11..=14), each(none, some(28))), due: Int? = none
   for step in 0..steps_in(220s) {
-    was_high = sitting.is_jammed() and sitting.advice.shown.advice.starts_with("The water is high")
+    was_high = sitting.is_jammed() and sitting.advice.shown.text.starts_with("The water is high")
     sitting.step()
     if sitting.is_jammed() or sitting.advice.shown == :surging {
       due = none
@@ -186,16 +186,18 @@ test "every surge of a spring is named in time, whatever else is flooded" {
   }
 }
 
-test flood_warning {
-  :held(:bridge), :dry, true, false       => :bridge_floods_upper
-  :held(:bend), :held(:posts), true, true => :jam_floods_upper
-  :free, :free, false, true               => :lower_flooded
-  :dry, :dry, true, true                  => none
+test flood_line {
+  :held(:bridge), :dry, true, false, false       => :bridge_floods_upper
+  :held(:bend), :held(:posts), true, true, false => :jam_floods_upper
+  :held(:posts), :held(:posts), true, true, true => :posts_spill_lower
+  :free, :dry, true, false, true                 => :upper_flooded_and_jammed
+  :free, :free, false, true, false               => :lower_flooded
+  :dry, :dry, true, true, true                   => none
 }
 
 // Each line of a year with no play, and the step after the page opens at which it comes.
-fn timetable(spring: Int) -> List<(Int, Situation)> {
-  var sitting = Sitting(spring), changes = List<(Int, Situation)>()
+fn timetable(spring: Int) -> List<(Int, Line)> {
+  var sitting = Sitting(spring), changes = List<(Int, Line)>()
   for step in 1..steps_in(222s) {
     was = sitting.advice.shown
     sitting.step()
@@ -237,17 +239,17 @@ test "a jam is blamed for water that's coming over a ring, and not for what it h
   set_time_limit(2m)
   var sitting = with_wall_and_rings(11)
   sitting.run_to(40s)
-  expect sitting.advice.shown.advice
+  expect sitting.advice.shown.text
     == "The water is high behind the jam, and has reached Alderby. Plant posts, then cut it."
   sitting.run_to(78s)
-  expect sitting.advice.shown.advice
+  expect sitting.advice.shown.text
     == "Your bags have trapped water in Alderby, and the bend has jammed. Send the digger."
   sitting.run_to(85s)
-  expect sitting.advice.shown.advice
+  expect sitting.advice.shown.text
     == "The water is high behind the jam. Plant posts just below the bend before you cut it."
   expect sitting.wet_places() == [(22, 13)]
   sitting.run_to(98s)
-  expect sitting.advice.shown.advice == Situation.jam_floods_upper.advice
+  expect sitting.advice.shown.text == Line.jam_floods_upper.text
 }
 
 test "Netherby's flood comes before water that's trapped in Alderby, and posts aren't blamed" {
@@ -255,7 +257,7 @@ test "Netherby's flood comes before water that's trapped in Alderby, and posts a
   var sitting = with_wall_and_rings(11)
   for row in [20, 23] { expect sitting.world.toggle_post(cell(52, row)) }
   sitting.run_to(60s)
-  line = sitting.advice.shown.advice
+  line = sitting.advice.shown.text
   expect sitting.wet_places().size == 10 and sitting.wet_places()[0] == (22, 13)
   expect line == "The flood has reached Netherby."
 }
@@ -265,11 +267,11 @@ test "the advice names water that a late ring has trapped, until a bag is taken 
   var sitting = Sitting(11)
   ring_late(edit sitting, 34, 13, 6s)
   sitting.run_to(66s)
-  expect sitting.advice.shown.advice == trapped_in_alderby
+  expect sitting.advice.shown.text == trapped_in_alderby
   expect (sitting.world.water.depths[cell(34, 13)] + 5) / 10 == 12
   take_up_bag(edit sitting.world, 34, 14)
   sitting.run_to(69s)
-  expect sitting.advice.shown.advice == Situation.running.advice and sitting.wet_places().is_empty()
+  expect sitting.advice.shown.text == Line.running.text and sitting.wet_places().is_empty()
   expect sitting.world.houses.any(house => house.cell == cell(34, 13) and house.was_flooded)
 }
 
@@ -280,7 +282,7 @@ test "the advice names water that's trapped in Netherby, or in Alderby if it's i
   if is_in_both { ring_late(edit sitting, 34, 13, 6s) }
   ring_late(edit sitting, 71, 19, 4s)
   sitting.run_to(67s)
-  expect sitting.advice.shown.advice
+  expect sitting.advice.shown.text
     == if is_in_both {
       trapped_in_alderby
     } else {
@@ -306,7 +308,7 @@ test "no surge is named for cutting a low jam, while a ring has water in it" {
   expect not lines_during(edit sitting, 7s, player: low_cutter).has(:surging)
   expect sitting.is_jammed()
   expect not lines_during(edit sitting, 10s, player: low_cutter).has(:surging)
-  expect not sitting.is_jammed() and sitting.advice.shown.advice == trapped_in_alderby
+  expect not sitting.is_jammed() and sitting.advice.shown.text == trapped_in_alderby
   expect not lines_during(edit sitting, 17s, player: low_cutter).has(:surging)
   expect not sitting.advice.shown.is_urgent and sitting.wet_places().is_empty()
 }
@@ -331,12 +333,12 @@ test "ripples at a bag's top don't make the advice waver" {
     each((11, 52, late), (17, 52, Player.idle), (30, 52, Player.idle), (38, 28, late))
   var sitting = with_fence(spring, fence)
   order_wall_and_rings(edit sitting.world)
-  var changes = Map<(Situation, Situation), Int>()
+  var changes = Map<(Line, Line), Int>()
   for step in 0..steps_in(200s) {
     was = sitting.advice.shown
     sitting.take_turn(player, step)
     line = sitting.advice.shown
-    if (flood_of(was) == :upper) == (flood_of(line) == :upper) { continue }
+    if (was.flood == :upper) == (line.flood == :upper) { continue }
     if changes.get((line, was)) is some(earlier) { expect step - earlier >= steps_in(4s) }
     changes[(was, line)] = step
   }
@@ -363,7 +365,7 @@ test "the advice warns against pulling posts that have caught a surge above Neth
   var sitting = Sitting(11)
   toggle_posts(edit sitting, [(62, 19), (62, 23)])
   sitting.run_to(50s)
-  expect sitting.advice.shown.advice == spilling and sitting.advice.shown.is_urgent
+  expect sitting.advice.shown.text == spilling and sitting.advice.shown.is_urgent
   sitting.run_to(70s)
   expect sitting.world.flooded_in(:lower) == 2
 }
@@ -377,7 +379,7 @@ test "the advice says to pull posts that are level with Netherby, which spares m
   sitting.run_to(8.7s)
   sitting.world.dig(cell(45, 33))
   sitting.run_to(34s)
-  expect sitting.advice.shown.advice == pull_them_up
+  expect sitting.advice.shown.text == pull_them_up
   sitting.run_to(35s)
   if pulls { toggle_posts(edit sitting, posts) }
   sitting.run_to(70s)
@@ -387,7 +389,7 @@ test "the advice says to pull posts that are level with Netherby, which spares m
 test "the advice says to pull posts from column 66 on, and not in column 65" {
   set_time_limit(2m)
   (fence, line) = each((65, spilling), (66, pull_them_up))
-  lines = lines_of(with_fence(11, fence), :idle).map(shown => Text(shown.advice))
+  lines = lines_of(with_fence(11, fence), :idle).map(shown => Text(shown.text))
   expect lines.filter(shown => shown == spilling or shown == pull_them_up) == [line]
 }
 
@@ -398,11 +400,11 @@ test "the warning against pulling stays when its arch melts through and locks ag
   sitting.run_to(190s)
   for _ in 0..steps_in(500ms) {
     sitting.step()
-    has_fallen = has_fallen or not would_pulling_surge(sitting.world)
-    expect sitting.advice.shown.advice == spilling and jams.has_arch(:posts, sitting.world.ice)
+    has_fallen = has_fallen or not would_pulling_surge(sitting.world.ice)
+    expect sitting.advice.shown.text == spilling and jams.has_arch(:posts, sitting.world.ice)
   }
 
-  expect has_fallen and would_pulling_surge(sitting.world)
+  expect has_fallen and would_pulling_surge(sitting.world.ice)
 }
 
 // The rest is a slow, plain account of trapped water, and what the advice may say of it. Levels
@@ -492,9 +494,9 @@ test "wherever the bags go, only the river's own water is blamed on a jam or nam
     expect line.is_urgent or sitting.wet_places().is_empty()
     for k, village in Village.all {
       spells[k] = spells[k].next(village, world)
-      names_bags = line.advice.starts_with("Your bags have trapped water in {village.title}")
+      names_bags = line.text.starts_with("Your bags have trapped water in {village.title}")
       if spells[k].trapped > steps_in(2s) {
-        expect names_bags or line == :surging or not line.advice.contains(village.title)
+        expect names_bags or line == :surging or not line.text.contains(village.title)
       }
 
       if spells[k].reached > steps_in(4s) or spells[k].dry > steps_in(3s) { expect not names_bags }
@@ -513,11 +515,11 @@ test "the advice names ice at the bridge, until the bend jams" {
   set_time_limit(2m)
   var sitting = Sitting(1)
   sitting.run_to(70s)
-  expect sitting.advice.shown.advice
+  expect sitting.advice.shown.text
     == "Ice has locked against the bridge. The digger can cut it free."
   expect not sitting.advice.shown.is_urgent
   sitting.run_to(80s)
-  expect sitting.advice.shown.advice
+  expect sitting.advice.shown.text
     == "The bend has jammed. Send the digger to the cell where the lines meet."
 }
 
@@ -527,10 +529,10 @@ test "the line about water that's trapped in Netherby gives way to one that asks
   sitting.run_to(46.5s)
   order_ring(edit sitting.world, 71, 19)
   sitting.run_to(62s)
-  line = sitting.advice.shown.advice
+  line = sitting.advice.shown.text
   expect line == "Your bags have trapped water in Netherby. Take one up once the river is down."
-  expect sitting.run_until(20s, now => now.advice.shown.advice != line)
+  expect sitting.run_until(20s, now => now.advice.shown.text != line)
   expect sitting.advice.shown.is_urgent and sitting.is_jammed()
-  expect sitting.advice.shown.advice
+  expect sitting.advice.shown.text
     == "Your bags have trapped water in Netherby, and the bend has jammed. Send the digger."
 }

@@ -2,10 +2,10 @@ import random
 import ../helpers/defenses { cell, order_ring, order_wall, take_up_bag }
 import ../helpers/play { Playable, Player, opening, steps_in }
 import ../rules/grid
-import ./advice { Situation }
+import ./advice { Line }
 import ./sitting { Sitting }
 
-fn steps_until(edit sitting: Sitting, line: Situation) -> Int {
+fn steps_until(edit sitting: Sitting, line: Line) -> Int {
   start = sitting.world.steps
   expect sitting.run_until(1m, now => now.advice.shown == line)
   sitting.world.steps - start
@@ -136,7 +136,7 @@ test "the advice names the jam that's tried again, once the posts that flooded A
   }
 
   expect sitting.is_jammed()
-  expect sitting.advice.shown.advice == flooded_and_jammed and sitting.advice.shown.is_urgent
+  expect sitting.advice.shown.text == flooded_and_jammed and sitting.advice.shown.is_urgent
 }
 
 // The first jam leaves water in a ring, which is opened about when the second begins, at 71.9.
@@ -152,7 +152,7 @@ fn with_ring_opened_at(time: Duration) -> Sitting {
 
 test "the advice names the bend's jam when water is let out of a ring" {
   set_time_limit(2m)
-  expect with_ring_opened_at(75s).advice.shown.advice == flooded_and_jammed
+  expect with_ring_opened_at(75s).advice.shown.text == flooded_and_jammed
 }
 
 test "a try with no change doesn't bring back the line that there's no jam" {
@@ -161,7 +161,7 @@ test "a try with no change doesn't bring back the line that there's no jam" {
   sitting.run_to_jam()
   expect sitting.advice.shown == :upper_flooded
   sitting.run_to(80s)
-  expect sitting.try_again() and sitting.advice.shown.advice == flooded_and_jammed
+  expect sitting.try_again() and sitting.advice.shown.text == flooded_and_jammed
 }
 
 fn check_same_spring(sitting: Sitting, first_go: World) {

@@ -8,14 +8,14 @@ import ./stage
 import ./words
 
 pub view Bulletin() {
-  live situation = game.sitting.advice.shown
+  live line = game.sitting.advice.shown
 
-  <header class="panel bulletin" class.urgent={@situation.is_urgent}>
+  <header class="panel bulletin" class.urgent={@line.is_urgent}>
     <h1>"The Spring Ice Jam"</h1>
     <small>
       "Spring {game.sitting.world.season().year}, day {game.sitting.world.season().day()} of {day_count}"
     </small>
-    <p role="status">{@situation.advice}</p>
+    <p role="status">{@line.text}</p>
   </header>
 }
 
