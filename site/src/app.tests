@@ -2,8 +2,8 @@ import shading { Vec2, vec2 }
 import test_tabs {
   BoundingBox, BrowserTab, TestColor, becomes_true, css, open_blank_tab, open_tab, wait,
 }
+import ./advice/lines { Line }
 import ./helpers/defenses { place_of, ringed, sides_of, wall }
-import ./page/advice { Line }
 import ./page/words
 import ./paint/lens { Lens }
 import ./river/drift

@@ -1,5 +1,6 @@
 // How the tests play the game without a page. It's the same for a bare World and for a Sitting,
 // which has the advice too. All times are the river's.
+import ../advice/lines { Line }
 import ../page/sitting { Sitting }
 import ../river/current { steps_per_second }
 import ../river/jams
@@ -23,6 +24,9 @@ pub type Player =
   | glancing(Duration)
   // Is away this long from the start of the run, and then digs at every step.
   | absent(Duration)
+
+// This one is quick enough that a jam in the bend holds back no high water.
+pub const prompt = Player.watchful(4s)
 
 // Where the player digs, this many steps into a run.
 fn Player.target(self, world: World, step: Int) -> Cell? {
@@ -79,6 +83,14 @@ pub fn with_wall_and_rings(spring: Int) -> Sitting {
   sitting
 }
 
+// The advice follows each post at once, as it does in the page.
+pub fn toggle_posts(edit sitting: Sitting, places: [Place]) {
+  for (column, row) in places {
+    expect sitting.world.toggle_post(defenses.cell(column, row))
+    sitting.advice.follow(sitting.world)
+  }
+}
+
 // Gives the player a turn, and takes a step. `step` counts from the start of the run.
 pub fn Playable.take_turn(edit self, player: Player, step: Int) {
   if player.target(@river(), step) is some(keystone) { @send_digger(keystone) }
@@ -129,4 +141,15 @@ pub fn Playable.flooded(self) -> List<Int> {
 pub fn Playable.wet_places(self) -> List<Place> {
   wet = @river().houses.filter(house => house.is_awash(@river().water))
   wet.map(house => place_of(house.cell))
+}
+
+// The line that's shown after each step.
+pub fn lines_during(edit sitting: Sitting, time: Duration, player: Player = :idle) -> List<Line> {
+  var lines = List<Line>()
+  for step in 0..steps_in(time) {
+    sitting.take_turn(player, step)
+    lines.push(sitting.advice.shown)
+  }
+
+  lines
 }

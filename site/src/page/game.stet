@@ -1,6 +1,7 @@
 // The world that's being played, and all that the player can do to it.
 import browser
 import widgets/toasts
+import ../advice/advice { Advice }
 import ../paint/painter { Aim }
 import ../river/current { step_seconds }
 import ../river/runs
@@ -8,9 +9,8 @@ import ../river/valley
 import ../river/world { World }
 import ../rules/footings { is_below_bridge, post_count }
 import ../rules/grid { Cell }
-import ./advice { Advice }
-import ./pointer { Pointer }
 import ./latest_jam { LatestJam }
+import ./pointer { Pointer }
 import ./sitting { Sitting }
 import ./words
 

@@ -1,11 +1,12 @@
 // Keeps the moment when the bend's latest jam began, so that the player can try it again.
+import ../advice/advice { Advice }
+import ../advice/harms { is_misleading }
 import ../river/current { steps_per_second }
 import ../river/jams
 import ../river/season { year_steps }
 import ../river/villages
 import ../river/world { World, is_only_pushed_aside }
 import ../rules/grid
-import ./advice { Advice, is_misleading }
 
 // An arch that locks before the bend has had none for this long is part of the same jam.
 const clear_steps = 2 * steps_per_second

@@ -1,8 +1,8 @@
 import random
+import ../advice/lines { Line }
 import ../helpers/defenses { cell, order_ring, order_wall, take_up_bag }
 import ../helpers/play { Playable, Player, opening, steps_in }
 import ../rules/grid
-import ./advice { Line }
 import ./sitting { Sitting }
 
 fn steps_until(edit sitting: Sitting, line: Line) -> Int {

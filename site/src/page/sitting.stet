@@ -1,6 +1,6 @@
 // All that belongs to one address, from one spring to the next. A new address starts it afresh.
+import ../advice/advice { Advice }
 import ../river/world { World }
-import ./advice { Advice }
 import ./latest_jam { LatestJam }
 
 pub data Sitting {
