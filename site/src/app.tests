@@ -1,75 +1,39 @@
 import shading { Vec2, vec2 }
-import test_tabs {
-  BoundingBox, BrowserTab, TestColor, becomes_true, css, open_blank_tab, open_tab, wait,
-}
+import test_tabs { BrowserTab, TestColor, becomes_true, css, open_tab, wait }
 import ./advice/lines { Line }
-import ./helpers/defenses { place_of, ringed, sides_of, wall }
+import ./helpers/colors {
+  color_above, color_at, color_of, count_near, look_after, is_water, is_ice, is_spill, is_stone,
+  is_red_wall, is_spruce, is_wool, is_burlap, is_outline, is_yellow, is_red, is_blue,
+}
+import ./helpers/defenses { Place, cell, place_of, sides_of, wall }
+import ./helpers/pixels { Chart, Pixel }
+import ./helpers/play { Playable }
+import ./helpers/tabs {
+  Hand, check_refusal, choose_run, click_at, click_on, count_heading, figures, off_river,
+  open_spring, order_ring, order_wall, order_wall_and_rings, pan, pause_with_tool, pause_with_twin,
+  point_at, press_times, tap_at, tap_on,
+}
+import ./helpers/windows { check_clear, check_signs, in_every_window, is_within, windows }
 import ./page/words
-import ./paint/lens { Lens }
 import ./river/drift
 import ./river/valley { Valley, center_of }
 import ./river/world { World }
-import ./rules/grid { Cell, cell_count, column_of }
+import ./rules/grid { cell_count, column_of }
 
 with test_tabs
 
-fn open_spring(
-  number: Int,
-  width: Int = 960,
-  height: Int = 600,
-  has_touch: Bool = false,
-) -> BrowserTab {
-  tab = open_blank_tab()
-  tab.add_gpu()
-  if has_touch { tab.add_touch_screen() }
-  tab.resize(width, height)
-  tab.set_frame_rate(4)
-  tab.set_gpu_drawing(false)
-  tab.visit("/#{number}")
-  tab
-}
-
-fn open_valley() -> BrowserTab {
-  tab = open_spring(1)
-  look_after(tab, 1s)
-  tab
-}
-
-// Drawing is slow without a real GPU, so only the last frame is drawn.
-fn look_after(tab: BrowserTab, time: Duration) {
-  wait(time)
-  tab.set_gpu_drawing(true)
-  wait(250ms)
-  tab.set_gpu_drawing(false)
-}
-
-// A window of 960 by 600 has twelve pixels to a cell.
-fn color_of(tab: BrowserTab, x: F64, y: F64) -> TestColor {
-  tab.color_at(css("canvas"), (x - 2.0) * 12.0, (y - 1.5) * 12.0)
-}
-
-fn is_water(color: TestColor) -> Bool { color.b > color.r + 25 and color.r < 110 }
-
-fn is_ice(color: TestColor) -> Bool { color.r > 130 and color.b > 170 }
-
 test "the river is drawn in its bed, and the meadow is dry" {
   set_time_limit(10m)
-  tab = open_valley()
+  tab = open_spring(1)
+  look_after(tab, 1s)
   expect is_water(color_of(tab, 60, 21))
   expect not is_water(color_of(tab, 60, 32))
 }
 
-fn is_stone(color: TestColor) -> Bool { 130 < color.r < 200 and 0 <= color.r - color.b < 30 }
-
-fn is_red_wall(color: TestColor) -> Bool { color.r > 110 and color.r > color.g * 2 }
-
-fn is_spruce(color: TestColor) -> Bool {
-  color.g > color.r + 20 and color.g < 135 and color.b < color.g + 10
-}
-
 test "the bridge crosses the river, both villages have houses, and the hills have trees" {
   set_time_limit(10m)
-  tab = open_valley()
+  tab = open_spring(1)
+  look_after(tab, 1s)
   expect count_near(tab, 18.9, 20.5, is_stone) >= 5
   expect count_near(tab, 45, 46, is_spruce, spacing: 2) >= 2
   expect count_near(tab, 26.5, 12.7, is_red_wall) >= 2
@@ -78,147 +42,75 @@ test "the bridge crosses the river, both villages have houses, and the hills hav
 
 test "ice comes down the river" {
   set_time_limit(10m)
-  tab = open_valley()
+  tab = open_spring(1)
+  look_after(tab, 1s)
   look_after(tab, 5s)
   expect List.filled_by(10, k => k + 3).count(x => is_ice(color_of(tab, F64(x), 19))) >= 2
 }
 
-fn click_on(tab: BrowserTab, x: F64, y: F64) { click_at(tab, (x - 2.0) * 12.0, (y - 1.5) * 12.0) }
-
-fn click_at(tab: BrowserTab, x: F64, y: F64) {
-  tab.point_at(css("canvas"), x, y)
-  tab.pointer_down()
-  tab.pointer_up()
-}
-
-// How many of the nine points in and around a place have a color of some kind.
-fn count_near(
-  tab: BrowserTab,
-  x: F64,
-  y: F64,
-  is_wanted: fn(TestColor) -> Bool,
-  spacing: F64 = 0.4,
-) -> Int {
-  List
-    .filled_by(9, k => color_of(tab, x + F64(k % 3 - 1) * spacing, y + F64(k / 3 - 1) * spacing))
-    .count(color => is_wanted(color))
-}
-
-fn is_yellow(color: TestColor) -> Bool {
-  color.r > 190 and color.g > 130 and color.b < color.r - 70
-}
-
-fn is_red(color: TestColor) -> Bool { color.r > 170 and color.g < 100 and color.b < 100 }
-
 test "the digger drives to where it's sent, and a post stands where it's planted" {
   set_time_limit(10m)
-  tab = open_valley()
+  tab = open_spring(1)
+  look_after(tab, 1s)
   expect count_near(tab, 36.5, 37.7, is_yellow) >= 3
-  click_on(tab, 26.5, 38.5)
+  click_on(tab, 26, 38)
   tab.click("5 posts")
-  click_on(tab, 26.5, 30.5)
-  expect tab.is_visible("A post has to stand in the open river.")
-  click_on(tab, 60.5, 21.5)
+  click_on(tab, 26, 30)
+  expect tab.is_visible(off_river)
+  click_on(tab, 60, 21)
   expect tab.is_visible("4 posts")
   look_after(tab, 4s)
   expect count_near(tab, 36.5, 37.7, is_yellow) == 0 and count_near(tab, 30, 38.5, is_yellow) >= 3
   expect is_red(color_of(tab, 60.5, 20.4))
-  click_on(tab, 60.5, 21.5)
+  click_on(tab, 60, 21)
   look_after(tab, 0s)
   expect tab.is_visible("5 posts") and not is_red(color_of(tab, 60.5, 20.4))
 }
 
 test "on a phone the river runs down the window, and a tap finds its cell after zooming in" {
   set_time_limit(10m)
-  tab = open_valley()
-
-  // The panels take 144 pixels, which leaves eight to a cell.
+  tab = open_spring(1)
+  look_after(tab, 1s)
   tab.resize(400, 784)
   look_after(tab, 0s)
-  expect is_water(tab.color_at(css("canvas"), (27.0 - 1.5) * 8.0, (78.0 - 2.0) * 8.0))
+  expect is_water(color_of(tab, 78, 27))
   tab.click("Zoom in")
   look_after(tab, 0s)
 
-  // The bend stays where it was, and everything else is now twice as far away.
-  (bend_x, bend_y) = ((33.7 - 1.5) * 8.0, (44.5 - 2.0) * 8.0)
-  (x, y) = (bend_x + (25.5 - 33.7) * 16.0, bend_y + (53.5 - 44.5) * 16.0)
+  chart = Chart(tab).zoomed_in()
+  foot = chart.middle_of((53, 25))
   tab.click("5 posts")
-  tab.finger_down(css("canvas"), x, y)
-  tab.finger_up()
+  tap_at(tab, foot)
   look_after(tab, 0s)
-  expect is_red(tab.color_at(css("canvas"), x, y - 1.1 * 16.0))
-}
-
-// The pixel of the window that shows a place in the valley, before any zooming.
-fn pixel_of(at: Vec2, canvas: BoundingBox) -> BoundingBox {
-  uv = Lens(F32(canvas.width / canvas.height)).to_window(at).to_f64()
-  BoundingBox {
-    x: canvas.x + uv.x * canvas.width,
-    y: canvas.y + uv.y * canvas.height,
-    width: 1,
-    height: 1,
-  }
+  expect is_red(color_at(tab, foot.moved(0, -1.1 * chart.scale)))
 }
 
 test "the bend can be clicked in a wide, low window" {
   set_time_limit(10m)
   tab = open_spring(1, width: 1920, height: 480)
   wait(1s)
-  canvas = tab.bounding_box(css("canvas"))
-  bend = pixel_of(valley.bend, canvas)
-  expect bend.overlaps(canvas) and not bend.overlaps(tab.bounding_box(css(".toolbar")))
+  chart = Chart(tab)
+  bend = chart.spot(valley.bend)
+  expect bend.overlaps(chart.canvas) and not bend.overlaps(tab.bounding_box(css(".toolbar")))
   tab.click("5 posts")
-  click_at(tab, bend.x - canvas.x, bend.y - canvas.y)
+  click_at(tab, chart.pixel(valley.bend.x, valley.bend.y))
   expect tab.is_visible("4 posts")
 }
-
-// Phones and tablets both ways up, laptops, halves of a screen, and very wide or narrow windows.
-const windows: List<(Int, Int)> = [
-  (320, 568), (390, 664), (667, 320), (844, 290), (768, 1024), (1024, 768), (1280, 800),
-  (1366, 625), (960, 980), (960, 540), (600, 620), (500, 1300), (1920, 480), (2560, 600),
-  (3840, 950),
-]
-
-const toolbar_windows: List<(Int, Int)> = [(1500, 560), (1200, 520), (1100, 700), (390, 800)]
-
-const tall_windows: List<(Int, Int)> = [
-  (390, 800), (360, 800), (320, 568), (768, 1024), (500, 1300),
-]
-
-const phones: List<(Int, Int)> = [
-  (320, 568), (360, 800), (390, 664), (430, 900), (667, 320), (844, 290),
-]
 
 test "in any window, the bend is in sight with nothing over it, and the river's ends are not" {
   set_time_limit(10m)
   (tab, land) = (open_spring(1), Valley())
   wait(1s)
-  for (width, height) in windows {
-    tab.resize(width, height)
-    wait(500ms)
-    (canvas, panels) = (tab.bounding_box(css("canvas")), tab.bounding_boxes(css(".panel, .zoom")))
+  in_every_window(tab, () => {
+    (chart, panels) = (Chart(tab), tab.bounding_boxes(css(".panel, .zoom")))
     for cell in 0..cell_count {
       if not land.is_channel[cell] { continue }
-      spot = pixel_of(center_of(cell), canvas)
-      if column_of(cell) is 0 | 83 { expect not spot.overlaps(canvas) }
+      spot = chart.spot(center_of(cell))
+      if column_of(cell) is 0 | 83 { expect not spot.overlaps(chart.canvas) }
       if column_of(cell) is 41..=47 {
-        expect spot.overlaps(canvas) and not panels.any(panel => panel.overlaps(spot))
+        expect spot.overlaps(chart.canvas) and not panels.any(panel => panel.overlaps(spot))
       }
     }
-  }
-}
-
-// The part of the window that shows a box of the picture, whose corners are measured from a place.
-fn box_of(at: Vec2, first: Vec2, last: Vec2, canvas: BoundingBox) -> BoundingBox {
-  lens = Lens(F32(canvas.width / canvas.height))
-  (from, to) = (pixel_of(at + lens.turn(first), canvas), pixel_of(at + lens.turn(last), canvas))
-  BoundingBox { x: from.x, y: from.y, width: to.x - from.x, height: to.y - from.y }
-}
-
-fn covers_a_house(panel: BoundingBox, canvas: BoundingBox) -> Bool {
-  villages.all_houses.any(house => {
-    first = if house.is_church { vec2(-2.6, -4.3) } else { vec2(-1.7, -1.9) }
-    box_of(center_of(house.cell), first, vec2(1.7, 0.6), canvas).overlaps(panel)
   })
 }
 
@@ -226,36 +118,22 @@ test "the open count hides no house on a laptop" {
   set_time_limit(10m)
   tab = open_spring(1, width: 1280, height: 800)
   wait(1s)
-  tab.click("The count, in barrels")
+  tab.click(count_heading)
   expect tab.is_visible("Over the banks")
-  expect not covers_a_house(tab.bounding_box(css(".tally")), tab.bounding_box(css("canvas")))
+  expect not Chart(tab).has_house_under(tab.bounding_box(css(".tally")))
 }
 
 test "the toolbar fits any window, and covers no other panel, nor the parked digger" {
   set_time_limit(10m)
   tab = open_spring(1)
   wait(1s)
-  for (width, height) in windows + toolbar_windows {
-    tab.resize(width, height)
-    wait(500ms)
-    (toolbar, canvas) = (tab.bounding_box(css(".toolbar")), tab.bounding_box(css("canvas")))
-    expect 0 <= toolbar.x and toolbar.x + toolbar.width <= F64(width)
+  in_every_window(tab, () => {
+    toolbar = tab.bounding_box(css(".toolbar"))
+    expect is_within(toolbar, tab.bounding_box(css("html")))
     expect tab.bounding_boxes(css(".panel")).filter(panel => panel.overlaps(toolbar)) == [toolbar]
-    digger = box_of(vec2(36.5, 38), vec2(-1.5, -2), vec2(2.8, 1.3), canvas)
+    digger = Chart(tab).box(vec2(36.5, 38), vec2(-1.5, -2), vec2(2.8, 1.3))
     expect not digger.overlaps(toolbar)
-  }
-}
-
-// Drags the valley as far as it will go, in a window of 960 by 600.
-fn pan(tab: BrowserTab, right: F64, down: F64) {
-  for _ in 0..7 {
-    tab.point_at(css("canvas"), 480.0 - right * 240.0, 300.0 - down * 150.0)
-    tab.pointer_down()
-    tab.point_at(css("canvas"), 480.0 + right * 240.0, 300.0 + down * 150.0)
-    tab.pointer_up()
-  }
-
-  wait(500ms)
+  })
 }
 
 test "Netherby's sign doesn't hide Alderby's, in a close look at the upper river" {
@@ -271,30 +149,18 @@ test "Alderby's sign stands at Alderby in a window that's nearly square" {
   set_time_limit(10m)
   tab = open_spring(1, width: 960, height: 980)
   wait(1s)
-  place = pixel_of(Village.upper.sign, tab.bounding_box(css("canvas")))
+  place = Chart(tab).spot(Village.upper.sign)
   expect tab.bounding_box(css(".upper")).overlaps(place)
-}
-
-// Each sign is wholly in the picture, and overlaps nothing but itself.
-fn check_signs(tab: BrowserTab) {
-  canvas = tab.bounding_box(css("canvas"))
-  panels = tab.bounding_boxes(css(".panel:not(.sounding), .zoom button"))
-  for village in Village.all {
-    sign = tab.bounding_box(css(".{village.name}"))
-    expect canvas.x <= sign.x and sign.x + sign.width <= canvas.x + canvas.width
-    expect canvas.y <= sign.y and sign.y + sign.height <= canvas.y + canvas.height
-    expect panels.filter(panel => panel.overlaps(sign)) == [sign]
-  }
 }
 
 // Whether a sign is level with its village's middle along the river. When that runs down the
 // window, Alderby's is level with its last house.
 fn is_abreast(tab: BrowserTab, village: Village) -> Bool {
-  (canvas, sign) = (tab.bounding_box(css("canvas")), tab.bounding_box(css(".{village.name}")))
-  place = pixel_of(village.sign, canvas)
-  if canvas.width < canvas.height and village == :upper {
-    sign.y <= pixel_of(vec2(37.5, 16.5), canvas).y <= sign.y + sign.height
-  } else if canvas.width < canvas.height {
+  (chart, sign) = (Chart(tab), tab.bounding_box(css(".{village.name}")))
+  place = chart.spot(village.sign)
+  if chart.is_turned() and village == :upper {
+    sign.y <= chart.spot(vec2(37.5, 16.5)).y <= sign.y + sign.height
+  } else if chart.is_turned() {
     sign.y <= place.y <= sign.y + sign.height
   } else {
     sign.x <= place.x <= sign.x + sign.width
@@ -309,24 +175,21 @@ test "in any window both signs stand at their villages, and can be read wherever
   wait(44s)
   tab.click("Pause")
   expect tab.count(css(".harm")) == 2 and tab.count(css(".lower.urgent")) == 1
-  for (width, height) in windows {
-    tab.resize(width, height)
-    wait(500ms)
+  in_every_window(tab, () => {
     check_signs(tab)
     expect Village.all.all(village => is_abreast(tab, village))
-  }
+  })
 
   for _ in 0..2 { tab.click("Zoom in") }
   for (right, down) in [(0.0, 0.0), (1.0, 1.0), (1.0, -1.0), (-1.0, 1.0), (-1.0, -1.0)] {
     tab.resize(960, 600)
     pan(tab, right, down)
-    for (width, height) in windows {
-      tab.resize(width, height)
-      wait(500ms)
-      check_signs(tab)
-    }
+    in_every_window(tab, () => check_signs(tab))
   }
 }
+
+// The river runs down these.
+const tall_windows = windows.filter(((width, height)) => height > width * 5 / 4)
 
 test "on a phone each sign is on the north bank with most of its village, and covers no house" {
   set_time_limit(10m)
@@ -335,15 +198,13 @@ test "on a phone each sign is on the north bank with most of its village, and co
     wait(seconds)
     tab.click("Pause")
     expect tab.count(css(".harm")) == flooded
-    for (width, height) in tall_windows {
-      tab.resize(width, height)
-      wait(500ms)
-      canvas = tab.bounding_box(css("canvas"))
+    in_every_window(tab, () => {
+      chart = Chart(tab)
       for sign in tab.bounding_boxes(css(".sign")) {
-        expect sign.x + sign.width < pixel_of(vec2(0, 15.5), canvas).x
-        expect not covers_a_house(sign, canvas)
+        expect sign.x + sign.width < chart.spot(vec2(0, 15.5)).x
+        expect not chart.has_house_under(sign)
       }
-    }
+    }, among: tall_windows)
 
     tab.click("Pause")
   }
@@ -354,16 +215,11 @@ test "a click just under a post's cap pulls it" {
   tab = open_spring(11, width: 1280, height: 800)
   wait(1s)
   tab.click("5 posts")
-  click_at(tab, 936, 320)
+  foot = Chart(tab).middle_of((60, 21))
+  click_at(tab, foot)
   expect tab.is_visible("4 posts")
-  click_at(tab, 936, 307)
+  click_at(tab, foot.moved(0, -13))
   expect tab.is_visible("5 posts")
-}
-
-fn tap_at(tab: BrowserTab, x: F64, y: F64, slip: F64 = 0) {
-  tab.finger_down(css("canvas"), x, y)
-  if slip != 0 { tab.finger_move(css("canvas"), x + slip, y) }
-  tab.finger_up()
 }
 
 test "on a phone a tap on a cap pulls its post, even if it slips or there are none left" {
@@ -374,30 +230,32 @@ test "on a phone a tap on a cap pulls its post, even if it slips or there are no
   tab.click("Zoom in")
   wait(500ms)
 
-  // This is the middle of row 22 in column 53, with 16.4 pixels to a cell.
-  (x, y, cap_y) = (75.0, 496.0, 478.0)
+  chart = Chart(tab).zoomed_in()
+  foot = chart.middle_of((53, 22))
+  cap = foot.moved(0, -18)
   tab.click("5 posts")
-  tap_at(tab, x, y)
+  tap_at(tab, foot)
   look_after(tab, 0s)
-  expect tab.is_visible("4 posts") and is_red(tab.color_at(css("canvas"), x, cap_y))
-  tap_at(tab, x, cap_y)
+  expect tab.is_visible("4 posts") and is_red(color_at(tab, cap))
+  tap_at(tab, cap)
   expect tab.is_visible("5 posts")
 
-  for k in 0..5 { tap_at(tab, x + F64(k) * 16.4, y) }
+  for k in 0..5 { tap_at(tab, chart.middle_of((53, 22 + k))) }
   expect tab.is_visible("0 posts")
-  tap_at(tab, x, cap_y)
+  tap_at(tab, cap)
   expect tab.is_visible("1 post") and not tab.is_visible(none_left)
-  tap_at(tab, x, y)
-  tap_at(tab, x - 4, cap_y, slip: -3)
+  tap_at(tab, foot)
+  tap_at(tab, cap.moved(-4, 0), slip: -3)
   expect tab.is_visible("1 post") and not tab.is_visible(none_left)
-  tap_at(tab, x, y)
-  tap_at(tab, x - 7, cap_y)
+  tap_at(tab, foot)
+  tap_at(tab, cap.moved(-7, 0))
   expect tab.is_visible("0 posts") and tab.is_visible(none_left)
 }
 
-// Whether the pointer's white square is around the cell that has this middle.
-fn is_marked(tab: BrowserTab, x: F64, y: F64) -> Bool {
-  [-10.0, 9.0].all(side => tab.color_at(css("canvas"), x + side, y).r > 230)
+// Whether the pointer's white square is around the cell that has this middle, at 16 pixels to a
+// cell.
+fn is_marked(tab: BrowserTab, middle: Pixel) -> Bool {
+  [-10.0, 9.0].all(side => color_at(tab, middle.moved(side, 0)).r > 230)
 }
 
 test "the mark shows which post will go, while the keys and the digger choose exact cells" {
@@ -405,26 +263,24 @@ test "the mark shows which post will go, while the keys and the digger choose ex
   tab = open_spring(11, width: 1280, height: 800)
   wait(1s)
   tab.click("5 posts")
-  click_at(tab, 936, 320)
-  tab.point_at(css("canvas"), 936, 302)
+  (foot, above) = (Chart(tab).middle_of((60, 21)), Chart(tab).middle_of((60, 20)))
+  cap = foot.moved(0, -18)
+  click_at(tab, foot)
+  point_at(tab, cap)
   look_after(tab, 0s)
-  expect is_marked(tab, 936, 320) and not is_marked(tab, 936, 304)
+  expect is_marked(tab, foot) and not is_marked(tab, above)
   tab.press("1")
   look_after(tab, 0s)
-  expect is_marked(tab, 936, 304) and not is_marked(tab, 936, 320)
+  expect is_marked(tab, above) and not is_marked(tab, foot)
 
   tab.press("2")
   tab.press_in(css("canvas"), "up")
   tab.press("enter")
   expect tab.is_visible("3 posts")
-  click_at(tab, 936, 304)
+  click_at(tab, above)
   look_after(tab, 0s)
-  expect tab.is_visible("4 posts") and is_red(tab.color_at(css("canvas"), 936, 302))
-  expect not is_red(tab.color_at(css("canvas"), 936, 286))
-}
-
-fn press_times(tab: BrowserTab, key: Str, times: Int) {
-  for _ in 0..times { tab.press_in(css("canvas"), key) }
+  expect tab.is_visible("4 posts") and is_red(color_at(tab, cap))
+  expect not is_red(color_at(tab, above.moved(0, -18)))
 }
 
 test "the keys stop at the window's edge, so a post that they plant there can be clicked" {
@@ -436,41 +292,27 @@ test "the keys stop at the window's edge, so a post that they plant there can be
   press_times(tab, "right", 44)
   tab.press("enter")
   expect tab.is_visible("4 posts")
-  click_on(tab, 81.5, 26.5)
+  click_on(tab, 81, 26)
   expect tab.is_visible("5 posts")
 }
 
 const above_bridge = "Posts can only be planted below the bridge."
-const off_river = "A post has to stand in the open river."
-
-// The page says this and nothing else. Then the message is given time to go.
-fn check_refusal(tab: BrowserTab, message: Str, stock: Str = "5 posts") {
-  expect tab.is_visible(message) and tab.count(css(".toast")) == 1 and tab.is_visible(stock)
-  expect becomes_true(10s, () => not tab.is_visible(message))
-}
-
-fn open_with_posts(width: Int = 960, height: Int = 600) -> BrowserTab {
-  tab = open_spring(1, width: width, height: height)
-  wait(1s)
-  tab.click("Pause")
-  tab.click("5 posts")
-  tab
-}
 
 test "no click, tap or key plants a post upstream of the bridge or under it" {
   set_time_limit(10m)
-  tab = open_with_posts()
+  tab = open_spring(1)
+  pause_with_tool(tab, "2")
 
   // These are at the window's edge, just above a pier, and under each half of the deck.
-  for (x, y) in [(2.5, 19.5), (15.5, 18.5), (18.5, 20.5), (19.5, 20.5)] {
-    click_on(tab, x, y)
+  for (column, row) in [(2, 19), (15, 18), (18, 20), (19, 20)] {
+    click_on(tab, column, row)
     check_refusal(tab, above_bridge)
-    tap_at(tab, (x - 2.0) * 12.0, (y - 1.5) * 12.0)
+    tap_on(tab, column, row)
     check_refusal(tab, above_bridge)
   }
 
   // The keys go to the same four cells, from the pointer's.
-  tab.point_at(css("canvas"), (19.5 - 2.0) * 12.0, (19.5 - 1.5) * 12.0)
+  point_at(tab, Chart(tab).middle_of((19, 19)))
   for (right, down) in [(-17, 0), (13, -1), (3, 2), (1, 0)] {
     press_times(tab, if right < 0 { "left" } else { "right" }, right.abs())
     press_times(tab, if down < 0 { "up" } else { "down" }, down.abs())
@@ -487,18 +329,15 @@ test "no click, tap or key plants a post upstream of the bridge or under it" {
 
 test "above the bridge, a field, a pier and the river each keep their message with no posts left" {
   set_time_limit(10m)
-  tab = open_with_posts()
+  tab = open_spring(1)
+  pause_with_tool(tab, "2")
   for posts_left in ["5 posts", "0 posts"] {
     if posts_left == "0 posts" {
-      for k in 0..5 { click_on(tab, 56.5 + F64(k) * 2.0, 21.5) }
+      for k in 0..5 { click_on(tab, 56 + k * 2, 21) }
     }
 
-    for (x, y, message) in [
-      (8.5, 28.5, off_river),
-      (17.5, 18.5, off_river),
-      (8.5, 19.5, above_bridge),
-    ] {
-      click_on(tab, x, y)
+    for (column, row, message) in [(8, 28, off_river), (17, 18, off_river), (8, 19, above_bridge)] {
+      click_on(tab, column, row)
       check_refusal(tab, message, stock: posts_left)
     }
   }
@@ -506,16 +345,16 @@ test "above the bridge, a field, a pier and the river each keep their message wi
 
 test "in a tall window, a tap pulls a post by a top that stands over the bridge" {
   set_time_limit(10m)
-  tab = open_with_posts(width: 400, height: 784)
-
-  // This is the middle of row 20 in column 20, with eight pixels to a cell.
-  (x, y, cap_y) = (152.0, 148.0, 139.0)
-  tap_at(tab, x, y)
+  tab = open_spring(1, width: 400, height: 784)
+  pause_with_tool(tab, "2")
+  foot = Chart(tab).middle_of((20, 20))
+  cap = foot.moved(0, -9)
+  tap_at(tab, foot)
   look_after(tab, 0s)
-  expect tab.is_visible("4 posts") and is_red(tab.color_at(css("canvas"), x, cap_y))
-  tap_at(tab, x, cap_y)
+  expect tab.is_visible("4 posts") and is_red(color_at(tab, cap))
+  tap_at(tab, cap)
   expect tab.is_visible("5 posts") and tab.count(css(".toast")) == 0
-  tap_at(tab, x, cap_y)
+  tap_at(tab, cap)
   check_refusal(tab, above_bridge)
 }
 
@@ -551,7 +390,7 @@ test "a right click plants no post, and holding Enter doesn't pull the one that 
   wait(1s)
   tab.click("5 posts")
   tab.right_click(css("canvas"))
-  expect not tab.is_visible("A post has to stand in the open river.")
+  expect not tab.is_visible(off_river)
   tab.click("5 posts")
   tab.press_in(css("canvas"), "left")
   tab.key_down("enter")
@@ -583,22 +422,19 @@ test "any key that's held does what one press does, but for the arrows, which go
   tab.key_up("left")
   tab.press("enter")
   expect tab.is_visible("4 posts")
-  click_on(tab, 41.5, 32.5)
+  click_on(tab, 41, 32)
   expect tab.is_visible("5 posts")
-}
-
-fn figures(tab: BrowserTab, selector: Str) -> List<Int> {
-  tab.texts(css(selector)).map(text => text.replace(",", "").to_int() else panic("not a number"))
 }
 
 test "a spring that's left alone is reported, and its count adds up" {
   set_time_limit(10m)
-  tab = open_valley()
+  tab = open_spring(1)
+  look_after(tab, 1s)
   expect tab.is_visible("Spring 1, day 1 of 4") and tab.count(css(".harm, .report")) == 0
   tab.click("Hurry")
   wait(20s)
   tab.click("Pause")
-  tab.click("The count, in barrels")
+  tab.click(count_heading)
   [ice, afloat, stranded, in_bucket, melted, ice_gone] =
     figures(tab, "#ice dd") else panic("no ice")
   [water, meltwater, in_river, on_land, water_gone] =
@@ -655,27 +491,12 @@ test "the advice changes once as the water gets high, and stays red all through 
   expect surge.all(line => line.1) and Set.of(surge).size == surge.size
 }
 
-// Pauses the page, and returns a world that has been run to the same step, so that a test knows
-// where to look for things. It's only right if the player has done nothing since `start`.
-fn pause_with_twin(tab: BrowserTab, take start: World) -> World {
-  tab.click("Pause")
-  look_after(tab, 0s)
-  tab.click("The count, in barrels")
-  (water, ice) = (figures(tab, "#water dd"), figures(tab, "#ice dd"))
-  tab.click("The count, in barrels")
-  var twin = start
-  while twin.water.arrived < water[0] { twin.step() }
-  expect ice[..3] == [twin.ice.arrived, twin.ice.total(:afloat), twin.ice.total(:stranded)]
-  twin
-}
-
 fn color_under(tab: BrowserTab, at: Vec2) -> TestColor { color_of(tab, at.x, at.y) }
-
-fn is_blue(color: TestColor) -> Bool { color.b > 230 and color.r < 175 }
 
 test "a jam's keystone is drawn where it is, and digging it out with the keys frees the jam" {
   set_time_limit(10m)
-  tab = open_valley()
+  tab = open_spring(1)
+  look_after(tab, 1s)
   expect tab.has_text(css(".bulletin"), "The ice is running.")
   expect becomes_true(30s, () => tab.has_text(css(".bulletin"), "The bend has jammed."))
   wait(3s)
@@ -684,7 +505,7 @@ test "a jam's keystone is drawn where it is, and digging it out with the keys fr
     twin.ice.arches.map(arch => center_of(arch.keystone)).max_by(at => at.x) else panic("no jam")
   expect is_blue(color_under(tab, keystone))
 
-  tab.point_at(css("canvas"), (keystone.x - 3.0) * 12.0, (keystone.y - 1.5) * 12.0)
+  point_at(tab, Chart(tab).pixel(keystone.x - 1, keystone.y))
   tab.press_in(css("canvas"), "right")
   expect tab.has_text(css(".sounding"), "Locked in ")
   tab.press("enter")
@@ -694,11 +515,10 @@ test "a jam's keystone is drawn where it is, and digging it out with the keys fr
   expect not is_blue(color_under(tab, keystone))
 }
 
-fn is_wool(color: TestColor) -> Bool { color.r > 220 and color.b < color.r - 15 }
-
 test "floes, sheep and villagers are drawn where they are" {
   set_time_limit(10m)
-  tab = open_valley()
+  tab = open_spring(1)
+  look_after(tab, 1s)
   twin = pause_with_twin(tab, World(1))
   large = twin.ice.floes.filter(floe => floe.size > 230 and drift.place_of(floe).x > 22)
   for floe in large[..6] { expect is_ice(color_under(tab, drift.place_of(floe))) }
@@ -714,7 +534,8 @@ test "floes, sheep and villagers are drawn where they are" {
 
 test "at night the flood covers the meadow and puts out the lamps, and by day it has left ice behind" {
   set_time_limit(10m)
-  tab = open_valley()
+  tab = open_spring(1)
+  look_after(tab, 1s)
   wait(35s)
   night = pause_with_twin(tab, World(1))
   expect is_water(color_of(tab, 23, 29.5)) and not is_water(color_of(tab, 60, 32))
@@ -748,7 +569,7 @@ fn check_start_and_play(tab: BrowserTab, number: Int) {
   twin = World.under_way(number)
   expect figures(tab, "#ice dd")[..2] == [twin.ice.arrived, twin.ice.total(:afloat)]
   expect tab.is_visible("5 posts") and tab.has_text(css(".bulletin"), "The ice is running.")
-  click_on(tab, 60.5, 21.5)
+  click_on(tab, 60, 21)
   tab.click("Pause")
   wait(8s)
   tab.click("Pause")
@@ -759,7 +580,7 @@ test "however the page comes to a number's address, it starts that spring afresh
   set_time_limit(10m)
   tab = open_spring(1)
   wait(1s)
-  for control in ["Pause", "5 posts", "The count, in barrels"] { tab.click(control) }
+  for control in ["Pause", "5 posts", count_heading] { tab.click(control) }
   tab.visit("/#7")
   check_start_and_play(tab, 7)
   tab.back()
@@ -770,72 +591,12 @@ test "however the page comes to a number's address, it starts that spring afresh
   check_start_and_play(tab, 7)
 }
 
-type Hand = mouse | keys | finger
-
-// The pixel of the canvas that shows the middle of a cell, before any zooming.
-fn spot_of(tab: BrowserTab, column: Int, row: Int) -> (F64, F64) {
-  canvas = tab.bounding_box(css("canvas"))
-  pixel = pixel_of(center_of(defenses.cell(column, row)), canvas)
-  (pixel.x - canvas.x, pixel.y - canvas.y)
-}
-
-// Chooses two cells, and returns what the label said before the second choice.
-fn choose_run(tab: BrowserTab, from: (Int, Int), to: (Int, Int), hand: Hand = :mouse) -> Text {
-  ((x, y), (end_x, end_y)) = (spot_of(tab, from.0, from.1), spot_of(tab, to.0, to.1))
-  match hand {
-    :mouse => {
-      click_at(tab, x, y)
-      tab.point_at(css("canvas"), end_x, end_y)
-      tab.pointer_down()
-    }
-    :finger => {
-      tap_at(tab, x, y)
-      tab.finger_down(css("canvas"), end_x, end_y)
-    }
-    :keys => {
-      tab.point_at(css("canvas"), x, y)
-      tab.press_in(css("canvas"), "enter")
-      press_times(tab, "right", to.0 - from.0)
-      press_times(tab, "down", to.1 - from.1)
-    }
-  }
-
-  [label] = tab.texts(css(".run")) else panic("the run has no label")
-  match hand {
-    :mouse => tab.pointer_up()
-    :finger => tab.finger_up()
-    :keys => tab.press("enter")
-  }
-
-  expect tab.count(css(".run")) == 0
-  label
-}
-
-fn open_with_bags(number: Int, width: Int = 960, height: Int = 600) -> BrowserTab {
-  tab = open_spring(number, width: width, height: height)
-  wait(500ms)
-  tab.press("p")
-  tab.press("3")
-  tab
-}
-
-fn order_wall(tab: BrowserTab, hand: Hand = :mouse) -> List<Text> {
-  List.filled_by(4, k => choose_run(tab, wall[k], wall[k + 1], hand: hand))
-}
-
-fn order_rings(tab: BrowserTab) {
-  for (column, row) in ringed {
-    for side in sides_of(column, row) {
-      expect choose_run(tab, place_of(side), place_of(side)) == "Lay 1 bag"
-    }
-  }
-}
-
 test "clicks, keys and taps each order a wall of bags, and take part of it up" {
   set_time_limit(10m)
   (hand, width, height) =
     each((Hand.mouse, 960, 600), (Hand.keys, 960, 600), (Hand.finger, 390, 800))
-  tab = open_with_bags(11, width: width, height: height)
+  tab = open_spring(11, width: width, height: height)
+  pause_with_tool(tab, "3")
   expect tab.attribute("40 bags", "aria-pressed") == "true"
   expect order_wall(tab, hand: hand) == ["Lay 6 bags", "Lay 8 bags", "Lay 4 bags", "Lay 4 bags"]
   expect tab.is_visible("18 bags")
@@ -847,9 +608,9 @@ test "clicks, keys and taps each order a wall of bags, and take part of it up" {
 
 test "a run of bags that's refused says why, and orders nothing" {
   set_time_limit(10m)
-  tab = open_with_bags(11)
-  _ = order_wall(tab)
-  order_rings(tab)
+  tab = open_spring(11)
+  pause_with_tool(tab, "3")
+  order_wall_and_rings(tab)
   for (from, to, message) in [
     ((30, 10), (30, 20), "Sandbags can't go in the river."),
     ((10, 12), (12, 12), "A house is in the way."),
@@ -859,22 +620,23 @@ test "a run of bags that's refused says why, and orders nothing" {
     check_refusal(tab, message, stock: "6 bags")
   }
 
-  click_on(tab, 50.5, 10.5)
+  click_on(tab, 50, 10)
   tab.press("escape")
   expect choose_run(tab, (58, 10), (58, 10)) == "Lay 1 bag" and tab.is_visible("5 bags")
 }
 
 test "another tool or address drops a half-chosen run of bags, and a drag only pans" {
   set_time_limit(10m)
-  tab = open_with_bags(12)
+  tab = open_spring(12)
+  pause_with_tool(tab, "3")
   expect choose_run(tab, (50, 10), (52, 10)) == "Lay 3 bags"
-  click_on(tab, 50.5, 12.5)
+  click_on(tab, 50, 12)
   tab.press("3")
   expect tab.texts(css(".run")) == ["Lay 1 bag"]
   for key in ["2", "3"] { tab.press(key) }
   expect tab.count(css(".run")) == 0
 
-  click_on(tab, 50.5, 12.5)
+  click_on(tab, 50, 12)
   tab.click("Zoom in")
   sign = tab.bounding_box(css(".upper"))
   pan(tab, 1, 1)
@@ -889,12 +651,10 @@ test "another tool or address drops a half-chosen run of bags, and a drag only p
 
 test "Alderby's sign allows for the bags, and says when there are none to keep the water out" {
   set_time_limit(10m)
-  tab = open_with_bags(12)
+  tab = open_spring(12)
+  pause_with_tool(tab, "3")
   has_bags = each(true, false)
-  if has_bags {
-    _ = order_wall(tab)
-    order_rings(tab)
-  }
+  if has_bags { order_wall_and_rings(tab) }
 
   tab.press("p")
   expect becomes_true(30s, () => tab.has_text(css(".bulletin"), "The bend has jammed."))
@@ -916,21 +676,12 @@ test "the help opens at its top, in a window that's too low for it" {
   expect tab.bounding_box(css("dialog h2")).y > tab.bounding_box(css("dialog")).y
 }
 
-fn is_burlap(color: TestColor) -> Bool { color.r > 180 and 35 < color.r - color.b < 80 }
-
-fn is_outline(color: TestColor) -> Bool { color.r > 215 and 30 < color.r - color.b < 80 }
-
-// The color this many cells above a cell's middle, whichever way up the picture is.
-fn color_above(tab: BrowserTab, column: Int, row: Int, cells: F64) -> TestColor {
-  (canvas, (x, y)) = (tab.bounding_box(css("canvas")), spot_of(tab, column, row))
-  tab.color_at(css("canvas"), x, y - cells * max(canvas.width, canvas.height) / 80.0)
-}
-
 test "the picture shows a run, then outlines, and then the bags and the villager who lays them" {
   set_time_limit(10m)
-  tab = open_with_bags(11)
-  click_on(tab, 55.5, 34.5)
-  tab.point_at(css("canvas"), (63.5 - 2.0) * 12.0, (34.5 - 1.5) * 12.0)
+  tab = open_spring(11)
+  pause_with_tool(tab, "3")
+  click_on(tab, 55, 34)
+  point_at(tab, Chart(tab).middle_of((63, 34)))
   look_after(tab, 0s)
   expect color_above(tab, 60, 34, 0.6).b > 220 and color_above(tab, 65, 34, 0.6).b < 200
   tab.press("escape")
@@ -951,13 +702,11 @@ test "the picture shows a run, then outlines, and then the bags and the villager
   expect is_burlap(color_above(tab, 28, 13, 0.25)) and not is_burlap(color_above(tab, 28, 15, 0.25))
 }
 
-fn is_spill(color: TestColor) -> Bool { color.b > 180 and color.b > color.r + 80 }
-
 test "by night the bags show against the flood, and so does the water that spills over one" {
   set_time_limit(10m)
-  tab = open_with_bags(11)
-  _ = order_wall(tab)
-  order_rings(tab)
+  tab = open_spring(11)
+  pause_with_tool(tab, "3")
+  order_wall_and_rings(tab)
   tab.press("p")
   look_after(tab, 28s)
   (bag, flood) = (color_above(tab, 28, 13, 0.25), color_above(tab, 28, 15, 0))
@@ -970,9 +719,10 @@ test "by night the bags show against the flood, and so does the water that spill
 
 test "the world outlasts the loss of the GPU" {
   set_time_limit(10m)
-  tab = open_valley()
+  tab = open_spring(1)
+  look_after(tab, 1s)
   tab.click("5 posts")
-  click_on(tab, 60.5, 21.5)
+  click_on(tab, 60, 21)
   tab.lose_gpu(missing_for: 1s)
   look_after(tab, 5s)
   expect tab.is_visible("4 posts") and is_red(color_of(tab, 60.5, 20.4))
@@ -982,27 +732,18 @@ test "a browser with no GPU is told so" {
   expect open_tab("/").is_visible("This page needs WebGPU.")
 }
 
-// How many of nine points at a house's door show bright water, whichever way up the picture is.
+// How many of nine points at a house's door show bright water.
 fn water_at_door(tab: BrowserTab, column: Int, row: Int) -> Int {
-  (canvas, (x, y)) = (tab.bounding_box(css("canvas")), spot_of(tab, column, row))
-  spacing = 0.3 * max(canvas.width, canvas.height) / 80.0
-  List
-    .filled_by(
-      9,
-      k => tab.color_at(css("canvas"), x + F64(k % 3 - 1) * spacing, y + F64(k / 3 - 1) * spacing),
-    )
-    .count(is_spill)
+  count_near(tab, F64(column) + 0.5, F64(row) + 0.5, is_spill, spacing: 0.3)
 }
 
 test "water that's trapped in a ring shows in the picture, until a bag is taken up" {
   set_time_limit(10m)
-  tab = open_with_bags(11)
+  tab = open_spring(11)
+  pause_with_tool(tab, "3")
   tab.press("p")
   wait(34250ms)
-  for side in sides_of(34, 13) {
-    expect choose_run(tab, place_of(side), place_of(side)) == "Lay 1 bag"
-  }
-
+  order_ring(tab, 34, 13)
   look_after(tab, 31s)
   harm = tab.texts(css(".upper .harm"))
   expect tab.has_text(css(".upper.urgent"), "Water at the doors")
@@ -1018,8 +759,8 @@ test "water that's trapped in a ring shows in the picture, until a bag is taken 
   expect tab.has_text(css("dialog"), "take up a bag on the low side to let it out.")
 }
 
-fn order_in_both(tab: BrowserTab, edit twin: World, from: (Int, Int), to: (Int, Int)) {
-  outcome = twin.choose_run(defenses.cell(from.0, from.1), defenses.cell(to.0, to.1))
+fn order_in_both(tab: BrowserTab, edit twin: World, from: Place, to: Place) {
+  outcome = twin.choose_run(cell(from.0, from.1), cell(to.0, to.1))
   expect outcome is :lay(_) and choose_run(tab, from, to) == words.label(outcome)
 }
 
@@ -1027,7 +768,7 @@ test "every wet doorstep inside the bags shows its water, by night and day and b
   set_time_limit(10m)
   (width, height) = each((960, 600), (390, 800))
   tab = open_spring(11, width: width, height: height)
-  var twin = World(11), enclosed: List<(Int, Int)> = []
+  var twin = World(11), enclosed: List<Place> = []
   tab.press("3")
 
   // Each village is enclosed at the height of its flood. Night has fallen by the first look.
@@ -1075,12 +816,6 @@ fn arrivals(tab: BrowserTab) -> List<Int> {
   [figures(tab, "#ice dd")[0], figures(tab, "#water dd")[0]]
 }
 
-fn open_with_count() -> BrowserTab {
-  tab = open_spring(11)
-  tab.click("The count, in barrels")
-  tab
-}
-
 fn check_first_jam(tab: BrowserTab) {
   wait(1s)
   expect tab.attribute("Pause", "aria-pressed") == "true" and tab.count(css(".harm")) == 0
@@ -1097,7 +832,8 @@ fn check_no_jam_to_try(tab: BrowserTab) {
 
 test "R goes back to the first jam and pauses, as often as it's pressed" {
   set_time_limit(10m)
-  tab = open_with_count()
+  tab = open_spring(11)
+  tab.click(count_heading)
   wait(3s)
   check_no_jam_to_try(tab)
   wait(52s)
@@ -1105,7 +841,7 @@ test "R goes back to the first jam and pauses, as often as it's pressed" {
   tab.press("r")
   check_first_jam(tab)
   var twin = World.under_way(11)
-  for _ in 0..195 { twin.step() }
+  twin.run(6.5s)
   keystone = center_of(twin.ice.arches[0].keystone)
   look_after(tab, 0s)
 
@@ -1134,8 +870,8 @@ test "trying a jam again keeps the posts, the bags, the tool, the view and Hurry
   tab = open_spring(11)
   wait(55s)
   tab.press("2")
-  for y in [25.5, 29.5] { click_on(tab, 52.5, y) }
-  tab.click("The count, in barrels")
+  for row in [25, 29] { click_on(tab, 52, row) }
+  tab.click(count_heading)
   tab.press("r")
   check_first_jam(tab)
   look_after(tab, 0s)
@@ -1162,7 +898,8 @@ test "trying a jam again keeps the posts, the bags, the tool, the view and Hurry
 
 test "the latest jam can be tried again, even from the report, but not from the next spring" {
   set_time_limit(10m)
-  tab = open_with_count()
+  tab = open_spring(11)
+  tab.click(count_heading)
   tab.click("Hurry")
   wait(27s)
   for _ in 0..2 {
@@ -1197,27 +934,27 @@ test "a new address has no jam to try again until its own begins" {
   check_no_jam_to_try(tab)
   wait(1s)
   tab.click(try_again)
-  tab.click("The count, in barrels")
+  tab.click(count_heading)
   var twin = World.under_way(12)
-  for _ in 0..93 { twin.step() }
+  twin.run(3.1s)
   expect arrivals(tab) == [twin.ice.arrived, twin.water.arrived]
 }
+
+const phones = windows.filter(((width, height)) => min(width, height) <= 430)
 
 test "on a phone with a touch screen every button is in sight, and a tap tries the jam again" {
   set_time_limit(10m)
   tab = open_spring(11, has_touch: true)
   wait(8s)
-  for (width, height) in phones {
-    tab.resize(width, height)
-    wait(500ms)
+  in_every_window(tab, () => {
     for button in tab.bounding_boxes(css(".toolbar button")) {
-      expect 0 <= button.x and button.x + button.width <= F64(width) and button.width >= 32
+      expect is_within(button, tab.bounding_box(css("html"))) and button.width >= 32
       expect tab.bounding_boxes(css(".panel")).count(panel => panel.overlaps(button)) == 1
     }
-  }
+  }, among: phones)
 
   tab.tap(try_again)
-  tab.tap("The count, in barrels")
+  tab.tap(count_heading)
   check_first_jam(tab)
 }
 
@@ -1227,7 +964,7 @@ test "the page warns in red against pulling posts that hold a surge" {
   tab.press("p")
   wait(500ms)
   tab.press("2")
-  for y in [19.5, 23.5] { click_on(tab, 62.5, y) }
+  for row in [19, 23] { click_on(tab, 62, row) }
   tab.press("p")
   wait(50s)
   expect tab.texts(css(".bulletin.urgent p"))
@@ -1243,7 +980,7 @@ test "the page names in red the jam that's tried again, with floodwater in Alder
   tab.press("2")
   for time in [5s, 80s] {
     wait(time)
-    for y in [25.5, 29.5] { click_on(tab, 52.5, y) }
+    for row in [25, 29] { click_on(tab, 52, row) }
     tab.press("r")
     expect tab.attribute("Pause", "aria-pressed") == "true"
     tab.press("p")
@@ -1251,23 +988,6 @@ test "the page names in red the jam that's tried again, with floodwater in Alder
 
   expect tab.texts(css(".bulletin.urgent p"))
     == ["There's floodwater in Alderby, and the bend has jammed. Send the digger."]
-}
-
-fn is_within(inner: BoundingBox, outer: BoundingBox) -> Bool {
-  outer.x <= inner.x
-    and inner.x + inner.width <= outer.x + outer.width
-    and outer.y <= inner.y
-    and inner.y + inner.height <= outer.y + outer.height
-}
-
-// Each match is wholly in the window and in its own panel, and overlaps nothing else.
-fn check_clear(tab: BrowserTab, selector: Str) {
-  window = tab.bounding_box(css("html"))
-  panels = tab.bounding_boxes(css(".panel:not(.sounding), .toast, .floating-panel"))
-  for box in tab.bounding_boxes(css(selector)) {
-    met = panels.filter(panel => panel.overlaps(box))
-    expect is_within(box, window) and met.size == 1 and is_within(box, met[0])
-  }
 }
 
 test "on a small phone, all of the advice can be read and every button can be tapped" {
@@ -1289,30 +1009,14 @@ test "on a small phone, all of the advice can be read and every button can be ta
   expect tab.is_visible("Keep both villages dry")
 }
 
-// The smallest phones on their sides, and windows where the panels only just fit in a row.
-const tight_windows: List<(Int, Int)> = [
-  (568, 320), (800, 280), (640, 520), (820, 600), (1180, 820),
-]
-
-fn in_every_window(tab: BrowserTab, check: fn()) {
-  for (width, height) in Set.of(windows + toolbar_windows + tall_windows + phones + tight_windows) {
-    tab.resize(width, height)
-    wait(500ms)
-    check()
-  }
-}
-
 test "in any window, each line of advice can be read, up to the longest that there is" {
   set_time_limit(10m)
   tab = open_spring(11, has_touch: each(false, true))
   wait(500ms)
   tab.press("2")
-  for (column, row) in [(52, 25), (52, 29), (62, 19), (62, 23)] {
-    (x, y) = spot_of(tab, column, row)
-    tap_at(tab, x, y)
-  }
+  for (column, row) in [(52, 25), (52, 29), (62, 19), (62, 23)] { tap_on(tab, column, row) }
 
-  tab.tap("The count, in barrels")
+  tab.tap(count_heading)
   var seen = Set<Text>()
   for _ in 0..50 {
     wait(2s)
@@ -1342,8 +1046,7 @@ test "in any window, no message or tooltip covers the advice" {
 
 // Opens the count, scrolls it from its first figure to its last, and closes it.
 fn check_count(tab: BrowserTab, hand: Hand) {
-  heading = "The count, in barrels"
-  if hand == :finger { tab.tap(heading) } else { tab.click(heading) }
+  if hand == :finger { tab.tap(count_heading) } else { tab.click(count_heading) }
   for (down, figure) in [(-1.0, "#ice .source dd"), (1.0, "#water :last-child dd")] {
     if hand == :finger {
       tab.finger_down(css(".tally"), 100, 120.0 + down * 60.0)
@@ -1360,7 +1063,7 @@ fn check_count(tab: BrowserTab, hand: Hand) {
     expect not tab.bounding_box(css(figure)).overlaps(tab.bounding_box(css(".tally summary")))
   }
 
-  if hand == :finger { tab.tap(heading) } else { tab.click(heading) }
+  if hand == :finger { tab.tap(count_heading) } else { tab.click(count_heading) }
   expect not tab.is_visible("Over the banks")
 }
 
@@ -1380,25 +1083,24 @@ test "in any window, the count can be read and closed" {
   in_every_window(tab, () => check_count(tab, hand))
 }
 
-// The first spring has just ended, with water trapped in Alderby. The game is paused, in a hurry.
-fn open_at_report(width: Int = 960, height: Int = 600, has_touch: Bool = false) -> BrowserTab {
-  tab = open_spring(11, width: width, height: height, has_touch: has_touch)
+// Plays #11 until its first spring has just ended, with water trapped in Alderby. The game is left
+// paused, in a hurry.
+fn play_to_report(tab: BrowserTab) {
   tab.press("p")
   wait(500ms)
   tab.press("3")
-  _ = order_wall(tab)
-  order_rings(tab)
+  order_wall_and_rings(tab)
   for key in ["f", "p"] { tab.press(key) }
   wait(67250ms)
   tab.press("p")
   expect tab.count(css(".report")) == 1 and tab.count(css(".harm")) == 2
   expect tab.has_text(css(".bulletin"), "Take one up once the river is down.")
-  tab
 }
 
 test "on a phone the report leaves the signs in sight, and can be closed to take up a bag" {
   set_time_limit(10m)
-  tab = open_at_report(width: 390, height: 664)
+  tab = open_spring(11, width: 390, height: 664)
+  play_to_report(tab)
   check_signs(tab)
   check_clear(tab, ".bulletin p")
   tab.click("Close")
@@ -1413,22 +1115,23 @@ test "on a phone the report leaves the signs in sight, and can be closed to take
 
 test "in any window, the report meets no other panel, even with the count open" {
   set_time_limit(10m)
-  tab = open_at_report(has_touch: each(false, true))
+  tab = open_spring(11, has_touch: each(false, true))
+  play_to_report(tab)
   in_every_window(tab, () => {
     check_clear(tab, ".report, .report button")
     check_signs(tab)
   })
 
-  tab.tap("The count, in barrels")
+  tab.tap(count_heading)
   in_every_window(tab, () => check_clear(tab, ".report, .report button"))
 }
 
 test "a tap, a click or a key closes the report and changes nothing else, and R brings it round again" {
   set_time_limit(10m)
-  tab = open_at_report(width: 320, height: 568, has_touch: true)
-  (x, y) = spot_of(tab, 50, 10)
-  tap_at(tab, x, y)
-  tab.tap("The count, in barrels")
+  tab = open_spring(11, width: 320, height: 568, has_touch: true)
+  play_to_report(tab)
+  tap_on(tab, 50, 10)
+  tab.tap(count_heading)
   for hand in [Hand.finger, Hand.mouse, Hand.keys] {
     others = css(".panel:not(.report), [aria-pressed=true]")
     before = tab.texts(others)
@@ -1453,7 +1156,8 @@ test "a tap, a click or a key closes the report and changes nothing else, and R 
 
 test "the river stands still while the help is open" {
   set_time_limit(10m)
-  tab = open_with_count()
+  tab = open_spring(11)
+  tab.click(count_heading)
   wait(3s)
   tab.click("How to play")
   before = figures(tab, ".tally dd")
@@ -1479,15 +1183,15 @@ test "the pointer's label says what ice is in a cell, and there's none for open 
   ]
 
   for (column, label) in labels {
-    (x, y) = spot_of(tab, column, 33)
-    tab.point_at(css("canvas"), x, y)
+    point_at(tab, Chart(tab).middle_of((column, 33)))
     expect tab.texts(css(".sounding")) == label
   }
 }
 
 test "each figure of the count stands beside its own label" {
   set_time_limit(10m)
-  tab = open_with_count()
+  tab = open_spring(11)
+  tab.click(count_heading)
   wait(8s)
   tab.press("r")
   (labels, barrels) = (tab.texts(css(".tally dt")), tab.texts(css(".tally dd")))
