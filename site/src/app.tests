@@ -1,7 +1,7 @@
-// A browser that loses its GPU, or has none.
+// A browser that loses its GPU, or has none. The page's other tests are in app_tests, by subject.
 import test_tabs { open_tab }
-import ../helpers/colors { color_of, is_red, look_after }
-import ../helpers/tabs { click_on, open_spring }
+import ./helpers/colors { color_of, is_red, look_after }
+import ./helpers/tabs { click_on, open_spring }
 
 with test_tabs
 
